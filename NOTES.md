@@ -1,0 +1,46 @@
+# Notes
+
+## Open questions
+The brief is silent on these. Each says what the app does for now.
+
+- **Is the ballot secret enough?** No screen shows how someone else voted, but a weighted total can give it away. If one voter has 17 nights and an option gets one vote and 17 nights, that was them. The ballot says so. Hiding the roll would make that harder for workers, though not for a manager, and nobody could then check the weights.
+- **Should the result show while voting is open?** It doesn't, to anyone. Each jump in a running total would name a voter and their choice, and a manager could withdraw a question that was going badly.
+- **May someone with no nights in the dates vote?** Yes, if they have a roster. They add one to the head count and nothing to the weighted result.
+- **May a manager vote?** Yes, if they have a roster, which they may record themselves. They're on the roll like anyone else.
+- **What about a manager who disables a voter's account?** That has to be possible, for people who leave, and it stops them from voting. Their weight and any ballot stay, and the roll tells everyone that the account is disabled.
+
+## Rules that must always hold
+
+### Who may see and do what
+- A **visitor** can only sign in, or ask for a new password. Nobody joins without an invitation.
+- A **worker** sees their own roster, every question that has been opened, its roll, how many have voted, their own ballot, and the result once voting has closed. They vote.
+- A **manager** also sees and records every roster, drafts, opens and withdraws questions, names the camp and sets its time zone, and invites and disables workers.
+- An **admin** is a manager who also gives out roles.
+
+### Weights
+1. My ballot weighs exactly my rostered nights within the question's dates, including both ends.
+2. Weights are fixed when the question opens. No later edit of a roster changes one, and nobody is added to the roll or taken off it.
+3. Everyone who has a roster when a question opens is on its roll, unless their account is disabled.
+4. Only a manager can change a roster, a draft, a question or the camp's settings.
+
+### Questions
+5. Once a question is open, its words, options, dates and closing time never change, and it's never deleted.
+6. Voting ends early only if everyone on the roll has voted, or if the question is withdrawn. A question that has ended stays as it ended.
+
+### Ballots
+7. I have one ballot on a question, and only if I'm on its roll. It's for one of the question's options.
+8. Nobody else can cast, change or remove my ballot, and I can only cast or change it while voting is open.
+9. Nobody else is shown my ballot, or whether I've voted. That includes managers.
+10. Nobody sees any totals until voting has closed, and never those of a withdrawn question.
+11. Every ballot is counted once, for its own option, in both the weighted result and the head count.
+
+## Other rules
+- A night goes by the date of its evening. Someone who flies in on the 1st and out on the 8th has seven nights.
+- A rotation starts on a fly-in date, and repeats its swings from then until the next rotation starts. It gives no nights before that date.
+- Extra nights add to the rotation, and leave takes nights away. Where they overlap, leave wins. Nothing counts after a roster's last night.
+- A question has 2 to 8 different options, and covers up to 366 nights.
+- Voting closes at a date and time on the camp's clock, no later than the day of the question's last night. A question can't be opened once that time has passed.
+- A question's dates may already have begun when it opens. The nights that have passed count too.
+- A question can't be opened unless someone has a night in its dates.
+- The option with the most nights wins. A tie is reported as a tie, and the head count doesn't break it.
+- Withdrawing a question takes a reason, which everyone sees.
