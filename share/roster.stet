@@ -1,0 +1,88 @@
+// A worker's roster, and the count of its nights in camp. The server weighs ballots with this, and
+// the page draws its calendars with it.
+import time { Date, DayNumber }
+import ./stretch { Stretch }
+
+pub type NightsIn = Int where 1 <= it <= 365, "Enter from 1 to 365 nights."
+pub type NightsAway = Int where 0 <= it <= 365, "Enter from 0 to 365 nights."
+
+// One trip to camp, and the break that follows it.
+pub data Swing { nights_in: NightsIn, nights_away: NightsAway }
+
+// Swings that repeat from a fly-in date. Most rotations have one, such as 14/7, but 5/2/4/3 has
+// two.
+pub data Rotation { key id: Int, fly_in: Date, swings: List<Swing> }
+  where 1 <= swings.size <= max_swings, "A rotation has from one to four swings."
+
+pub type ChangeKind = leave | extra
+
+// Nights that differ from the rotation.
+pub data Change { key id: Int, kind: ChangeKind, dates: Stretch }
+
+pub const max_swings = 4
+pub const max_rotations = 20
+pub const max_changes = 100
+
+pub type Rotations = List<Rotation>
+  where it.size <= max_rotations and are_in_order(it),
+    "Each rotation has to start after the one above it, and a roster holds up to 20."
+
+pub type Changes = List<Change>
+  where it.size <= max_changes, "A roster holds up to 100 of these, so remove some old ones."
+
+// Each rotation lasts until the next one starts. `last_night` is for someone who is finishing up.
+pub data Roster { rotations: Rotations, changes: Changes = [], last_night: Date? = none }
+
+pub fn are_in_order(rotations: [Rotation]) -> Bool {
+  for i in 1..rotations.size {
+    if rotations[i].fly_in <= rotations[i - 1].fly_in { return false }
+  }
+
+  true
+}
+
+// Where a roster puts someone for a night, and why.
+pub table Night | is_in_camp: Bool | label: Str {
+  swing         | true             | "In camp"
+  extra         | true             | "Extra night"
+  leave         | false            | "On leave"
+  away          | false            | "Away"
+}
+
+pub fn Roster.night(self, night: DayNumber) -> Night {
+  if @last_night is some(last) and night > last.day_number() { return :away }
+  if @has_change(:leave, night) { return :leave }
+  if @rotation_on(night) is some(rotation) and rotation.is_in_camp(night) { return :swing }
+  if @has_change(:extra, night) { :extra } else { :away }
+}
+
+// This is a ballot's weight.
+pub fn Roster.nights_within(self, dates: Stretch) -> Int {
+  var nights = 0
+  for night in dates.first.day_number()..=dates.last.day_number() {
+    if @night(night).is_in_camp { nights += 1 }
+  }
+
+  nights
+}
+
+pub fn Roster.rotation_on(self, night: Int) -> read Rotation? {
+  @rotations.last_where(rotation => rotation.fly_in.day_number() <= night)
+}
+
+fn Roster.has_change(self, kind: ChangeKind, night: Int) -> Bool {
+  @changes.any(change => change.kind == kind and change.dates.has(night))
+}
+
+fn Swing.length(self) -> Int { @nights_in + @nights_away }
+
+fn Rotation.is_in_camp(self, night: DayNumber) -> Bool {
+  cycle = @swings.sum(swing => swing.length())
+  var nights_since = (night - @fly_in.day_number()).floor_mod(cycle)
+  for swing in @swings {
+    if nights_since < swing.length() { return nights_since < swing.nights_in }
+    nights_since -= swing.length()
+  }
+
+  panic("the swings fill the cycle")
+}
