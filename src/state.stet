@@ -3,6 +3,7 @@
 import server/members
 import server/saved_state
 import server/store
+import ../share/camp_zone { CampZone }
 import ../share/roster { Roster }
 import ./roles { Role }
 
@@ -10,9 +11,15 @@ import ./roles { Role }
 pub type UserName = Text
   where not it.is_blank() and it.char_count() <= 100, "Enter a name of up to 100 characters."
 
+pub type CampName = Text
+  where not it.is_blank() and it.char_count() <= 40, "Enter a name of up to 40 characters."
+
 pub data SavedRoster { roster: Roster, changed_by: Text, changed_at: Moment }
 
 pub type State {
+  pub camp_name: CampName = "Nights in Camp",
+  pub camp_zone: CampZone = :perth,
+
   // By user id. Show these to others, and not email addresses.
   pub names: store.Table<Text, UserName> = store.Table(),
   pub rosters: store.Table<Text, SavedRoster> = store.Table(),  // by user id
@@ -40,11 +47,14 @@ pub State is saved_state.Stored {
   // This runs after every change, whichever mutation or job made it. If a rule is broken, nothing
   // is saved. state.tests breaks each one on purpose.
   fn rules(before: State, after: State, edit tx: saved_state.Tx) {
-    State { names, rosters } = after
+    State { camp_name, camp_zone, names, rosters } = after
     is_manager = tx.role >= Role.manager.rank()
 
     only_own_name = names.all_changes(before.names, (member_id, _, _) => member_id == tx.user_id)
     tx.guard_rule("only a manager can set someone else's name", only_own_name or is_manager)
+
+    same_camp = camp_name == before.camp_name and camp_zone == before.camp_zone
+    tx.guard_rule("only a manager can change the camp's settings", is_manager or same_camp)
 
     same_rosters = rosters.all_changes(before.rosters, (_, _, _) => false)
     tx.guard_rule("only a manager can change a roster", is_manager or same_rosters)

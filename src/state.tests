@@ -35,3 +35,9 @@ test "only a manager can change a roster" {
   expect not is_allowed("ann", current => current.rosters.put(each("ann", "bo"), longer))
   expect not is_allowed("ann", current => current.rosters.remove("ann"))
 }
+
+test "only a manager can change the camp's settings" {
+  expect is_allowed("meg", current => { current.camp_zone = :darwin })
+  expect not is_allowed("ann", current => { current.camp_zone = :darwin })
+  expect not is_allowed("ann", current => { current.camp_name = "Ann's" })
+}

@@ -2,8 +2,9 @@
 // import that file here.
 import calls { CallError }
 import site
-import ./layout { Layout, Splash }
 import ./account_screen
+import ./camp_screen
+import ./layout { Layout, Splash }
 import ./my_roster_screen
 import ./people_screen
 import ./reset_screens

@@ -5,6 +5,7 @@ import router
 import widgets/dialog
 import widgets/toasts
 import ../../src/account
+import ../../src/camp
 import ./sign_in { SignInAgain }
 
 // Goes around every screen.
@@ -25,13 +26,14 @@ pub view Layout(children: view()) {
 pub view Shell(children: view()) in Layout {
   live name = await Server.account.my_name()
   live is_manager = await Server.account.is_manager()
+  live settings = await Server.camp.settings()
   live section = router.segments().first() else ""
 
   task live { await Server.follow_changes() }
 
   <div class="shell side">
     <header class="dark">
-      <a class="brand" href="/"><Icon name={icons.moon_star}/>"Nights in Camp"</a>
+      <a class="brand" href="/"><Icon name={icons.moon_star}/>{@settings.name}</a>
       <nav>
         <a href="/" aria-current={if @section == "" { "page" }}>
           <Icon name={icons.calendar_days}/>
