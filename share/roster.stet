@@ -14,7 +14,10 @@ pub data Swing { nights_in: NightsIn, nights_away: NightsAway }
 pub data Rotation { key id: Int, fly_in: Date, swings: List<Swing> }
   where 1 <= swings.size <= max_swings, "A rotation has from one to four swings."
 
-pub type ChangeKind = leave | extra
+pub table ChangeKind | label: Str {
+  leave              | "Leave"
+  extra              | "Extra nights"
+}
 
 // Nights that differ from the rotation.
 pub data Change { key id: Int, kind: ChangeKind, dates: Stretch }

@@ -1,5 +1,5 @@
 // A night goes by the date of its evening.
-import time { Date }
+import time { Date, YearMonth }
 
 // The nights from `first` to `last`, including both.
 pub data Stretch { first: Date, last: Date }
@@ -9,3 +9,7 @@ pub fn Stretch.night_count(self) -> Int { @last.day_number() - @first.day_number
 
 // `night` is a date's `day_number`.
 pub fn Stretch.has(self, night: Int) -> Bool { @first.day_number() <= night <= @last.day_number() }
+
+pub fn Stretch.of_month(month: YearMonth) -> Stretch {
+  Stretch { first: month.first_day(), last: month.last_day() }
+}

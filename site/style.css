@@ -17,6 +17,14 @@
 .account .wide-only { overflow: hidden; text-overflow: ellipsis; white-space: nowrap }
 .short-form { max-width: 30rem }
 
+/* Filled cells are the nights that count. Leave is hatched, so color isn't the only sign. */
+.night { background: var(--muted); color: var(--muted-foreground); print-color-adjust: exact }
+.night-swing { background: var(--night); color: var(--on-night) }
+.night-extra { background: light-dark(#0f7378, #67d0d4); color: var(--on-night) }
+.night-leave {
+  background: repeating-linear-gradient(135deg, #e9a92f66 0 3px, #e9a92f22 3px 6px); color: var(--foreground);
+}
+
 /* The screens for visitors have dusk over the camp beside their form. */
 .splash { display: grid; grid-template-columns: 1fr 1fr; min-height: 100dvh }
 .splash > header {

@@ -1,0 +1,28 @@
+// How dates and counts are written, on the page and in mail.
+import time { Date, YearMonth }
+import zone
+import ./stretch { Stretch }
+
+pub fn nights(count: Int) -> Text { count.with_noun("night", "nights") }
+
+pub fn day(date: Date) -> Text { zone.format("%a %-d %b", date.start_of_day()) }
+
+pub fn day_and_year(date: Date) -> Text { zone.format("%-d %b %Y", date.start_of_day()) }
+
+pub fn month(year_month: YearMonth) -> Text {
+  zone.format("%B %Y", year_month.first_day().start_of_day())
+}
+
+// Leaves out whatever the first date shares with the last.
+pub fn dates(span: Stretch) -> Text {
+  if span.first == span.last { return day_and_year(span.last) }
+  pattern = if span.first.year != span.last.year {
+    "%-d %b %Y"
+  } else if span.first.month != span.last.month {
+    "%-d %b"
+  } else {
+    "%-d"
+  }
+
+  "{zone.format(pattern, span.first.start_of_day())} to {day_and_year(span.last)}"
+}

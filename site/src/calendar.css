@@ -1,0 +1,15 @@
+.months { display: grid; grid-template-columns: repeat(auto-fill, minmax(14.5rem, 1fr)); gap: 1.5rem 2rem }
+.month { margin: 0; max-width: 24rem }
+figcaption { display: flex; justify-content: space-between; margin-bottom: .5rem; font-size: 1em; color: inherit }
+figcaption span { color: var(--muted-foreground) }
+
+.days { display: grid; grid-template-columns: repeat(7, 1fr); gap: 3px; text-align: center }
+.days small { color: var(--muted-foreground) }
+.days .night, .uncounted { display: grid; place-items: center; height: 2.1rem; border-radius: 5px; font-size: .85em }
+.uncounted { color: var(--muted-foreground); opacity: .45 }
+[aria-current=date] { outline: 2px solid var(--primary); outline-offset: 1px; font-weight: 700 }
+
+.stepper { --gap: .25rem; flex-wrap: nowrap }
+.legend { display: flex; flex-wrap: wrap; gap: .25rem 1rem; margin: 0; padding: 0; list-style: none; font-size: .85em; color: var(--muted-foreground) }
+.legend li { display: flex; align-items: center; gap: .4em; margin: 0 }
+.legend .night { width: 1em; height: 1em; border-radius: 3px }
