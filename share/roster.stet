@@ -34,7 +34,9 @@ pub type Changes = List<Change>
   where it.size <= max_changes, "A roster holds up to 100 of these, so remove some old ones."
 
 // Each rotation lasts until the next one starts. `last_night` is for someone who is finishing up.
-pub data Roster { rotations: Rotations, changes: Changes = [], last_night: Date? = none }
+pub data Roster { rotations: Rotations = [], changes: Changes = [], last_night: Date? = none }
+
+pub fn Roster.is_blank(self) -> Bool { self == Roster {} }
 
 pub fn are_in_order(rotations: [Rotation]) -> Bool {
   for i in 1..rotations.size {

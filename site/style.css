@@ -17,6 +17,18 @@
 .account .wide-only { overflow: hidden; text-overflow: ellipsis; white-space: nowrap }
 .short-form { max-width: 30rem }
 
+/* A form, with a preview beside it that stays in view. */
+.workbench { display: grid; grid-template-columns: minmax(0, 28rem) minmax(0, 1fr); gap: 2rem; align-items: start }
+.workbench > aside { position: sticky; top: 1.5rem }
+.workbench h2 { font-size: 1.1rem }
+@media (max-width: 66rem) { .workbench { grid-template-columns: minmax(0, 1fr) } }
+.entry { --gap: .6rem; padding: .75rem; border-radius: var(--radius); background: var(--muted) }
+.fields { display: flex; flex-wrap: wrap; align-items: start; gap: .6rem }
+.fields > div { flex: 1 1 8rem; min-width: 0 }
+.fields > .icon { align-self: end }
+.fields input { width: 100%; min-width: 0 }
+.add { justify-self: start }
+
 /* Filled cells are the nights that count. Leave is hatched, so color isn't the only sign. */
 .night { background: var(--muted); color: var(--muted-foreground); print-color-adjust: exact }
 .night-swing { background: var(--night); color: var(--on-night) }

@@ -2,7 +2,7 @@ import calls { Edit }
 import server/access_test { Customer }
 import server/scenarios { anonymous }
 import server/two_worlds
-import ../share/roster { repeating }
+import ../share/roster { Roster, repeating }
 import ./account { joined, signed_in }
 import ./main { play }
 import ./people { invited }
@@ -51,13 +51,17 @@ fn set_up_users(name: Str) -> Customer {
     (invited("clerk-{name}", :manager), invited("left-{name}", :manager))
   for member_id in [id, copy leaver_id] {
     roster = repeating(14, 7, "2027-03-01")
-    _ = clerk.send(Server.rosters.save(member_id, Edit.of(none, some(roster))))
+    _ = clerk.send(Server.rosters.save(member_id, Edit.of(Roster {}, roster)))
   }
 
   Customer {
     people: [user],
     staff: [copy admin, copy clerk],  // They may see every user's data.
-    staff_only: ["/_calls/people/*", "/_calls/rosters/save", "/_calls/camp/save"],
+    staff_only: [
+      "/_calls/people/*",
+      "/_calls/rosters/* except /_calls/rosters/mine",
+      "/_calls/camp/save",
+    ],
     refused: [(signed_out, "/_calls/account/my_name"), (clerk, only_for_admins)],
     leavers: [(leaver, admin.new_call(Server.people.set_disabled(leaver_id, true)))],
   }

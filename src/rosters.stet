@@ -8,33 +8,42 @@ import ./state { SavedRoster, State }
 
 pub data Recorded { roster: Roster, changed_by: Text, changed_at: Moment }
 
-fn recorded(db: State, saved: SavedRoster) -> Recorded {
+// `roster` is blank if none has been recorded.
+pub data Worker { key id: Text, name: Text, roster: Roster }
+
+export query mine(user: User, db: State) -> Recorded? {
+  saved = try access.own_roster(db, user)
   changed_by = account.name_of(db, saved.changed_by)
   Recorded { roster: saved.roster, changed_by, changed_at: saved.changed_at }
 }
 
-export query mine(user: User, db: State) -> Recorded? {
-  access.own_roster(db, user).map(saved => recorded(db, saved))
+export query one(_: Staff, db: State, id: Text) -> Worker { find_worker(db, id) }
+
+// Leaves out those whose accounts are disabled.
+export query everyone(_: Staff, db: State) -> List<Worker> {
+  ids = db.names.all().keys().filter(id => not db.disabled.has(id))
+  ids.map(id => find_worker(db, id))
 }
 
-// A roster of none leaves someone off the rolls of later questions.
+// Saving a blank roster removes it, which leaves that person off the rolls of later questions.
 export mutation save(
   _: Staff,
   edit db: State,
   edit tx: Tx,
   id: Text,
-  change: Edit<Roster?>,
-) -> Roster? {
-  if not db.names.has(id) {
-    fail calls.not_found("That person's invitation was withdrawn.")
-  }
-
-  typed = change.over(db.rosters.get(id)?.roster)
-  if typed is some(roster) {
-    db.rosters.put(id, SavedRoster { roster, changed_by: tx.user_id, changed_at: tx.now })
-  } else {
+  change: Edit<Roster>,
+) -> Roster {
+  roster = change.over(find_worker(db, id).roster)
+  if roster.is_blank() {
     db.rosters.remove(id)
+  } else {
+    db.rosters.put(id, SavedRoster { roster, changed_by: tx.user_id, changed_at: tx.now })
   }
 
-  typed
+  roster
+}
+
+fn find_worker(db: State, id: Str) -> Worker {
+  name = db.names.get(id) else fail calls.not_found("That person isn't on the camp's list.")
+  Worker { id, name, roster: db.rosters.get(id)?.roster else Roster {} }
 }

@@ -10,8 +10,14 @@ with scenarios
 // Returns a worker who has this roster, and their id.
 pub fn rostered(name: Str, roster: Roster) -> (TestClient, Text) {
   (worker, id) = invited(name)
-  _ = signed_in("admin").send(Server.rosters.save(id, Edit.of(none, some(roster))))
+  set_roster(id, roster)
   (worker, id)
+}
+
+pub fn set_roster(id: Str, roster: Roster) {
+  admin = signed_in("admin")
+  was = admin.send(Server.rosters.one(id)).roster
+  _ = admin.send(Server.rosters.save(id, Edit.of(was, roster)))
 }
 
 test "a worker sees their own roster, even after a restart, and can't change it" {
@@ -23,7 +29,7 @@ test "a worker sees their own roster, even after a restart, and can't change it"
     expect ann.send(Server.rosters.mine())?.roster == roster
     expect bo.send(Server.rosters.mine()) is none
 
-    longer = Edit.of(some(roster), some(repeating(28, 7, "2027-03-01")))
+    longer = Edit.of(roster, repeating(28, 7, "2027-03-01"))
     expect ann.send(Server.rosters.save(id, longer)) fails e and e.kind is :forbidden
   })
 }
@@ -61,5 +67,83 @@ test "a worker's calendar shows each night, and adds up each month" with test_ta
 
     tab.click("Previous month")
     expect tab.texts(css("figcaption span")) == ["4 nights", "14 nights", "2 nights"]
+  })
+}
+
+// ## A manager's form
+
+test "a manager records a roster, and the calendar follows what's typed" with test_tabs {
+  play(() => {
+    (ann, id) = invited("ann")
+    tab = signed_in("admin").open_tab("/rosters/{id}")
+    tab.click("Add a rotation")
+    tab.type("First fly-in date", "2027-03-08")
+    tab.type("Nights in camp", "5")
+    tab.type("Nights away", "2")
+    expect tab.texts(css("figcaption span"))[0] == "18 nights"
+
+    tab.click("Add a swing, as in 5/2/4/3")
+    tab.type("Then nights in camp", "4")
+    tab.type("Then nights away", "3")
+    tab.click("Add leave")
+    expect tab.texts(css("figcaption span"))[0] == "17 nights"
+    tab.type("First night", "2027-03-11")
+    tab.type("Last night", "2027-03-15")
+    expect tab.texts(css("figcaption span"))[0] == "14 nights"
+    tab.click("Save roster")
+    expect ann.open_tab("/").texts(css(".roster-lines li"))
+      == ["5 in, 2 away, 4 in, 3 away from 8 Mar 2027", "Leave 11 to 15 Mar 2027"]
+  })
+}
+
+test "a mistake in a roster is explained, and isn't saved" with test_tabs {
+  play(() => {
+    roster = repeating(14, 7, "2027-03-08")
+    (ann, id) = rostered("ann", roster)
+    tab = signed_in("admin").open_tab("/rosters/{id}")
+    tab.type("Nights in camp", "0")
+    tab.click("Save roster")
+    expect tab.is_visible("Enter from 1 to 365 nights.")
+
+    tab.type("Nights in camp", "7")
+    tab.click("Add leave")
+    tab.type("First night", "2027-03-15")
+    tab.type("Last night", "2027-03-11")
+    tab.click("Save roster")
+    expect tab.is_visible("The last night can't be before the first.")
+
+    tab.click("Remove leave, row 1")
+    tab.click("Switch to a new rotation later")  // It starts today, which is before the first.
+    tab.click("Save roster")
+    expect tab.has_text(css("form"), "Each rotation has to start after the one above it")
+    expect ann.send(Server.rosters.mine())?.roster == roster
+  })
+}
+
+test "a crewmate's rotation is copied without their leave" with test_tabs {
+  play(() => {
+    rotation = repeating(8, 6, "2027-02-25")
+    _ = rostered("ann", with_change(rotation, :leave, "2027-03-12", "2027-03-15"))
+    (bo, id) = invited("bo")
+    tab = signed_in("admin").open_tab("/rosters/{id}")
+    tab.type("Or copy a crewmate's rotation", "an")
+    tab.press("enter")
+    tab.click("Save roster")
+    expect bo.send(Server.rosters.mine())?.roster == rotation
+
+    tab.visit("/rosters/{id}")
+    tab.click("Remove rotation 1")
+    tab.click("Save roster")
+    expect bo.send(Server.rosters.mine()) is none
+  })
+}
+
+test "one manager's save doesn't silently undo another's" {
+  play(() => {
+    was = repeating(14, 7, "2027-03-01")
+    ((_, id), (meg, _)) = (rostered("ann", was), invited("meg", :manager))
+    set_roster(id, repeating(8, 6, "2027-03-01"))
+    late = Edit.of(was, repeating(7, 7, "2027-03-01"))
+    expect meg.send(Server.rosters.save(id, late)) fails e and e.code == "changed_elsewhere"
   })
 }

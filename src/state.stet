@@ -22,6 +22,9 @@ pub type State {
 
   // By user id. Show these to others, and not email addresses.
   pub names: store.Table<Text, UserName> = store.Table(),
+
+  // When each disabled account was disabled. Queries can't read the accounts themselves.
+  pub disabled: store.Table<Text, Moment> = store.Table(),
   pub rosters: store.Table<Text, SavedRoster> = store.Table(),  // by user id
 }
 
@@ -47,7 +50,7 @@ pub State is saved_state.Stored {
   // This runs after every change, whichever mutation or job made it. If a rule is broken, nothing
   // is saved. state.tests breaks each one on purpose.
   fn rules(before: State, after: State, edit tx: saved_state.Tx) {
-    State { camp_name, camp_zone, names, rosters } = after
+    State { camp_name, camp_zone, names, disabled, rosters } = after
     is_manager = tx.role >= Role.manager.rank()
 
     only_own_name = names.all_changes(before.names, (member_id, _, _) => member_id == tx.user_id)
@@ -55,6 +58,9 @@ pub State is saved_state.Stored {
 
     same_camp = camp_name == before.camp_name and camp_zone == before.camp_zone
     tx.guard_rule("only a manager can change the camp's settings", is_manager or same_camp)
+
+    same_disabled = disabled.all_changes(before.disabled, (_, _, _) => false)
+    tx.guard_rule("only a manager can disable someone", is_manager or same_disabled)
 
     same_rosters = rosters.all_changes(before.rosters, (_, _, _) => false)
     tx.guard_rule("only a manager can change a roster", is_manager or same_rosters)

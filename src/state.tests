@@ -41,3 +41,8 @@ test "only a manager can change the camp's settings" {
   expect not is_allowed("ann", current => { current.camp_zone = :darwin })
   expect not is_allowed("ann", current => { current.camp_name = "Ann's" })
 }
+
+test "only a manager can disable someone" {
+  expect is_allowed("meg", current => current.disabled.put("ann", Moment.epoch()))
+  expect not is_allowed("bo", current => current.disabled.put("ann", Moment.epoch()))
+}

@@ -8,6 +8,7 @@ import ./layout { Layout, Splash }
 import ./my_roster_screen
 import ./people_screen
 import ./reset_screens
+import ./roster_editor
 import ./sign_in { SignInForm }
 
 // The page's settings, which an ordinary app leaves as they are.

@@ -79,3 +79,7 @@ pub view Splash(children: view()) {
 // An input and its label. If what's typed is refused, Stet puts the reason after the label, inside
 // the div.
 pub view Field(label: Str, ...input) {<div><label>{label} <input .../></label></div>}
+
+pub view RemoveButton(label: Str, ...button) {
+  <button type="button" class="ghost icon" aria-label={label} ...><Icon name={icons.x}/></button>
+}
