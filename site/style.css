@@ -27,6 +27,8 @@
 .fields > div { flex: 1 1 8rem; min-width: 0 }
 .fields > .icon { align-self: end }
 .fields input { width: 100%; min-width: 0 }
+.board-month { margin: 0; font-size: 1.15rem }
+.strip-cell { width: 55% }
 .add { justify-self: start }
 
 /* Filled cells are the nights that count. Leave is hatched, so color isn't the only sign. */

@@ -1,4 +1,4 @@
-import test_tabs { css }
+import test_tabs { BrowserTab, css }
 import server/scenarios { TestClient, kill, start }
 import ../share/roster { date, repeating, with_change }
 import ./account { signed_in }
@@ -12,6 +12,11 @@ pub fn rostered(name: Str, roster: Roster) -> (TestClient, Text) {
   (worker, id) = invited(name)
   set_roster(id, roster)
   (worker, id)
+}
+
+// What's in a column of the table on the screen, counting from 1.
+pub fn column(tab: BrowserTab, number: Int) -> List<Text> {
+  tab.texts(css("tbody tr > :nth-child({number})"))
 }
 
 pub fn set_roster(id: Str, roster: Roster) {
@@ -67,6 +72,35 @@ test "a worker's calendar shows each night, and adds up each month" with test_ta
 
     tab.click("Previous month")
     expect tab.texts(css("figcaption span")) == ["4 nights", "14 nights", "2 nights"]
+  })
+}
+
+test "the board shows who is in camp, and leaves out someone who has left" with test_tabs {
+  play(() => {
+    _ = rostered("bo", repeating(7, 7, "2027-02-22"))
+    _ = rostered("ann", repeating(14, 7, "2027-03-01"))
+    ((_, leaver), admin) = (rostered("cy", repeating(1, 0, "2027-01-01")), signed_in("admin"))
+    admin.send(Server.people.set_disabled(leaver, true))
+
+    tab = admin.open_tab("/rosters")
+    expect tab.texts(css(".stats dd")) == ["1", "2", "1"]
+    expect column(tab, 1) == ["Admin", "ann", "bo"]
+    expect column(tab, 2) == ["", "14 in, 7 away", "7 in, 7 away"]
+    expect column(tab, 3) == ["No roster", "In camp", "Away"]
+    expect column(tab, 5) == ["0", "24", "14"]
+
+    tab.click("Next month")
+    expect column(tab, 5) == ["0", "18", "14"]
+    expect tab.texts(css("tbody tr:nth-child(3) .night-swing")).join(" ")
+      == "5 6 7 8 9 10 11 19 20 21 22 23 24 25"
+  })
+}
+
+test "a worker can't see the board or someone else's roster" {
+  play(() => {
+    ((_, id), (bo, _)) = (rostered("ann", repeating(14, 7, "2027-03-01")), invited("bo"))
+    expect bo.send(Server.rosters.everyone()) fails e and e.kind is :forbidden
+    expect bo.send(Server.rosters.one(id)) fails e and e.kind is :forbidden
   })
 }
 

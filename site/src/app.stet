@@ -9,6 +9,7 @@ import ./my_roster_screen
 import ./people_screen
 import ./reset_screens
 import ./roster_editor
+import ./rosters_screen
 import ./sign_in { SignInForm }
 
 // The page's settings, which an ordinary app leaves as they are.

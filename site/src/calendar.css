@@ -9,6 +9,10 @@ figcaption span { color: var(--muted-foreground) }
 .uncounted { color: var(--muted-foreground); opacity: .45 }
 [aria-current=date] { outline: 2px solid var(--primary); outline-offset: 1px; font-weight: 700 }
 
+.strip { display: grid; grid-template-columns: repeat(31, minmax(0, 1fr)); gap: 1px; width: 100%; min-width: min(28rem, 100%) }
+.strip .night { height: 1.5rem; border-radius: 2px; font-size: .55rem; line-height: 1.5rem; text-align: center; overflow: hidden }
+.strip [aria-current=date] { outline-offset: 0; z-index: 1 }
+
 .stepper { --gap: .25rem; flex-wrap: nowrap }
 .legend { display: flex; flex-wrap: wrap; gap: .25rem 1rem; margin: 0; padding: 0; list-style: none; font-size: .85em; color: var(--muted-foreground) }
 .legend li { display: flex; align-items: center; gap: .4em; margin: 0 }

@@ -71,6 +71,15 @@ view Month(roster: Roster, month: YearMonth, counted: Stretch, today: Date? = no
   </figure>
 }
 
+// A month in one line, for a row of a table.
+pub view MonthStrip(roster: Roster, month: YearMonth, today: Date) {
+  <div class="strip">
+    for day in month.first_day().through(month.last_day()) key day.day {
+      <NightCell night={roster.night(day.day_number())} day={day} is_today={day == today}/>
+    }
+  </div>
+}
+
 view NightCell(night: Night, day: Date, is_today: Bool) {
   <span
     class="night night-{night.name}"

@@ -40,6 +40,10 @@ pub view Shell(children: view()) in Layout {
           "My roster"
         </a>
         if @is_manager {
+          <a href="/rosters" aria-current={if @section == "rosters" { "page" }}>
+            <Icon name={icons.plane}/>
+            "Rosters"
+          </a>
           <a href="/people" aria-current={if @section == "people" { "page" }}>
             <Icon name={icons.users}/>
             "People"
