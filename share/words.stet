@@ -1,5 +1,5 @@
 // How dates and counts are written, on the page and in mail.
-import time { Date, YearMonth }
+import time { Date, TimeOfDay, YearMonth }
 import zone
 import ./stretch { Stretch }
 
@@ -25,4 +25,8 @@ pub fn dates(span: Stretch) -> Text {
   }
 
   "{zone.format(pattern, span.first.start_of_day())} to {day_and_year(span.last)}"
+}
+
+pub fn day_and_time(date: Date, time_of_day: TimeOfDay) -> Text {
+  zone.format("%a %-d %b %Y, %-I:%M %P", date.at(time_of_day))
 }

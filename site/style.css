@@ -16,6 +16,12 @@
 .account a { display: flex; align-items: center; gap: .5rem; min-width: 0; color: inherit; text-decoration: none }
 .account .wide-only { overflow: hidden; text-overflow: ellipsis; white-space: nowrap }
 .short-form { max-width: 30rem }
+.long-form { max-width: 42rem }
+.long-form h2, .card > h2 { font-size: 1.1rem }
+
+.question-heading { --gap: .6rem; overflow-wrap: anywhere }
+.details { max-width: 46rem; white-space: pre-line }
+.dates { display: inline-flex; align-items: center; gap: .4em }
 
 /* A form, with a preview beside it that stays in view. */
 .workbench { display: grid; grid-template-columns: minmax(0, 28rem) minmax(0, 1fr); gap: 2rem; align-items: start }

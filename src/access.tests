@@ -3,7 +3,9 @@ import server/access_test { Customer }
 import server/scenarios { anonymous }
 import server/two_worlds
 import ../share/roster { Roster, repeating }
+import ../share/wording { Wording }
 import ./account { joined, signed_in }
+import ./drafts { gym_hours }
 import ./main { play }
 import ./people { invited }
 import ./rosters
@@ -54,6 +56,7 @@ fn set_up_users(name: Str) -> Customer {
     _ = clerk.send(Server.rosters.save(member_id, Edit.of(Roster {}, roster)))
   }
 
+  _ = clerk.send(Server.drafts.add(Wording { ..gym_hours(), details: "A draft for {name}" }))
   Customer {
     people: [user],
     staff: [copy admin, copy clerk],  // They may see every user's data.
@@ -61,6 +64,7 @@ fn set_up_users(name: Str) -> Customer {
       "/_calls/people/*",
       "/_calls/rosters/* except /_calls/rosters/mine",
       "/_calls/camp/save",
+      "/_calls/drafts/*",
     ],
     refused: [(signed_out, "/_calls/account/my_name"), (clerk, only_for_admins)],
     leavers: [(leaver, admin.new_call(Server.people.set_disabled(leaver_id, true)))],

@@ -41,7 +41,7 @@ test "a worker sees their own roster, even after a restart, and can't change it"
 
 test "a worker is told if they have no roster" with test_tabs {
   play(() => {
-    tab = invited("bo").0.open_tab("/")
+    tab = invited("bo").0.open_tab("/my-roster")
     expect tab.has_text(css(".empty"), "hasn't recorded your roster")
   })
 }
@@ -51,7 +51,7 @@ test "a worker's calendar shows each night, and adds up each month" with test_ta
     var roster = with_change(repeating(7, 7, "2027-02-25"), :leave, "2027-03-12", "2027-03-15")
     roster = with_change(roster, :extra, "2027-03-04", "2027-03-04")
     roster.last_night = date("2027-04-09")
-    tab = rostered("ann", roster).0.open_tab("/")
+    tab = rostered("ann", roster).0.open_tab("/my-roster")
 
     expect tab.texts(css(".stats dd")) == ["In camp", "Out Fri 5 Mar", "14"]
     expect tab.texts(css("figcaption b")) == ["March 2027", "April 2027", "May 2027"]
@@ -125,7 +125,7 @@ test "a manager records a roster, and the calendar follows what's typed" with te
     tab.type("Last night", "2027-03-15")
     expect tab.texts(css("figcaption span"))[0] == "14 nights"
     tab.click("Save roster")
-    expect ann.open_tab("/").texts(css(".roster-lines li"))
+    expect ann.open_tab("/my-roster").texts(css(".roster-lines li"))
       == ["5 in, 2 away, 4 in, 3 away from 8 Mar 2027", "Leave 11 to 15 Mar 2027"]
   })
 }

@@ -4,6 +4,7 @@ import server/http
 import ./account
 import ./account_mail
 import ./camp
+import ./drafts
 import ./people
 import ./reset
 import ./rosters
@@ -20,6 +21,7 @@ pub fn config() -> http.Config {
 pub fn add(edit router: backend.Router) {
   account.add_routes(edit router)
   camp.add_routes(edit router)
+  drafts.add_routes(edit router)
   people.add_routes(edit router)
   reset.add_routes(edit router)
   rosters.add_routes(edit router)

@@ -5,6 +5,7 @@ import server/saved_state
 import server/store
 import ../share/camp_zone { CampZone }
 import ../share/roster { Roster }
+import ../share/wording { Wording }
 import ./roles { Role }
 
 // A form shows the message that follows each `where`.
@@ -16,6 +17,8 @@ pub type CampName = Text
 
 pub data SavedRoster { roster: Roster, changed_by: Text, changed_at: Moment }
 
+pub data SavedDraft { wording: Wording }
+
 pub type State {
   pub camp_name: CampName = "Nights in Camp",
   pub camp_zone: CampZone = :perth,
@@ -26,6 +29,7 @@ pub type State {
   // When each disabled account was disabled. Queries can't read the accounts themselves.
   pub disabled: store.Table<Text, Moment> = store.Table(),
   pub rosters: store.Table<Text, SavedRoster> = store.Table(),  // by user id
+  pub drafts: store.Table<Text, SavedDraft> = store.Table(),
 }
 
 pub State is store.Tables
@@ -50,7 +54,7 @@ pub State is saved_state.Stored {
   // This runs after every change, whichever mutation or job made it. If a rule is broken, nothing
   // is saved. state.tests breaks each one on purpose.
   fn rules(before: State, after: State, edit tx: saved_state.Tx) {
-    State { camp_name, camp_zone, names, disabled, rosters } = after
+    State { camp_name, camp_zone, names, disabled, rosters, drafts } = after
     is_manager = tx.role >= Role.manager.rank()
 
     only_own_name = names.all_changes(before.names, (member_id, _, _) => member_id == tx.user_id)
@@ -64,5 +68,8 @@ pub State is saved_state.Stored {
 
     same_rosters = rosters.all_changes(before.rosters, (_, _, _) => false)
     tx.guard_rule("only a manager can change a roster", is_manager or same_rosters)
+
+    same_drafts = drafts.all_changes(before.drafts, (_, _, _) => false)
+    tx.guard_rule("only a manager can change a draft", is_manager or same_drafts)
   }
 }

@@ -1,6 +1,7 @@
 // These tests break each rule in `State.rules` on purpose. The mutations never do, so nothing else
 // would notice if a rule were weakened or removed.
 import ../share/roster { NightsIn, repeating }
+import ./drafts { gym_hours }
 
 fn saved_roster(nights_in: NightsIn) -> SavedRoster {
   roster = repeating(nights_in, 7, "2027-03-01")
@@ -45,4 +46,11 @@ test "only a manager can change the camp's settings" {
 test "only a manager can disable someone" {
   expect is_allowed("meg", current => current.disabled.put("ann", Moment.epoch()))
   expect not is_allowed("bo", current => current.disabled.put("ann", Moment.epoch()))
+}
+
+test "only a manager can change a draft" {
+  expect is_allowed("meg", current => current.drafts.put("1", SavedDraft { wording: gym_hours() }))
+  expect not is_allowed("bo", current => current.drafts.put("1", SavedDraft {
+    wording: gym_hours(),
+  }))
 }

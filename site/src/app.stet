@@ -4,9 +4,12 @@ import calls { CallError }
 import site
 import ./account_screen
 import ./camp_screen
+import ./draft_form
+import ./draft_screen
 import ./layout { Layout, Splash }
 import ./my_roster_screen
 import ./people_screen
+import ./questions_screen
 import ./reset_screens
 import ./roster_editor
 import ./rosters_screen
@@ -24,7 +27,7 @@ view ErrorPage(error: CallError) at else in Layout {
   } else {
     <main class="flow narrow">
       <h1>{error.message}</h1>
-      <a href="/">"Back to camp"</a>
+      <a href="/">"Go to the questions"</a>
     </main>
   }
 }

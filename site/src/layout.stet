@@ -35,7 +35,14 @@ pub view Shell(children: view()) in Layout {
     <header class="dark">
       <a class="brand" href="/"><Icon name={icons.moon_star}/>{@settings.name}</a>
       <nav>
-        <a href="/" aria-current={if @section == "" { "page" }}>
+        <a
+          href="/"
+          aria-current={if @section is "" | "questions" | "drafts" | "new-question" { "page" }}
+        >
+          <Icon name={icons.vote}/>
+          "Questions"
+        </a>
+        <a href="/my-roster" aria-current={if @section == "my-roster" { "page" }}>
           <Icon name={icons.calendar_days}/>
           "My roster"
         </a>
@@ -87,3 +94,6 @@ pub view Field(label: Str, ...input) {<div><label>{label} <input .../></label></
 pub view RemoveButton(label: Str, ...button) {
   <button type="button" class="ghost icon" aria-label={label} ...><Icon name={icons.x}/></button>
 }
+
+// Tells a new row of a form from the others, including any that someone else is adding.
+pub fn new_row_id() -> Int { Random.below(1 << 50) }

@@ -8,7 +8,7 @@ import ./calendar { RosterCalendar }
 import ./layout { Shell }
 import ./roster_summary { RosterLines, next_flight }
 
-view MyRosterScreen() at "/" in Shell {
+view MyRosterScreen() at "/my-roster" in Shell {
   live recorded = await Server.rosters.mine()
   live today = await Server.camp.today()
 

@@ -8,10 +8,8 @@ import ../../share/roster {
   ChangeKind, Roster, Rotation, Swing, max_changes, max_rotations, max_swings,
 }
 import ../../src/rosters
-import ./layout { Field, RemoveButton }
+import ./layout { Field, RemoveButton, new_row_id }
 import ./roster_summary
-
-fn new_row_id() -> Int { Random.below(1 << 50) }
 
 pub view RotationFields(edit roster: Draft<Roster>, today: Date) {
   fn add_rotation() {

@@ -1,0 +1,22 @@
+// What the screens about questions share.
+import icons { Icon }
+import ../../share/stretch { Stretch }
+import ../../share/wording { Wording }
+import ../../share/words
+
+// `children` says what stage the question is at.
+pub view Heading(wording: Wording, children: view()) {
+  <title>{wording.title}</title>
+  <div class="stack question-heading">
+    <div class="row">children() <DatesLine dates={wording.dates}/></div>
+    <h1>{wording.title}</h1>
+    if not wording.details.is_blank() { <p class="details">{wording.details}</p> }
+  </div>
+}
+
+pub view DatesLine(dates: Stretch) {
+  <span class="dates muted">
+    <Icon name={icons.calendar_range}/>
+    "{words.dates(dates)} · {words.nights(dates.night_count())}"
+  </span>
+}
