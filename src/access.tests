@@ -2,23 +2,25 @@ import calls { Edit }
 import server/access_test { Customer }
 import server/scenarios { anonymous }
 import server/two_worlds
-import ../share/roster { Roster, repeating }
+import ../share/roster { repeating }
 import ../share/wording { Wording }
 import ./account { joined, signed_in }
 import ./drafts { gym_hours }
 import ./main { play }
-import ./people { invited }
-import ./rosters
+import ./opening { opened }
+import ./people { id_of, invited }
+import ./rosters { rostered }
 
 // This fails if a user can see or change what's another's, or use what's only for staff. It finds
 // each export by itself, so only what's meant to be shared is listed here.
 test "each route keeps users apart" with scenarios {
   set_time_limit(5m)
-  access_test.run(play, set_up_users, [
+  access_test.run(play_with_rosters, set_up_users, [
     :shared("/_calls/account/join"),
     :shared("/_calls/reset/*"),
     :shared("/_calls/camp/settings"),
     :shared("/_calls/camp/today"),
+    :shared("/_calls/questions/*"),
   ])
 }
 
@@ -44,29 +46,39 @@ const only_for_admins = """
   /_calls/people/set_disabled
   """
 
+// Every roster is recorded before either user is set up, so that both open questions with one roll.
+fn play_with_rosters(scene: fn()) {
+  play(() => {
+    for name in access_test.names {
+      for member in [Text(name), "left-{name}"] {
+        _ = rostered(member, repeating(14, 7, "2027-03-01"))
+      }
+    }
+
+    scene()
+  })
+}
+
 // This is called for each of two users, on one server. If the test can't make an export work, it
 // prints a line to add here, and a release waits for that.
 fn set_up_users(name: Str) -> Customer {
-  ((user, id), signed_out, admin) = (invited(name), joined("old-{name}"), signed_in("admin"))
+  (user, leaver, admin) = (signed_in(name), signed_in("left-{name}"), signed_in("admin"))
+  ((clerk, _), signed_out) = (invited("clerk-{name}", :manager), joined("old-{name}"))
   expect signed_out.post("/_calls/sign_out", "").status() == 204
-  ((clerk, _), (leaver, leaver_id)) =
-    (invited("clerk-{name}", :manager), invited("left-{name}", :manager))
-  for member_id in [id, copy leaver_id] {
-    roster = repeating(14, 7, "2027-03-01")
-    _ = clerk.send(Server.rosters.save(member_id, Edit.of(Roster {}, roster)))
-  }
 
+  change = Edit.of(repeating(14, 7, "2027-03-01"), repeating(8, 6, "2027-03-01"))
+  _ = clerk.send(Server.rosters.save(id_of(admin, name), change))
   _ = clerk.send(Server.drafts.add(Wording { ..gym_hours(), details: "A draft for {name}" }))
+  _ = opened(gym_hours())
+  disabling = Server.people.set_disabled(id_of(admin, "left-{name}"), true)
   Customer {
     people: [user],
-    staff: [copy admin, copy clerk],  // They may see every user's data.
+    staff: [copy admin, copy clerk],  // They may see every user's roster.
     staff_only: [
-      "/_calls/people/*",
+      "/_calls/people/* /_calls/camp/save /_calls/drafts/* /_calls/opening/*",
       "/_calls/rosters/* except /_calls/rosters/mine",
-      "/_calls/camp/save",
-      "/_calls/drafts/*",
     ],
     refused: [(signed_out, "/_calls/account/my_name"), (clerk, only_for_admins)],
-    leavers: [(leaver, admin.new_call(Server.people.set_disabled(leaver_id, true)))],
+    leavers: [(leaver, admin.new_call(disabling))],
   }
 }

@@ -32,6 +32,10 @@ export mutation delete(_: Staff, edit db: State, seen: Seen<DraftQuestion>) {
 }
 
 pub fn find(db: State, id: Str) -> DraftQuestion {
+  if db.questions.has(id) {
+    fail calls.not_found("That question has already been opened.")
+  }
+
   saved = db.drafts.get(id) else fail calls.not_found("That draft has been deleted.")
   DraftQuestion { id, wording: saved.wording }
 }

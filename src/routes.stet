@@ -5,7 +5,9 @@ import ./account
 import ./account_mail
 import ./camp
 import ./drafts
+import ./opening
 import ./people
+import ./questions
 import ./reset
 import ./rosters
 import ./state { database }
@@ -22,7 +24,9 @@ pub fn add(edit router: backend.Router) {
   account.add_routes(edit router)
   camp.add_routes(edit router)
   drafts.add_routes(edit router)
+  opening.add_routes(edit router)
   people.add_routes(edit router)
+  questions.add_routes(edit router)
   reset.add_routes(edit router)
   rosters.add_routes(edit router)
   backend.add_sign_out(edit router, database)

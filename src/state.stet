@@ -7,6 +7,7 @@ import ../share/camp_zone { CampZone }
 import ../share/roster { Roster }
 import ../share/wording { Wording }
 import ./roles { Role }
+import ./rules
 
 // A form shows the message that follows each `where`.
 pub type UserName = Text
@@ -19,6 +20,12 @@ pub data SavedRoster { roster: Roster, changed_by: Text, changed_at: Moment }
 
 pub data SavedDraft { wording: Wording }
 
+pub data Question { wording: Wording, opened_by: Text, opened_at: Moment, closes_at: Moment }
+
+// One line of a question's roll. It keeps the name and the roster as they were when the question
+// opened, and `nights` is the weight.
+pub data Voter { name: Text, roster: Roster, nights: Int }
+
 pub type State {
   pub camp_name: CampName = "Nights in Camp",
   pub camp_zone: CampZone = :perth,
@@ -30,6 +37,8 @@ pub type State {
   pub disabled: store.Table<Text, Moment> = store.Table(),
   pub rosters: store.Table<Text, SavedRoster> = store.Table(),  // by user id
   pub drafts: store.Table<Text, SavedDraft> = store.Table(),
+  pub questions: store.Table<Text, Question> = store.Table(),
+  pub voters: store.Table<(Text, Text), Voter> = store.Table(),  // by question id and user id
 }
 
 pub State is store.Tables
@@ -54,7 +63,7 @@ pub State is saved_state.Stored {
   // This runs after every change, whichever mutation or job made it. If a rule is broken, nothing
   // is saved. state.tests breaks each one on purpose.
   fn rules(before: State, after: State, edit tx: saved_state.Tx) {
-    State { camp_name, camp_zone, names, disabled, rosters, drafts } = after
+    State { camp_name, camp_zone, names, disabled, rosters, drafts, questions, voters: _ } = after
     is_manager = tx.role >= Role.manager.rank()
 
     only_own_name = names.all_changes(before.names, (member_id, _, _) => member_id == tx.user_id)
@@ -71,5 +80,13 @@ pub State is saved_state.Stored {
 
     same_drafts = drafts.all_changes(before.drafts, (_, _, _) => false)
     tx.guard_rule("only a manager can change a draft", is_manager or same_drafts)
+
+    same_questions = questions.all_changes(before.questions, (_, _, _) => false)
+    tx.guard_rule("only a manager can change a question", is_manager or same_questions)
+
+    tx.guard_rule("a weight is the voter's rostered nights", rules.weights_are_exact(before, after))
+    tx.guard_rule("weights are fixed at opening", rules.rolls_are_fixed(before, after))
+    tx.guard_rule("everyone with a roster is on the roll", rules.rolls_are_complete(before, after))
+    tx.guard_rule("an open question is never reworded", rules.questions_are_fixed(before, after))
   }
 }

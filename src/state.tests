@@ -8,16 +8,34 @@ fn saved_roster(nights_in: NightsIn) -> SavedRoster {
   SavedRoster { roster, changed_by: "meg", changed_at: Moment.epoch() }
 }
 
-// Ann is in camp for 24 nights of March.
+// Ann and Bo are each in camp for 9 of the question's nights, and "gym" is open.
 fn sample_state() -> State {
   var sample = State {}
-  sample.rosters.put("ann", saved_roster(14))
+  for id in ["ann", "bo"] { sample.rosters.put(id, saved_roster(14)) }
+  force_open(edit sample, "gym")
   sample
+}
+
+fn voter(nights: Int) -> Voter {
+  Voter { name: "Someone", roster: saved_roster(14).roster, nights }
+}
+
+fn gym_question() -> Question {
+  start = Moment.epoch()
+  Question { wording: gym_hours(), opened_by: "Meg", opened_at: start, closes_at: start + 1h }
+}
+
+fn force_open(edit current: State, id: Str) {
+  current.questions.put(id, gym_question())
+  for voter_id in ["ann", "bo"] { current.voters.put((id, voter_id), voter(9)) }
 }
 
 // Returns whether the rules let `user_id` make this edit. Meg is the only manager.
 fn is_allowed(user_id: Str, make_edit: fn(edit State)) -> Bool {
-  before = sample_state()
+  is_allowed_from(sample_state(), user_id, make_edit)
+}
+
+fn is_allowed_from(before: State, user_id: Str, make_edit: fn(edit State)) -> Bool {
   role = if user_id == "meg" { Role.manager } else { Role.worker }
   var after = copy before, tx = saved_state.fake_tx(user_id, Moment.epoch(), role.rank())
   make_edit(edit after)
@@ -53,4 +71,44 @@ test "only a manager can change a draft" {
   expect not is_allowed("bo", current => current.drafts.put("1", SavedDraft {
     wording: gym_hours(),
   }))
+}
+
+test "only a manager can open a question" {
+  expect is_allowed("meg", current => force_open(edit current, "menu"))
+  expect not is_allowed("ann", current => force_open(edit current, "menu"))
+}
+
+test "a weight is the voter's rostered nights" {
+  (id, nights) = each(("ann", 8), ("ann", 10), ("no roster", 9))
+  expect not is_allowed("meg", current => {
+    force_open(edit current, "menu")
+    current.voters.put(("menu", id), voter(nights))
+  })
+}
+
+test "weights are fixed at opening" {
+  expect not is_allowed("meg", current => current.voters.remove(("gym", "ann")))
+
+  // This weight would be right for Cy's roster, but it's too late.
+  var before = sample_state()
+  before.rosters.put("cy", saved_roster(14))
+  expect not is_allowed_from(before, "meg", current => current.voters.put(("gym", "cy"), voter(9)))
+}
+
+test "everyone with a roster is on the roll, unless they're disabled" {
+  expect not is_allowed("meg", current => {
+    force_open(edit current, "menu")
+    current.voters.remove(("menu", "bo"))
+  })
+
+  var before = sample_state()
+  before.disabled.put("bo", Moment.epoch())
+  expect not is_allowed_from(before, "meg", current => force_open(edit current, "menu"))
+}
+
+test "an open question is never reworded, extended or deleted" {
+  reworded = Question { ..gym_question(), wording: Wording { ..gym_hours(), title: "Pool hours?" } }
+  extended = Question { ..gym_question(), closes_at: Moment.epoch() + 2h }
+  expect not is_allowed("meg", current => current.questions.put("gym", each(reworded, extended)))
+  expect not is_allowed("meg", current => current.questions.remove("gym"))
 }

@@ -1,0 +1,131 @@
+import calls { Edit }
+import tasks
+import server/scenarios { TestClient, kill, start, wait }
+import ../share/roster { Roster, repeating }
+import ./account { signed_in }
+import ./drafts { gym_hours }
+import ./main { play }
+import ./people { invited }
+import ./questions
+import ./rosters { rostered, set_roster }
+
+with scenarios
+
+// From 7 to 22 March, Ann is in camp for 9 nights, Bo for 4 and Cy for 2. Di has a roster, but
+// doesn't start until April.
+pub data Crew {
+  ann: TestClient,
+  bo: TestClient,
+  cy: TestClient,
+  di: TestClient,
+  ann_id: Text,
+  bo_id: Text,
+}
+
+pub fn sample_crew() -> Crew {
+  (ann, ann_id) = rostered("ann", repeating(14, 7, "2027-03-01"))
+  (bo, bo_id) = rostered("bo", repeating(4, 24, "2027-03-10"))
+  (cy, _) = rostered("cy", repeating(7, 7, "2027-03-21"))
+  (di, _) = rostered("di", repeating(14, 7, "2027-04-01"))
+  Crew { ann, bo, cy, di, ann_id, bo_id }
+}
+
+// Drafts a question, opens it and returns its id.
+pub fn opened(wording: Wording) -> Text {
+  admin = signed_in("admin")
+  id = admin.send(Server.drafts.add(wording))
+  admin.send(Server.opening.open(seen_plan(admin, id)))
+  id
+}
+
+fn seen_plan(manager: TestClient, id: Str) -> Seen<Plan> {
+  Seen.of(manager.send(Server.opening.preview(id)).plan)
+}
+
+fn weights(reader: TestClient, id: Str) -> List<Text> {
+  reader.send(Server.questions.roll(id)).map(line => "{line.name} {line.nights}").sorted()
+}
+
+test "weights are fixed at opening, whatever is done to rosters afterward" {
+  play(() => {
+    crew = sample_crew()
+    id = opened(gym_hours())
+    expect weights(crew.cy, id) == ["ann 9", "bo 4", "cy 2", "di 0"]
+
+    set_roster(crew.ann_id, Roster {})
+    set_roster(crew.bo_id, repeating(1, 0, "2027-01-01"))
+    (ed, _) = rostered("ed", repeating(1, 0, "2027-01-01"))
+    kill()
+    start([])
+    expect weights(crew.cy, id) == ["ann 9", "bo 4", "cy 2", "di 0"]
+    expect ed.send(Server.questions.one(id)).mine is none
+    expect weights(crew.cy, opened(gym_hours())) == ["bo 16", "cy 2", "di 0", "ed 16"]
+  })
+}
+
+test "someone who is disabled is left off a new roll, until they're enabled" {
+  play(() => {
+    (crew, admin) = (sample_crew(), signed_in("admin"))
+    admin.send(Server.people.set_disabled(crew.ann_id, true))
+    expect weights(admin, opened(gym_hours())) == ["bo 4", "cy 2", "di 0"]
+    admin.send(Server.people.set_disabled(crew.ann_id, false))
+    expect weights(admin, opened(gym_hours())) == ["ann 9", "bo 4", "cy 2", "di 0"]
+  })
+}
+
+test "a question isn't opened with weights that the manager hasn't seen" {
+  play(() => {
+    (crew, admin) = (sample_crew(), signed_in("admin"))
+    id = admin.send(Server.drafts.add(gym_hours()))
+    seen = seen_plan(admin, id)
+    set_roster(crew.bo_id, repeating(1, 0, "2027-01-01"))
+    expect admin.send(Server.opening.open(seen)) fails e
+      and e.message.contains("weights have changed")
+    expect crew.bo.send(Server.opening.open(seen_plan(admin, id))) fails e and e.kind is :forbidden
+    expect crew.bo.send(Server.questions.one(id)) fails e and e.kind is :not_found
+  })
+}
+
+test "a question isn't opened with nobody in camp, or after its closing time" {
+  play(() => {
+    admin = signed_in("admin")
+    id = admin.send(Server.drafts.add(gym_hours()))
+    _ = rostered("di", repeating(14, 7, "2027-04-01"))
+    expect admin.send(Server.opening.open(seen_plan(admin, id))) fails e
+      and e.message.contains("Nobody is rostered")
+
+    _ = rostered("ann", repeating(14, 7, "2027-03-01"))
+    seen = seen_plan(admin, id)
+    wait(75h)
+    expect admin.send(Server.opening.open(seen)) fails e and e.message.contains("has passed")
+  })
+}
+
+test "an open question can't be edited, deleted or opened again" {
+  play(() => {
+    (_, admin) = (sample_crew(), signed_in("admin"))
+    id = admin.send(Server.drafts.add(gym_hours()))
+    (draft, plan) = (Seen.of(admin.send(Server.drafts.one(id))), seen_plan(admin, id))
+    admin.send(Server.opening.open(plan))
+
+    change = Edit.of(gym_hours(), Wording { ..gym_hours(), title: "Pool hours?" })
+    expect admin.send(Server.drafts.update(id, change)) fails e
+      and e.message.contains("been opened")
+    expect admin.send(Server.drafts.delete(draft)) fails e and e.message.contains("been opened")
+    expect admin.send(Server.opening.open(plan)) fails e and e.message.contains("been opened")
+  })
+}
+
+test "of two managers who open a question at once, one succeeds" {
+  play(() => {
+    _ = rostered("ann", repeating(14, 7, "2027-03-01"))
+    managers = [signed_in("admin"), invited("meg", :manager).0]
+    id = managers[0].send(Server.drafts.add(gym_hours()))
+    opening = Server.opening.open(seen_plan(managers[0], id))
+    simulate(only: [], () => {
+      replies = tasks.map_index(managers.size, i => managers[i].post_call(opening))
+      expect replies.count(reply => reply.status() == 200) == 1
+      expect weights(managers[0], id) == ["ann 9"]
+    })
+  })
+}

@@ -1,0 +1,57 @@
+// The questions that have been opened, as everyone in the camp sees them.
+import server/backend { User }
+import ../share/roster { Roster }
+import ../share/wording { Wording }
+import ./access
+import ./state { State }
+
+// The reader's own line of a roll. `roster` is theirs as it was when the question opened.
+pub data MyPlace { nights: Int, roster: Roster }
+
+pub data Posted {
+  key id: Text,
+  wording: Wording,
+  opened_by: Text,
+  opened_at: Moment,
+  closes_at: Moment,
+  roll_size: Int,
+  mine: MyPlace?,
+}
+
+// A manager can disable or remove a voter's account, so the roll tells everyone if they have.
+pub type Standing = active | disabled(since: Moment) | removed
+
+pub data RollLine { key id: Text, name: Text, nights: Int, standing: Standing }
+
+export query one(user: User, db: State, id: Text) -> Posted {
+  question = access.question(db, id)
+  Posted {
+    id,
+    wording: question.wording,
+    opened_by: question.opened_by,
+    opened_at: question.opened_at,
+    closes_at: question.closes_at,
+    roll_size: db.voters.count_under(id),
+    mine: access.own_place(db, user, id)
+      .map(voter => MyPlace { nights: voter.nights, roster: voter.roster }),
+  }
+}
+
+// Everyone may check everyone's weight, but not the roster behind it.
+export query roll(_: User, db: State, id: Text) -> List<RollLine> {
+  _ = access.question(db, id)
+  db.voters.all().under(id).map(row => {
+    (voter_id, voter) = (row.key().1, row.value())
+    RollLine {
+      id: voter_id,
+      name: voter.name,
+      nights: voter.nights,
+      standing: standing_of(db, voter_id),
+    }
+  })
+}
+
+fn standing_of(db: State, id: Str) -> Standing {
+  if db.disabled.get(id) is some(since) { return :disabled(since) }
+  if db.names.has(id) { :active } else { :removed }
+}

@@ -1,0 +1,35 @@
+// The longer tests in `State.rules`. Each compares the saved data before a change with that after
+// it.
+import ./state { State }
+
+// Each weight that's saved is the count of that voter's rostered nights in the question's dates.
+pub fn weights_are_exact(before: State, after: State) -> Bool {
+  after.voters.all_changes(before.voters, ((question_id, voter_id), _, new_voter) => {
+    voter = new_voter else return true
+    question = after.questions.get(question_id) else return false
+    saved = before.rosters.get(voter_id) else return false
+    voter.roster == saved.roster
+      and voter.nights == saved.roster.nights_within(question.wording.dates)
+  })
+}
+
+// A roll is only written by the change that opens its question.
+pub fn rolls_are_fixed(before: State, after: State) -> Bool {
+  after.voters.all_changes(before.voters, ((question_id, _), _, _) => {
+    not before.questions.has(question_id)
+  })
+}
+
+// A new question's roll has everyone with a roster, apart from those who are disabled.
+pub fn rolls_are_complete(before: State, after: State) -> Bool {
+  after.questions.all_changes(before.questions, (question_id, old_question, _) => {
+    if old_question is not none { return true }
+    before.rosters.all()
+      .keys()
+      .all(id => after.voters.has((question_id, id)) != before.disabled.has(id))
+  })
+}
+
+pub fn questions_are_fixed(before: State, after: State) -> Bool {
+  after.questions.all_old_rows(before.questions, _ => false)
+}
