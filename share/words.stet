@@ -30,3 +30,7 @@ pub fn dates(span: Stretch) -> Text {
 pub fn day_and_time(date: Date, time_of_day: TimeOfDay) -> Text {
   zone.format("%a %-d %b %Y, %-I:%M %P", date.at(time_of_day))
 }
+
+pub fn roll_size(people: Int, total_nights: Int) -> Text {
+  "{people.with_noun("person", "people")}, with {nights(total_nights)} between them."
+}

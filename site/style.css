@@ -19,6 +19,13 @@
 .long-form { max-width: 42rem }
 .long-form h2, .card > h2 { font-size: 1.1rem }
 
+.bar { height: .6rem; border-radius: 1rem; background: var(--muted); overflow: hidden; print-color-adjust: exact }
+.bar > div { height: 100%; border-radius: inherit; background: var(--night) }
+.weight-cell { width: 45% }
+.weight { display: grid; grid-template-columns: 1fr 2.2em; align-items: center; gap: .5rem }
+.my-weight { background: var(--night-tint) }
+.my-weight h2 { color: var(--night); font-size: 2.25rem; line-height: 1.15 }
+
 .question-heading { --gap: .6rem; overflow-wrap: anywhere }
 .details { max-width: 46rem; white-space: pre-line }
 .dates { display: inline-flex; align-items: center; gap: .4em }

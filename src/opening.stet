@@ -15,7 +15,7 @@ pub data Weight { key id: Text, name: Text, nights: Int }
 pub data Plan { id: Text, wording: Wording, closes_at: Moment, roll: List<Weight> }
 
 // `left_out` names those who have no roster, and `obstacle` says why it can't be opened yet.
-pub data Preview { plan: Plan, left_out: List<Text>, obstacle: Text? }
+pub data Preview { plan: Plan, left_out: List<Text>, has_begun: Bool, obstacle: Text? }
 
 export query preview(_: Staff, db: State, now: Now, id: Text) -> Preview {
   plan = plan_for(db, id)
@@ -23,6 +23,7 @@ export query preview(_: Staff, db: State, now: Now, id: Text) -> Preview {
   Preview {
     plan,
     left_out: left_out.map(it => account.name_of(db, it)).sorted(),
+    has_begun: plan.wording.dates.first < camp_clock.today(db.camp_zone, now),
     obstacle: obstacle_to(plan, now),
   }
 }

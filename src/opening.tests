@@ -1,13 +1,14 @@
 import calls { Edit }
 import tasks
+import test_tabs { css }
 import server/scenarios { TestClient, kill, start, wait }
 import ../share/roster { Roster, repeating }
 import ./account { signed_in }
 import ./drafts { gym_hours }
 import ./main { play }
-import ./people { invited }
+import ./people { id_of, invited }
 import ./questions
-import ./rosters { rostered, set_roster }
+import ./rosters { column, rostered, set_roster }
 
 with scenarios
 
@@ -127,5 +128,70 @@ test "of two managers who open a question at once, one succeeds" {
       expect replies.count(reply => reply.status() == 200) == 1
       expect weights(managers[0], id) == ["ann 9"]
     })
+  })
+}
+
+// ## Through the page
+
+test "a manager checks the weights and opens a question" with test_tabs {
+  play(() => {
+    (_, admin, _) = (sample_crew(), signed_in("admin"), invited("ed"))
+    id = admin.send(Server.drafts.add(gym_hours()))
+    tab = admin.open_tab("/drafts/{id}")
+    expect column(tab, 1) == ["ann", "bo", "cy", "di"] and column(tab, 2) == ["9", "4", "2", "0"]
+    expect tab.texts(css(".roll-size")) == ["4 people, with 15 nights between them."]
+    expect tab.texts(css(".alert")) == ["No roster, so no vote: Admin, ed."]
+
+    tab.set_network(each(:ok, :lost_reply(1)))
+    tab.click("Open for voting")
+    tab.click("Open it")
+    wait(45s)
+    expect tab.address() == "/questions/{id}" and column(tab, 2) == ["9", "4", "2", "0"]
+    expect tab.texts(css(".roll-size")) == ["4 people, with 15 nights between them."]
+  })
+}
+
+test "a manager is warned about dates that have begun, and a closing time that has passed"
+    with test_tabs {
+  play(() => {
+    (_, admin) = (sample_crew(), signed_in("admin"))
+    id = admin.send(Server.drafts.add(gym_hours()))
+    wait(7 * 24h)
+    tab = admin.open_tab("/drafts/{id}")
+    expect tab.is_visible("These dates have begun, and the nights that have passed count too.")
+    expect tab.is_visible("Its closing time has passed. Choose a later one.")
+    expect tab.is_disabled("Open for voting")
+  })
+}
+
+test "a voter sees the nights behind their weight, as they were at opening" with test_tabs {
+  play(() => {
+    crew = sample_crew()
+    tab = crew.ann.open_tab("/questions/{opened(gym_hours())}")
+    expect tab.texts(css(".my-weight h2")) == ["9 nights"]
+      and tab.count(css(".my-weight .alert")) == 0
+
+    set_roster(crew.ann_id, repeating(1, 0, "2027-01-01"))
+    wait(5s)
+    expect tab.has_text(css(".my-weight .alert"), "now has 16 nights in these dates")
+    expect tab.texts(css(".my-weight h2")) == ["9 nights"]
+    expect tab.texts(css(".days .night-swing")).join(" ") == "7 8 9 10 11 12 13 14 22"
+    expect tab.texts(css("figcaption span")) == ["9 nights"]
+  })
+}
+
+test "the roll tells everyone if a manager has shut a voter out" with test_tabs {
+  play(() => {
+    (crew, admin) = (sample_crew(), signed_in("admin"))
+    admin.send(Server.people.invite("ed", "ed@example.com", :worker))
+    ed_id = id_of(admin, "ed")
+    set_roster(ed_id, repeating(1, 0, "2027-01-01"))
+    id = opened(gym_hours())
+    admin.send(Server.people.withdraw(ed_id))
+    admin.send(Server.people.set_disabled(crew.ann_id, true))
+
+    tab = crew.cy.open_tab("/questions/{id}")
+    expect tab.texts(css("tbody .badge")) == ["Invitation withdrawn", "Account disabled 1 Mar 2027"]
+    expect column(tab, 2) == ["16", "9", "4", "2", "0"]
   })
 }

@@ -3,10 +3,11 @@ import server/backend { User }
 import ../share/roster { Roster }
 import ../share/wording { Wording }
 import ./access
-import ./state { State }
+import ./state { Question, State }
 
-// The reader's own line of a roll. `roster` is theirs as it was when the question opened.
-pub data MyPlace { nights: Int, roster: Roster }
+// The reader's own line of a roll. `roster` is theirs as it was when the question opened, and
+// `nights_now` is what today's roster would give instead.
+pub data MyPlace { nights: Int, roster: Roster, nights_now: Int }
 
 pub data Posted {
   key id: Text,
@@ -32,8 +33,17 @@ export query one(user: User, db: State, id: Text) -> Posted {
     opened_at: question.opened_at,
     closes_at: question.closes_at,
     roll_size: db.voters.count_under(id),
-    mine: access.own_place(db, user, id)
-      .map(voter => MyPlace { nights: voter.nights, roster: voter.roster }),
+    mine: my_place(db, user, id, question),
+  }
+}
+
+fn my_place(db: State, user: User, id: Str, question: Question) -> MyPlace? {
+  voter = try access.own_place(db, user, id)
+  roster_now = access.own_roster(db, user)?.roster else Roster {}
+  MyPlace {
+    nights: voter.nights,
+    roster: voter.roster,
+    nights_now: roster_now.nights_within(question.wording.dates),
   }
 }
 

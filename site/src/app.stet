@@ -9,6 +9,7 @@ import ./draft_screen
 import ./layout { Layout, Splash }
 import ./my_roster_screen
 import ./people_screen
+import ./question_screen
 import ./questions_screen
 import ./reset_screens
 import ./roster_editor

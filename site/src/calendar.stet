@@ -23,6 +23,16 @@ pub view RosterCalendar(roster: Roster, today: Date, month_count: Int) {
   </div>
 }
 
+// The months that a question's dates touch.
+pub view StretchCalendar(roster: Roster, dates: Stretch) {
+  <div class="months">
+    for month in dates.first.year_month().through(dates.last.year_month()) key "{month}" {
+      <Month roster={roster} month={month} counted={dates}/>
+    }
+  </div>
+  <Legend/>
+}
+
 pub view MonthStepper(edit month: YearMonth) {
   fn step(months: Int) { @month = @month.plus_months(months) else return }
 

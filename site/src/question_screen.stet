@@ -1,0 +1,45 @@
+// One question that has been opened.
+import locale
+import ../../share/words
+import ../../src/questions { Posted, RollLine }
+import ./layout { Shell }
+import ./my_weight { MyWeight }
+import ./question_parts { Heading }
+import ./roll_table { Line, RollTable }
+
+view QuestionScreen(id: Text) at "/questions/{id}" in Shell {
+  live question = await Server.questions.one(id)
+  live roll = await Server.questions.roll(id)
+
+  <Heading wording={@question.wording}><span class="badge success">"Open"</span></Heading>
+  if @question.mine is some(mine) {
+    <MyWeight mine={mine} dates={@question.wording.dates}/>
+  }
+  <Roll question={@question} roll={@roll}/>
+}
+
+view Roll(question: Posted, roll: List<RollLine>) {
+  <section>
+    <hgroup>
+      <h2>"The roll"</h2>
+      <p>
+        <span class="roll-size">{words.roll_size(roll.size, roll.sum(line => line.nights))}</span>
+        " Fixed when {question.opened_by} opened the question, on {locale.moment_date(question.opened_at)}."
+      </p>
+    </hgroup>
+    <RollTable
+      lines={roll.map(line => with_note(line))}
+      most={question.wording.dates.night_count()}
+    />
+  </section>
+}
+
+fn with_note(line: RollLine) -> Line {
+  note = match line.standing {
+    :active => Text("")
+    :disabled(since) => "Account disabled {locale.moment_date(since)}"
+    :removed => "Invitation withdrawn"
+  }
+
+  Line { id: line.id, name: line.name, nights: line.nights, note }
+}

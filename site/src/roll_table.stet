@@ -1,0 +1,31 @@
+// Who may vote on a question, and how much each of their ballots weighs.
+import fields
+import extra/data_table { DataTable }
+
+// `note` is anything that stops this person from voting.
+pub data Line { id: Text, name: Text, nights: Int, note: Text = "" }
+
+pub Line is fields.Fields
+
+// `most` is the number of nights in the question's dates, which fills a bar.
+pub view RollTable(lines: List<Line>, most: Int) {
+  live columns = [
+    data_table.column("name", "Name", also_shows: ["note"]),
+    data_table.column("nights", "Nights", cell_class: "weight-cell"),
+  ]
+  live table = data_table.table(lines, line => line.id, @columns, default_sort: "-nights,name")
+
+  <DataTable table={@table} label="The roll" empty="Nobody has a roster yet." cards={false}>
+    view cell(line, field) {
+      if field == "name" {
+        {line.name}
+        if not line.note.is_empty() { " " <span class="badge warning">{line.note}</span> }
+      } else {
+        <div class="weight">
+          <div class="bar"><div style.width="{100 * line.nights / max(most, 1)}%"></div></div>
+          <span>"{line.nights}"</span>
+        </div>
+      }
+    }
+  </DataTable>
+}
