@@ -23,6 +23,10 @@
 .bar > div { height: 100%; border-radius: inherit; background: var(--night) }
 .weight-cell { width: 45% }
 .weight { display: grid; grid-template-columns: 1fr 2.2em; align-items: center; gap: .5rem }
+.voting { display: grid; grid-template-columns: minmax(0, 3fr) minmax(0, 2fr); gap: 1.5rem; align-items: start }
+@media (max-width: 62rem) { .voting { grid-template-columns: minmax(0, 1fr) } }
+.turnout { display: grid; gap: .4rem }
+.turnout .bar > div { background: var(--muted-foreground) }
 .my-weight { background: var(--night-tint) }
 .my-weight h2 { color: var(--night); font-size: 2.25rem; line-height: 1.15 }
 

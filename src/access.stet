@@ -2,6 +2,7 @@
 // from these functions, and don't test the user themselves.
 import calls
 import server/backend { User }
+import server/private_rows
 import ./state { Question, SavedRoster, State, Voter }
 
 // A roster says when someone's house is empty, so a worker sees only their own.
@@ -15,4 +16,25 @@ pub fn question(db: State, id: Str) -> Question {
 // Returns none if the user isn't on the question's roll.
 pub fn own_place(db: State, user: User, question_id: Str) -> Voter? {
   db.voters.get((question_id, user.id))
+}
+
+// Returns none if the user hasn't voted.
+pub fn own_choice(db: State, user: User, question_id: Str) -> Int? {
+  sealed = try db.ballots.get((question_id, user.id))
+  sealed.read(private_rows.read_as(user.id))?.choice
+}
+
+// Fails, with the reason, unless this ballot may be cast.
+pub fn check_ballot(db: State, user_id: Str, question_id: Str, choice: Int, now: Moment) {
+  asked = question(db, question_id)
+  if not asked.is_open(now) { fail calls.invalid("Voting has closed.") }
+  if not db.voters.has((question_id, user_id)) {
+    fail calls.forbidden(
+      "You can't vote on this one, since you weren't on a roster when it opened."
+    )
+  }
+
+  if not (0 <= choice < asked.wording.options.size) {
+    fail calls.invalid("Choose one of the options.")
+  }
 }

@@ -10,6 +10,7 @@ import ./main { play }
 import ./opening { opened }
 import ./people { id_of, invited }
 import ./rosters { rostered }
+import ./voting
 
 // This fails if a user can see or change what's another's, or use what's only for staff. It finds
 // each export by itself, so only what's meant to be shared is listed here.
@@ -21,6 +22,7 @@ test "each route keeps users apart" with scenarios {
     :shared("/_calls/camp/settings"),
     :shared("/_calls/camp/today"),
     :shared("/_calls/questions/*"),
+    :shared_input("/_calls/voting/cast", "question_id"),
   ])
 }
 
@@ -69,7 +71,7 @@ fn set_up_users(name: Str) -> Customer {
   change = Edit.of(repeating(14, 7, "2027-03-01"), repeating(8, 6, "2027-03-01"))
   _ = clerk.send(Server.rosters.save(id_of(admin, name), change))
   _ = clerk.send(Server.drafts.add(Wording { ..gym_hours(), details: "A draft for {name}" }))
-  _ = opened(gym_hours())
+  user.send(Server.voting.cast(opened(gym_hours()), 1))
   disabling = Server.people.set_disabled(id_of(admin, "left-{name}"), true)
   Customer {
     people: [user],

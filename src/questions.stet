@@ -7,7 +7,7 @@ import ./state { Question, State }
 
 // The reader's own line of a roll. `roster` is theirs as it was when the question opened, and
 // `nights_now` is what today's roster would give instead.
-pub data MyPlace { nights: Int, roster: Roster, nights_now: Int }
+pub data MyPlace { nights: Int, roster: Roster, nights_now: Int, choice: Int? }
 
 pub data Posted {
   key id: Text,
@@ -16,6 +16,7 @@ pub data Posted {
   opened_at: Moment,
   closes_at: Moment,
   roll_size: Int,
+  turnout: Int,
   mine: MyPlace?,
 }
 
@@ -33,6 +34,7 @@ export query one(user: User, db: State, id: Text) -> Posted {
     opened_at: question.opened_at,
     closes_at: question.closes_at,
     roll_size: db.voters.count_under(id),
+    turnout: db.ballots.count_under(id),
     mine: my_place(db, user, id, question),
   }
 }
@@ -44,6 +46,7 @@ fn my_place(db: State, user: User, id: Str, question: Question) -> MyPlace? {
     nights: voter.nights,
     roster: voter.roster,
     nights_now: roster_now.nights_within(question.wording.dates),
+    choice: access.own_choice(db, user, id),
   }
 }
 

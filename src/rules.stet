@@ -1,5 +1,6 @@
 // The longer tests in `State.rules`. Each compares the saved data before a change with that after
 // it.
+import server/private_rows
 import ./state { State }
 
 // Each weight that's saved is the count of that voter's rostered nights in the question's dates.
@@ -32,4 +33,18 @@ pub fn rolls_are_complete(before: State, after: State) -> Bool {
 
 pub fn questions_are_fixed(before: State, after: State) -> Bool {
   after.questions.all_old_rows(before.questions, _ => false)
+}
+
+// A ballot is never removed. It's only saved by its own voter, who is on the roll, while the
+// question is open, and for one of its options.
+pub fn ballots_are_valid(before: State, after: State, user_id: Str, now: Moment) -> Bool {
+  after.ballots.all_changes(before.ballots, ((question_id, voter_id), _, new_ballot) => {
+    sealed = new_ballot else return false
+    ballot = sealed.read(private_rows.read_as(user_id)) else return false
+    question = before.questions.get(question_id) else return false
+    voter_id == user_id
+      and before.voters.has((question_id, voter_id))
+      and question.is_open(now)
+      and 0 <= ballot.choice < question.wording.options.size
+  })
 }

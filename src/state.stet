@@ -1,6 +1,7 @@
 // What the server saves, and the rules that it follows. Rows are held in memory, and each change is
 // synced to a log on disk before the reply is sent.
 import server/members
+import server/private_rows { Private }
 import server/saved_state
 import server/store
 import ../share/camp_zone { CampZone }
@@ -22,9 +23,14 @@ pub data SavedDraft { wording: Wording }
 
 pub data Question { wording: Wording, opened_by: Text, opened_at: Moment, closes_at: Moment }
 
+pub fn Question.is_open(self, now: Moment) -> Bool { now < @closes_at }
+
 // One line of a question's roll. It keeps the name and the roster as they were when the question
 // opened, and `nights` is the weight.
 pub data Voter { name: Text, roster: Roster, nights: Int }
+
+// `choice` is an option's position.
+pub data Ballot { choice: Int }
 
 pub type State {
   pub camp_name: CampName = "Nights in Camp",
@@ -39,6 +45,7 @@ pub type State {
   pub drafts: store.Table<Text, SavedDraft> = store.Table(),
   pub questions: store.Table<Text, Question> = store.Table(),
   pub voters: store.Table<(Text, Text), Voter> = store.Table(),  // by question id and user id
+  pub ballots: store.Table<(Text, Text), Private<Ballot>> = store.Table(),  // likewise
 }
 
 pub State is store.Tables
@@ -63,7 +70,18 @@ pub State is saved_state.Stored {
   // This runs after every change, whichever mutation or job made it. If a rule is broken, nothing
   // is saved. state.tests breaks each one on purpose.
   fn rules(before: State, after: State, edit tx: saved_state.Tx) {
-    State { camp_name, camp_zone, names, disabled, rosters, drafts, questions, voters: _ } = after
+    State {
+      camp_name,
+      camp_zone,
+      names,
+      disabled,
+      rosters,
+      drafts,
+      questions,
+      voters: _,
+      ballots: _,
+    } = after
+
     is_manager = tx.role >= Role.manager.rank()
 
     only_own_name = names.all_changes(before.names, (member_id, _, _) => member_id == tx.user_id)
@@ -88,5 +106,10 @@ pub State is saved_state.Stored {
     tx.guard_rule("weights are fixed at opening", rules.rolls_are_fixed(before, after))
     tx.guard_rule("everyone with a roster is on the roll", rules.rolls_are_complete(before, after))
     tx.guard_rule("an open question is never reworded", rules.questions_are_fixed(before, after))
+
+    tx.guard_rule(
+      "a ballot is cast by its own voter, in time",
+      rules.ballots_are_valid(before, after, tx.user_id, tx.now),
+    )
   }
 }

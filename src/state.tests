@@ -112,3 +112,31 @@ test "an open question is never reworded, extended or deleted" {
   expect not is_allowed("meg", current => current.questions.put("gym", each(reworded, extended)))
   expect not is_allowed("meg", current => current.questions.remove("gym"))
 }
+
+fn force_ballot(edit current: State, question_id: Str, voter_id: Str, choice: Int) {
+  current.ballots.put((question_id, voter_id), Private(voter_id, Ballot { choice }))
+}
+
+test "a ballot is cast by its own voter, who is on the roll, for one of the options" {
+  expect is_allowed("ann", current => force_ballot(edit current, "gym", "ann", each(0, 2)))
+  expect not is_allowed("ann", current => force_ballot(edit current, "gym", "ann", each(-1, 3)))
+  expect not is_allowed("ann", current => force_ballot(edit current, "menu", "ann", 0))
+  expect not is_allowed(each("bo", "meg"), current => force_ballot(edit current, "gym", "ann", 0))
+  expect not is_allowed("cy", current => force_ballot(edit current, "gym", "cy", 0))
+  expect not is_allowed("bo", current => current.ballots.put(("gym", "ann"), Private("bo", Ballot {
+    choice: 0,
+  })))
+}
+
+test "a ballot is never removed, or cast at or after the closing time" {
+  var before = sample_state()
+  force_ballot(edit before, "gym", "ann", 0)
+  expect not is_allowed_from(
+    before,
+    each("ann", "meg"),
+    current => current.ballots.remove(("gym", "ann")),
+  )
+
+  before.questions.put("gym", Question { ..gym_question(), closes_at: Moment.epoch() })
+  expect not is_allowed_from(before, "ann", current => force_ballot(edit current, "gym", "ann", 1))
+}

@@ -3,6 +3,7 @@ import icons { Icon }
 import ../../share/stretch { Stretch }
 import ../../share/wording { Wording }
 import ../../share/words
+import ../../src/questions { Posted }
 
 // `children` says what stage the question is at.
 pub view Heading(wording: Wording, children: view()) {
@@ -19,4 +20,15 @@ pub view DatesLine(dates: Stretch) {
     <Icon name={icons.calendar_range}/>
     "{words.dates(dates)} · {words.nights(dates.night_count())}"
   </span>
+}
+
+pub view Turnout(question: Posted) {
+  <div class="turnout">
+    <span>"{question.turnout} of {question.roll_size} have voted"</span>
+    <Bar part={question.turnout} whole={question.roll_size}/>
+  </div>
+}
+
+pub view Bar(part: Int, whole: Int) {
+  <div class="bar"><div style.width="{100 * part / max(whole, 1)}%"></div></div>
 }

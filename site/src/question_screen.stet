@@ -1,10 +1,12 @@
 // One question that has been opened.
 import locale
+import widgets/relative_time { RelativeTime }
 import ../../share/words
 import ../../src/questions { Posted, RollLine }
+import ./ballot { BallotCard }
 import ./layout { Shell }
 import ./my_weight { MyWeight }
-import ./question_parts { Heading }
+import ./question_parts { Heading, Turnout }
 import ./roll_table { Line, RollTable }
 
 view QuestionScreen(id: Text) at "/questions/{id}" in Shell {
@@ -12,10 +14,29 @@ view QuestionScreen(id: Text) at "/questions/{id}" in Shell {
   live roll = await Server.questions.roll(id)
 
   <Heading wording={@question.wording}><span class="badge success">"Open"</span></Heading>
-  if @question.mine is some(mine) {
-    <MyWeight mine={mine} dates={@question.wording.dates}/>
-  }
+  <div class="voting">
+    <div class="stack">
+      <BallotCard question={@question}/>
+      <Progress question={@question}/>
+    </div>
+    if @question.mine is some(mine) {
+      <MyWeight mine={mine} dates={@question.wording.dates}/>
+    }
+  </div>
   <Roll question={@question} roll={@roll}/>
+}
+
+view Progress(question: Posted) {
+  live wording = question.wording
+
+  <div class="card stack">
+    <Turnout question={question}/>
+    <p class="muted closing">
+      "Voting closes {words.day_and_time(@wording.closing_day, @wording.closing_time)}, camp time, which is "
+      <RelativeTime at={question.closes_at}/>
+      ". Until then, nobody can see the totals."
+    </p>
+  </div>
 }
 
 view Roll(question: Posted, roll: List<RollLine>) {

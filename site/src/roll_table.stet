@@ -1,6 +1,7 @@
 // Who may vote on a question, and how much each of their ballots weighs.
 import fields
 import extra/data_table { DataTable }
+import ./question_parts { Bar }
 
 // `note` is anything that stops this person from voting.
 pub data Line { id: Text, name: Text, nights: Int, note: Text = "" }
@@ -22,7 +23,7 @@ pub view RollTable(lines: List<Line>, most: Int) {
         if not line.note.is_empty() { " " <span class="badge warning">{line.note}</span> }
       } else {
         <div class="weight">
-          <div class="bar"><div style.width="{100 * line.nights / max(most, 1)}%"></div></div>
+          <Bar part={line.nights} whole={most}/>
           <span>"{line.nights}"</span>
         </div>
       }

@@ -1,0 +1,94 @@
+import calls { Edit }
+import test_tabs { css }
+import server/scenarios { TestClient, anonymous, wait }
+import ../share/roster { Roster, repeating }
+import ./account { signed_in }
+import ./camp { Settings }
+import ./drafts { gym_hours }
+import ./main { play }
+import ./opening { opened, sample_crew }
+import ./questions
+import ./rosters { rostered, set_roster }
+
+with scenarios
+
+fn choice_of(voter: TestClient, id: Str) -> Int? {
+  voter.send(Server.questions.one(id)).mine?.choice
+}
+
+test "a worker votes and changes their mind, and has one ballot" with test_tabs {
+  play(() => {
+    tab = sample_crew().ann.open_tab("/questions/{opened(gym_hours())}")
+    expect tab.is_disabled("Cast my vote") and tab.is_visible("0 of 4 have voted")
+    tab.click("Late")
+    tab.set_network(each(:ok, :lost_request(1), :lost_reply(1)))
+    tab.click("Cast my vote")
+    wait(45s)
+    expect tab.is_visible("You voted for “Late”.") and tab.is_disabled("Change my vote")
+
+    tab.click("Early")
+    expect tab.is_visible("You voted for “Late”.")
+    tab.click("Change my vote")
+    tab.reload()
+    expect tab.is_visible("You voted for “Early”.") and tab.is_checked("Early")
+    expect tab.is_visible("1 of 4 have voted")
+  })
+}
+
+test "a vote that can't be sent isn't shown as cast" with test_tabs {
+  play(() => {
+    tab = sample_crew().ann.open_tab("/questions/{opened(gym_hours())}")
+    tab.click("Late")
+    tab.set_network(:offline)
+    tab.click("Cast my vote")
+    wait(1m)
+    expect tab.has_text(css("body"), "The server can't be reached")
+    expect not tab.has_text(css("body"), "You voted for")
+  })
+}
+
+test "only those on the roll can vote, and only for one of the options" with test_tabs {
+  play(() => {
+    (crew, id) = (sample_crew(), opened(gym_hours()))
+    (latecomer, _) = rostered("ed", repeating(1, 0, "2027-01-01"))
+    for outsider in [copy latecomer, signed_in("admin")] {
+      expect outsider.send(Server.voting.cast(id, 0)) fails e and e.kind is :forbidden
+    }
+
+    expect latecomer.open_tab("/questions/{id}")
+      .has_text(css(".ballot"), "You can't vote on this one")
+    expect anonymous().send(Server.voting.cast(id, 0)) fails e and e.kind is :signed_out
+    expect crew.ann.send(Server.voting.cast("nothing", 0)) fails e and e.kind is :not_found
+    for choice in [-1, 3, 7] {
+      expect crew.ann.send(Server.voting.cast(id, choice)) fails e and e.kind is :invalid
+    }
+
+    set_roster(crew.ann_id, Roster {})  // She's still on the roll.
+    crew.ann.send(Server.voting.cast(id, 2))
+    expect choice_of(crew.ann, id) == 2 and choice_of(crew.bo, id) is none
+  })
+}
+
+test "voting closes by the camp's clock as it was set at opening" {
+  play(() => {
+    (crew, id, admin) = (sample_crew(), opened(gym_hours()), signed_in("admin"))
+    was = admin.send(Server.camp.settings())
+    _ = admin.send(Server.camp.save(Edit.of(was, Settings { ..was, zone: :sydney })))
+    wait(74h + 58m)
+    crew.ann.send(Server.voting.cast(id, 0))
+    wait(2m)
+    expect crew.ann.send(Server.voting.cast(id, 1)) fails e and e.message == "Voting has closed."
+    expect crew.bo.send(Server.voting.cast(id, 1)) fails e and e.message == "Voting has closed."
+    expect choice_of(crew.ann, id) == 0
+  })
+}
+
+test "a ballot is saved once, even if the server crashes or its disk fails" {
+  play(() => {
+    (crew, id) = (sample_crew(), opened(gym_hours()))
+    same_call = crew.ann.with_header("idempotency-key", "first-vote")
+    _ = simulate(() => same_call.post_call(Server.voting.cast(id, 1)))
+    same_call.send(Server.voting.cast(id, 1))
+    expect choice_of(crew.ann, id) == 1 and crew.bo.send(Server.questions.one(id)).turnout == 1
+  })
+}
