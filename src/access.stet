@@ -3,6 +3,7 @@
 import calls
 import server/backend { User }
 import server/private_rows
+import ../share/tally { Total, Vote }
 import ./state { Question, SavedRoster, State, Voter }
 
 // A roster says when someone's house is empty, so a worker sees only their own.
@@ -37,4 +38,19 @@ pub fn check_ballot(db: State, user_id: Str, question_id: Str, choice: Int, now:
   if not (0 <= choice < asked.wording.options.size) {
     fail calls.invalid("Choose one of the options.")
   }
+}
+
+// This is the only way to anyone else's ballot. It gives just the totals, and only once voting has
+// closed.
+pub fn totals(db: State, question_id: Str, now: Moment) -> List<Total>? {
+  asked = try db.questions.get(question_id)
+  if asked.is_open(now) { return none }
+  votes = db.ballots.all().under(question_id).map(row => {
+    sealed = row.value()
+    ballot = sealed.read(private_rows.read_as(sealed.owner)) else panic("that's its owner")
+    voter = db.voters.get(row.key()) else panic("only those on the roll can vote")
+    Vote { choice: ballot.choice, nights: voter.nights }
+  })
+
+  tally.count(asked.wording.options.size, votes)
 }

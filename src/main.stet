@@ -19,7 +19,11 @@ import ./rules
 import ./state { database }
 
 // Only these functions can look inside a saved ballot.
-claim never uses private_rows.read_as except [access.own_choice, rules.ballots_are_valid]
+claim never uses private_rows.read_as except [
+  access.own_choice,
+  access.totals,
+  rules.ballots_are_valid,
+]
 
 fn main() {
   system.private_file_modes()  // so that this machine's other users can't read what it saves

@@ -1,6 +1,7 @@
 // The questions that have been opened, as everyone in the camp sees them.
-import server/backend { User }
+import server/backend { Now, User }
 import ../share/roster { Roster }
+import ../share/tally { Total }
 import ../share/wording { Wording }
 import ./access
 import ./state { Question, State }
@@ -18,6 +19,7 @@ pub data Posted {
   roll_size: Int,
   turnout: Int,
   mine: MyPlace?,
+  totals: List<Total>?,  // none until voting has closed
 }
 
 // A manager can disable or remove a voter's account, so the roll tells everyone if they have.
@@ -25,7 +27,7 @@ pub type Standing = active | disabled(since: Moment) | removed
 
 pub data RollLine { key id: Text, name: Text, nights: Int, standing: Standing }
 
-export query one(user: User, db: State, id: Text) -> Posted {
+export query one(user: User, db: State, now: Now, id: Text) -> Posted {
   question = access.question(db, id)
   Posted {
     id,
@@ -36,6 +38,7 @@ export query one(user: User, db: State, id: Text) -> Posted {
     roll_size: db.voters.count_under(id),
     turnout: db.ballots.count_under(id),
     mine: my_place(db, user, id, question),
+    totals: access.totals(db, id, now),
   }
 }
 

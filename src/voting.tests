@@ -19,7 +19,7 @@ fn choice_of(voter: TestClient, id: Str) -> Int? {
 test "a worker votes and changes their mind, and has one ballot" with test_tabs {
   play(() => {
     tab = sample_crew().ann.open_tab("/questions/{opened(gym_hours())}")
-    expect tab.is_disabled("Cast my vote") and tab.is_visible("0 of 4 have voted")
+    expect tab.is_disabled("Cast my vote") and tab.is_visible("0 of 4 voted")
     tab.click("Late")
     tab.set_network(each(:ok, :lost_request(1), :lost_reply(1)))
     tab.click("Cast my vote")
@@ -31,7 +31,7 @@ test "a worker votes and changes their mind, and has one ballot" with test_tabs 
     tab.click("Change my vote")
     tab.reload()
     expect tab.is_visible("You voted for “Early”.") and tab.is_checked("Early")
-    expect tab.is_visible("1 of 4 have voted")
+    expect tab.is_visible("1 of 4 voted")
   })
 }
 

@@ -24,11 +24,30 @@ pub view DatesLine(dates: Stretch) {
 
 pub view Turnout(question: Posted) {
   <div class="turnout">
-    <span>"{question.turnout} of {question.roll_size} have voted"</span>
+    <span>"{question.turnout} of {question.roll_size} voted"</span>
     <Bar part={question.turnout} whole={question.roll_size}/>
   </div>
 }
 
 pub view Bar(part: Int, whole: Int) {
   <div class="bar"><div style.width="{100 * part / max(whole, 1)}%"></div></div>
+}
+
+pub view StageBadge(question: Posted) {
+  if question.totals is none {
+    <span class="badge success">"Open"</span>
+  } else {
+    <span class="badge">"Closed"</span>
+  }
+}
+
+// Nothing is saved when a closing time passes, so the server doesn't announce it. This asks again
+// from then until it's no longer drawn, in case this device's clock is fast.
+pub view RefreshAt(moment: Moment) {
+  task refresh {
+    loop {
+      await sleep(if Clock.now() < moment { 1s } else { 5s })
+      if Clock.now() >= moment { Server.refresh() }
+    }
+  }
 }

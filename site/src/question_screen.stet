@@ -6,18 +6,26 @@ import ../../src/questions { Posted, RollLine }
 import ./ballot { BallotCard }
 import ./layout { Shell }
 import ./my_weight { MyWeight }
-import ./question_parts { Heading, Turnout }
+import ./question_parts { Heading, RefreshAt, StageBadge, Turnout }
+import ./result { ResultCard }
 import ./roll_table { Line, RollTable }
 
 view QuestionScreen(id: Text) at "/questions/{id}" in Shell {
   live question = await Server.questions.one(id)
   live roll = await Server.questions.roll(id)
 
-  <Heading wording={@question.wording}><span class="badge success">"Open"</span></Heading>
+  <Heading wording={@question.wording}><StageBadge question={@question}/></Heading>
+  if @question.totals is some(totals) {
+    <ResultCard options={@question.wording.options} totals={totals}/>
+  }
   <div class="voting">
     <div class="stack">
-      <BallotCard question={@question}/>
-      <Progress question={@question}/>
+      if @question.totals is none {
+        <BallotCard question={@question}/>
+        <Progress question={@question}/>
+      } else {
+        <Afterward question={@question}/>
+      }
     </div>
     if @question.mine is some(mine) {
       <MyWeight mine={mine} dates={@question.wording.dates}/>
@@ -29,6 +37,7 @@ view QuestionScreen(id: Text) at "/questions/{id}" in Shell {
 view Progress(question: Posted) {
   live wording = question.wording
 
+  <RefreshAt moment={question.closes_at}/>
   <div class="card stack">
     <Turnout question={question}/>
     <p class="muted closing">
@@ -36,6 +45,24 @@ view Progress(question: Posted) {
       <RelativeTime at={question.closes_at}/>
       ". Until then, nobody can see the totals."
     </p>
+  </div>
+}
+
+view Afterward(question: Posted) {
+  live wording = question.wording
+
+  <div class="card stack">
+    <Turnout question={question}/>
+    <p class="muted closing">
+      "Voting closed {words.day_and_time(@wording.closing_day, @wording.closing_time)}, camp time."
+    </p>
+    if question.mine is some(mine) {
+      if mine.choice is some(choice) {
+        <p>"You voted for “{@wording.options[choice].text}”."</p>
+      } else {
+        <p>"You didn't vote."</p>
+      }
+    }
   </div>
 }
 

@@ -1,0 +1,34 @@
+// Adds up ballots, both by nights and by heads.
+
+// A ballot with its weight, and nothing to say whose it is.
+pub data Vote { choice: Int, nights: Int }
+
+// What one option got.
+pub data Total { nights: Int, heads: Int }
+
+// Gives a total for each option, in order.
+pub fn count(option_count: Size, votes: [Vote]) -> List<Total> {
+  var totals = List.filled(option_count, Total { nights: 0, heads: 0 })
+  for vote in votes {
+    totals[vote.choice].nights += vote.nights
+    totals[vote.choice].heads += 1
+  }
+
+  totals
+}
+
+// The positions of the highest scores. There are several in a tie, and none if nothing scored.
+pub fn leaders(scores: [Int]) -> List<Int> {
+  best = scores.max() else 0
+  var positions = List<Int>()
+  for position, score in scores {
+    if score == best and score > 0 { positions.push(position) }
+  }
+
+  positions
+}
+
+// Rounds to the nearest whole percent.
+pub fn percent(part: Int, whole: Int) -> Int {
+  if whole == 0 { 0 } else { (200 * part + whole) / (2 * whole) }
+}

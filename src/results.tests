@@ -1,0 +1,149 @@
+import tasks
+import test_tabs { css }
+import server/scenarios { anonymous, wait }
+import server/two_worlds
+import ../share/roster { repeating }
+import ./account { signed_in }
+import ./drafts { gym_hours }
+import ./main { play }
+import ./opening { opened, sample_crew }
+import ./rosters { rostered, set_roster }
+import ./voting
+import ./questions
+
+with scenarios
+
+test "one long stay outweighs two short ones, and rosters edited later make no difference"
+    with test_tabs {
+  play(() => {
+    (crew, id) = (sample_crew(), opened(gym_hours()))
+    crew.ann.send(Server.voting.cast(id, 0))
+    crew.ann.send(Server.voting.cast(id, 2))
+    set_roster(crew.bo_id, repeating(1, 0, "2027-01-01"))
+    for voter in [copy crew.bo, copy crew.cy] { voter.send(Server.voting.cast(id, 1)) }
+    crew.di.send(Server.voting.cast(id, 0))
+    set_roster(crew.ann_id, repeating(1, 20, "2027-01-01"))
+    wait(75h)
+
+    tab = crew.bo.open_tab("/questions/{id}")
+    expect tab.is_visible("“All night” wins")
+    expect tab.is_visible("A head count would have picked “Late”.")
+    expect tab.texts(css(".by-nights .option")) == ["Early", "Late", "All night"]
+    expect tab.texts(css(".by-nights .score"))
+      == ["0 nights · 0%", "6 nights · 40%", "9 nights · 60%"]
+    expect tab.texts(css(".by-heads .score")) == ["1 vote · 25%", "2 votes · 50%", "1 vote · 25%"]
+    expect tab.texts(css(".result header span")) == ["15 nights", "4 votes"]
+    expect tab.texts(css(".leader .option")) == ["All night", "Late"]
+    expect tab.attribute(css(".by-nights .leader .bar div"), "style")?.contains("60%") == true
+    expect tab.attribute(css(".by-heads .leader .bar div"), "style")?.contains("50%") == true
+    expect tab.is_visible("You voted for “Late”.")
+  })
+}
+
+test "ties, agreement and empty counts are put into words" with test_tabs {
+  play(() => {
+    (crew, (ed, _)) = (sample_crew(), rostered("ed", repeating(5, 30, "2027-03-07")))
+    voters = [crew.ann, crew.bo, ed, crew.di]  // They weigh 9, 4, 5 and 0.
+    id = opened(gym_hours())
+    (choices, verdict, comparison) = each(
+      ("011-", "A tie between “Early” and “Late”", "A head count would have picked “Late”."),
+      ("21--", "“All night” wins", "A head count would have tied “Late” and “All night”."),
+      ("-110", "“Late” wins", "The head count agrees."),
+      (
+        "---0",
+        "No winner, since no voter had a night in camp",
+        "A head count would have picked “Early”.",
+      ),
+      ("----", "Nobody voted", "There's nothing to count."),
+    )
+
+    for i, voter in voters {
+      if choices[i].to_digit(10) is some(choice) { voter.send(Server.voting.cast(id, choice)) }
+    }
+
+    wait(75h)
+    tab = signed_in("admin").open_tab("/questions/{id}")
+    expect tab.texts(css(".result hgroup > *")) == [verdict, comparison]
+  })
+}
+
+test "a screen that's left open turns into the result at closing time" with test_tabs {
+  play(() => {
+    (crew, id) = (sample_crew(), opened(gym_hours()))
+    crew.ann.send(Server.voting.cast(id, 1))
+    wait(74h + 55m)
+    tab = crew.bo.open_tab("/questions/{id}")
+    expect tab.is_visible("Cast my vote") and tab.count(css(".result")) == 0
+    wait(6m)
+    expect tab.is_visible("“Late” wins") and not tab.is_visible("Cast my vote")
+    expect tab.is_visible("You didn't vote.")
+  })
+}
+
+test "votes that arrive together are all counted, each once, and only in their own question" {
+  play(() => {
+    (crew, id, other_id) = (sample_crew(), opened(gym_hours()), opened(gym_hours()))
+    crew.ann.send(Server.voting.cast(other_id, 0))
+    voters = [copy crew.ann, copy crew.ann, copy crew.bo, copy crew.cy, copy crew.di]
+    simulate(only: [], () => {
+      _ = tasks.map_index(voters.size, i => voters[i].post_call(Server.voting.cast(id, 1)))
+    })
+
+    wait(75h)
+    totals = crew.ann.send(Server.questions.one(id)).totals else []
+    expect totals.map(total => (total.nights, total.heads)) == [(0, 0), (15, 4), (0, 0)]
+  })
+}
+
+// ## Secrecy
+// Each scene is played twice, with one difference, and then the outsiders make every call there is.
+
+test "while voting is open, nobody else can tell how someone voted" {
+  set_time_limit(5m)
+  two_worlds.run(play, worlds => {
+    (crew, id) = (sample_crew(), opened(gym_hours()))
+    _ = worlds.secretly_either(
+      owner: crew.ann,
+      outsiders: [crew.bo, signed_in("admin"), anonymous()],
+      () => crew.ann.post_call(Server.voting.cast(id, 0)),
+      () => crew.ann.post_call(Server.voting.cast(id, 1)),
+    )
+  })
+}
+
+test "while voting is open, nobody else can tell who has voted" {
+  set_time_limit(5m)
+  two_worlds.run(play, worlds => {
+    (crew, id) = (sample_crew(), opened(gym_hours()))
+    _ = worlds.secretly_either(
+      owner: crew.ann,
+      outsiders: [crew.cy, signed_in("admin")],
+      () => crew.ann.post_call(Server.voting.cast(id, 0)),
+      () => crew.bo.post_call(Server.voting.cast(id, 0)),
+    )
+  })
+}
+
+test "a result shows nothing but its totals" {
+  set_time_limit(5m)
+  two_worlds.run(play, worlds => {
+    (crew, (ed, _)) = (sample_crew(), rostered("ed", repeating(14, 7, "2027-03-01")))
+    id = opened(gym_hours())
+
+    // Ann and Ed weigh the same, so swapping their votes leaves the totals as they are.
+    _ = worlds.secretly_either(
+      owner: crew.ann,
+      outsiders: [crew.bo, signed_in("admin")],
+      () => {
+        ed.send(Server.voting.cast(id, 1))
+        crew.ann.post_call(Server.voting.cast(id, 0))
+      },
+      () => {
+        ed.send(Server.voting.cast(id, 0))
+        crew.ann.post_call(Server.voting.cast(id, 1))
+      },
+    )
+
+    wait(75h)
+  })
+}
