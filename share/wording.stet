@@ -11,6 +11,9 @@ pub type Title = Text
 
 pub type Details = Text where it.char_count() <= 2_000, "Keep this to 2,000 characters."
 
+pub type Reason = Text
+  where not it.is_blank() and it.char_count() <= 300, "Give a reason, in up to 300 characters."
+
 pub type OptionText = Text
   where not it.is_blank() and it.char_count() <= 100, "Enter an option of up to 100 characters."
 

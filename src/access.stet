@@ -14,6 +14,14 @@ pub fn question(db: State, id: Str) -> Question {
   db.questions.get(id) else fail calls.not_found("There's no such question.")
 }
 
+// For anything that can only be done while voting is open.
+pub fn open_question(db: State, id: Str, now: Moment) -> Question {
+  asked = question(db, id)
+  if asked.is_withdrawn() { fail calls.invalid("That question has been withdrawn.") }
+  if not asked.is_open(now) { fail calls.invalid("Voting has closed.") }
+  asked
+}
+
 // Returns none if the user isn't on the question's roll.
 pub fn own_place(db: State, user: User, question_id: Str) -> Voter? {
   db.voters.get((question_id, user.id))
@@ -27,8 +35,7 @@ pub fn own_choice(db: State, user: User, question_id: Str) -> Int? {
 
 // Fails, with the reason, unless this ballot may be cast.
 pub fn check_ballot(db: State, user_id: Str, question_id: Str, choice: Int, now: Moment) {
-  asked = question(db, question_id)
-  if not asked.is_open(now) { fail calls.invalid("Voting has closed.") }
+  asked = open_question(db, question_id, now)
   if not db.voters.has((question_id, user_id)) {
     fail calls.forbidden(
       "You can't vote on this one, since you weren't on a roster when it opened."
@@ -44,7 +51,7 @@ pub fn check_ballot(db: State, user_id: Str, question_id: Str, choice: Int, now:
 // closed.
 pub fn totals(db: State, question_id: Str, now: Moment) -> List<Total>? {
   asked = try db.questions.get(question_id)
-  if asked.is_open(now) { return none }
+  if asked.is_open(now) or asked.is_withdrawn() { return none }
   votes = db.ballots.all().under(question_id).map(row => {
     sealed = row.value()
     ballot = sealed.read(private_rows.read_as(sealed.owner)) else panic("that's its owner")

@@ -77,7 +77,7 @@ fn set_up_users(name: Str) -> Customer {
     people: [user],
     staff: [copy admin, copy clerk],  // They may see every user's roster.
     staff_only: [
-      "/_calls/people/* /_calls/camp/save /_calls/drafts/* /_calls/opening/*",
+      "/_calls/people/* /_calls/camp/save /_calls/drafts/* /_calls/opening/* /_calls/ending/*",
       "/_calls/rosters/* except /_calls/rosters/mine",
     ],
     refused: [(signed_out, "/_calls/account/my_name"), (clerk, only_for_admins)],

@@ -34,7 +34,7 @@ test "a manager writes a draft, edits it and deletes it" with test_tabs {
     tab.click("Add an option")
     tab.type("Option 3", "Barbecue")
     tab.click("Save and check the weights")
-    expect tab.texts(css(".draft-options li")) == ["Roast", "Salad", "Barbecue"]
+    expect tab.texts(css(".options li")) == ["Roast", "Salad", "Barbecue"]
     expect tab.is_visible("1 to 30 Apr 2027 · 30 nights")
     expect tab.has_text(css("main"), "Wed 31 Mar 2027, 8:00 pm")
 
@@ -42,7 +42,7 @@ test "a manager writes a draft, edits it and deletes it" with test_tabs {
     tab.click("Remove option 2")
     tab.type("Last night", "2027-04-02")
     tab.click("Save and check the weights")
-    expect tab.texts(css(".draft-options li")) == ["Roast", "Barbecue"]
+    expect tab.texts(css(".options li")) == ["Roast", "Barbecue"]
     tab.click("Questions")
     expect tab.texts(css(".drafts li")) == ["Roast or barbecue? 1 to 2 Apr 2027 · 2 nights"]
 

@@ -10,16 +10,19 @@ import ./state { Question, State }
 // `nights_now` is what today's roster would give instead.
 pub data MyPlace { nights: Int, roster: Roster, nights_now: Int, choice: Int? }
 
+pub type Stage = open | counted(totals: List<Total>) | withdrawn(by: Text, reason: Text)
+
 pub data Posted {
   key id: Text,
   wording: Wording,
   opened_by: Text,
   opened_at: Moment,
   closes_at: Moment,
+  ends_at: Moment,  // earlier than `closes_at` if it was withdrawn or counted early
+  stage: Stage,
   roll_size: Int,
   turnout: Int,
   mine: MyPlace?,
-  totals: List<Total>?,  // none until voting has closed
 }
 
 // A manager can disable or remove a voter's account, so the roll tells everyone if they have.
@@ -35,11 +38,17 @@ export query one(user: User, db: State, now: Now, id: Text) -> Posted {
     opened_by: question.opened_by,
     opened_at: question.opened_at,
     closes_at: question.closes_at,
+    ends_at: question.ends_at(),
+    stage: stage_of(db, id, question, now),
     roll_size: db.voters.count_under(id),
     turnout: db.ballots.count_under(id),
     mine: my_place(db, user, id, question),
-    totals: access.totals(db, id, now),
   }
+}
+
+fn stage_of(db: State, id: Str, question: Question, now: Moment) -> Stage {
+  if question.ending is some(:withdrawn(_, by, reason)) { return :withdrawn(by, reason) }
+  if access.totals(db, id, now) is some(totals) { :counted(totals) } else { :open }
 }
 
 fn my_place(db: State, user: User, id: Str, question: Question) -> MyPlace? {

@@ -90,7 +90,7 @@ test "votes that arrive together are all counted, each once, and only in their o
     })
 
     wait(75h)
-    totals = crew.ann.send(Server.questions.one(id)).totals else []
+    :counted(totals) = crew.ann.send(Server.questions.one(id)).stage else panic("it has closed")
     expect totals.map(total => (total.nights, total.heads)) == [(0, 0), (15, 4), (0, 0)]
   })
 }

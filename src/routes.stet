@@ -5,6 +5,7 @@ import ./account
 import ./account_mail
 import ./camp
 import ./drafts
+import ./ending
 import ./opening
 import ./people
 import ./questions
@@ -25,6 +26,7 @@ pub fn add(edit router: backend.Router) {
   account.add_routes(edit router)
   camp.add_routes(edit router)
   drafts.add_routes(edit router)
+  ending.add_routes(edit router)
   opening.add_routes(edit router)
   people.add_routes(edit router)
   questions.add_routes(edit router)

@@ -1,7 +1,7 @@
 // The longer tests in `State.rules`. Each compares the saved data before a change with that after
 // it.
 import server/private_rows
-import ./state { State }
+import ./state { Question, State }
 
 // Each weight that's saved is the count of that voter's rostered nights in the question's dates.
 pub fn weights_are_exact(before: State, after: State) -> Bool {
@@ -31,8 +31,22 @@ pub fn rolls_are_complete(before: State, after: State) -> Bool {
   })
 }
 
+// A question is never deleted, and only its ending can change.
 pub fn questions_are_fixed(before: State, after: State) -> Bool {
-  after.questions.all_old_rows(before.questions, _ => false)
+  after.questions.all_changes(before.questions, (_, old_question, new_question) => {
+    was = old_question else return true
+    question = new_question else return false
+    question == Question { ..was, ending: question.ending }
+  })
+}
+
+// Only an open question can be ended, and it's only counted early if everyone has voted.
+pub fn endings_are_fair(before: State, after: State, now: Moment) -> Bool {
+  after.questions.all_changes(before.questions, (id, old_question, new_question) => {
+    question = new_question else return true
+    was = old_question else return question.is_open(now)
+    was.is_open(now) and (question.is_withdrawn() or before.has_everyone_voted(id))
+  })
 }
 
 // A ballot is never removed. It's only saved by its own voter, who is on the roll, while the

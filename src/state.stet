@@ -6,7 +6,7 @@ import server/saved_state
 import server/store
 import ../share/camp_zone { CampZone }
 import ../share/roster { Roster }
-import ../share/wording { Wording }
+import ../share/wording { Reason, Wording }
 import ./roles { Role }
 import ./rules
 
@@ -21,9 +21,28 @@ pub data SavedRoster { roster: Roster, changed_by: Text, changed_at: Moment }
 
 pub data SavedDraft { wording: Wording }
 
-pub data Question { wording: Wording, opened_by: Text, opened_at: Moment, closes_at: Moment }
+// How a question ended before its closing time.
+pub type Ending = counted_early(at: Moment) | withdrawn(at: Moment, by: Text, reason: Reason)
 
-pub fn Question.is_open(self, now: Moment) -> Bool { now < @closes_at }
+// `opened_by` is a name, as it was then.
+pub data Question {
+  wording: Wording,
+  opened_by: Text,
+  opened_at: Moment,
+  closes_at: Moment,
+  ending: Ending? = none,
+}
+
+pub fn Question.is_open(self, now: Moment) -> Bool { @ending is none and now < @closes_at }
+
+pub fn Question.is_withdrawn(self) -> Bool { @ending is some(:withdrawn(_, _, _)) }
+
+pub fn Question.ends_at(self) -> Moment {
+  match @ending {
+    some(:counted_early(at)) | some(:withdrawn(at, _, _)) => at
+    none => @closes_at
+  }
+}
 
 // One line of a question's roll. It keeps the name and the roster as they were when the question
 // opened, and `nights` is the weight.
@@ -49,6 +68,11 @@ pub type State {
 }
 
 pub State is store.Tables
+
+// Only those on a roll have ballots, so it's enough to count both.
+pub fn State.has_everyone_voted(self, question_id: Str) -> Bool {
+  @ballots.count_under(question_id) == @voters.count_under(question_id)
+}
 
 pub const database = saved_state.Database<State>.new()
 
@@ -106,6 +130,7 @@ pub State is saved_state.Stored {
     tx.guard_rule("weights are fixed at opening", rules.rolls_are_fixed(before, after))
     tx.guard_rule("everyone with a roster is on the roll", rules.rolls_are_complete(before, after))
     tx.guard_rule("an open question is never reworded", rules.questions_are_fixed(before, after))
+    tx.guard_rule("nobody cuts voting short", rules.endings_are_fair(before, after, tx.now))
 
     tx.guard_rule(
       "a ballot is cast by its own voter, in time",

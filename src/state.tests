@@ -140,3 +140,31 @@ test "a ballot is never removed, or cast at or after the closing time" {
   before.questions.put("gym", Question { ..gym_question(), closes_at: Moment.epoch() })
   expect not is_allowed_from(before, "ann", current => force_ballot(edit current, "gym", "ann", 1))
 }
+
+fn force_ending(edit current: State, ending: Ending?) {
+  current.questions.put("gym", Question { ..gym_question(), ending })
+}
+
+test "a question is only counted early once everyone has voted" {
+  var before = sample_state()
+  early = Ending.counted_early(Moment.epoch())
+  force_ballot(edit before, "gym", "ann", 0)
+  expect not is_allowed_from(before, "meg", current => force_ending(edit current, early))
+  force_ballot(edit before, "gym", "bo", 0)
+  expect is_allowed_from(before, "meg", current => force_ending(edit current, early))
+  expect not is_allowed_from(before, "bo", current => force_ending(edit current, early))
+}
+
+test "a question that has ended stays as it ended" {
+  var before = sample_state()
+  withdrawn = Ending.withdrawn(Moment.epoch(), "Meg", "Wrong dates")
+  expect is_allowed_from(before, "meg", current => force_ending(edit current, withdrawn))
+
+  force_ending(edit before, :counted_early(Moment.epoch()))
+  expect not is_allowed_from(
+    before,
+    "meg",
+    current => force_ending(edit current, each(none, some(withdrawn))),
+  )
+  expect not is_allowed_from(before, "ann", current => force_ballot(edit current, "gym", "ann", 0))
+}

@@ -1,5 +1,6 @@
 // The ballot of an open question.
 import icons { Icon }
+import ../../share/wording { Option }
 import ../../src/questions { MyPlace, Posted }
 import ../../src/voting
 
@@ -8,15 +9,19 @@ pub view BallotCard(question: Posted) {
     if question.mine is some(mine) {
       <BallotForm question={question} mine={mine}/>
     } else {
-      <h2>"The options"</h2>
-      <ol>
-        for option in question.wording.options { <li>{option.text}</li> }
-      </ol>
+      <OptionList options={question.wording.options}/>
       <p class="alert">
         "You can't vote on this one, since you weren't on a roster when it opened."
       </p>
     }
   </div>
+}
+
+pub view OptionList(options: List<Option>) {
+  <h2>"On the ballot"</h2>
+  <ol class="options">
+    for option in options key option.text { <li>{option.text}</li> }
+  </ol>
 }
 
 view BallotForm(question: Posted, mine: MyPlace) {

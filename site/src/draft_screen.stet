@@ -5,6 +5,7 @@ import widgets/dialog
 import ../../share/words
 import ../../src/drafts { DraftQuestion }
 import ../../src/opening { Preview }
+import ./ballot { OptionList }
 import ./layout { Shell }
 import ./question_parts { Heading }
 import ./roll_table { Line, RollTable }
@@ -57,10 +58,7 @@ view DraftCard(preview: Preview) {
   }
 
   <div class="card stack">
-    <h2>"On the ballot"</h2>
-    <ol class="draft-options">
-      for option in @wording.options { <li>{option.text}</li> }
-    </ol>
+    <OptionList options={@wording.options}/>
     <p class="muted">
       "Voting closes {words.day_and_time(@wording.closing_day, @wording.closing_time)}, camp time."
     </p>

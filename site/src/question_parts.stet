@@ -3,7 +3,7 @@ import icons { Icon }
 import ../../share/stretch { Stretch }
 import ../../share/wording { Wording }
 import ../../share/words
-import ../../src/questions { Posted }
+import ../../src/questions { Posted, Stage }
 
 // `children` says what stage the question is at.
 pub view Heading(wording: Wording, children: view()) {
@@ -33,11 +33,11 @@ pub view Bar(part: Int, whole: Int) {
   <div class="bar"><div style.width="{100 * part / max(whole, 1)}%"></div></div>
 }
 
-pub view StageBadge(question: Posted) {
-  if question.totals is none {
-    <span class="badge success">"Open"</span>
-  } else {
-    <span class="badge">"Closed"</span>
+pub view StageBadge(stage: Stage) {
+  match stage {
+    :open => <span class="badge success">"Open"</span>
+    :counted(_) => <span class="badge">"Closed"</span>
+    :withdrawn(_, _) => <span class="badge warning">"Withdrawn"</span>
   }
 }
 

@@ -1,10 +1,12 @@
-// One question that has been opened.
+// One question that has been opened: its ballot or its result, the reader's weight, and the roll.
 import locale
 import widgets/relative_time { RelativeTime }
 import ../../share/words
+import ../../src/account
 import ../../src/questions { Posted, RollLine }
-import ./ballot { BallotCard }
+import ./ballot { BallotCard, OptionList }
 import ./layout { Shell }
+import ./manager_actions { ManagerActions }
 import ./my_weight { MyWeight }
 import ./question_parts { Heading, RefreshAt, StageBadge, Turnout }
 import ./result { ResultCard }
@@ -13,57 +15,63 @@ import ./roll_table { Line, RollTable }
 view QuestionScreen(id: Text) at "/questions/{id}" in Shell {
   live question = await Server.questions.one(id)
   live roll = await Server.questions.roll(id)
+  live is_manager = await Server.account.is_manager()
+  live wording = @question.wording
 
-  <Heading wording={@question.wording}><StageBadge question={@question}/></Heading>
-  if @question.totals is some(totals) {
-    <ResultCard options={@question.wording.options} totals={totals}/>
+  <Heading wording={@wording}><StageBadge stage={@question.stage}/></Heading>
+  match @question.stage {
+    :open => <RefreshAt moment={@question.closes_at}/>
+    :counted(totals) => <ResultCard options={@wording.options} totals={totals}/>
+    :withdrawn(by, reason) => <p class="alert warning withdrawal">
+      "{by} withdrew this question, so it has no result: “{reason}”"
+    </p>
   }
   <div class="voting">
     <div class="stack">
-      if @question.totals is none {
-        <BallotCard question={@question}/>
-        <Progress question={@question}/>
-      } else {
-        <Afterward question={@question}/>
-      }
+      if @question.stage is :open { <BallotCard question={@question}/> }
+      <div class="card stack">
+        if @question.stage is :withdrawn(_, _) { <OptionList options={@wording.options}/> }
+        <Turnout question={@question}/>
+        <Timing question={@question}/>
+        if @question.stage is not :open { <HowIVoted question={@question}/> }
+        if @is_manager { <ManagerActions question={@question}/> }
+      </div>
     </div>
     if @question.mine is some(mine) {
-      <MyWeight mine={mine} dates={@question.wording.dates}/>
+      <MyWeight mine={mine} dates={@wording.dates}/>
     }
   </div>
   <Roll question={@question} roll={@roll}/>
 }
 
-view Progress(question: Posted) {
-  live wording = question.wording
+view Timing(question: Posted) {
+  live closing = words.day_and_time(question.wording.closing_day, question.wording.closing_time)
+  live ended_on = locale.moment_date(question.ends_at)
 
-  <RefreshAt moment={question.closes_at}/>
-  <div class="card stack">
-    <Turnout question={question}/>
-    <p class="muted closing">
-      "Voting closes {words.day_and_time(@wording.closing_day, @wording.closing_time)}, camp time, which is "
-      <RelativeTime at={question.closes_at}/>
-      ". Until then, nobody can see the totals."
-    </p>
-  </div>
+  <p class="muted timing">
+    match question.stage {
+      :open => {
+        "Voting closes "
+        <RelativeTime at={question.closes_at}/>
+        ", on {@closing}, camp time. Until then, nobody can see the totals."
+      }
+      :counted(_)
+        if question.ends_at
+          < question.closes_at => "Everyone had voted, so it was counted early, on {@ended_on}."
+      :counted(_) => "Voting closed on {@closing}, camp time."
+      :withdrawn(_, _) => "It was withdrawn on {@ended_on}."
+    }
+  </p>
 }
 
-view Afterward(question: Posted) {
-  live wording = question.wording
+view HowIVoted(question: Posted) {
+  mine = question.mine else return
 
-  <div class="card stack">
-    <Turnout question={question}/>
-    <p class="muted closing">
-      "Voting closed {words.day_and_time(@wording.closing_day, @wording.closing_time)}, camp time."
-    </p>
-    if question.mine is some(mine) {
-      if mine.choice is some(choice) {
-        <p>"You voted for “{@wording.options[choice].text}”."</p>
-      } else {
-        <p>"You didn't vote."</p>
-      }
-    }
-  </div>
+  if mine.choice is some(choice) {
+    <p>"You voted for “{question.wording.options[choice].text}”."</p>
+  } else {
+    <p>"You didn't vote."</p>
+  }
 }
 
 view Roll(question: Posted, roll: List<RollLine>) {
