@@ -30,8 +30,32 @@ pub type Standing = active | disabled(since: Moment) | removed
 
 pub data RollLine { key id: Text, name: Text, nights: Int, standing: Standing }
 
+// `open` has all the open questions, and `past` has one page of the rest.
+pub data Listed { open: List<Posted>, past: List<Posted>, page: Size, page_count: Size }
+
+const page_size = 10
+
+// Puts the soonest to close first, and the latest to have ended.
+export query list(user: User, db: State, now: Now, wanted_page: Int) -> Listed {
+  by_end = db.questions.all().to_list().sorted_by(((_, question)) => question.ends_at())
+  open = by_end.filter(((_, question)) => question.is_open(now))
+  past = by_end.filter(((_, question)) => not question.is_open(now)).reversed()
+  page_count = max(1, past.size.ceil_div(page_size))
+  page = wanted_page.clamp(1, page_count)
+  shown = past[(page - 1) * page_size..min(page * page_size, past.size)]
+  Listed {
+    open: open.map(((id, question)) => posted(db, user, now, id, question)),
+    past: shown.map(((id, question)) => posted(db, user, now, id, question)),
+    page,
+    page_count,
+  }
+}
+
 export query one(user: User, db: State, now: Now, id: Text) -> Posted {
-  question = access.question(db, id)
+  posted(db, user, now, id, access.question(db, id))
+}
+
+fn posted(db: State, user: User, now: Moment, id: Str, question: Question) -> Posted {
   Posted {
     id,
     wording: question.wording,

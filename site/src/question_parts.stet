@@ -40,14 +40,3 @@ pub view StageBadge(stage: Stage) {
     :withdrawn(_, _) => <span class="badge warning">"Withdrawn"</span>
   }
 }
-
-// Nothing is saved when a closing time passes, so the server doesn't announce it. This asks again
-// from then until it's no longer drawn, in case this device's clock is fast.
-pub view RefreshAt(moment: Moment) {
-  task refresh {
-    loop {
-      await sleep(if Clock.now() < moment { 1s } else { 5s })
-      if Clock.now() >= moment { Server.refresh() }
-    }
-  }
-}

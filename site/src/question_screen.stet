@@ -8,7 +8,7 @@ import ./ballot { BallotCard, OptionList }
 import ./layout { Shell }
 import ./manager_actions { ManagerActions }
 import ./my_weight { MyWeight }
-import ./question_parts { Heading, RefreshAt, StageBadge, Turnout }
+import ./question_parts { Heading, StageBadge, Turnout }
 import ./result { ResultCard }
 import ./roll_table { Line, RollTable }
 
@@ -20,7 +20,7 @@ view QuestionScreen(id: Text) at "/questions/{id}" in Shell {
 
   <Heading wording={@wording}><StageBadge stage={@question.stage}/></Heading>
   match @question.stage {
-    :open => <RefreshAt moment={@question.closes_at}/>
+    :open => {}
     :counted(totals) => <ResultCard options={@wording.options} totals={totals}/>
     :withdrawn(by, reason) => <p class="alert warning withdrawal">
       "{by} withdrew this question, so it has no result: “{reason}”"
