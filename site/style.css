@@ -42,7 +42,7 @@
 .entry { --gap: .6rem; padding: .75rem; border-radius: var(--radius); background: var(--muted) }
 .fields { display: flex; flex-wrap: wrap; align-items: start; gap: .6rem }
 .fields > div { flex: 1 1 8rem; min-width: 0 }
-.fields > .icon { align-self: end }
+.fields > button { align-self: end }
 .fields input { width: 100%; min-width: 0 }
 .board-month { margin: 0; font-size: 1.15rem }
 .strip-cell { width: 55% }

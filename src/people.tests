@@ -5,6 +5,7 @@ import ./main { play }
 import ./people
 import ./reset
 import ./roles { Role }
+import ./rosters { column }
 
 // Returns someone whom the admin has invited, and their account's id.
 pub fn invited(name: Str, role: Role = :worker) -> (TestClient, Text) {
@@ -32,9 +33,13 @@ test "an admin invites someone as a manager, demotes them, and disables them"
 
     ann = signed_in("ann")
     expect ann.send(Server.people.list()).size == 2
-    office.click("Make ann@example.com worker")
+    office.click("Manage ann@example.com")
+    office.click("Make worker")
     expect ann.send(Server.people.list()) fails e and e.kind is :forbidden
-    office.click("Disable ann@example.com")
+    office.click("Manage ann@example.com")
+    office.click("Disable account")
+    office.click("Disable")
+    expect column(office, 3) == ["admin", "worker"] and column(office, 4) == ["Active", "Disabled"]
     expect ann.send(Server.people.list()) fails e and e.kind is :signed_out
   })
 }
@@ -56,5 +61,18 @@ test "an admin can disable another, even the first, but not themselves" with sce
     ann.send(Server.people.set_disabled(id_of(ann, "admin"), true))
     expect first.send(Server.people.list()) fails e and e.kind is :signed_out
     expect ann.send(Server.people.set_disabled(ann_id, true)) fails e and e.kind is :forbidden
+  })
+}
+
+test "a manager corrects a name, which a worker can't do" with scenarios, test_tabs {
+  play(() => {
+    ((ann, id), (meg, _)) = (invited("ann"), invited("meg", :manager))
+    expect ann.send(Server.people.rename(id, Edit.of("ann", "bo"))) fails e and e.kind is :forbidden
+    office = meg.open_tab("/people")
+    office.click("Manage ann@example.com")
+    office.click("Correct name")
+    office.type("Full name", "Ann Wu")
+    office.click("Save")
+    expect ann.send(Server.account.my_name()) == "Ann Wu"
   })
 }

@@ -1,76 +1,92 @@
-// The staff's list of accounts. For anyone else the query is refused, and they get the error page.
+// A manager's list of accounts. For anyone else the query is refused, and they get the error page.
+import extra/data_table { DataTable }
+import fields
+import icons { Icon }
+import widgets/dialog
+import widgets/menus { Menu, MenuItem, MenuLink }
 import ../../src/account
 import ../../src/people { Person }
 import ../../src/roles { Role }
-import ./layout { Field, Shell }
+import ./layout { Shell }
+import ./people_forms { InviteForm, RenameDialog }
+
+data Row { id: Text, name: Text, email: Text, role: Text, status: Text }
+
+Row is fields.Fields
 
 view PeopleScreen() at "/people" in Shell {
   live everyone = await Server.people.list()
   live is_admin = await Server.account.is_admin()
+  live columns = [
+    data_table.column("name", "Name"),
+    data_table.column("email", "Email"),
+    data_table.column("role", "Role", filter: true),
+    data_table.column("status", "Status", filter: true),
+    data_table.actions_column("Actions"),
+  ]
+  live rows = @everyone.map(person => row_for(person))
+  live table = data_table.table(@rows, row => row.id, @columns, default_sort: "name")
 
   <title>"People"</title>
-  <header><h1>"People"</h1><a class="button" href="/camp">"Camp settings"</a></header>
-  <ul class="list">
-    for person in @everyone { <PersonRow person={person} is_admin={@is_admin}/> }
-  </ul>
-  <h2>"Invite someone"</h2>
-  <form
-    class="card"
-    on.submit={
-      await Server.people.invite(form)
-      form.reset()
+  <header>
+    <hgroup><h1>"People"</h1><p>"Nobody can join without an invitation, so each worker has one account."</p></hgroup>
+    <a class="button" href="/camp">"Camp settings"</a>
+  </header>
+  <InviteForm is_admin={@is_admin}/>
+  <DataTable table={@table} label="People">
+    view cell(row, field) {
+      if field != "actions" {
+        "{@table.cell_text(row, field)}"
+      } else if @everyone.first_where(it => it.id == row.id) is some(person) {
+        <PersonMenu person={person} is_admin={@is_admin}/>
+      }
     }
-  >
-    <Field label="Their name" name="name" required autocomplete="off"/>
-    <Field label="Their email" name="email" type="email" required autocomplete="off"/>
-    <label>
-      "Their role"
-      <select name="role">
-        for role in Role.all.filter(it => @is_admin or it is :worker) key role {
-          <option value={role}>{role.name}</option>
-        }
-      </select>
-    </label>
-    if @is_admin {
-      <p class="muted">"An admin can demote or disable any other admin, including you."</p>
-    }
-    <button class="primary">"Invite"</button>
-  </form>
+  </DataTable>
 }
 
-view PersonRow(person: Person, is_admin: Bool) {
-  <li tabindex="-1">
-    <div>
-      "{person.name} ({person.email})"
-      <small>
-        {person.role.name}
-        if person.is_invited { ", invited" }
-      </small>
-    </div>
+fn row_for(person: Person) -> Row {
+  status = if person.is_disabled { "Disabled" } else if person.is_invited { "Invited" } else { "Active" }
+  Row { id: person.id, name: person.name, email: person.email, role: person.role.name, status }
+}
+
+view PersonMenu(person: Person, is_admin: Bool) {
+  var is_renaming = false
+
+  action disable() {
+    skip if running
+
+    detail = "They won't be able to sign in or vote. Any ballots that they've cast still count."
+    if await dialog.confirm("Disable {person.name}?", detail: detail, accept: "Disable", is_destructive: true) {
+      await Server.people.set_disabled(person.id, true)
+    }
+  }
+
+  action withdraw() {
+    skip if running
+
+    detail = "Their roster is deleted too, and they lose their vote on any open question."
+    if await dialog.confirm("Withdraw {person.name}'s invitation?", detail: detail, accept: "Withdraw", is_destructive: true) {
+      await Server.people.withdraw(person.id)
+    }
+  }
+
+  <Menu class="ghost icon" aria-label="Manage {person.email}">
+    view label() { <Icon name={icons.ellipsis}/> }
+    <MenuLink href="/rosters/{person.id}">"Edit roster"</MenuLink>
+    <MenuItem on.click={@is_renaming = true}>"Correct name"</MenuItem>
     if person.may_change {
       for role in Role.all.filter(it => is_admin and it != person.role) key role {
-        <button
-          aria-label="Make {person.email} {role.name}"
-          on.click={await Server.people.set_role(person.id, role)}
-        >
-          "Make {role.name}"
-        </button>
+        <MenuItem on.click={await Server.people.set_role(person.id, role)}>"Make {role.name}"</MenuItem>
       }
-      verb = if person.is_disabled { "Enable" } else { "Disable" }
-      <button
-        aria-label="{verb} {person.email}"
-        on.click={await Server.people.set_disabled(person.id, not person.is_disabled)}
-      >
-        {verb}
-      </button>
+      if person.is_disabled {
+        <MenuItem on.click={await Server.people.set_disabled(person.id, false)}>"Enable account"</MenuItem>
+      } else {
+        <MenuItem on.click={disable()}>"Disable account"</MenuItem>
+      }
       if person.is_invited {
-        <button
-          aria-label="Delete {person.email}"
-          on.click={await Server.people.withdraw(person.id)}
-        >
-          "Delete"
-        </button>
+        <MenuItem on.click={withdraw()}>"Withdraw invitation"</MenuItem>
       }
     }
-  </li>
+  </Menu>
+  if @is_renaming { <RenameDialog person={person} on.close={@is_renaming = false}/> }
 }
