@@ -7,27 +7,43 @@
   --sky: #1b1f45;
   --night: light-dark(#373f8c, #9aa3f5);
   --on-night: light-dark(#fff, #14173a);
-  --night-tint: color-mix(in oklab, var(--night) 11%, var(--background));
+  --night-tint: light-dark(#eaecfb, #20233f);
+  --font-size: 15px;
 }
 
 .shell > header { background: var(--sky); color: var(--foreground) }
-.shell .brand svg { color: #f6c667 }
+.shell > header nav { --muted-foreground: #b9bde0; background: var(--sky) }
+.shell > header nav a:is(:hover, [aria-current]) { background: #ffffff1c }
+.shell .brand svg { color: #ffe2a0 }
+.shell > main > :is(hgroup, .question-heading, .stats, .invite) { margin-bottom: 1.75rem }
+.stats { grid-template-columns: repeat(3, auto) }
+.stats dd { font-size: clamp(1.1rem, 3.5vw, 1.9rem) }
 .account { flex-wrap: nowrap; justify-content: space-between }
 .account a { display: flex; align-items: center; gap: .5rem; min-width: 0; color: inherit; text-decoration: none }
 .account .wide-only { overflow: hidden; text-overflow: ellipsis; white-space: nowrap }
 .short-form { max-width: 30rem }
 .long-form { max-width: 42rem }
+.invite { max-width: none }
+.invite .fields > div { flex-basis: 11rem }
 .long-form h2, .card > h2 { font-size: 1.1rem }
 
 .bar { height: .6rem; border-radius: 1rem; background: var(--muted); overflow: hidden; print-color-adjust: exact }
 .bar > div { height: 100%; border-radius: inherit; background: var(--night) }
 .weight-cell { width: 45% }
 .weight { display: grid; grid-template-columns: 1fr 2.2em; align-items: center; gap: .5rem }
-.voting { display: grid; grid-template-columns: minmax(0, 3fr) minmax(0, 2fr); gap: 1.5rem; align-items: start }
-@media (max-width: 62rem) { .voting { grid-template-columns: minmax(0, 1fr) } }
+
+/* On a wide screen, the reader's weight runs down beside the ballot and the roll. */
+.voting { display: grid; grid-template-columns: minmax(0, 1fr); gap: 1.5rem; align-items: start }
+@media (min-width: 62rem) {
+  .voting:has(.my-weight) { grid-template: auto 1fr / minmax(0, 3fr) minmax(0, 2fr) }
+  .voting > .my-weight { grid-area: 1 / 2 / 3 }
+}
+.roll { margin-top: 1rem }
+.roll h2 { font-size: 1.1rem }
 .turnout { display: grid; gap: .4rem }
 .turnout .bar > div { background: var(--muted-foreground) }
 .my-weight { background: var(--night-tint) }
+.my-weight .night-away { background: var(--card) }
 .my-weight h2 { color: var(--night); font-size: 2.25rem; line-height: 1.15 }
 
 .question-heading { --gap: .6rem; overflow-wrap: anywhere }
@@ -46,10 +62,12 @@
 .fields input { width: 100%; min-width: 0 }
 .board-month { margin: 0; font-size: 1.15rem }
 .strip-cell { width: 55% }
+.entry-title { justify-content: space-between }
+.person small { display: block }
 .add { justify-self: start }
 
 /* Filled cells are the nights that count. Leave is hatched, so color isn't the only sign. */
-.night { background: var(--muted); color: var(--muted-foreground); print-color-adjust: exact }
+.night { background: light-dark(#edeae4, #2b2825); color: var(--muted-foreground); print-color-adjust: exact }
 .night-swing { background: var(--night); color: var(--on-night) }
 .night-extra { background: light-dark(#0f7378, #67d0d4); color: var(--on-night) }
 .night-leave {
@@ -63,6 +81,7 @@
   background: linear-gradient(var(--sky) 55%, #4b2b57 82%, #b5471d); color: #fff;
 }
 .splash > header svg { width: 3rem; height: 3rem; color: #f6c667 }
+.splash > header > * { margin: 0 }
 .splash h1 { font-size: clamp(1.75rem, 4vw, 3rem); line-height: 1.1 }
 .splash > header p { max-width: 28rem; font-size: 1.15rem }
 .splash > main { width: min(100%, 27rem); margin: auto; padding: 1.5rem }

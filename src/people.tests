@@ -39,7 +39,7 @@ test "an admin invites someone as a manager, demotes them, and disables them"
     office.click("Manage ann@example.com")
     office.click("Disable account")
     office.click("Disable")
-    expect column(office, 3) == ["admin", "worker"] and column(office, 4) == ["Active", "Disabled"]
+    expect column(office, 2) == ["admin", "worker"] and column(office, 3) == ["Active", "Disabled"]
     expect ann.send(Server.people.list()) fails e and e.kind is :signed_out
   })
 }

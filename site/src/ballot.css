@@ -9,5 +9,5 @@
   background: color-mix(in oklab, var(--primary) 7%, transparent);
 }
 .choice input { flex: none; margin: 0 }
-button { min-height: 2.75rem }
+button { min-height: 2.75rem; padding-inline: 1.5rem }
 [role=status]:empty { display: none }

@@ -1,6 +1,7 @@
 // The ballot of an open question.
 import icons { Icon }
 import ../../share/wording { Option }
+import ../../share/words
 import ../../src/questions { MyPlace, Posted }
 import ../../src/voting
 
@@ -60,11 +61,12 @@ view BallotForm(question: Posted, mine: MyPlace) {
         </p>
       }
     </div>
+    <p class="narrow-only muted">"It weighs {words.nights(mine.nights)}."</p>
     <button class="primary" disabled={@shown == mine.choice}>
       if mine.choice is none { "Cast my vote" } else { "Change my vote" }
     </button>
     <small class="muted">
-      "You can change your vote while voting is open. Nobody is shown it, not even a manager, though the totals can give it away if few people vote as you do."
+      "You can change your vote while voting is open. Nobody is shown it, not even a manager, though the totals can give it away in a small poll."
     </small>
   </form>
 }

@@ -1,4 +1,4 @@
-.months { display: grid; grid-template-columns: repeat(auto-fill, minmax(14.5rem, 1fr)); gap: 1.5rem 2rem }
+.months { display: grid; grid-template-columns: repeat(auto-fill, minmax(13.5rem, 1fr)); gap: 1.5rem }
 .month { margin: 0; max-width: 24rem }
 figcaption { display: flex; justify-content: space-between; margin-bottom: .5rem; font-size: 1em; color: inherit }
 figcaption span { color: var(--muted-foreground) }
@@ -11,6 +11,7 @@ figcaption span { color: var(--muted-foreground) }
 
 .strip { display: grid; grid-template-columns: repeat(31, minmax(0, 1fr)); gap: 1px; width: 100%; min-width: min(28rem, 100%) }
 .strip .night { height: 1.5rem; border-radius: 2px; font-size: .55rem; line-height: 1.5rem; text-align: center; overflow: hidden }
+@media (max-width: 48rem) { .strip .night { font-size: 0 } }
 .strip [aria-current=date] { outline-offset: 0; z-index: 1 }
 
 .stepper { --gap: .25rem; flex-wrap: nowrap }

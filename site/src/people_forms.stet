@@ -8,7 +8,7 @@ import ./layout { Field }
 
 pub view InviteForm(is_admin: Bool) {
   <form
-    class="card"
+    class="card invite"
     on.submit={
       await Server.people.invite(form)
       form.reset()

@@ -1,7 +1,7 @@
 // A manager's list of accounts. For anyone else the query is refused, and they get the error page.
-import extra/data_table { DataTable }
 import fields
 import icons { Icon }
+import extra/data_table { DataTable }
 import widgets/dialog
 import widgets/menus { Menu, MenuItem, MenuLink }
 import ../../src/account
@@ -18,8 +18,7 @@ view PeopleScreen() at "/people" in Shell {
   live everyone = await Server.people.list()
   live is_admin = await Server.account.is_admin()
   live columns = [
-    data_table.column("name", "Name"),
-    data_table.column("email", "Email"),
+    data_table.column("name", "Name", also_shows: ["email"]),
     data_table.column("role", "Role", filter: true),
     data_table.column("status", "Status", filter: true),
     data_table.actions_column("Actions"),
@@ -29,13 +28,18 @@ view PeopleScreen() at "/people" in Shell {
 
   <title>"People"</title>
   <header>
-    <hgroup><h1>"People"</h1><p>"Nobody can join without an invitation, so each worker has one account."</p></hgroup>
+    <hgroup>
+      <h1>"People"</h1>
+      <p>"Nobody can join without an invitation, so each worker has one account."</p>
+    </hgroup>
     <a class="button" href="/camp">"Camp settings"</a>
   </header>
   <InviteForm is_admin={@is_admin}/>
   <DataTable table={@table} label="People">
     view cell(row, field) {
-      if field != "actions" {
+      if field == "name" {
+        <div class="person">{row.name}<small class="muted">{row.email}</small></div>
+      } else if field != "actions" {
         "{@table.cell_text(row, field)}"
       } else if @everyone.first_where(it => it.id == row.id) is some(person) {
         <PersonMenu person={person} is_admin={@is_admin}/>
@@ -45,7 +49,14 @@ view PeopleScreen() at "/people" in Shell {
 }
 
 fn row_for(person: Person) -> Row {
-  status = if person.is_disabled { "Disabled" } else if person.is_invited { "Invited" } else { "Active" }
+  status = if person.is_disabled {
+    "Disabled"
+  } else if person.is_invited {
+    "Invited"
+  } else {
+    "Active"
+  }
+
   Row { id: person.id, name: person.name, email: person.email, role: person.role.name, status }
 }
 
@@ -56,7 +67,12 @@ view PersonMenu(person: Person, is_admin: Bool) {
     skip if running
 
     detail = "They won't be able to sign in or vote. Any ballots that they've cast still count."
-    if await dialog.confirm("Disable {person.name}?", detail: detail, accept: "Disable", is_destructive: true) {
+    if await dialog.confirm(
+      "Disable {person.name}?",
+      detail: detail,
+      accept: "Disable",
+      is_destructive: true,
+    ) {
       await Server.people.set_disabled(person.id, true)
     }
   }
@@ -65,7 +81,12 @@ view PersonMenu(person: Person, is_admin: Bool) {
     skip if running
 
     detail = "Their roster is deleted too, and they lose their vote on any open question."
-    if await dialog.confirm("Withdraw {person.name}'s invitation?", detail: detail, accept: "Withdraw", is_destructive: true) {
+    if await dialog.confirm(
+      "Withdraw {person.name}'s invitation?",
+      detail: detail,
+      accept: "Withdraw",
+      is_destructive: true,
+    ) {
       await Server.people.withdraw(person.id)
     }
   }
@@ -76,10 +97,14 @@ view PersonMenu(person: Person, is_admin: Bool) {
     <MenuItem on.click={@is_renaming = true}>"Correct name"</MenuItem>
     if person.may_change {
       for role in Role.all.filter(it => is_admin and it != person.role) key role {
-        <MenuItem on.click={await Server.people.set_role(person.id, role)}>"Make {role.name}"</MenuItem>
+        <MenuItem on.click={await Server.people.set_role(person.id, role)}>
+          "Make {role.name}"
+        </MenuItem>
       }
       if person.is_disabled {
-        <MenuItem on.click={await Server.people.set_disabled(person.id, false)}>"Enable account"</MenuItem>
+        <MenuItem on.click={await Server.people.set_disabled(person.id, false)}>
+          "Enable account"
+        </MenuItem>
       } else {
         <MenuItem on.click={disable()}>"Disable account"</MenuItem>
       }
@@ -88,5 +113,7 @@ view PersonMenu(person: Person, is_admin: Bool) {
       }
     }
   </Menu>
-  if @is_renaming { <RenameDialog person={person} on.close={@is_renaming = false}/> }
+  if @is_renaming {
+    <RenameDialog person={person} on.close={@is_renaming = false}/>
+  }
 }

@@ -40,8 +40,8 @@ view QuestionScreen(id: Text) at "/questions/{id}" in Shell {
     if @question.mine is some(mine) {
       <MyWeight mine={mine} dates={@wording.dates}/>
     }
+    <Roll question={@question} roll={@roll}/>
   </div>
-  <Roll question={@question} roll={@roll}/>
 }
 
 view Timing(question: Posted) {
@@ -75,7 +75,7 @@ view HowIVoted(question: Posted) {
 }
 
 view Roll(question: Posted, roll: List<RollLine>) {
-  <section>
+  <div class="stack roll">
     <hgroup>
       <h2>"The roll"</h2>
       <p>
@@ -87,7 +87,7 @@ view Roll(question: Posted, roll: List<RollLine>) {
       lines={roll.map(line => with_note(line))}
       most={question.wording.dates.night_count()}
     />
-  </section>
+  </div>
 }
 
 fn with_note(line: RollLine) -> Line {

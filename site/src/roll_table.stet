@@ -1,6 +1,6 @@
 // Who may vote on a question, and how much each of their ballots weighs.
 import fields
-import extra/data_table { DataTable }
+import extra/data_table
 import ./question_parts { Bar }
 
 // `note` is anything that stops this person from voting.
@@ -14,9 +14,11 @@ pub view RollTable(lines: List<Line>, most: Int) {
     data_table.column("name", "Name", also_shows: ["note"]),
     data_table.column("nights", "Nights", cell_class: "weight-cell"),
   ]
-  live table = data_table.table(lines, line => line.id, @columns, default_sort: "-nights,name")
+  live by_name = lines.sorted_by(line => line.name)
+  live table = data_table.table(@by_name, line => line.id, @columns, default_sort: "-nights")
 
-  <DataTable table={@table} label="The roll" empty="Nobody has a roster yet." cards={false}>
+  <data_table.Search table={@table}/>
+  <data_table.Table table={@table} label="The roll" empty="Nobody has a roster yet." cards={false}>
     view cell(line, field) {
       if field == "name" {
         {line.name}
@@ -28,5 +30,6 @@ pub view RollTable(lines: List<Line>, most: Int) {
         </div>
       }
     }
-  </DataTable>
+  </data_table.Table>
+  <data_table.Footer table={@table}/>
 }

@@ -124,7 +124,13 @@ pub view ChangeFields(edit roster: Draft<Roster>) {
   for i, change in @roster.changes {
     kind = change.kind.value()?.label else ""
     <div class="entry stack" role="group" aria-label={kind}>
-      <b>{kind}</b>
+      <div class="row entry-title">
+        <b>{kind}</b>
+        <RemoveButton
+          label="Remove {kind.lower_ascii()}, row {i + 1}"
+          on.click={_ = @roster.changes.remove(i)}
+        />
+      </div>
       <div class="fields">
         <Field
           label="First night"
@@ -133,10 +139,6 @@ pub view ChangeFields(edit roster: Draft<Roster>) {
           required
         />
         <Field label="Last night" type="date" value={edit @roster.changes[i].dates.last} required/>
-        <RemoveButton
-          label="Remove {kind.lower_ascii()}, row {i + 1}"
-          on.click={_ = @roster.changes.remove(i)}
-        />
       </div>
     </div>
   }

@@ -15,6 +15,8 @@ data Row { id: Text, name: Text, rotation: Text, tonight: Text, nights: Int }
 
 Row is fields.Fields
 
+const no_roster = "No roster"
+
 view RostersScreen() at "/rosters" in Shell {
   live everyone = await Server.rosters.everyone()
   live today = await Server.camp.today()
@@ -61,6 +63,7 @@ view Board(everyone: List<Worker>, today: Date) {
           month={@month}
           today={today}
         />
+        "tonight" if row.tonight == no_roster => <span class="badge warning">{no_roster}</span>
         else => "{@table.cell_text(row, field)}"
       }
     }
@@ -74,7 +77,7 @@ fn row_for(worker: Worker, month: YearMonth, today: Date) -> Row {
     id: worker.id,
     name: worker.name,
     rotation: rotation.map(it => roster_summary.pattern(it)) else "",
-    tonight: if roster.is_blank() { "No roster" } else { roster.night(today.day_number()).label },
+    tonight: if roster.is_blank() { no_roster } else { roster.night(today.day_number()).label },
     nights: roster.nights_within(Stretch.of_month(month)),
   }
 }
