@@ -1,7 +1,9 @@
 // How dates and counts are written, on the page and in mail.
-import time { Date, TimeOfDay, YearMonth }
+import time { Date, YearMonth }
 import zone
+import ./camp_zone { CampZone }
 import ./stretch { Stretch }
+import ./wording { Wording }
 
 pub fn nights(count: Int) -> Text { count.with_noun("night", "nights") }
 
@@ -27,8 +29,9 @@ pub fn dates(span: Stretch) -> Text {
   "{zone.format(pattern, span.first.start_of_day())} to {day_and_year(span.last)}"
 }
 
-pub fn day_and_time(date: Date, time_of_day: TimeOfDay) -> Text {
-  zone.format("%a %-d %b %Y, %-I:%M %P", date.at(time_of_day))
+pub fn closing(question: Wording, camp_zone: CampZone) -> Text {
+  wall_clock = question.closing_day.at(question.closing_time)
+  "{zone.format("%a %-d %b %Y, %-I:%M %P", wall_clock)} {camp_zone.city} time"
 }
 
 pub fn roll_size(people: Int, total_nights: Int) -> Text {

@@ -5,7 +5,7 @@ import zone { LocalTime, Zone }
 import ../share/camp_zone { CampZone }
 
 fn load(camp_zone: CampZone) -> Zone {
-  tzdata.load(camp_zone.iana_name) else panic("every camp's zone is in the database")
+  tzdata.load("Australia/{camp_zone.city}") else panic("every camp's zone is in the database")
 }
 
 pub fn today(camp_zone: CampZone, now: Moment) -> Date { load(camp_zone).to_local(now).date }

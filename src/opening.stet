@@ -1,18 +1,20 @@
 // Opening a question, which is the one moment when rosters are turned into weights.
 import calls { Seen }
 import server/backend { Now, Staff, Tx }
+import ../share/camp_zone { CampZone }
 import ../share/stretch { Stretch }
 import ../share/wording { Wording }
 import ./account
 import ./camp_clock
 import ./drafts
+import ./notices
 import ./state { Question, State, Voter }
 
 pub data Weight { key id: Text, name: Text, nights: Int }
 
 // All that opening a draft would fix. The page passes this back, so that a manager can't fix
 // weights that they haven't seen.
-pub data Plan { id: Text, wording: Wording, closes_at: Moment, roll: List<Weight> }
+pub data Plan { id: Text, wording: Wording, closes_at: Moment, zone: CampZone, roll: List<Weight> }
 
 // `left_out` names those who have no roster, and `obstacle` says why it can't be opened yet.
 pub data Preview { plan: Plan, left_out: List<Text>, has_begun: Bool, obstacle: Text? }
@@ -44,11 +46,13 @@ export mutation open(_: Staff, edit db: State, edit tx: Tx, seen: Seen<Plan>) {
     opened_by: account.name_of(db, tx.user_id),
     opened_at: tx.now,
     closes_at: plan.closes_at,
+    zone: plan.zone,
   })
 
   for voter_id in db.rosters.all().keys() {
     voter = weigh(db, voter_id, plan.wording.dates) else continue
     db.voters.put((id, voter_id), voter)
+    notices.queue(edit tx, id, voter_id)
   }
 }
 
@@ -60,7 +64,7 @@ fn plan_for(db: State, id: Str) -> Plan {
     Weight { id: voter_id, name: voter.name, nights: voter.nights }
   })
 
-  Plan { id, wording, closes_at, roll }
+  Plan { id, wording, closes_at, zone: db.camp_zone, roll }
 }
 
 // Returns none for someone who doesn't belong on the roll.

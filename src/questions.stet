@@ -1,5 +1,6 @@
 // The questions that have been opened, as everyone in the camp sees them.
 import server/backend { Now, User }
+import ../share/camp_zone { CampZone }
 import ../share/roster { Roster }
 import ../share/tally { Total }
 import ../share/wording { Wording }
@@ -18,6 +19,7 @@ pub data Posted {
   opened_by: Text,
   opened_at: Moment,
   closes_at: Moment,
+  zone: CampZone,
   ends_at: Moment,  // earlier than `closes_at` if it was withdrawn or counted early
   stage: Stage,
   roll_size: Int,
@@ -62,6 +64,7 @@ fn posted(db: State, user: User, now: Moment, id: Str, question: Question) -> Po
     opened_by: question.opened_by,
     opened_at: question.opened_at,
     closes_at: question.closes_at,
+    zone: question.zone,
     ends_at: question.ends_at(),
     stage: stage_of(db, id, question, now),
     roll_size: db.voters.count_under(id),

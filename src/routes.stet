@@ -6,6 +6,7 @@ import ./account_mail
 import ./camp
 import ./drafts
 import ./ending
+import ./notices
 import ./opening
 import ./people
 import ./questions
@@ -36,6 +37,7 @@ pub fn add(edit router: backend.Router) {
   backend.add_sign_out(edit router, database)
   router.background(() => account_mail.send_codes(database))
   router.background(() => account_mail.send_links(database))
+  router.background(() => notices.send_queued())
 }
 
 // Says who sent each request.

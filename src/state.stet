@@ -24,12 +24,13 @@ pub data SavedDraft { wording: Wording }
 // How a question ended before its closing time.
 pub type Ending = counted_early(at: Moment) | withdrawn(at: Moment, by: Text, reason: Reason)
 
-// `opened_by` is a name, as it was then.
+// `opened_by` is a name. Both that and the camp's `zone` are as they were at opening.
 pub data Question {
   wording: Wording,
   opened_by: Text,
   opened_at: Moment,
   closes_at: Moment,
+  zone: CampZone,
   ending: Ending? = none,
 }
 

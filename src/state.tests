@@ -22,7 +22,13 @@ fn voter(nights: Int) -> Voter {
 
 fn gym_question() -> Question {
   start = Moment.epoch()
-  Question { wording: gym_hours(), opened_by: "Meg", opened_at: start, closes_at: start + 1h }
+  Question {
+    wording: gym_hours(),
+    opened_by: "Meg",
+    opened_at: start,
+    closes_at: start + 1h,
+    zone: :perth,
+  }
 }
 
 fn force_open(edit current: State, id: Str) {

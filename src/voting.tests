@@ -69,12 +69,14 @@ test "only those on the roll can vote, and only for one of the options" with tes
   })
 }
 
-test "voting closes by the camp's clock as it was set at opening" {
+test "voting closes by the camp's clock as it was set at opening" with test_tabs {
   play(() => {
     (crew, id, admin) = (sample_crew(), opened(gym_hours()), signed_in("admin"))
     was = admin.send(Server.camp.settings())
     _ = admin.send(Server.camp.save(Edit.of(was, Settings { ..was, zone: :sydney })))
     wait(74h + 58m)
+    tab = crew.cy.open_tab("/questions/{id}")
+    expect tab.has_text(css(".timing"), "on Thu 4 Mar 2027, 8:00 pm Perth time.")
     crew.ann.send(Server.voting.cast(id, 0))
     wait(2m)
     expect crew.ann.send(Server.voting.cast(id, 1)) fails e and e.message == "Voting has closed."

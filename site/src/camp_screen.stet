@@ -25,7 +25,7 @@ view CampScreen() at "/camp" in Shell {
       "Time zone"
       <select value={edit @draft.zone}>
         for zone in CampZone.all {
-          <option value={zone.name}>{zone.label}</option>
+          <option value={zone.name}>{zone.states}</option>
         }
       </select>
     </label>

@@ -41,7 +41,7 @@ view DraftCard(preview: Preview) {
     skip if running
 
     id = @plan.id
-    detail = "Its wording, its closing time and everyone's weight can't be changed afterward."
+    detail = "Its wording, its closing time and everyone's weight can't be changed afterward. Everyone on the roll gets an email."
     if await dialog.confirm("Open this question?", detail: detail, accept: "Open it") {
       await Server.opening.open(@to_open.seen)
       router.replace("/questions/{id}")
@@ -59,9 +59,7 @@ view DraftCard(preview: Preview) {
 
   <div class="card stack">
     <OptionList options={@wording.options}/>
-    <p class="muted">
-      "Voting closes {words.day_and_time(@wording.closing_day, @wording.closing_time)}, camp time."
-    </p>
+    <p class="muted">"Voting closes on {words.closing(@wording, @plan.zone)}."</p>
     if preview.obstacle is some(reason) { <p class="alert danger">{reason}</p> }
     if preview.has_begun {
       <p class="alert warning">

@@ -45,7 +45,7 @@ view QuestionScreen(id: Text) at "/questions/{id}" in Shell {
 }
 
 view Timing(question: Posted) {
-  live closing = words.day_and_time(question.wording.closing_day, question.wording.closing_time)
+  live closing = words.closing(question.wording, question.zone)
   live ended_on = locale.moment_date(question.ends_at)
 
   <p class="muted timing">
@@ -53,12 +53,12 @@ view Timing(question: Posted) {
       :open => {
         "Voting closes "
         <RelativeTime at={question.closes_at}/>
-        ", on {@closing}, camp time. Until then, nobody can see the totals."
+        ", on {@closing}. Until then, nobody can see the totals."
       }
       :counted(_)
         if question.ends_at
           < question.closes_at => "Everyone had voted, so it was counted early, on {@ended_on}."
-      :counted(_) => "Voting closed on {@closing}, camp time."
+      :counted(_) => "Voting closed on {@closing}."
       :withdrawn(_, _) => "It was withdrawn on {@ended_on}."
     }
   </p>

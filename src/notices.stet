@@ -1,0 +1,65 @@
+// Emails each voter when a question opens, since half of them are at home and won't see a notice in
+// the mess.
+import error
+import json { Json }
+import smtp
+import server/jobs
+import server/mail
+import server/saved_state { Tx }
+import ../share/words
+import ./mail_settings { Mailer }
+import ./state { Question, Voter, database }
+
+data Notice { question_id: Text, voter_id: Text }
+
+Notice is Json { is_saved = true }
+
+data Notices {}
+
+Notices is jobs.Queue {
+  name = "notices"
+  Value = Notice
+}
+
+// Call this in the change that opens the question, so that a crash can't lose the mail.
+pub fn queue(edit tx: Tx, question_id: Str, voter_id: Str) {
+  Notices {}.add(edit tx, question_id, Notice { question_id, voter_id })
+}
+
+// Runs until the server stops. `account_mail.send_links` logs what's wrong with the settings.
+pub fn send_queued() {
+  (mailer, site_url) = (mail_settings.mailer(), mail_settings.site_url()) catch _ { return }
+  Notices {}.run_calls(database, :one_peer, job => send(mailer, site_url, job))
+}
+
+// Sends nothing if the question has ended or the voter has left while this was waiting.
+fn send(mailer: Mailer, site_url: Href, job: jobs.Job<Notice>) {
+  Notice { question_id, voter_id } = job.value
+  question = database.state().questions.get(question_id) else return
+  voter = database.state().voters.get((question_id, voter_id)) else return
+  member = database.members().get(voter_id) else return
+  if member.disabled or not question.is_open(Clock.now()) { return }
+
+  address =
+    smtp.Address.parse_international(member.name) else fail jobs.give_up(error.other("bad address"))
+  link: Href = "{site_url}/questions/{question_id}"
+  message = smtp.Mail {
+    sender: smtp.Mailbox { name: "", address: mailer.sender },
+    to: [smtp.Mailbox { name: "", address }],
+    subject: "A new camp question needs your vote",
+    text: body(question, voter, link),
+  }
+
+  jobs.require_sent(mail.try_send_smtp(mailer.relay, job.idempotency_key, message))
+}
+
+fn body(question: Question, voter: Voter, link: Href) -> Text {
+  """
+    {question.wording.title}
+
+    This covers {words.dates(question.wording.dates)}, so your vote weighs {words.nights(voter.nights)}.
+    Voting closes on {words.closing(question.wording, question.zone)}.
+
+    {link}
+    """
+}

@@ -1,0 +1,45 @@
+import server/scenarios { Checkpoint, checkpoint, kill, set_peer, start, wait }
+import ./account { signed_in }
+import ./drafts { gym_hours }
+import ./ending
+import ./main { play }
+import ./opening { opened, sample_crew }
+
+with scenarios
+
+fn mail_to(name: Str, since: Checkpoint) -> List<Text> {
+  since.outgoing_calls("MAIL {name}@example.com").map(call => call.body)
+}
+
+test "each voter is emailed their own weight, the closing time and a link" {
+  play(() => {
+    (_, since) = (sample_crew(), checkpoint())
+    id = opened(gym_hours())
+    wait(1m)
+    [to_ann] = mail_to("ann", since) else panic("she gets one email")
+    expect to_ann.lines().filter(line => not line.is_blank()) == [
+      "Gym hours?",
+      "This covers 7 to 22 Mar 2027, so your vote weighs 9 nights.",
+      "Voting closes on Thu 4 Mar 2027, 8:00 pm Perth time.",
+      "https://app.example/questions/{id}",
+    ]
+
+    expect mail_to("bo", since)[0].contains("weighs 4 nights")
+      and mail_to("admin", since).is_empty()
+  })
+}
+
+test "mail outlasts an outage and a restart, unless its question is withdrawn meanwhile" {
+  play(() => {
+    _ = sample_crew()
+    set_peer("smtp", :down)
+    (kept, withdrawn) = (opened(gym_hours()), opened(gym_hours()))
+    signed_in("admin").send(Server.ending.withdraw(withdrawn, "Posted twice"))
+    kill()
+    since = checkpoint()
+    set_peer("smtp", :ok)
+    start([])
+    wait(20m)
+    expect mail_to("ann", since).map(text => text.contains(kept)) == [true]
+  })
+}
