@@ -1,6 +1,7 @@
 // A worker's roster, and the count of its nights in camp. The server weighs ballots with this, and
 // the page draws its calendars with it.
 import time { Date, DayNumber }
+import ./roster_spec { is_on_swing, is_rostered, length_of, rostered_nights }
 import ./stretch { Stretch }
 
 pub type NightsIn = Int where 1 <= it <= 365, "Enter from 1 to 365 nights."
@@ -55,6 +56,8 @@ pub table Night | is_in_camp: Bool | label: Str {
 }
 
 pub fn Roster.night(self, night: DayNumber) -> Night {
+  claim result.is_in_camp == is_rostered(self, night)
+
   if @last_night is some(last) and night > last.day_number() { return :away }
   if @has_change(:leave, night) { return :leave }
   if @rotation_on(night) is some(rotation) and rotation.is_in_camp(night) { return :swing }
@@ -63,8 +66,21 @@ pub fn Roster.night(self, night: DayNumber) -> Night {
 
 // This is a ballot's weight.
 pub fn Roster.nights_within(self, dates: Stretch) -> Int {
+  claim result == rostered_nights(self, dates)
+
+  // No roster, however its entries overlap, takes nights off an option or counts a night twice.
+  claim 0 <= result <= dates.last.day_number() - dates.first.day_number() + 1
+
+  // Someone who will have left before the dates begin has no weight.
+  claim if @last_night is some(last) and last.day_number() < dates.first.day_number() {
+    result == 0
+  }
+
   var nights = 0
   for night in dates.first.day_number()..=dates.last.day_number() {
+    invariant nights
+      == range_list(dates.first.day_number(), night).count(it => is_rostered(self, it))
+
     if @night(night).is_in_camp { nights += 1 }
   }
 
@@ -82,6 +98,8 @@ fn Roster.has_change(self, kind: ChangeKind, night: Int) -> Bool {
 fn Swing.length(self) -> Int { @nights_in + @nights_away }
 
 fn Rotation.is_in_camp(self, night: DayNumber) -> Bool {
+  claim result == is_on_swing(self, night)
+
   cycle = @swings.sum(swing => swing.length())
   var nights_since = (night - @fly_in.day_number()).floor_mod(cycle)
   for swing in @swings {

@@ -8,6 +8,16 @@ pub data Total { nights: Int, heads: Int }
 
 // Gives a total for each option, in order.
 pub fn count(option_count: Size, votes: [Vote]) -> List<Total> {
+  claim result.size == option_count
+  claim every option, total in result {
+    total.nights == votes.sum(vote => if vote.choice == option { vote.nights } else { 0 })
+      and total.heads == votes.count(vote => vote.choice == option)
+  }
+
+  // No ballot is lost or counted twice.
+  claim result.sum(total => total.heads) == votes.size
+  claim result.sum(total => total.nights) == votes.sum(vote => vote.nights)
+
   var totals = List.filled(option_count, Total { nights: 0, heads: 0 })
   for vote in votes {
     totals[vote.choice].nights += vote.nights
@@ -19,6 +29,11 @@ pub fn count(option_count: Size, votes: [Vote]) -> List<Total> {
 
 // The positions of the highest scores. There are several in a tie, and none if nothing scored.
 pub fn leaders(scores: [Int]) -> List<Int> {
+  claim every position in 0..scores.size {
+    result.has(position)
+      == (scores[position] > 0 and every other in scores { other <= scores[position] })
+  }
+
   best = scores.max() else 0
   var positions = List<Int>()
   for position, score in scores {

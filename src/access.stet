@@ -35,6 +35,14 @@ pub fn own_choice(db: State, user: User, question_id: Str) -> Int? {
 
 // Fails, with the reason, unless this ballot may be cast.
 pub fn check_ballot(db: State, user_id: Str, question_id: Str, choice: Int, now: Moment) {
+  // The rules would all hold if every ballot were refused, so this says exactly when one is taken.
+  claim succeeds
+    == (db.questions.row(question_id) is some(it)
+      and it.ending is none
+      and now < it.closes_at
+      and db.voters.row((question_id, user_id)) is not none
+      and 0 <= choice < it.wording.options.size)
+
   asked = open_question(db, question_id, now)
   if not db.voters.has((question_id, user_id)) {
     fail calls.forbidden(
@@ -50,6 +58,10 @@ pub fn check_ballot(db: State, user_id: Str, question_id: Str, choice: Int, now:
 // This is the only way to anyone else's ballot. It gives just the totals, and only once voting has
 // closed.
 pub fn totals(db: State, question_id: Str, now: Moment) -> List<Total>? {
+  claim (result is not none)
+    == (db.questions.row(question_id) is some(it)
+      and (it.ending is some(:counted_early(_)) or (it.ending is none and now >= it.closes_at)))
+
   asked = try db.questions.get(question_id)
   if asked.is_open(now) or asked.is_withdrawn() { return none }
   votes = db.ballots.all().under(question_id).map(row => {

@@ -49,10 +49,18 @@ export mutation open(_: Staff, edit db: State, edit tx: Tx, seen: Seen<Plan>) {
     zone: plan.zone,
   })
 
-  for voter_id in db.rosters.all().keys() {
-    voter = weigh(db, voter_id, plan.wording.dates) else continue
-    db.voters.put((id, voter_id), voter)
-    notices.queue(edit tx, id, voter_id)
+  fix_roll(edit db, id, plan.wording.dates)
+  for weight in plan.roll { notices.queue(edit tx, id, weight.id) }
+}
+
+fn fix_roll(edit db: State, question_id: Str, dates: Stretch) {
+  ids = db.rosters.all().keys()
+  for done, id in ids {
+    invariant every i in 0..done {
+      db.disabled.row(ids[i]) is not none or db.voters.row((question_id, ids[i])) is not none
+    }
+
+    if weigh(db, id, dates) is some(voter) { db.voters.put((question_id, id), voter) }
   }
 }
 

@@ -3,13 +3,25 @@
 import server/private_rows
 import ./state { Question, State }
 
+// The change touches nothing that's for managers to change.
+pub fn leaves_camp_alone(before: State, after: State) -> Bool {
+  after.camp_name == before.camp_name
+    and after.camp_zone == before.camp_zone
+    and after.disabled.all_changes(before.disabled, (_, _, _) => false)
+    and after.rosters.all_changes(before.rosters, (_, _, _) => false)
+    and after.drafts.all_changes(before.drafts, (_, _, _) => false)
+    and after.questions.all_changes(before.questions, (_, _, _) => false)
+}
+
 // Each weight that's saved is the count of that voter's rostered nights in the question's dates.
+// Nobody who is disabled gets one.
 pub fn weights_are_exact(before: State, after: State) -> Bool {
   after.voters.all_changes(before.voters, ((question_id, voter_id), _, new_voter) => {
     voter = new_voter else return true
     question = after.questions.get(question_id) else return false
     saved = before.rosters.get(voter_id) else return false
-    voter.roster == saved.roster
+    not before.disabled.has(voter_id)
+      and voter.roster == saved.roster
       and voter.nights == saved.roster.nights_within(question.wording.dates)
   })
 }
@@ -27,7 +39,7 @@ pub fn rolls_are_complete(before: State, after: State) -> Bool {
     if old_question is not none { return true }
     before.rosters.all()
       .keys()
-      .all(id => after.voters.has((question_id, id)) != before.disabled.has(id))
+      .all(id => before.disabled.has(id) or after.voters.has((question_id, id)))
   })
 }
 

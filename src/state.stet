@@ -92,17 +92,18 @@ pub State is saved_state.Stored {
   keeps_jobs = true
   staff_role = Role.manager.rank()  // The lowest rank for an export that takes `Staff`.
 
-  // This runs after every change, whichever mutation or job made it. If a rule is broken, nothing
-  // is saved. state.tests breaks each one on purpose.
+  // This runs after every change, whichever mutation or job made it, and if a rule is broken,
+  // nothing is saved. `stet prove` shows that none can be, and state.tests breaks each on purpose.
   fn rules(before: State, after: State, edit tx: saved_state.Tx) {
+    // A new table won't compile until it's listed here, as a reminder to give it a rule.
     State {
-      camp_name,
-      camp_zone,
+      camp_name: _,
+      camp_zone: _,
       names,
-      disabled,
-      rosters,
-      drafts,
-      questions,
+      disabled: _,
+      rosters: _,
+      drafts: _,
+      questions: _,
       voters: _,
       ballots: _,
     } = after
@@ -112,30 +113,38 @@ pub State is saved_state.Stored {
     only_own_name = names.all_changes(before.names, (member_id, _, _) => member_id == tx.user_id)
     tx.guard_rule("only a manager can set someone else's name", only_own_name or is_manager)
 
-    same_camp = camp_name == before.camp_name and camp_zone == before.camp_zone
-    tx.guard_rule("only a manager can change the camp's settings", is_manager or same_camp)
+    by_manager = tx.keeps_rule(
+      "only a manager runs the camp",
+      is_manager or rules.leaves_camp_alone(before, after),
+    )
+    proved require by_manager
 
-    same_disabled = disabled.all_changes(before.disabled, (_, _, _) => false)
-    tx.guard_rule("only a manager can disable someone", is_manager or same_disabled)
+    exact = tx.keeps_rule(
+      "a weight is the voter's rostered nights",
+      rules.weights_are_exact(before, after),
+    )
+    proved require exact
 
-    same_rosters = rosters.all_changes(before.rosters, (_, _, _) => false)
-    tx.guard_rule("only a manager can change a roster", is_manager or same_rosters)
+    fixed = tx.keeps_rule("weights are fixed at opening", rules.rolls_are_fixed(before, after))
+    proved require fixed
 
-    same_drafts = drafts.all_changes(before.drafts, (_, _, _) => false)
-    tx.guard_rule("only a manager can change a draft", is_manager or same_drafts)
+    complete = tx.keeps_rule(
+      "everyone with a roster is on the roll",
+      rules.rolls_are_complete(before, after),
+    )
+    proved require complete
 
-    same_questions = questions.all_changes(before.questions, (_, _, _) => false)
-    tx.guard_rule("only a manager can change a question", is_manager or same_questions)
+    same_words =
+      tx.keeps_rule("an open question is never reworded", rules.questions_are_fixed(before, after))
+    proved require same_words
 
-    tx.guard_rule("a weight is the voter's rostered nights", rules.weights_are_exact(before, after))
-    tx.guard_rule("weights are fixed at opening", rules.rolls_are_fixed(before, after))
-    tx.guard_rule("everyone with a roster is on the roll", rules.rolls_are_complete(before, after))
-    tx.guard_rule("an open question is never reworded", rules.questions_are_fixed(before, after))
-    tx.guard_rule("nobody cuts voting short", rules.endings_are_fair(before, after, tx.now))
+    fair = tx.keeps_rule("nobody cuts voting short", rules.endings_are_fair(before, after, tx.now))
+    proved require fair
 
-    tx.guard_rule(
+    valid = tx.keeps_rule(
       "a ballot is cast by its own voter, in time",
       rules.ballots_are_valid(before, after, tx.user_id, tx.now),
     )
+    proved require valid
   }
 }
