@@ -2,9 +2,9 @@
 // from these functions, and don't test the user themselves.
 import calls
 import server/backend { User }
-import server/private_rows
+import server/private_rows { Private }
 import ../share/tally { Total, Vote }
-import ./state { Question, SavedRoster, State, Voter }
+import ./state { Ballot, Question, SavedRoster, State, Voter }
 
 // A roster says when someone's house is empty, so a worker sees only their own.
 pub fn own_roster(db: State, user: User) -> SavedRoster? { db.rosters.get(user.id) }
@@ -62,14 +62,22 @@ pub fn totals(db: State, question_id: Str, now: Moment) -> List<Total>? {
     == (db.questions.row(question_id) is some(it)
       and (it.ending is some(:counted_early(_)) or (it.ending is none and now >= it.closes_at)))
 
+  // Every ballot on the question is counted once.
+  claim if result is some(counted) {
+    counted.sum(total => total.heads) == db.ballots.count_in(:under(question_id))
+  }
+
   asked = try db.questions.get(question_id)
   if asked.is_open(now) or asked.is_withdrawn() { return none }
-  votes = db.ballots.all().under(question_id).map(row => {
-    sealed = row.value()
-    ballot = sealed.read(private_rows.read_as(sealed.owner)) else panic("that's its owner")
-    voter = db.voters.get(row.key()) else panic("only those on the roll can vote")
-    Vote { choice: ballot.choice, nights: voter.nights }
-  })
+  cast = db.ballots.all().under(question_id).to_list()
+  tally.count(asked.wording.options.size, cast.map(((key, sealed)) => unseal(db, key, sealed)))
+}
 
-  tally.count(asked.wording.options.size, votes)
+fn unseal(db: State, key: (Text, Text), sealed: Private<Ballot>) -> Vote {
+  // The weight comes from the roll, and never from today's roster.
+  claim db.voters.row(key)?.nights == result.nights
+
+  ballot = sealed.read(private_rows.read_as(sealed.owner)) else panic("that's its owner")
+  nights = db.voters.read(key, voter => voter.nights) else panic("only those on the roll can vote")
+  Vote { choice: ballot.choice, nights }
 }
