@@ -7,7 +7,7 @@ The brief is silent on these. Each says what the app does for now.
 - **Should the result show while voting is open?** It doesn't, to anyone. Each jump in a running total would name a voter and their choice, and a manager could withdraw a question that was going badly.
 - **May someone with no nights in the dates vote?** Yes, if they have a roster. They add one to the head count and nothing to the weighted result.
 - **May a manager vote?** Yes, if they have a roster, which they may record themselves. They're on the roll like anyone else.
-- **What about a manager who disables a voter's account?** That has to be possible, for people who leave, and it stops them from voting. Their weight and any ballot stay, and the roll tells everyone that the account is disabled.
+- **What about a manager who disables a voter's account?** That has to be possible, for people who leave, and it stops them from voting. Their weight and any ballot stay, and the roll of each open question tells everyone, even if the account is enabled again. The same goes for withdrawing an invitation.
 
 ## Rules that must always hold
 
@@ -22,17 +22,18 @@ The brief is silent on these. Each says what the app does for now.
 2. Weights are fixed when the question opens. No later edit of a roster changes one, and nobody is added to the roll or taken off it.
 3. Everyone who has a roster when a question opens is on its roll, unless their account is disabled.
 4. Only a manager can change a roster, a draft, a question or the camp's settings.
+5. If a manager closes my account while voting is open, the roll says so for good.
 
 ### Questions
-5. Once a question is open, its words, options, dates and closing time never change, and it's never deleted.
-6. Voting ends early only if everyone on the roll has voted, or if the question is withdrawn. A question that has ended stays as it ended.
+6. Once a question is open, its words, options, dates and closing time never change, and it's never deleted.
+7. Voting ends early only if everyone on the roll has voted, or if the question is withdrawn. A question that has ended stays as it ended.
 
 ### Ballots
-7. I have one ballot on a question, and only if I'm on its roll. It's for one of the question's options.
-8. Nobody else can cast, change or remove my ballot, and I can only cast or change it while voting is open.
-9. Nobody else is shown my ballot, or whether I've voted. That includes managers.
-10. Nobody sees any totals until voting has closed, and never those of a withdrawn question.
-11. Every ballot is counted once, for its own option, in both the weighted result and the head count.
+8. I have one ballot on a question, and only if I'm on its roll. It's for one of the question's options.
+9. Nobody else can cast, change or remove my ballot, and I can only cast or change it while voting is open.
+10. Nobody else is shown my ballot, or whether I've voted. That includes managers.
+11. Nobody sees any totals until voting has closed, and never those of a withdrawn question.
+12. Every ballot is counted once, for its own option, in both the weighted result and the head count.
 
 ## Other rules
 - A night goes by the date of its evening. Someone who flies in on the 1st and out on the 8th has seven nights.

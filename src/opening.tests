@@ -189,9 +189,13 @@ test "the roll tells everyone if a manager has shut a voter out" with test_tabs 
     id = opened(gym_hours())
     admin.send(Server.people.withdraw(ed_id))
     admin.send(Server.people.set_disabled(crew.ann_id, true))
+    wait(75h)
+    admin.send(Server.people.set_disabled(crew.ann_id, false))  // That doesn't cover it up.
+    admin.send(Server.people.set_disabled(crew.bo_id, true))    // That's too late to matter.
 
     tab = crew.cy.open_tab("/questions/{id}")
-    expect tab.texts(css("tbody .badge")) == ["Invitation withdrawn", "Account disabled 1 Mar 2027"]
+    expect tab.texts(css("tbody .badge"))
+      == ["Invitation withdrawn, 1 Mar 2027", "Disabled during voting, 1 Mar 2027"]
     expect column(tab, 2) == ["16", "9", "4", "2", "0"]
   })
 }

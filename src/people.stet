@@ -13,7 +13,7 @@ import ./account { UserName }
 import ./account_mail
 import ./roles
 import ./roles { Role }
-import ./state { database, State }
+import ./state { database, ShutOut, State }
 
 // If the role went to whoever joined first, a stranger could take over a new server. If no admin
 // can sign in, a new ADMIN_EMAIL adds another, who can then disable the old ones.
@@ -75,6 +75,7 @@ export mutation withdraw(staff: Staff, edit db: State, edit tx: Tx, id: Text) {
   db.names.remove(id)
   db.disabled.remove(id)
   db.rosters.remove(id)
+  mark_open_rolls(edit db, id, tx.now, :uninvited(tx.now))
 }
 
 export mutation rename(_: Staff, edit db: State, id: Text, change: Edit<UserName>) -> UserName {
@@ -100,8 +101,19 @@ export mutation set_disabled(
   if is_disabled {
     members.disable(edit tx, id, members.as_staff(staff), database)
     db.disabled.put(id, tx.now)
+    mark_open_rolls(edit db, id, tx.now, :disabled(tx.now))
   } else {
     members.enable(edit tx, id, members.as_staff(staff), database)
     db.disabled.remove(id)
+  }
+}
+
+// This doesn't look at ballots, or the roll would show who had voted.
+fn mark_open_rolls(edit db: State, id: Str, now: Moment, shut_out: ShutOut) {
+  for (question_id, question) in db.questions.all().to_list() {
+    key = (question_id, Text(id))
+    if question.is_open(now) and db.voters.has(key) and not db.shut_outs.has(key) {
+      db.shut_outs.insert(key, shut_out)
+    }
   }
 }

@@ -76,3 +76,14 @@ test "a manager corrects a name, which a worker can't do" with scenarios, test_t
     expect ann.send(Server.account.my_name()) == "Ann Wu"
   })
 }
+
+test "inviting a disabled person again doesn't let them in" with scenarios {
+  play(() => {
+    admin = signed_in("admin")
+    admin.send(Server.people.invite("ann", "ann@example.com", :worker))
+    admin.send(Server.people.set_disabled(id_of(admin, "ann"), true))
+    _ = admin.post_call(Server.people.invite("ann", "ann@example.com", :worker))
+    expect admin.send(Server.people.list()).count(person => person.is_disabled) == 1
+    expect admin.send(Server.rosters.everyone()).map(worker => worker.name) == ["Admin"]
+  })
+}

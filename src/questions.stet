@@ -5,7 +5,7 @@ import ../share/roster { Roster }
 import ../share/tally { Total }
 import ../share/wording { Wording }
 import ./access
-import ./state { Question, State }
+import ./state { Question, ShutOut, State }
 
 // The reader's own line of a roll. `roster` is theirs as it was when the question opened, and
 // `nights_now` is what today's roster would give instead.
@@ -27,8 +27,8 @@ pub data Posted {
   mine: MyPlace?,
 }
 
-// A manager can disable or remove a voter's account, so the roll tells everyone if they have.
-pub type Standing = active | disabled(since: Moment) | removed
+// Whether a manager closed a voter's account while voting was open.
+pub type Standing = free_to_vote | disabled(at: Moment) | uninvited(at: Moment)
 
 pub data RollLine { key id: Text, name: Text, nights: Int, standing: Standing }
 
@@ -98,12 +98,15 @@ export query roll(_: User, db: State, id: Text) -> List<RollLine> {
       id: voter_id,
       name: voter.name,
       nights: voter.nights,
-      standing: standing_of(db, voter_id),
+      standing: standing_of(db.shut_outs.get(row.key())),
     }
   })
 }
 
-fn standing_of(db: State, id: Str) -> Standing {
-  if db.disabled.get(id) is some(since) { return :disabled(since) }
-  if db.names.has(id) { :active } else { :removed }
+fn standing_of(shut_out: ShutOut?) -> Standing {
+  match shut_out {
+    some(:disabled(at)) => :disabled(at)
+    some(:uninvited(at)) => :uninvited(at)
+    none => :free_to_vote
+  }
 }

@@ -11,6 +11,7 @@ pub fn leaves_camp_alone(before: State, after: State) -> Bool {
     and after.rosters.all_changes(before.rosters, (_, _, _) => false)
     and after.drafts.all_changes(before.drafts, (_, _, _) => false)
     and after.questions.all_changes(before.questions, (_, _, _) => false)
+    and after.shut_outs.all_changes(before.shut_outs, (_, _, _) => false)
 }
 
 // Each weight that's saved is the count of that voter's rostered nights in the question's dates.

@@ -49,6 +49,10 @@ pub fn Question.ends_at(self) -> Moment {
 // opened, and `nights` is the weight.
 pub data Voter { name: Text, roster: Roster, nights: Int }
 
+// A manager can keep a voter from voting by closing their account. That has to be possible, for
+// people who leave, so it's recorded on the roll for good, where everyone can see it.
+pub type ShutOut = disabled(at: Moment) | uninvited(at: Moment)
+
 // `choice` is an option's position.
 pub data Ballot { choice: Int }
 
@@ -65,6 +69,7 @@ pub type State {
   pub drafts: store.Table<Text, SavedDraft> = store.Table(),
   pub questions: store.Table<Text, Question> = store.Table(),
   pub voters: store.Table<(Text, Text), Voter> = store.Table(),  // by question id and user id
+  pub shut_outs: store.Table<(Text, Text), ShutOut> = store.Table(),  // likewise
   pub ballots: store.Table<(Text, Text), Private<Ballot>> = store.Table(),  // likewise
 }
 
@@ -105,6 +110,7 @@ pub State is saved_state.Stored {
       drafts: _,
       questions: _,
       voters: _,
+      shut_outs,
       ballots: _,
     } = after
 
@@ -133,6 +139,12 @@ pub State is saved_state.Stored {
       rules.rolls_are_complete(before, after),
     )
     proved require complete
+
+    on_record = tx.keeps_rule(
+      "a shut-out stays on the roll",
+      shut_outs.all_old_rows(before.shut_outs, _ => false),
+    )
+    proved require on_record
 
     same_words =
       tx.keeps_rule("an open question is never reworded", rules.questions_are_fixed(before, after))

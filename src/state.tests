@@ -174,3 +174,13 @@ test "a question that has ended stays as it ended" {
   )
   expect not is_allowed_from(before, "ann", current => force_ballot(edit current, "gym", "ann", 0))
 }
+
+test "a shut-out is only recorded by a manager, and then stays on the roll" {
+  var before = sample_state()
+  shut_out = ShutOut.disabled(Moment.epoch())
+  expect is_allowed("meg", current => current.shut_outs.put(("gym", "ann"), shut_out))
+  expect not is_allowed("bo", current => current.shut_outs.put(("gym", "ann"), shut_out))
+
+  before.shut_outs.put(("gym", "ann"), shut_out)
+  expect not is_allowed_from(before, "meg", current => current.shut_outs.remove(("gym", "ann")))
+}

@@ -66,7 +66,7 @@ view PersonMenu(person: Person, is_admin: Bool) {
   action disable() {
     skip if running
 
-    detail = "They won't be able to sign in or vote. Any ballots that they've cast still count."
+    detail = "They won't be able to sign in or vote. Any ballots that they've cast still count, and the roll of each open question will show that they were disabled."
     if await dialog.confirm(
       "Disable {person.name}?",
       detail: detail,

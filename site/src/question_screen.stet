@@ -92,9 +92,9 @@ view Roll(question: Posted, roll: List<RollLine>) {
 
 fn with_note(line: RollLine) -> Line {
   note = match line.standing {
-    :active => Text("")
-    :disabled(since) => "Account disabled {locale.moment_date(since)}"
-    :removed => "Invitation withdrawn"
+    :free_to_vote => Text("")
+    :disabled(at) => "Disabled during voting, {locale.moment_date(at)}"
+    :uninvited(at) => "Invitation withdrawn, {locale.moment_date(at)}"
   }
 
   Line { id: line.id, name: line.name, nights: line.nights, note }

@@ -3,7 +3,7 @@ import fields
 import extra/data_table
 import ./question_parts { Bar }
 
-// `note` is anything that stops this person from voting.
+// `note` is anything that may have stopped this person from voting.
 pub data Line { id: Text, name: Text, nights: Int, note: Text = "" }
 
 pub Line is fields.Fields
