@@ -2,7 +2,7 @@ import calls { Edit }
 import server/access_test { Customer }
 import server/scenarios { anonymous }
 import server/two_worlds
-import ../share/roster { repeating }
+import ../share/roster { Roster, repeating }
 import ../share/wording { Wording }
 import ./account { joined, signed_in }
 import ./drafts { gym_hours }
@@ -27,8 +27,8 @@ test "each route keeps users apart" with scenarios {
 }
 
 // The test above lets a `:shared` route send anything. This one plays a scene twice, changing only
-// a secret, and fails if any route then sends an outsider something different. Copy it for each
-// thing that your app hides, such as a private title or a bid.
+// a secret, and fails if any route then sends an outsider something different. results.tests
+// does the same for ballots.
 test "only managers can tell what a worker's email address is" with scenarios {
   set_time_limit(5m)
   two_worlds.run(play, worlds => {
@@ -39,6 +39,24 @@ test "only managers can tell what a worker's email address is" with scenarios {
       () => admin.post_call(Server.people.invite("Ann", "ann@example.com", :worker)),
       () => admin.post_call(Server.people.invite("Ann", "amy@example.com", :worker)),
     )
+  })
+}
+
+test "a worker can't tell what's on someone else's roster, beyond their weight" with scenarios {
+  set_time_limit(5m)
+  two_worlds.run(play, worlds => {
+    (admin, (ann, id), (bo, _)) = (signed_in("admin"), invited("ann"), invited("bo"))
+
+    // Each of these has 7 nights in the question's dates.
+    (early, late) = (repeating(7, 21, "2027-03-07"), repeating(7, 21, "2027-03-14"))
+    _ = worlds.secretly_either(
+      owner: ann,
+      outsiders: [bo, anonymous()],
+      () => admin.post_call(Server.rosters.save(id, Edit.of(Roster {}, early))),
+      () => admin.post_call(Server.rosters.save(id, Edit.of(Roster {}, late))),
+    )
+
+    _ = opened(gym_hours())
   })
 }
 

@@ -112,6 +112,13 @@ test "everyone with a roster is on the roll, unless they're disabled" {
   expect not is_allowed_from(before, "meg", current => force_open(edit current, "menu"))
 }
 
+test "a question isn't opened at or after its closing time" {
+  expect not is_allowed("meg", current => {
+    force_open(edit current, "menu")
+    current.questions.put("menu", Question { ..gym_question(), closes_at: Moment.epoch() })
+  })
+}
+
 test "an open question is never reworded, extended or deleted" {
   reworded = Question { ..gym_question(), wording: Wording { ..gym_hours(), title: "Pool hours?" } }
   extended = Question { ..gym_question(), closes_at: Moment.epoch() + 2h }
