@@ -4,6 +4,7 @@ import ./drafts { gym_hours }
 import ./ending
 import ./main { play }
 import ./opening { opened, sample_crew }
+import ./people
 
 with scenarios
 
@@ -29,17 +30,19 @@ test "each voter is emailed their own weight, the closing time and a link" {
   })
 }
 
-test "mail outlasts an outage and a restart, unless its question is withdrawn meanwhile" {
+test "mail outlasts an outage and a restart, unless its question or its voter has gone" {
   play(() => {
-    _ = sample_crew()
+    crew = sample_crew()
     set_peer("smtp", :down)
     (kept, withdrawn) = (opened(gym_hours()), opened(gym_hours()))
     signed_in("admin").send(Server.ending.withdraw(withdrawn, "Posted twice"))
+    signed_in("admin").send(Server.people.set_disabled(crew.bo_id, true))
     kill()
     since = checkpoint()
     set_peer("smtp", :ok)
     start([])
     wait(20m)
     expect mail_to("ann", since).map(text => text.contains(kept)) == [true]
+    expect mail_to("bo", since).is_empty()
   })
 }

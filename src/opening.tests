@@ -8,7 +8,7 @@ import ./drafts { gym_hours }
 import ./main { play }
 import ./people { id_of, invited }
 import ./questions
-import ./rosters { column, rostered, set_roster }
+import ./rosters { bar_width, column, rostered, set_roster }
 
 with scenarios
 
@@ -140,6 +140,7 @@ test "a manager checks the weights and opens a question" with test_tabs {
     tab = admin.open_tab("/drafts/{id}")
     expect column(tab, 1) == ["ann", "bo", "cy", "di"] and column(tab, 2) == ["9", "4", "2", "0"]
     expect tab.texts(css(".roll-size")) == ["4 people, with 15 nights between them."]
+    expect bar_width(tab, "tbody tr:nth-child(2)") == "25%"
     expect tab.texts(css(".alert")) == ["No roster, so no vote: Admin, ed."]
 
     tab.set_network(each(:ok, :lost_reply(1)))
@@ -156,7 +157,9 @@ test "a manager is warned about dates that have begun, and a closing time that h
   play(() => {
     (_, admin) = (sample_crew(), signed_in("admin"))
     id = admin.send(Server.drafts.add(gym_hours()))
-    wait(7 * 24h)
+    wait(6 * 24h)
+    expect not admin.send(Server.opening.preview(id)).has_begun  // Its first night is tonight.
+    wait(24h)
     tab = admin.open_tab("/drafts/{id}")
     expect tab.is_visible("These dates have begun, and the nights that have passed count too.")
     expect tab.is_visible("Its closing time has passed. Choose a later one.")
@@ -177,6 +180,10 @@ test "a voter sees the nights behind their weight, as they were at opening" with
     expect tab.texts(css(".my-weight h2")) == ["9 nights"]
     expect tab.texts(css(".days .night-swing")).join(" ") == "7 8 9 10 11 12 13 14 22"
     expect tab.texts(css("figcaption span")) == ["9 nights"]
+    expect tab.has_text(css(".my-weight"), "out of the 16 nights that this covers")
+    expect tab.texts(css(".ballot .narrow-only")) == ["It weighs 9 nights."]
+    tab.click("Questions")
+    expect tab.texts(css(".weight-line")) == ["Your vote weighs 9 nights"]
   })
 }
 

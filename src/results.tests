@@ -7,7 +7,7 @@ import ./account { signed_in }
 import ./drafts { gym_hours }
 import ./main { play }
 import ./opening { opened, sample_crew }
-import ./rosters { rostered, set_roster }
+import ./rosters { bar_width, rostered, set_roster }
 import ./voting
 import ./questions
 
@@ -34,8 +34,8 @@ test "one long stay outweighs two short ones, and rosters edited later make no d
     expect tab.texts(css(".by-heads .score")) == ["1 vote · 25%", "2 votes · 50%", "1 vote · 25%"]
     expect tab.texts(css(".result header span")) == ["15 nights", "4 votes"]
     expect tab.texts(css(".leader .option")) == ["All night", "Late"]
-    expect tab.attribute(css(".by-nights .leader .bar div"), "style")?.contains("60%") == true
-    expect tab.attribute(css(".by-heads .leader .bar div"), "style")?.contains("50%") == true
+    expect bar_width(tab, ".by-nights .leader") == "60%"
+    expect bar_width(tab, ".by-heads .leader") == "50%"
     expect tab.is_visible("You voted for “Late”.")
   })
 }

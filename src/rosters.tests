@@ -1,6 +1,6 @@
 import test_tabs { BrowserTab, css }
 import server/scenarios { TestClient, kill, start }
-import ../share/roster { date, repeating, with_change }
+import ../share/roster { date, repeating, rotation_from, with_change }
 import ./account { signed_in }
 import ./main { play }
 import ./people { invited }
@@ -17,6 +17,12 @@ pub fn rostered(name: Str, roster: Roster) -> (TestClient, Text) {
 // What's in a column of the table on the screen, counting from 1.
 pub fn column(tab: BrowserTab, number: Int) -> List<Text> {
   tab.texts(css("tbody tr > :nth-child({number})"))
+}
+
+// How full a bar is drawn, such as "60%". `within` is a selector for the element that it's in.
+pub fn bar_width(tab: BrowserTab, within: Str) -> Text {
+  style = tab.attribute(css("{within} .bar div"), "style") else ""
+  style.replace("width:", "").replace(";", "").trim()
 }
 
 pub fn set_roster(id: Str, roster: Roster) {
@@ -70,15 +76,26 @@ test "a worker's calendar shows each night, and adds up each month" with test_ta
       "Last night in camp 9 Apr 2027",
     ]
 
+    expect tab.texts(css(".days [aria-current]")) == ["1"]
     tab.click("Previous month")
     expect tab.texts(css("figcaption span")) == ["4 nights", "14 nights", "2 nights"]
+  })
+}
+
+test "a worker at home sees when they next fly in" with test_tabs {
+  play(() => {
+    (fly_in, flight) = each(("2027-02-22", "In Mon 8 Mar"), ("2029-01-01", "None rostered"))
+    tab = rostered("bo", repeating(7, 7, fly_in)).0.open_tab("/my-roster")
+    expect tab.texts(css(".stats dd"))[..2] == ["Away", flight]
   })
 }
 
 test "the board shows who is in camp, and leaves out someone who has left" with test_tabs {
   play(() => {
     _ = rostered("bo", repeating(7, 7, "2027-02-22"))
-    _ = rostered("ann", repeating(14, 7, "2027-03-01"))
+    var anns = repeating(14, 7, "2027-03-01")
+    anns.rotations.push(rotation_from("2027-04-30", [(8, 6)]))
+    _ = rostered("ann", anns)
     ((_, leaver), admin) = (rostered("cy", repeating(1, 0, "2027-01-01")), signed_in("admin"))
     admin.send(Server.people.set_disabled(leaver, true))
 
@@ -90,7 +107,7 @@ test "the board shows who is in camp, and leaves out someone who has left" with 
     expect column(tab, 5) == ["0", "24", "14"]
 
     tab.click("Next month")
-    expect column(tab, 5) == ["0", "18", "14"]
+    expect column(tab, 5) == ["0", "19", "14"] and column(tab, 2)[1] == "8 in, 6 away"
     expect tab.texts(css("tbody tr:nth-child(3) .night-swing")).join(" ")
       == "5 6 7 8 9 10 11 19 20 21 22 23 24 25"
   })

@@ -8,7 +8,7 @@ import ./drafts { gym_hours }
 import ./main { play }
 import ./opening { opened, sample_crew }
 import ./questions
-import ./rosters { rostered, set_roster }
+import ./rosters { bar_width, rostered, set_roster }
 
 with scenarios
 
@@ -31,7 +31,7 @@ test "a worker votes and changes their mind, and has one ballot" with test_tabs 
     tab.click("Change my vote")
     tab.reload()
     expect tab.is_visible("You voted for “Early”.") and tab.is_checked("Early")
-    expect tab.is_visible("1 of 4 voted")
+    expect tab.is_visible("1 of 4 voted") and bar_width(tab, ".turnout") == "25%"
   })
 }
 
