@@ -181,6 +181,7 @@ test "a voter sees the nights behind their weight, as they were at opening" with
     expect tab.texts(css(".days .night-swing")).join(" ") == "7 8 9 10 11 12 13 14 22"
     expect tab.texts(css("figcaption span")) == ["9 nights"]
     expect tab.has_text(css(".my-weight"), "out of the 16 nights that this covers")
+    tab.resize(390, 800)  // A phone repeats the weight on the ballot.
     expect tab.texts(css(".ballot .narrow-only")) == ["It weighs 9 nights."]
     tab.click("Questions")
     expect tab.texts(css(".weight-line")) == ["Your vote weighs 9 nights"]
