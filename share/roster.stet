@@ -1,7 +1,7 @@
 // A worker's roster, and the count of its nights in camp. The server weighs ballots with this, and
 // the page draws its calendars with it.
 import time { Date, DayNumber }
-import ./roster_spec { is_on_swing, is_rostered, length_of, rostered_nights }
+import ./roster_spec { is_on_swing, is_rostered, rostered_nights }
 import ./stretch { Stretch }
 
 pub type NightsIn = Int where 1 <= it <= 365, "Enter from 1 to 365 nights."

@@ -37,6 +37,6 @@ pub spec fn is_on_swing(rotation: Rotation, night: Int) -> Bool {
   }
 }
 
-pub spec fn length_of(swings: [Swing]) -> Int {
+spec fn length_of(swings: [Swing]) -> Int {
   swings.sum(swing => swing.nights_in + swing.nights_away)
 }

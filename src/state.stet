@@ -65,6 +65,7 @@ pub type State {
 
   // When each disabled account was disabled. Queries can't read the accounts themselves.
   pub disabled: store.Table<Text, Moment> = store.Table(),
+
   pub rosters: store.Table<Text, SavedRoster> = store.Table(),  // by user id
   pub drafts: store.Table<Text, SavedDraft> = store.Table(),
   pub questions: store.Table<Text, Question> = store.Table(),
@@ -77,6 +78,9 @@ pub State is store.Tables
 
 // Only those on a roll have ballots, so it's enough to count both.
 pub fn State.has_everyone_voted(self, question_id: Str) -> Bool {
+  // A rule and a mutation both call this, so only this claim would notice a mistake in it.
+  claim result == (@ballots.count_in(:under(question_id)) == @voters.count_in(:under(question_id)))
+
   @ballots.count_under(question_id) == @voters.count_under(question_id)
 }
 
@@ -117,7 +121,8 @@ pub State is saved_state.Stored {
     is_manager = tx.role >= Role.manager.rank()
 
     only_own_name = names.all_changes(before.names, (member_id, _, _) => member_id == tx.user_id)
-    tx.guard_rule("only a manager can set someone else's name", only_own_name or is_manager)
+    named = tx.keeps_rule("only a manager can set someone else's name", only_own_name or is_manager)
+    proved require named
 
     by_manager = tx.keeps_rule(
       "only a manager runs the camp",

@@ -46,6 +46,7 @@ view QuestionScreen(id: Text) at "/questions/{id}" in Shell {
 
 view Timing(question: Posted) {
   live closing = words.closing(question.wording, question.zone)
+  live is_early = question.ends_at < question.closes_at
   live ended_on = locale.moment_date(question.ends_at)
 
   <p class="muted timing">
@@ -55,9 +56,7 @@ view Timing(question: Posted) {
         <RelativeTime at={question.closes_at}/>
         ", on {@closing}. Until then, nobody can see the totals."
       }
-      :counted(_)
-        if question.ends_at
-          < question.closes_at => "Everyone had voted, so it was counted early, on {@ended_on}."
+      :counted(_) if @is_early => "Everyone had voted, so it was counted early, on {@ended_on}."
       :counted(_) => "Voting closed on {@closing}."
       :withdrawn(_, _) => "It was withdrawn on {@ended_on}."
     }
