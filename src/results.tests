@@ -10,6 +10,7 @@ import ./opening { opened, sample_crew }
 import ./rosters { bar_width, rostered, set_roster }
 import ./voting
 import ./questions
+import ./people
 
 with scenarios
 
@@ -92,6 +93,19 @@ test "votes that arrive together are all counted, each once, and only in their o
     wait(75h)
     :counted(totals) = crew.ann.send(Server.questions.one(id)).stage else panic("it has closed")
     expect totals.map(total => (total.nights, total.heads)) == [(0, 0), (15, 4), (0, 0)]
+  })
+}
+
+test "someone who is disabled can't vote again, but the ballot that they cast still counts" {
+  play(() => {
+    (crew, id) = (sample_crew(), opened(gym_hours()))
+    crew.ann.send(Server.voting.cast(id, 0))
+    signed_in("admin").send(Server.people.set_disabled(crew.ann_id, true))
+    expect crew.ann.send(Server.voting.cast(id, 1)) fails e and e.kind is :signed_out
+
+    wait(75h)
+    :counted(totals) = crew.bo.send(Server.questions.one(id)).stage else panic("it has closed")
+    expect totals.map(total => total.nights) == [9, 0, 0]
   })
 }
 
