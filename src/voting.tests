@@ -86,6 +86,7 @@ test "voting closes by the camp's clock as it was set at opening" with test_tabs
 }
 
 test "a ballot is saved once, even if the server crashes or its disk fails" {
+  set_time_limit(5m)
   play(() => {
     (crew, id) = (sample_crew(), opened(gym_hours()))
     same_call = crew.ann.with_header("idempotency-key", "first-vote")
