@@ -21,7 +21,7 @@ The brief is silent on these. Each says what the app does for now.
 1. My ballot weighs exactly my rostered nights within the question's dates, including both ends.
 2. Weights are fixed when the question opens. No later edit of a roster changes one, and nobody is added to the roll or taken off it.
 3. Everyone who has a roster when a question opens is on its roll, unless their account is disabled.
-4. Only a manager can change a roster, a draft, a question or the camp's settings.
+4. Only a manager can change a roster, a draft, a question or the camp's settings. The server itself only closes a question whose closing time has come.
 5. If a manager closes my account while voting is open, the roll says so for good.
 
 ### Questions
@@ -41,6 +41,7 @@ The brief is silent on these. Each says what the app does for now.
 - Extra nights add to the rotation, and leave takes nights away. Where they overlap, leave wins. Nothing counts after a roster's last night.
 - A question has 2 to 8 different options, and covers up to 366 nights.
 - Voting closes at a date and time on the camp's clock, no later than the day of the question's last night. A question can't be opened once that time has passed.
+- The server saves a question's closing when its time comes, or as soon as it's running again, and the result shows only after that. So setting the server's clock back never reopens a question, even one that a fast clock closed too soon.
 - A question's dates may already have begun when it opens. The nights that have passed count too.
 - A question can't be opened unless someone has a night in its dates.
 - The option with the most nights wins. A tie is reported as a tie, and the head count doesn't break it.

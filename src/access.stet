@@ -55,12 +55,11 @@ pub fn check_ballot(db: State, user_id: Str, question_id: Str, choice: Int, now:
   }
 }
 
-// This is the only way to anyone else's ballot. It gives just the totals, and only once voting has
-// closed.
-pub fn totals(db: State, question_id: Str, now: Moment) -> List<Total>? {
+// This is the only way to anyone else's ballot. It gives just the totals, and only once the end of
+// voting has been saved.
+pub fn totals(db: State, question_id: Str) -> List<Total>? {
   claim (result is not none)
-    == (db.questions.row(question_id) is some(it)
-      and (it.ending is some(:counted_early(_)) or (it.ending is none and now >= it.closes_at)))
+    == (db.questions.row(question_id)?.ending is some(:counted_early(_)) | some(:on_time))
 
   // Every ballot on the question is counted once.
   claim if result is some(counted) {
@@ -68,7 +67,7 @@ pub fn totals(db: State, question_id: Str, now: Moment) -> List<Total>? {
   }
 
   asked = try db.questions.get(question_id)
-  if asked.is_open(now) or asked.is_withdrawn() { return none }
+  if asked.ending is none or asked.is_withdrawn() { return none }
   cast = db.ballots.all().under(question_id).to_list()
   tally.count(asked.wording.options.size, cast.map(((key, sealed)) => unseal(db, key, sealed)))
 }

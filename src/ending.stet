@@ -1,11 +1,25 @@
-// The two ways to end a question before its closing time. A manager chooses either one without
-// seeing any totals.
+// The three ways that a question ends. A manager can choose two of them, without seeing any totals.
 import calls
 import server/backend { Staff, Tx }
+import server/jobs
 import ../share/wording { Reason }
 import ./access
 import ./account
-import ./state { Question, State }
+import ./state { Question, State, database }
+
+// Runs until the server stops. After a start, it catches up on any closing times that it missed.
+pub fn close_when_due() {
+  jobs.when_due(database, db => db.questions.times(it => it.closing), close)
+}
+
+fn close(edit db: State, edit tx: Tx, id: Str) {
+  question = db.questions.get(id) else panic("a question that's due is there")
+
+  // If the clock has just been set back, this is tried again.
+  if question.ending is not none or tx.now < question.closes_at { return }
+  tx.allow_when_full()
+  db.questions.put(id, Question { ..question, ending: :on_time })
+}
 
 // Nobody is cut off by this, since it waits for the last ballot.
 export mutation count_now(_: Staff, edit db: State, edit tx: Tx, id: Text) {

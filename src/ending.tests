@@ -1,6 +1,6 @@
 import tasks
 import test_tabs { css }
-import server/scenarios { wait }
+import server/scenarios { TestClient, kill, move_clock, set_disk_fault, start, wait }
 import server/two_worlds
 import ./account { signed_in }
 import ./drafts { gym_hours }
@@ -79,6 +79,74 @@ test "a question that's counted and withdrawn at the same time ends just one way
       expect statuses.count(status => status == 200) == 1
       expect (admin.send(Server.questions.one(id)).stage is :counted(_)) == (statuses[0] == 200)
     })
+  })
+}
+
+// Each option's nights, or none if there's no result to see.
+fn nights_shown(reader: TestClient, id: Str) -> List<Int>? {
+  :counted(totals) = reader.send(Server.questions.one(id)).stage else return none
+  totals.map(total => total.nights)
+}
+
+// Makes a call just before the closing time, on a disk so slow that it's saved just after. Returns
+// what `reader` is shown in between.
+fn shown_during(last_call: fn(), reader: TestClient, id: Str) -> List<Int>? {
+  wait(reader.send(Server.questions.one(id)).closes_at - Clock.now() - 1s)
+  set_disk_fault(:slow(3s))
+  shown = tasks.map_index(2, i => {
+    if i == 0 { last_call() } else { wait(1500ms) }
+    nights_shown(reader, id)
+  })
+
+  wait(10s)
+  shown[1]
+}
+
+// Otherwise the winner would change, and the jump in the totals would show how Ann voted.
+test "a result waits for a ballot that's still being saved at the closing time" {
+  play(() => {
+    (crew, id) = (sample_crew(), opened(gym_hours()))
+    crew.bo.send(Server.voting.cast(id, 1))
+    expect shown_during(() => crew.ann.send(Server.voting.cast(id, 0)), crew.bo, id) is none
+    expect nights_shown(crew.bo, id) == some([9, 4, 0])
+  })
+}
+
+test "a question that's withdrawn at the last moment never shows its totals" {
+  play(() => {
+    (crew, id, admin) = (sample_crew(), opened(gym_hours()), signed_in("admin"))
+    crew.bo.send(Server.voting.cast(id, 1))
+    expect shown_during(() => admin.send(Server.ending.withdraw(id, "No")), admin, id) is none
+    expect nights_shown(admin, id) is none
+  })
+}
+
+test "setting the clock back doesn't reopen a question whose result has been seen" {
+  play(() => {
+    (crew, id, admin) = (sample_crew(), opened(gym_hours()), signed_in("admin"))
+    crew.bo.send(Server.voting.cast(id, 1))
+    wait(admin.send(Server.questions.one(id)).closes_at - Clock.now() + 2s)
+    expect nights_shown(admin, id) == some([0, 4, 0])
+
+    move_clock(-each(10s, 5m))
+    expect crew.ann.send(Server.voting.cast(id, 0)) fails e and e.message == "Voting has closed."
+    expect admin.send(Server.ending.withdraw(id, "No")) fails e
+      and e.message == "Voting has closed."
+    expect nights_shown(admin, id) == some([0, 4, 0])
+  })
+}
+
+test "a question whose closing time passes while the server is down is counted when it starts" {
+  play(() => {
+    (crew, id) = (sample_crew(), opened(gym_hours()))
+    crew.bo.send(Server.voting.cast(id, 1))
+    kill()
+    wait(80h)
+    start([])
+    expect crew.ann.send(Server.voting.cast(id, 0)) fails e and e.message == "Voting has closed."
+    expect nights_shown(crew.bo, id) == some([0, 4, 0])
+    question = crew.bo.send(Server.questions.one(id))
+    expect question.ends_at == question.closes_at
   })
 }
 

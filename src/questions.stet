@@ -1,5 +1,5 @@
 // The questions that have been opened, as everyone in the camp sees them.
-import server/backend { Now, User }
+import server/backend { User }
 import ../share/camp_zone { CampZone }
 import ../share/roster { Roster }
 import ../share/tally { Total }
@@ -38,26 +38,26 @@ pub data Listed { open: List<Posted>, past: List<Posted>, page: Size, page_count
 const page_size = 10
 
 // Puts the soonest to close first, and the latest to have ended.
-export query list(user: User, db: State, now: Now, wanted_page: Int) -> Listed {
+export query list(user: User, db: State, wanted_page: Int) -> Listed {
   by_end = db.questions.all().to_list().sorted_by(((_, question)) => question.ends_at())
-  open = by_end.filter(((_, question)) => question.is_open(now))
-  past = by_end.filter(((_, question)) => not question.is_open(now)).reversed()
+  open = by_end.filter(((_, question)) => question.ending is none)
+  past = by_end.filter(((_, question)) => question.ending is not none).reversed()
   page_count = max(1, past.size.ceil_div(page_size))
   page = wanted_page.clamp(1, page_count)
   shown = past[(page - 1) * page_size..min(page * page_size, past.size)]
   Listed {
-    open: open.map(((id, question)) => posted(db, user, now, id, question)),
-    past: shown.map(((id, question)) => posted(db, user, now, id, question)),
+    open: open.map(((id, question)) => posted(db, user, id, question)),
+    past: shown.map(((id, question)) => posted(db, user, id, question)),
     page,
     page_count,
   }
 }
 
-export query one(user: User, db: State, now: Now, id: Text) -> Posted {
-  posted(db, user, now, id, access.question(db, id))
+export query one(user: User, db: State, id: Text) -> Posted {
+  posted(db, user, id, access.question(db, id))
 }
 
-fn posted(db: State, user: User, now: Moment, id: Str, question: Question) -> Posted {
+fn posted(db: State, user: User, id: Str, question: Question) -> Posted {
   Posted {
     id,
     wording: question.wording,
@@ -66,16 +66,16 @@ fn posted(db: State, user: User, now: Moment, id: Str, question: Question) -> Po
     closes_at: question.closes_at,
     zone: question.zone,
     ends_at: question.ends_at(),
-    stage: stage_of(db, id, question, now),
+    stage: stage_of(db, id, question),
     roll_size: db.voters.count_under(id),
     turnout: db.ballots.count_under(id),
     mine: my_place(db, user, id, question),
   }
 }
 
-fn stage_of(db: State, id: Str, question: Question, now: Moment) -> Stage {
+fn stage_of(db: State, id: Str, question: Question) -> Stage {
   if question.ending is some(:withdrawn(_, by, reason)) { return :withdrawn(by, reason) }
-  if access.totals(db, id, now) is some(totals) { :counted(totals) } else { :open }
+  if access.totals(db, id) is some(totals) { :counted(totals) } else { :open }
 }
 
 fn my_place(db: State, user: User, id: Str, question: Question) -> MyPlace? {

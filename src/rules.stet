@@ -3,14 +3,15 @@
 import server/private_rows
 import ./state { Question, State }
 
-// The change touches nothing that's for managers to change.
+// The change touches nothing that's for managers to change. Closing a question on time is the
+// server's job, and `endings_are_fair` says when it may.
 pub fn leaves_camp_alone(before: State, after: State) -> Bool {
   after.camp_name == before.camp_name
     and after.camp_zone == before.camp_zone
     and after.disabled.all_changes(before.disabled, (_, _, _) => false)
     and after.rosters.all_changes(before.rosters, (_, _, _) => false)
     and after.drafts.all_changes(before.drafts, (_, _, _) => false)
-    and after.questions.all_changes(before.questions, (_, _, _) => false)
+    and after.questions.all_changes(before.questions, (_, _, it) => it?.ending is some(:on_time))
     and after.shut_outs.all_changes(before.shut_outs, (_, _, _) => false)
 }
 
@@ -53,12 +54,18 @@ pub fn questions_are_fixed(before: State, after: State) -> Bool {
   })
 }
 
-// Only an open question can be ended, and it's only counted early if everyone has voted.
+// A question ends once. Before its closing time it can be withdrawn, or counted if everyone has
+// voted, and from then on it can only be closed.
 pub fn endings_are_fair(before: State, after: State, now: Moment) -> Bool {
   after.questions.all_changes(before.questions, (id, old_question, new_question) => {
     question = new_question else return true
     was = old_question else return question.is_open(now)
-    was.is_open(now) and (question.is_withdrawn() or before.has_everyone_voted(id))
+    was.ending is none and match question.ending {
+      some(:withdrawn(_, _, _)) => now < was.closes_at
+      some(:counted_early(_)) => now < was.closes_at and before.has_everyone_voted(id)
+      some(:on_time) => now >= was.closes_at
+      none => false
+    }
   })
 }
 

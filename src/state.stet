@@ -21,8 +21,12 @@ pub data SavedRoster { roster: Roster, changed_by: Text, changed_at: Moment }
 
 pub data SavedDraft { wording: Wording }
 
-// How a question ended before its closing time.
-pub type Ending = counted_early(at: Moment) | withdrawn(at: Moment, by: Text, reason: Reason)
+// How a question ended. Even reaching its closing time is saved, and totals wait for that. The
+// clock alone could show them while a last ballot is on its way to the disk, or be set back.
+pub type Ending =
+  | counted_early(at: Moment)
+  | withdrawn(at: Moment, by: Text, reason: Reason)
+  | on_time
 
 // `opened_by` is a name. Both that and the camp's `zone` are as they were at opening.
 pub data Question {
@@ -41,7 +45,15 @@ pub fn Question.is_withdrawn(self) -> Bool { @ending is some(:withdrawn(_, _, _)
 pub fn Question.ends_at(self) -> Moment {
   match @ending {
     some(:counted_early(at)) | some(:withdrawn(at, _, _)) => at
-    none => @closes_at
+    some(:on_time) | none => @closes_at
+  }
+}
+
+pub data QuestionIndexes { closing: store.Due }
+
+pub QuestionIndexes is store.Indexes<Text, Question> {
+  fn add_keys(edit self, _id: Text, question: Question) {
+    if question.ending is none { @closing.add(question.closes_at) }
   }
 }
 
@@ -68,7 +80,7 @@ pub type State {
 
   pub rosters: store.Table<Text, SavedRoster> = store.Table(),  // by user id
   pub drafts: store.Table<Text, SavedDraft> = store.Table(),
-  pub questions: store.Table<Text, Question> = store.Table(),
+  pub questions: store.Table<Text, Question, store.InMemory, QuestionIndexes> = store.Table(),
   pub voters: store.Table<(Text, Text), Voter> = store.Table(),  // by question id and user id
   pub shut_outs: store.Table<(Text, Text), ShutOut> = store.Table(),  // likewise
   pub ballots: store.Table<(Text, Text), Private<Ballot>> = store.Table(),  // likewise

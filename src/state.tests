@@ -168,12 +168,29 @@ test "a question is only counted early once everyone has voted" {
   expect not is_allowed_from(before, "bo", current => force_ending(edit current, early))
 }
 
+test "a question is only closed on time once that has come, and then can't end any other way" {
+  expect not is_allowed(each("", "meg"), current => force_ending(edit current, :on_time))
+
+  var before = sample_state()
+  for id in ["ann", "bo"] { force_ballot(edit before, "gym", id, 0) }
+  due = Question { ..gym_question(), closes_at: Moment.epoch() }
+  before.questions.put("gym", due)
+  closed = Question { ..due, ending: :on_time }
+  expect is_allowed_from(before, "", current => current.questions.put("gym", closed))
+  expect not is_allowed_from(before, "", current => current.questions.put("menu", closed))
+
+  for ending in [Ending.counted_early(Moment.epoch()), :withdrawn(Moment.epoch(), "Meg", "No")] {
+    ended = Question { ..due, ending }
+    expect not is_allowed_from(before, "meg", current => current.questions.put("gym", ended))
+  }
+}
+
 test "a question that has ended stays as it ended" {
   var before = sample_state()
   withdrawn = Ending.withdrawn(Moment.epoch(), "Meg", "Wrong dates")
   expect is_allowed_from(before, "meg", current => force_ending(edit current, withdrawn))
 
-  force_ending(edit before, :counted_early(Moment.epoch()))
+  force_ending(edit before, each(Ending.counted_early(Moment.epoch()), Ending.on_time))
   expect not is_allowed_from(
     before,
     "meg",
