@@ -4,6 +4,7 @@ import calls
 import server/backend { User }
 import server/private_rows { Private }
 import ../share/tally { Total, Vote }
+import ./result_spec { choice_of, heads_for, is_result, nights_for }
 import ./state { Ballot, Question, SavedRoster, State, Voter }
 
 // A roster says when someone's house is empty, so a worker sees only their own.
@@ -61,6 +62,9 @@ pub fn totals(db: State, question_id: Str) -> List<Total>? {
   claim (result is not none)
     == (db.questions.row(question_id)?.ending is some(:counted_early(_)) | some(:on_time))
 
+  // Each option gets the weights and the heads of just those on the roll who chose it.
+  claim if result is some(counted) { is_result(db, question_id, counted) }
+
   // Every ballot on the question is counted once.
   claim if result is some(counted) {
     counted.sum(total => total.heads) == db.ballots.count_in(:under(question_id))
@@ -69,12 +73,26 @@ pub fn totals(db: State, question_id: Str) -> List<Total>? {
   asked = try db.questions.get(question_id)
   if asked.ending is none or asked.is_withdrawn() { return none }
   cast = db.ballots.all().under(question_id).to_list()
-  tally.count(asked.wording.options.size, cast.map(((key, sealed)) => unseal(db, key, sealed)))
+  votes = cast.map(((key, sealed)) => unseal(db, key, sealed))
+  spec keys = cast.map(row => row.0)
+  prove result_spec.lists_ballots(db, question_id, keys)
+  prove every option in 0..asked.wording.options.size {
+    votes.sum(vote => if vote.choice == option { vote.nights } else { 0 })
+        == nights_for(db, question_id, option)
+      and votes.count(vote => vote.choice == option) == heads_for(db, question_id, option)
+  } by {
+    result_spec.ballots_add_up(db, question_id, keys, option)
+  }
+
+  tally.count(asked.wording.options.size, votes)
 }
 
 fn unseal(db: State, key: (Text, Text), sealed: Private<Ballot>) -> Vote {
   // The weight comes from the roll, and never from today's roster.
   claim db.voters.row(key)?.nights == result.nights
+  claim if identical(db.ballots.row(key), some(sealed)) {
+    choice_of(db, key) == some(result.choice)
+  }
 
   ballot = sealed.read(private_rows.read_as(sealed.owner)) else panic("that's its owner")
   nights = db.voters.read(key, voter => voter.nights) else panic("only those on the roll can vote")
