@@ -34,15 +34,17 @@ pub fn own_choice(db: State, user: User, question_id: Str) -> Int? {
   sealed.read(private_rows.read_as(user.id))?.choice
 }
 
+pub spec fn may_vote(db: State, user_id: Str, question_id: Str, choice: Int, now: Moment) -> Bool {
+  db.questions.row(question_id) is some(it)
+    and it.ending is none
+    and now < it.closes_at
+    and db.voters.row((question_id, user_id)) is not none
+    and 0 <= choice < it.wording.options.size
+}
+
 // Fails, with the reason, unless this ballot may be cast.
 pub fn check_ballot(db: State, user_id: Str, question_id: Str, choice: Int, now: Moment) {
-  // The rules would all hold if every ballot were refused, so this says exactly when one is taken.
-  claim succeeds
-    == (db.questions.row(question_id) is some(it)
-      and it.ending is none
-      and now < it.closes_at
-      and db.voters.row((question_id, user_id)) is not none
-      and 0 <= choice < it.wording.options.size)
+  claim succeeds == may_vote(db, user_id, question_id, choice, now)
 
   asked = open_question(db, question_id, now)
   if not db.voters.has((question_id, user_id)) {

@@ -5,6 +5,7 @@ import ../share/roster { Roster }
 import ../share/tally { Total }
 import ../share/wording { Wording }
 import ./access
+import ./result_spec { choice_of, is_result }
 import ./state { Question, ShutOut, State }
 
 // The reader's own line of a roll. `roster` is theirs as it was when the question opened, and
@@ -35,10 +36,33 @@ pub data RollLine { key id: Text, name: Text, nights: Int, standing: Standing }
 // `open` has all the open questions, and `past` has one page of the rest.
 pub data Listed { open: List<Posted>, past: List<Posted>, page: Size, page_count: Size }
 
+// What a reader is sent about a question agrees with what's saved.
+spec fn is_faithful(shown: Posted, db: State, reader_id: Str) -> Bool {
+  question = db.questions.row(shown.id) else return false
+  own_key = (shown.id, Text(reader_id))
+  has_right_stage = match question.ending {
+    none => shown.stage is :open
+    some(:withdrawn(_, by, reason)) => shown.stage == :withdrawn(by, reason)
+    some(:counted_early(_)) | some(:on_time) =>
+      shown.stage is :counted(totals) and is_result(db, shown.id, totals)
+  }
+
+  has_right_stage
+    and identical(shown.wording, question.wording)
+    and shown.closes_at == question.closes_at
+    and shown.roll_size == db.voters.count_in(:under(shown.id))
+    and shown.turnout == db.ballots.count_in(:under(shown.id))
+    and shown.mine?.nights == db.voters.row(own_key)?.nights
+    and if shown.mine?.choice is some(choice) { choice_of(db, own_key) == some(choice) }
+}
+
 const page_size = 10
 
 // Puts the soonest to close first, and the latest to have ended.
 export query list(user: User, db: State, wanted_page: Int) -> Listed {
+  claim succeeds and every shown in result.open { is_faithful(shown, db, user.id) }
+  claim succeeds and every shown in result.past { is_faithful(shown, db, user.id) }
+
   by_end = db.questions.all().to_list().sorted_by(((_, question)) => question.ends_at())
   open = by_end.filter(((_, question)) => question.ending is none)
   past = by_end.filter(((_, question)) => question.ending is not none).reversed()
@@ -54,10 +78,16 @@ export query list(user: User, db: State, wanted_page: Int) -> Listed {
 }
 
 export query one(user: User, db: State, id: Text) -> Posted {
+  claim succeeds == (db.questions.row(id) is not none)
+  claim if succeeds { result.id == id and is_faithful(result, db, user.id) }
+
   posted(db, user, id, access.question(db, id))
 }
 
 fn posted(db: State, user: User, id: Str, question: Question) -> Posted {
+  claim result.id == id
+  claim if identical(db.questions.row(id), some(question)) { is_faithful(result, db, user.id) }
+
   Posted {
     id,
     wording: question.wording,
@@ -91,15 +121,28 @@ fn my_place(db: State, user: User, id: Str, question: Question) -> MyPlace? {
 
 // Everyone may check everyone's weight, but not the roster behind it.
 export query roll(_: User, db: State, id: Text) -> List<RollLine> {
-  _ = access.question(db, id)
-  db.voters.all().under(id).map(row => {
-    (voter_id, voter) = (row.key().1, row.value())
-    RollLine {
-      id: voter_id,
-      name: voter.name,
-      nights: voter.nights,
-      standing: standing_of(db.shut_outs.get(row.key())),
+  claim if succeeds {
+    every line in result {
+      db.voters.row((id, line.id))?.nights == some(line.nights)
+        and match db.shut_outs.row((id, line.id)) {
+          none => line.standing is :free_to_vote
+          some(:disabled(at)) => line.standing == :disabled(at)
+          some(:uninvited(at)) => line.standing == :uninvited(at)
+        }
     }
+  }
+
+  // Nobody is left out, or listed twice.
+  claim if succeeds {
+    result.size == db.voters.count_in(:under(id)) and result.all_distinct(line => line.id)
+  }
+
+  _ = access.question(db, id)
+  db.voters.all().under(id).to_list().map(((key, voter)) => RollLine {
+    id: key.1,
+    name: voter.name,
+    nights: voter.nights,
+    standing: standing_of(db.shut_outs.get(key)),
   })
 }
 
