@@ -10,6 +10,7 @@ import server/compression
 import server/config
 import server/earlier_pages
 import server/http
+import server/members
 import server/private_rows
 import server/saved_state
 import ./access
@@ -24,6 +25,13 @@ claim never uses private_rows.read_as except [
   access.totals,
   rules.ballots_are_valid,
 ]
+
+// Only these can close an account. `State.rules` can't see accounts, so each has claims of its own
+// that it marks the rolls.
+claim never uses members.disable except [people.set_disabled]
+claim never uses members.withdraw_invitation except [people.withdraw]
+claim never uses members.remove_account except [people.withdraw]
+claim never uses members.delete_account
 
 fn main() {
   system.private_file_modes()  // so that this machine's other users can't read what it saves

@@ -71,6 +71,9 @@ Invitation is backend.Change {
 
 // Removes someone who hasn't accepted, which ends their link and frees their address.
 export mutation withdraw(staff: Staff, edit db: State, edit tx: Tx, id: Text) {
+  claim before members.withdraw_invitation(_, closed_id, _, _) { closed_id == id }
+  claim if succeeds { open_rolls_tell_of(db, id, (old tx).now) }
+
   members.withdraw_invitation(edit tx, id, members.as_staff(staff), database)
   db.names.remove(id)
   db.disabled.remove(id)
@@ -98,6 +101,12 @@ export mutation set_disabled(
   id: Text,
   is_disabled: Bool,
 ) {
+  claim before members.disable(_, closed_id, _, _) { is_disabled and closed_id == id }
+  claim if succeeds and is_disabled { open_rolls_tell_of(db, id, (old tx).now) }
+
+  // Later rolls go by this table.
+  claim if succeeds { (db.disabled.row(id) is not none) == is_disabled }
+
   if is_disabled {
     members.disable(edit tx, id, members.as_staff(staff), database)
     db.disabled.put(id, tx.now)
@@ -108,9 +117,25 @@ export mutation set_disabled(
   }
 }
 
+// Every roll that this person could still have voted on says that they were shut out.
+spec fn open_rolls_tell_of(db: State, id: Str, now: Moment) -> Bool {
+  every question_id: Text {
+    if db.questions.row(question_id) is some(it) and it.ending is none and now < it.closes_at {
+      db.voters.row((question_id, id)) is none or db.shut_outs.row((question_id, id)) is not none
+    }
+  }
+}
+
 // This doesn't look at ballots, or the roll would show who had voted.
 fn mark_open_rolls(edit db: State, id: Str, now: Moment, shut_out: ShutOut) {
-  for (question_id, question) in db.questions.all().to_list() {
+  questions = db.questions.all().to_list()
+  for done, (question_id, question) in questions {
+    invariant every i in 0..done {
+      not questions[i].1.is_open(now)
+        or db.voters.row((questions[i].0, id)) is none
+        or db.shut_outs.row((questions[i].0, id)) is not none
+    }
+
     key = (question_id, Text(id))
     if question.is_open(now) and db.voters.has(key) and not db.shut_outs.has(key) {
       db.shut_outs.insert(key, shut_out)

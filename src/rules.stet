@@ -45,6 +45,35 @@ pub fn rolls_are_complete(before: State, after: State) -> Bool {
   })
 }
 
+// Disabling someone, or taking them off the camp's list, marks each open roll that they're on.
+pub fn shut_outs_are_marked(before: State, after: State, now: Moment) -> Bool {
+  after.disabled.all_changes(before.disabled, (id, _, since) => {
+    since is none or is_marked_on_open_rolls(after, id, now)
+  })
+    and after.names.all_changes(before.names, (id, _, name) => {
+      name is not none or is_marked_on_open_rolls(after, id, now)
+    })
+}
+
+fn is_marked_on_open_rolls(db: State, voter_id: Str, now: Moment) -> Bool {
+  db.questions.all().to_list().all(((question_id, question)) => {
+    key = (question_id, Text(voter_id))
+    not question.is_open(now) or not db.voters.has(key) or db.shut_outs.has(key)
+  })
+}
+
+// A mark says what happened to someone on an open roll, and when.
+pub fn marks_are_true(before: State, after: State, now: Moment) -> Bool {
+  after.shut_outs.all_changes(before.shut_outs, ((question_id, voter_id), _, new_mark) => {
+    mark = new_mark else return true
+    question = after.questions.get(question_id) else return false
+    question.is_open(now) and after.voters.has((question_id, voter_id)) and match mark {
+      :disabled(at) => at == now and after.disabled.has(voter_id)
+      :uninvited(at) => at == now and not after.names.has(voter_id)
+    }
+  })
+}
+
 // A question is never deleted, and only its ending can change.
 pub fn questions_are_fixed(before: State, after: State) -> Bool {
   after.questions.all_changes(before.questions, (_, old_question, new_question) => {

@@ -163,6 +163,18 @@ pub State is saved_state.Stored {
     )
     proved require on_record
 
+    marked = tx.keeps_rule(
+      "a shut-out is marked on each open roll",
+      rules.shut_outs_are_marked(before, after, tx.now),
+    )
+    proved require marked
+
+    truthful = tx.keeps_rule(
+      "only a voter who is shut out is marked",
+      rules.marks_are_true(before, after, tx.now),
+    )
+    proved require truthful
+
     same_words =
       tx.keeps_rule("an open question is never reworded", rules.questions_are_fixed(before, after))
     proved require same_words

@@ -68,8 +68,8 @@ test "only a manager can change the camp's settings" {
 }
 
 test "only a manager can disable someone" {
-  expect is_allowed("meg", current => current.disabled.put("ann", Moment.epoch()))
-  expect not is_allowed("bo", current => current.disabled.put("ann", Moment.epoch()))
+  expect is_allowed("meg", current => current.disabled.put("cy", Moment.epoch()))
+  expect not is_allowed("bo", current => current.disabled.put("cy", Moment.epoch()))
 }
 
 test "only a manager can change a draft" {
@@ -199,12 +199,66 @@ test "a question that has ended stays as it ended" {
   expect not is_allowed_from(before, "ann", current => force_ballot(edit current, "gym", "ann", 0))
 }
 
+// Closes Ann's account in the way that the mark says, but doesn't write the mark.
+fn force_out(edit current: State, mark: ShutOut) {
+  match mark {
+    :disabled(at) => current.disabled.put("ann", at)
+    :uninvited(_) => current.names.remove("ann")
+  }
+}
+
+const marks: List<ShutOut> = [:disabled(Moment.epoch()), :uninvited(Moment.epoch())]
+
 test "a shut-out is only recorded by a manager, and then stays on the roll" {
   var before = sample_state()
   shut_out = ShutOut.disabled(Moment.epoch())
-  expect is_allowed("meg", current => current.shut_outs.put(("gym", "ann"), shut_out))
-  expect not is_allowed("bo", current => current.shut_outs.put(("gym", "ann"), shut_out))
+  force_out(edit before, shut_out)
+  expect is_allowed_from(before, "meg", current => current.shut_outs.put(("gym", "ann"), shut_out))
+  expect not is_allowed_from(
+    before,
+    "bo",
+    current => current.shut_outs.put(("gym", "ann"), shut_out),
+  )
 
   before.shut_outs.put(("gym", "ann"), shut_out)
   expect not is_allowed_from(before, "meg", current => current.shut_outs.remove(("gym", "ann")))
+}
+
+test "a voter can't be shut out without a mark on each open roll that they're on" {
+  var before = sample_state()
+  before.names.put("ann", "Ann")
+  force_open(edit before, "menu")
+  mark = marks[each(0, 1)]
+  marked: List<Text> = each([], ["gym"], ["menu"], ["gym", "menu"])
+  is_taken = is_allowed_from(before, "meg", current => {
+    force_out(edit current, mark)
+    for id in marked { current.shut_outs.put((id, "ann"), mark) }
+  })
+
+  expect is_taken == (marked.size == 2)
+}
+
+test "a mark is only for someone who is shut out of an open roll, and says how and when" {
+  var before = sample_state()
+  for id in ["ann", "bo"] { before.names.put(id, id) }
+  for mark in marks {
+    expect not is_allowed_from(before, "meg", current => current.shut_outs.put(("gym", "bo"), mark))
+  }
+
+  force_out(edit before, marks[0])
+  before.disabled.put("cy", Moment.epoch())
+  force_open(edit before, "closed")
+  before.questions.put("closed", Question { ..gym_question(), ending: :on_time })
+  (question_id, voter_id, mark) = each(
+    ("gym", "cy", marks[0]),
+    ("closed", "ann", marks[0]),
+    ("gym", "ann", marks[1]),
+    ("gym", "ann", ShutOut.disabled(Moment.epoch() + 1h)),
+  )
+
+  expect not is_allowed_from(
+    before,
+    "meg",
+    current => current.shut_outs.put((question_id, voter_id), mark),
+  )
 }
