@@ -24,6 +24,7 @@ claim never uses private_rows.read_as except [
   access.own_choice,
   access.totals,
   rules.ballots_are_valid,
+  state.State.invariants,
 ]
 
 // Only these can close an account. `State.rules` can't see accounts, so each has claims of its own

@@ -53,7 +53,7 @@ spec fn is_faithful(shown: Posted, db: State, reader_id: Str) -> Bool {
     and shown.roll_size == db.voters.count_in(:under(shown.id))
     and shown.turnout == db.ballots.count_in(:under(shown.id))
     and shown.mine?.nights == db.voters.row(own_key)?.nights
-    and if shown.mine?.choice is some(choice) { choice_of(db, own_key) == some(choice) }
+    and if db.is_valid() { shown.mine?.choice == choice_of(db, own_key) }
 }
 
 const page_size = 10

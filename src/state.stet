@@ -1,12 +1,14 @@
 // What the server saves, and the rules that it follows. Rows are held in memory, and each change is
 // synced to a log on disk before the reply is sent.
 import server/members
+import server/private_rows
 import server/private_rows { Private }
 import server/saved_state
 import server/store
 import ../share/camp_zone { CampZone }
 import ../share/roster { Roster }
 import ../share/wording { Reason, Wording }
+import ./result_spec
 import ./roles { Role }
 import ./rules
 
@@ -88,12 +90,27 @@ pub type State {
 
 pub State is store.Tables
 
-// Only those on a roll have ballots, so it's enough to count both.
+// Each ballot belongs to the voter that it's saved under, who is on the roll, and is for one of the
+// options. `invariants` makes sure that the saved data is always like this.
+pub spec fn State.is_valid(self) -> Bool {
+  every key: (Text, Text) {
+    if @ballots.row(key) is some(sealed) {
+      option_count = @questions.row(key.0)?.wording.options.size else 0
+      choice = result_spec.choice_of(self, key) else -1
+      sealed.owner == key.1 and @voters.row(key) is not none and 0 <= choice < option_count
+    }
+  }
+}
+
+pub proof fn new_state_is_valid() { claim State {}.is_valid() }
+
 pub fn State.has_everyone_voted(self, question_id: Str) -> Bool {
   // A rule and a mutation both call this, so only this claim would notice a mistake in it.
-  claim result == (@ballots.count_in(:under(question_id)) == @voters.count_in(:under(question_id)))
+  claim result == every key: (Text, Text) {
+    if key.0 == question_id and @voters.row(key) is not none { @ballots.row(key) is not none }
+  }
 
-  @ballots.count_under(question_id) == @voters.count_under(question_id)
+  @voters.keys_in(:under(question_id)).all(key => @ballots.has(key))
 }
 
 pub const database = saved_state.Database<State>.new()
@@ -187,5 +204,40 @@ pub State is saved_state.Stored {
       rules.ballots_are_valid(before, after, tx.user_id, tx.now),
     )
     proved require valid
+  }
+
+  // These run after every change too, and a start runs them on rows that another release saved.
+  fn invariants(before: State, after: State, edit checks: saved_state.Checks) {
+    are_countable = after.ballots.all_changes(before.ballots, (key, _, new_ballot) => {
+      sealed = new_ballot else return true
+      ballot = sealed.read(private_rows.read_as(sealed.owner)) else return false
+      question = after.questions.get(key.0) else return false
+      sealed.owner == key.1
+        and after.voters.has(key)
+        and 0 <= ballot.choice < question.wording.options.size
+    })
+
+    checks.guard_rule("a ballot is its voter's own, and can be counted", are_countable)
+
+    keeps_voters = after.voters.all_changes(before.voters, (key, _, voter) => {
+      voter is not none or not after.ballots.has(key)
+    })
+
+    checks.guard_rule("a ballot's voter stays on the roll", keeps_voters)
+
+    keeps_options = after.questions.all_changes(before.questions, (_, was, question) => {
+      was is none or was?.wording.options.size == question?.wording.options.size
+    })
+
+    checks.guard_rule("a ballot's option stays on its question", keeps_options)
+
+    // The guards above are enough. The first of these lines only helps to prove the second.
+    proved require if before.is_valid() and checks.have_passed() {
+      every key: (Text, Text) {
+        if after.ballots.row(key) is not none { after.questions.row(key.0) is not none }
+      }
+    }
+
+    proved require if before.is_valid() and checks.have_passed() { after.is_valid() }
   }
 }

@@ -163,6 +163,11 @@ test "a question is only counted early once everyone has voted" {
   early = Ending.counted_early(Moment.epoch())
   force_ballot(edit before, "gym", "ann", 0)
   expect not is_allowed_from(before, "meg", current => force_ending(edit current, early))
+
+  // Bo's vote on another question doesn't make up the numbers.
+  force_open(edit before, "gym2")
+  force_ballot(edit before, "gym2", "bo", 0)
+  expect not is_allowed_from(before, "meg", current => force_ending(edit current, early))
   force_ballot(edit before, "gym", "bo", 0)
   expect is_allowed_from(before, "meg", current => force_ending(edit current, early))
   expect not is_allowed_from(before, "bo", current => force_ending(edit current, early))
