@@ -17,6 +17,7 @@ import ./access
 import ./people
 import ./routes
 import ./rules
+import ./secrecy  // so that its claims are proved
 import ./state { database }
 
 // Only these functions can look inside a saved ballot.

@@ -2,6 +2,8 @@
 import server/backend { User }
 import ../share/camp_zone { CampZone }
 import ../share/roster { Roster }
+import ../share/roster_spec { rostered_nights }
+import ../share/stretch { Stretch }
 import ../share/tally { Total }
 import ../share/wording { Wording }
 import ./access
@@ -36,10 +38,12 @@ pub data RollLine { key id: Text, name: Text, nights: Int, standing: Standing }
 // `open` has all the open questions, and `past` has one page of the rest.
 pub data Listed { open: List<Posted>, past: List<Posted>, page: Size, page_count: Size }
 
-// What a reader is sent about a question agrees with what's saved.
-spec fn is_faithful(shown: Posted, db: State, reader_id: Str) -> Bool {
+// What a reader is sent about a question agrees with what's saved. This has to cover every field,
+// since the proofs in secrecy.stet rest on it.
+pub spec fn is_faithful(shown: Posted, db: State, reader_id: Str) -> Bool {
+  opaque
+
   question = db.questions.row(shown.id) else return false
-  own_key = (shown.id, Text(reader_id))
   has_right_stage = match question.ending {
     none => shown.stage is :open
     some(:withdrawn(_, by, reason)) => shown.stage == :withdrawn(by, reason)
@@ -49,11 +53,21 @@ spec fn is_faithful(shown: Posted, db: State, reader_id: Str) -> Bool {
 
   has_right_stage
     and identical(shown.wording, question.wording)
-    and shown.closes_at == question.closes_at
+    and (shown.opened_by, shown.opened_at) == (question.opened_by, question.opened_at)
+    and (shown.closes_at, shown.zone) == (question.closes_at, question.zone)
+    and shown.ends_at == question.ends_at()
     and shown.roll_size == db.voters.count_in(:under(shown.id))
     and shown.turnout == db.ballots.count_in(:under(shown.id))
-    and shown.mine?.nights == db.voters.row(own_key)?.nights
-    and if db.is_valid() { shown.mine?.choice == choice_of(db, own_key) }
+    and is_own_place(shown.mine, db, (shown.id, reader_id), question.wording.dates)
+}
+
+spec fn is_own_place(shown: MyPlace?, db: State, key: (Text, Text), dates: Stretch) -> Bool {
+  voter = db.voters.row(key) else return shown is none
+  mine = shown else return false
+  mine.nights == voter.nights
+    and identical(mine.roster, voter.roster)
+    and mine.nights_now == rostered_nights(db.rosters.row(key.1)?.roster else Roster {}, dates)
+    and if db.is_valid() { mine.choice == choice_of(db, key) }
 }
 
 const page_size = 10
@@ -69,6 +83,8 @@ export query list(user: User, db: State, wanted_page: Int) -> Listed {
   page_count = max(1, past.size.ceil_div(page_size))
   page = wanted_page.clamp(1, page_count)
   shown = past[(page - 1) * page_size..min(page * page_size, past.size)]
+  prove every (id, question) in past { identical(db.questions.row(id), some(question)) }
+  prove every (id, question) in shown { identical(db.questions.row(id), some(question)) }
   Listed {
     open: open.map(((id, question)) => posted(db, user, id, question)),
     past: shown.map(((id, question)) => posted(db, user, id, question)),
