@@ -1,12 +1,17 @@
 // Proves that what someone is sent doesn't depend on other people's secrets. Each function makes
 // one call on two states that should look the same to its caller. Nothing runs this code, so add a
 // function here for each new export that reads ballots, or that a worker may call.
-import server/backend { User }
+import calls { Seen }
+import server/backend { Now, Staff, Tx, User }
 import server/private_rows { Private }
+import ../share/wording { Reason }
+import ./ending
+import ./opening { Plan }
 import ./questions { Posted, is_faithful }
 import ./result_spec { heads_for, nights_for }
 import ./rosters
 import ./state { Ballot, State }
+import ./voting
 
 // The two states may differ in the drafts, and in any ballots and rosters but the reader's own. All
 // that has to agree is each question's turnout, and the totals of those that have been counted.
@@ -124,6 +129,79 @@ pub fn my_roster_keeps_secrets(one: State, other: State, user: User) -> ProofOnl
 
   first = outcome(() => rosters.mine(user, one))
   second = outcome(() => rosters.mine(user, other))
+  proof_only(identical(first, second))
+}
+
+// ## Mutations
+// These have no result, so all that they could give away at once is in a refusal.
+
+pub fn casting_keeps_secrets(
+  edit one: State,
+  edit other: State,
+  user: User,
+  edit tx: Tx,
+  edit same_tx: Tx,
+  id: Text,
+  choice: Int,
+) -> ProofOnly<Bool> fails nothing {
+  proved require look_same(one, other, tx.user_id) and identical(tx, same_tx)
+  claim result
+
+  first = outcome(() => voting.cast(user, edit one, edit tx, id, choice))
+  second = outcome(() => voting.cast(user, edit other, edit same_tx, id, choice))
+  proof_only(identical(first, second))
+}
+
+pub fn withdrawing_keeps_secrets(
+  edit one: State,
+  edit other: State,
+  staff: Staff,
+  edit tx: Tx,
+  edit same_tx: Tx,
+  id: Text,
+  reason: Reason,
+) -> ProofOnly<Bool> fails nothing {
+  proved require look_same(one, other, tx.user_id) and identical(tx, same_tx)
+  claim result
+
+  first = outcome(() => ending.withdraw(staff, edit one, edit tx, id, reason))
+  second = outcome(() => ending.withdraw(staff, edit other, edit same_tx, id, reason))
+  proof_only(identical(first, second))
+}
+
+// Whether everyone has voted is no secret, since the turnout shows it.
+pub fn counting_keeps_secrets(
+  edit one: State,
+  edit other: State,
+  staff: Staff,
+  edit tx: Tx,
+  edit same_tx: Tx,
+  id: Text,
+) -> ProofOnly<Bool> fails nothing {
+  proved require look_same(one, other, tx.user_id) and identical(tx, same_tx)
+  proved require one.has_everyone_voted(id) == other.has_everyone_voted(id)
+  claim result
+
+  first = outcome(() => ending.count_now(staff, edit one, edit tx, id))
+  second = outcome(() => ending.count_now(staff, edit other, edit same_tx, id))
+  proof_only(identical(first, second))
+}
+
+// A manager may see the rosters and the drafts, so here only the ballots differ.
+pub fn opening_keeps_secrets(
+  edit one: State,
+  edit other: State,
+  staff: Staff,
+  edit tx: Tx,
+  edit same_tx: Tx,
+  seen: Seen<Plan>,
+) -> ProofOnly<Bool> fails nothing {
+  proved require look_same(one, other, tx.user_id) and identical(tx, same_tx)
+  proved require identical(one.rosters, other.rosters) and identical(one.drafts, other.drafts)
+  claim result
+
+  first = outcome(() => opening.open(staff, edit one, edit tx, seen))
+  second = outcome(() => opening.open(staff, edit other, edit same_tx, seen))
   proof_only(identical(first, second))
 }
 
