@@ -1,4 +1,4 @@
-import calls { Edit }
+import calls { Edit, Seen }
 import server/access_test { Customer }
 import server/scenarios { anonymous }
 import server/two_worlds
@@ -6,8 +6,9 @@ import ../share/roster { Roster, repeating }
 import ../share/wording { Wording }
 import ./account { joined, signed_in }
 import ./drafts { gym_hours }
+import ./ending
 import ./main { play }
-import ./opening { opened }
+import ./opening { opened, seen_plan }
 import ./people { id_of, invited }
 import ./rosters { rostered }
 import ./voting
@@ -32,13 +33,30 @@ test "each route keeps users apart" with scenarios {
 test "only managers can tell what a worker's email address is" with scenarios {
   set_time_limit(5m)
   two_worlds.run(play, worlds => {
-    (admin, (bo, _)) = (signed_in("admin"), invited("bo"))
+    (admin, (bo, _)) = (signed_in("admin"), rostered("bo", repeating(14, 7, "2027-03-01")))
     _ = worlds.secretly_either(
       owner: admin,
       outsiders: [bo, anonymous()],
       () => admin.post_call(Server.people.invite("Ann", "ann@example.com", :worker)),
       () => admin.post_call(Server.people.invite("Ann", "amy@example.com", :worker)),
     )
+
+    // These are the calls that `two_worlds` can't make up for itself.
+    id = admin.send(Server.drafts.add(gym_hours()))
+    (draft, plan) = (Seen.of(admin.send(Server.drafts.one(id))), seen_plan(admin, id))
+    for outsider in [bo, anonymous()] {
+      expect outsider.send(Server.drafts.add(gym_hours())) fails _
+      expect outsider.send(Server.drafts.update(id, Edit.of(gym_hours(), gym_hours()))) fails _
+      expect outsider.send(Server.drafts.delete(draft)) fails _
+      expect outsider.send(Server.opening.open(plan)) fails _
+    }
+
+    admin.send(Server.opening.open(plan))
+    bo.send(Server.voting.cast(id, 0))
+    for outsider in [bo, anonymous()] {
+      expect outsider.send(Server.ending.count_now(id)) fails _
+      expect outsider.send(Server.ending.withdraw(id, "No")) fails _
+    }
   })
 }
 

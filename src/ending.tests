@@ -5,11 +5,21 @@ import server/two_worlds
 import ./account { signed_in }
 import ./drafts { gym_hours }
 import ./main { play }
-import ./opening { opened, sample_crew }
+import ./opening { opened, opened_by, sample_crew }
+import ./people { id_of }
 import ./questions
 import ./voting
 
 with scenarios
+
+// Makes the calls that `two_worlds` can't make up for itself. The manager is refused an early count
+// of the question with the secret, and then opens another and counts that. `voters` is its roll.
+pub fn open_and_count_another(manager: TestClient, secret_id: Str, voters: [TestClient]) {
+  expect manager.send(Server.ending.count_now(secret_id)) fails e and e.kind is :invalid
+  id = opened_by(manager, gym_hours())
+  for voter in voters { voter.send(Server.voting.cast(id, 2)) }
+  manager.send(Server.ending.count_now(id))
+}
 
 test "a manager can count early, but only once everyone has voted" with test_tabs {
   play(() => {
@@ -162,6 +172,9 @@ test "a withdrawn question's ballots stay sealed after its closing time" {
     )
 
     admin.send(Server.ending.withdraw(id, "Wrong dates"))
+    open_and_count_another(admin, id, [crew.ann, crew.bo, crew.cy, crew.di])
+    admin.send(Server.people.invite("Ed", "ed@example.com", :worker))
+    admin.send(Server.people.withdraw(id_of(admin, "ed")))
     wait(75h)
   })
 }

@@ -32,14 +32,15 @@ pub fn sample_crew() -> Crew {
 }
 
 // Drafts a question, opens it and returns its id.
-pub fn opened(wording: Wording) -> Text {
-  admin = signed_in("admin")
-  id = admin.send(Server.drafts.add(wording))
-  admin.send(Server.opening.open(seen_plan(admin, id)))
+pub fn opened(wording: Wording) -> Text { opened_by(signed_in("admin"), wording) }
+
+pub fn opened_by(manager: TestClient, wording: Wording) -> Text {
+  id = manager.send(Server.drafts.add(wording))
+  manager.send(Server.opening.open(seen_plan(manager, id)))
   id
 }
 
-fn seen_plan(manager: TestClient, id: Str) -> Seen<Plan> {
+pub fn seen_plan(manager: TestClient, id: Str) -> Seen<Plan> {
   Seen.of(manager.send(Server.opening.preview(id)).plan)
 }
 

@@ -1,12 +1,13 @@
 import tasks
 import test_tabs { css }
-import server/scenarios { anonymous, wait }
+import server/scenarios { TestClient, anonymous, wait }
 import server/two_worlds
 import ../share/roster { repeating }
 import ./account { signed_in }
 import ./drafts { gym_hours }
+import ./ending { open_and_count_another }
 import ./main { play }
-import ./opening { opened, sample_crew }
+import ./opening { opened, opened_by, sample_crew }
 import ./rosters { bar_width, rostered, set_roster }
 import ./voting
 import ./questions
@@ -115,39 +116,43 @@ test "someone who is disabled can't vote again, but the ballot that they cast st
 test "while voting is open, nobody else can tell how someone voted" {
   set_time_limit(5m)
   two_worlds.run(play, worlds => {
-    (crew, id) = (sample_crew(), opened(gym_hours()))
+    (crew, id, admin) = (sample_crew(), opened(gym_hours()), signed_in("admin"))
     _ = worlds.secretly_either(
       owner: crew.ann,
-      outsiders: [crew.bo, signed_in("admin"), anonymous()],
+      outsiders: [crew.bo, admin, anonymous()],
       () => crew.ann.post_call(Server.voting.cast(id, 0)),
       () => crew.ann.post_call(Server.voting.cast(id, 1)),
     )
+
+    open_and_count_another(admin, id, [crew.ann, crew.bo, crew.cy, crew.di])
   })
 }
 
-test "while voting is open, nobody else can tell who has voted" {
+test "while voting is open, nobody else can tell who has voted, even by disabling them" {
   set_time_limit(5m)
   two_worlds.run(play, worlds => {
-    (crew, id) = (sample_crew(), opened(gym_hours()))
+    (crew, id, admin) = (sample_crew(), opened(gym_hours()), signed_in("admin"))
     _ = worlds.secretly_either(
       owner: crew.ann,
-      outsiders: [crew.cy, signed_in("admin")],
+      outsiders: [crew.cy, admin],
       () => crew.ann.post_call(Server.voting.cast(id, 0)),
       () => crew.bo.post_call(Server.voting.cast(id, 0)),
     )
+
+    open_and_count_another(admin, id, [crew.ann, crew.bo, crew.cy, crew.di])
+    admin.send(Server.people.set_disabled(crew.bo_id, true))
   })
 }
 
-test "a result shows nothing but its totals" {
-  set_time_limit(5m)
+// Ann and Ed weigh the same, so swapping their votes leaves the totals as they are. `end_voting` is
+// given the manager, the question, and the roll with those two last.
+fn compare_swapped_votes(end_voting: concurrent fn(TestClient, Str, [TestClient])) {
   two_worlds.run(play, worlds => {
     (crew, (ed, _)) = (sample_crew(), rostered("ed", repeating(14, 7, "2027-03-01")))
-    id = opened(gym_hours())
-
-    // Ann and Ed weigh the same, so swapping their votes leaves the totals as they are.
+    (id, admin) = (opened(gym_hours()), signed_in("admin"))
     _ = worlds.secretly_either(
       owner: crew.ann,
-      outsiders: [crew.bo, signed_in("admin")],
+      outsiders: [crew.bo, admin],
       () => {
         ed.send(Server.voting.cast(id, 1))
         crew.ann.post_call(Server.voting.cast(id, 0))
@@ -158,6 +163,23 @@ test "a result shows nothing but its totals" {
       },
     )
 
+    admin.send(Server.ending.withdraw(opened_by(admin, gym_hours()), "Asked already"))
+    end_voting(admin, id, [crew.bo, crew.cy, crew.di, crew.ann, ed])
+  })
+}
+
+test "a result shows nothing but its totals" {
+  set_time_limit(5m)
+  compare_swapped_votes((admin, id, voters) => {
+    open_and_count_another(admin, id, voters)
     wait(75h)
+  })
+}
+
+test "a result that's counted early shows nothing but its totals" {
+  set_time_limit(5m)
+  compare_swapped_votes((admin, id, voters) => {
+    for voter in voters[..3] { voter.send(Server.voting.cast(id, 2)) }
+    admin.send(Server.ending.count_now(id))
   })
 }
