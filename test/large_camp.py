@@ -1,38 +1,59 @@
 #!/usr/bin/env python3
-"""Runs a camp of 1,000 workers through the built server, with a question that covers 366 nights.
+"""Runs a camp of 1,000 workers through the built server, from their rosters to a result.
 
-Every weight is compared with one that's worked out here.
+Each question covers 366 nights. Every weight and every total is compared with one that's worked out
+here, by writing each roster out on a calendar.
 """
-import json, os, random, re, subprocess, tempfile, time, urllib.request, uuid
-from datetime import date, timedelta
+import http.client, itertools, json, os, random, re, subprocess, tempfile, time, uuid
+from concurrent.futures import ThreadPoolExecutor
+from datetime import date, datetime, timedelta, timezone
 
-URL = os.environ["URL"]
-WORKERS, VOTERS, PASSWORD = 1000, 12, "red-dirt-and-spinifex"
+URL, PORT = os.environ["URL"], int(os.environ["PORT"])
+WORKERS, OPTIONS, PASSWORD = 1000, 8, "red-dirt-and-spinifex"
 FIRST = date.today() + timedelta(days=10)
-NIGHTS = [FIRST + timedelta(days=n) for n in range(366)]
+PERTH = timezone(timedelta(hours=8))
+
+
+def day(number):
+    """Days are numbered from the question's first night."""
+    return str(FIRST + timedelta(days=number))
 
 
 class Client:
-    def __init__(self, email=None):
-        self.cookie = ""
-        if email:
-            self.call("account/sign_in", email=email, password=PASSWORD)
+    def __init__(self, address="127.0.0.1"):
+        self.address, self.cookie = address, ""
 
-    def call(self, export, **arguments):
+    def request(self, method, path, body=None):
         headers = {
             "content-type": "application/json",
             "cookie": self.cookie,
             "idempotency-key": str(uuid.uuid4()),
             "origin": URL,
         }
-        request = urllib.request.Request(f"{URL}/_calls/{export}", json.dumps(arguments).encode(), headers)
-        with urllib.request.urlopen(request, timeout=60) as reply:
+        connection = http.client.HTTPConnection("127.0.0.1", PORT, 60, (self.address, 0))
+        try:
+            connection.request(method, path, body, headers)
+            reply = connection.getresponse()
             self.cookie = reply.headers.get("set-cookie", self.cookie).split(";")[0]
-            return json.load(reply)
+            return reply.status, reply.read()
+        finally:
+            connection.close()
+
+    def try_call(self, export, **arguments):
+        return self.request("POST", f"/_calls/{export}", json.dumps(arguments))
+
+    def call(self, export, **arguments):
+        status, body = self.try_call(export, **arguments)
+        assert status == 200, (export, status, body)
+        return json.loads(body)
+
+    def sign_in(self, name):
+        self.call("account/sign_in", email=f"{name}@example.com", password=PASSWORD)
+        return self
 
 
 def wait_for(what, attempt):
-    for _ in range(600):
+    for _ in range(1200):
         try:
             if found := attempt():
                 return found
@@ -42,80 +63,177 @@ def wait_for(what, attempt):
     raise SystemExit(f"gave up waiting for {what}")
 
 
+def in_parallel(function, items):
+    with ThreadPoolExecutor(4) as pool:
+        return list(pool.map(function, items))
+
+
 def random_roster(rng):
     """Returns a roster, and how many of the question's nights it has."""
-    nights_in, nights_away = rng.choice([(14, 7), (7, 7), (21, 7), (4, 3)])
-    fly_in = FIRST + timedelta(days=rng.randrange(-400, 60))
-    leave = rng.sample(NIGHTS, rng.choice([0, 2, 5, 100]))
-    in_camp = {
-        fly_in + timedelta(days=swing * (nights_in + nights_away) + night)
-        for swing in range(120)
-        for night in range(nights_in)
-    }
-    swing = {"nights_in": nights_in, "nights_away": nights_away}
-    roster = {
-        "rotations": [{"id": 0, "fly_in": str(fly_in), "swings": [swing]}],
-        "changes": [
-            {"id": n, "kind": "leave", "dates": {"first": str(day), "last": str(day)}}
-            for n, day in enumerate(leave)
-        ],
-    }
-    return roster, len(in_camp.intersection(NIGHTS).difference(leave))
+    roster, in_camp = {"rotations": [], "changes": []}, set()
+    for fly_in in sorted(rng.sample(range(-400, 400), rng.choice([0, 1, 1, 2, 3, 20]))):
+        swings = [
+            (rng.choice([1, 4, 7, 14, 21, 365]), rng.choice([0, 2, 3, 7, 14, 365]))
+            for _ in range(rng.randint(1, 4))
+        ]
+        cycle = [is_in for inside, away in swings for is_in in [True] * inside + [False] * away]
+        in_camp = {night for night in in_camp if night < fly_in}
+        in_camp.update(itertools.compress(range(fly_in, 366), itertools.cycle(cycle)))
+        roster["rotations"].append({
+            "id": fly_in,
+            "fly_in": day(fly_in),
+            "swings": [{"nights_in": inside, "nights_away": away} for inside, away in swings],
+        })
+
+    # A blank roster would leave its worker off the roll.
+    on_leave = set()
+    for n in range(rng.choice([0, 2, 5, 100] if roster["rotations"] else [1, 5])):
+        kind, first = rng.choice(["leave", "extra"]), rng.randrange(-10, 376)
+        last = first + rng.choice([0, 0, 1, 6, 20])
+        (on_leave if kind == "leave" else in_camp).update(range(first, last + 1))
+        roster["changes"].append({"id": n, "kind": kind, "dates": {"first": day(first), "last": day(last)}})
+
+    last_night = 365
+    if rng.random() < 0.3:
+        last_night = rng.choice([-1, 0, 364, 365, 366] + rng.sample(range(366), 10))
+        roster["last_night"] = day(last_night)
+    return roster, sum(0 <= night <= min(last_night, 365) for night in in_camp - on_leave)
 
 
-def record_rosters(admin):
-    """Returns each worker's expected weight, by name."""
-    for n in range(WORKERS):
-        admin.call("people/invite", name=f"worker{n}", email=f"worker{n}@example.com", role="worker")
-    rng, weights = random.Random(1), {}
-    for worker in admin.call("rosters/everyone"):
+def record_rosters(admin, rng):
+    """Gives every worker a new roster, and returns the weights that those give, by name."""
+    weights = {}
+    for worker in sorted(admin.call("rosters/everyone"), key=lambda it: it["name"]):
         if worker["name"] != "Admin":
             roster, weights[worker["name"]] = random_roster(rng)
             admin.call("rosters/save", id=worker["id"], change={"was": worker["roster"], "now": roster})
     return weights
 
 
-def open_question(admin):
+def open_question(admin, weights, open_for):
+    closing = datetime.now(PERTH) + open_for
     question_id = admin.call("drafts/add", wording={
         "title": "Which caterer?",
-        "options": [{"id": n, "text": f"Caterer {n}"} for n in range(8)],
-        "dates": {"first": str(NIGHTS[0]), "last": str(NIGHTS[-1])},
-        "closing_day": str(FIRST),
-        "closing_time": "20:00",
+        "options": [{"id": n, "text": f"Caterer {n}"} for n in range(OPTIONS)],
+        "dates": {"first": day(0), "last": day(365)},
+        "closing_day": str(closing.date()),
+        "closing_time": f"{closing:%H:%M:%S}",
     })
     started = time.monotonic()
     admin.call("opening/open", seen=admin.call("opening/preview", id=question_id)["plan"])
     print(f"previewing and opening took {time.monotonic() - started:.2f} s")
+    roll = admin.call("questions/roll", id=question_id)
+    assert sorted((line["name"], line["nights"]) for line in roll) == sorted(weights.items())
     return question_id
 
 
-def accept_invitation(name, log_path):
-    link = re.compile(rf"{name}@example\.com.*?/reset#([\w-]+)", re.S)
-    code = wait_for("an invitation", lambda: link.search(open(log_path).read())).group(1)
-    Client().call("reset/set_password", code=code, password=PASSWORD)
-    return Client(f"{name}@example.com")
+def invite_workers(admin, log_path):
+    """Returns a client for each worker, by name."""
+    names = [f"worker{n}" for n in range(WORKERS)]
+    for name in names:
+        admin.call("people/invite", name=name, email=f"{name}@example.com", role="worker")
+
+    def all_codes():
+        with open(log_path) as log:
+            codes = dict(re.findall(r"(worker\d+)@example\.com.*?/reset#([\w-]+)", log.read(), re.S))
+        return len(codes) == WORKERS and codes
+
+    # Each has an address of their own, since the server limits the sign-ins from any one.
+    def accept(n):
+        client = Client(f"127.1.{n // 250}.{n % 250 + 1}")
+        client.call("reset/set_password", code=codes[names[n]], password=PASSWORD)
+        return client.sign_in(names[n])
+
+    codes = wait_for("the invitations", all_codes)
+    return dict(zip(names, in_parallel(accept, range(WORKERS))))
 
 
-def check_camp(log_path):
-    wait_for("the server", lambda: urllib.request.urlopen(f"{URL}/healthz"))
-    admin = Client("admin@example.com")
-    weights = record_rosters(admin)
-    question_id = open_question(admin)
-    roll = admin.call("questions/roll", id=question_id)
-    assert {line["name"]: line["nights"] for line in roll} == weights
+def vote(workers, question_id, choices):
+    def cast(name):
+        workers[name].call("voting/cast", question_id=question_id, choice=choices[name])
 
-    for n in range(VOTERS):
-        voter = accept_invitation(f"worker{n}", log_path)
-        voter.call("voting/cast", question_id=question_id, choice=n % 8)
-        question = voter.call("questions/one", id=question_id)
-        assert (question["mine"]["nights"], question["turnout"]) == (weights[f"worker{n}"], n + 1)
+    in_parallel(cast, choices)
 
 
-with tempfile.TemporaryDirectory() as folder, open(f"{folder}/log", "w") as log:
+def check_result(reader, question_id, weights, choices):
+    chosen_by = [[name for name in choices if choices[name] == option] for option in range(OPTIONS)]
+    totals = [{"nights": sum(weights[name] for name in names), "heads": len(names)} for names in chosen_by]
+    started = time.monotonic()
+    question = reader.call("questions/one", id=question_id)
+    print(f"counting took {(time.monotonic() - started) * 1000:.1f} ms")
+    assert question["stage"] == {"counted": totals}, (question["stage"], totals)
+    assert (question["roll_size"], question["turnout"]) == (WORKERS, len(choices))
+    assert question in reader.call("questions/list", wanted_page=1)["past"]
+
+
+def count_early(admin, workers, question_id, weights, rng):
+    """Everyone votes, and some change their minds. Returns their final choices."""
+    *others, last = workers
+    choices = {name: rng.randrange(OPTIONS) for name in others}
+    vote(workers, question_id, choices)
+    assert admin.try_call("ending/count_now", id=question_id)[0] == 400
+    assert admin.call("questions/one", id=question_id)["stage"] == "open"
+
+    later = {name: rng.randrange(OPTIONS) for name in rng.sample(others, 200) + [last]}
+    vote(workers, question_id, later)
+    choices.update(later)
+    for name in rng.sample(others, 50):
+        mine = workers[name].call("questions/one", id=question_id)["mine"]
+        assert (mine["nights"], mine["choice"]) == (weights[name], choices[name])
+    admin.call("ending/count_now", id=question_id)
+    return choices
+
+
+def count_on_time(admin, workers, question_id):
+    """Most workers go on changing their votes until they're refused. Returns the choices that were taken."""
+    choices, names = {}, list(workers)
+
+    def keep_voting(first):
+        rng = random.Random(first)
+        for name in itertools.cycle(names[first:900:4]):
+            choice = rng.randrange(OPTIONS)
+            status, body = workers[name].try_call("voting/cast", question_id=question_id, choice=choice)
+            if status != 200:
+                assert b"Voting has closed." in body, (status, body)
+                return
+            choices[name] = choice
+            time.sleep(0.005)
+
+    in_parallel(keep_voting, range(4))
+    assert choices
+    wait_for("the result", lambda: admin.call("questions/one", id=question_id)["stage"] != "open")
+    return choices
+
+
+def hold_polls(admin, log_path):
+    """Returns the id, the weights and the choices of each question that has been counted."""
+    rng, workers = random.Random(1), invite_workers(admin, log_path)
+    weights = record_rosters(admin, rng)
+    first_id = open_question(admin, weights, timedelta(days=1))
+
+    # Replacing every roster changes the second question's weights, and none of the first's.
+    new_weights = record_rosters(admin, rng)
+    polls = [(first_id, weights, count_early(admin, workers, first_id, weights, rng))]
+    second_id = open_question(admin, new_weights, timedelta(seconds=12))
+    polls.append((second_id, new_weights, count_on_time(admin, workers, second_id)))
+    for poll in polls:
+        check_result(workers["worker0"], *poll)
+    return polls
+
+
+def with_server(folder, scene):
+    """Starts the server, runs `scene` as the admin, and then kills it without warning."""
     settings = {"ADMIN_EMAIL": "admin@example.com", "ADMIN_PASSWORD": PASSWORD, "DATA": f"{folder}/data", "SMTP": "log"}
-    server = subprocess.Popen([os.environ["PROGRAM"]], env=os.environ | settings, stdout=log, stderr=log)
+    with open(f"{folder}/log", "w") as log:
+        server = subprocess.Popen([os.environ["PROGRAM"]], env=os.environ | settings, stdout=log, stderr=log)
     try:
-        check_camp(log.name)
+        wait_for("the server", lambda: Client().request("GET", "/healthz")[0] == 200)
+        return scene(Client().sign_in("admin"))
     finally:
         server.kill()
         server.wait()
+
+
+with tempfile.TemporaryDirectory() as folder:
+    polls = with_server(folder, lambda admin: hold_polls(admin, f"{folder}/log"))
+    with_server(folder, lambda admin: [check_result(admin, *poll) for poll in polls])
