@@ -34,6 +34,10 @@ pub fn leaders(scores: [Int]) -> List<Int> {
       == (scores[position] > 0 and every other in scores { other <= scores[position] })
   }
 
+  // The page tells a win from a tie by the size of this list.
+  claim every position in result { 0 <= position < scores.size }
+  claim every i in 1..result.size { result[i - 1] < result[i] }
+
   best = scores.max() else 0
   var positions = List<Int>()
   for position, score in scores {
@@ -45,5 +49,7 @@ pub fn leaders(scores: [Int]) -> List<Int> {
 
 // Rounds to the nearest whole percent.
 pub fn percent(part: Int, whole: Int) -> Int {
+  claim if 0 <= part <= whole and whole > 0 { -whole < 2 * (result * whole - 100 * part) <= whole }
+
   if whole == 0 { 0 } else { (200 * part + whole) / (2 * whole) }
 }

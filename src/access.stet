@@ -15,6 +15,10 @@ pub fn question(db: State, id: Str) -> Question {
   db.questions.get(id) else fail calls.not_found("There's no such question.")
 }
 
+pub spec fn is_voting_on(db: State, id: Str, now: Moment) -> Bool {
+  db.questions.row(id) is some(it) and it.ending is none and now < it.closes_at
+}
+
 // For anything that can only be done while voting is open.
 pub fn open_question(db: State, id: Str, now: Moment) -> Question {
   asked = question(db, id)
@@ -35,10 +39,9 @@ pub fn own_choice(db: State, user: User, question_id: Str) -> Int? {
 }
 
 pub spec fn may_vote(db: State, user_id: Str, question_id: Str, choice: Int, now: Moment) -> Bool {
-  db.questions.row(question_id) is some(it)
-    and it.ending is none
-    and now < it.closes_at
+  is_voting_on(db, question_id, now)
     and db.voters.row((question_id, user_id)) is not none
+    and db.questions.row(question_id) is some(it)
     and 0 <= choice < it.wording.options.size
 }
 

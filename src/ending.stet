@@ -3,7 +3,7 @@ import calls
 import server/backend { Staff, Tx }
 import server/jobs
 import ../share/wording { Reason }
-import ./access
+import ./access { is_voting_on }
 import ./account
 import ./state { Question, State, database }
 
@@ -23,6 +23,11 @@ fn close(edit db: State, edit tx: Tx, id: Str) {
 
 // Nobody is cut off by this, since it waits for the last ballot.
 export mutation count_now(_: Staff, edit db: State, edit tx: Tx, id: Text) {
+  claim succeeds == (is_voting_on(old db, id, (old tx).now) and (old db).has_everyone_voted(id))
+  claim if succeeds {
+    db.questions.row(id)?.ending == some(:counted_early((old tx).now))
+  }
+
   question = access.open_question(db, id, tx.now)
   if not db.has_everyone_voted(id) {
     fail calls.invalid("Voting stays open until everyone has voted, or until its closing time.")
@@ -33,6 +38,11 @@ export mutation count_now(_: Staff, edit db: State, edit tx: Tx, id: Text) {
 
 // The question stays on show with its reason, and its ballots are never counted.
 export mutation withdraw(_: Staff, edit db: State, edit tx: Tx, id: Text, reason: Reason) {
+  claim succeeds == is_voting_on(old db, id, (old tx).now)
+  claim if succeeds {
+    db.questions.row(id)?.ending is some(:withdrawn(_, _, given)) and given == reason
+  }
+
   question = access.open_question(db, id, tx.now)
   by = account.name_of(db, tx.user_id)
   db.questions.put(id, Question { ..question, ending: :withdrawn(tx.now, by, reason) })

@@ -32,6 +32,13 @@ export query preview(_: Staff, db: State, now: Now, id: Text) -> Preview {
 
 // The question keeps its draft's id.
 export mutation open(_: Staff, edit db: State, edit tx: Tx, seen: Seen<Plan>) {
+  // What's fixed is what the manager was shown.
+  claim if succeeds {
+    db.questions.row(seen.value.id) is some(it)
+      and (it.wording, it.closes_at, it.zone)
+        == (seen.value.wording, seen.value.closes_at, seen.value.zone)
+  }
+
   id = seen.value.id
   plan = plan_for(db, id)
   seen.check_unchanged(

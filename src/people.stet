@@ -8,6 +8,7 @@ import calls { Edit }
 import server/backend { After, Staff, Tx }
 import server/members
 import server/password_reset
+import ./access
 import ./account
 import ./account { UserName }
 import ./account_mail
@@ -120,7 +121,7 @@ export mutation set_disabled(
 // Every roll that this person could still have voted on says that they were shut out.
 spec fn open_rolls_tell_of(db: State, id: Str, now: Moment) -> Bool {
   every question_id: Text {
-    if db.questions.row(question_id) is some(it) and it.ending is none and now < it.closes_at {
+    if access.is_voting_on(db, question_id, now) {
       db.voters.row((question_id, id)) is none or db.shut_outs.row((question_id, id)) is not none
     }
   }
