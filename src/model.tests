@@ -1,0 +1,190 @@
+// Runs generated histories on the server and on a plain model of the rules, with real accounts,
+// closing times and crashes, which the proofs take on trust.
+import server/scenarios { TestClient, kill, start, wait }
+import ../share/roster { Roster, date, with_change }
+import ../share/wording { Wording }
+import ./account { signed_in }
+import ./drafts { gym_hours }
+import ./ending
+import ./main { play }
+import ./opening { seen_plan }
+import ./people { invited }
+import ./questions
+import ./rosters { set_roster }
+import ./voting
+
+with scenarios
+
+type Worker = ann | bo | cy
+type Nights = Int where 0 <= it <= 9
+type Choice = Int where 0 <= it <= 2
+
+// `back` picks a question, counting from the newest.
+type Back = Int where 0 <= it <= 1
+
+type Step =
+  | roster(Worker, Nights?)
+  | open
+  | cast(Worker, Back, Choice)
+  | all_cast(Back, Choice)
+  | disable(Worker)
+  | enable(Worker)
+  | count_now(Back)
+  | withdraw(Back)
+  | sleep_a_day
+  | crash
+
+type Steps = List<Step> where it.size <= 20
+
+type Phase = open | counted | withdrawn
+
+data Poll {
+  id: Text,
+  closing_day: Int,
+  weights: Map<Worker, Int>,
+  choices: Map<Worker, Int> = Map(),
+  marked: Set<Worker> = Set(),
+  phase: Phase = :open,
+}
+
+data Camp {
+  admin: TestClient,
+  workers: List<(TestClient, Text)>,
+  nights: Map<Worker, Int> = Map(),
+  disabled: Set<Worker> = Set(),
+  polls: List<Poll> = [],
+  today: Int = 1,  // in March, at about 5 pm
+}
+
+// A roster with this many nights in the dates of `gym_hours`, which begin on 7 March.
+fn roster_with(nights: Int) -> Roster {
+  with_change(Roster {}, :extra, "2027-03-01", "2027-03-{(6 + nights).zero_pad(2)}")
+}
+
+fn Camp.take_step(edit self, step: Step) {
+  match step {
+    :roster(worker, nights) => {
+      set_roster(@workers[Int(worker)].1, nights.map(it => roster_with(it)) else Roster {})
+      if nights is some(it) { @nights[worker] = it } else { _ = @nights.swap_remove(worker) }
+    }
+    :open => @open()
+    :cast(worker, back, choice) => @cast(worker, back, choice)
+    :all_cast(back, choice) => for worker in Worker.all { @cast(worker, back, choice) }
+    :disable(worker) => {
+      @admin.send(Server.people.set_disabled(@workers[Int(worker)].1, true))
+      @disabled.add(worker)
+      for edit poll in @polls {
+        if poll.phase is :open and poll.weights.has(worker) { poll.marked.add(worker) }
+      }
+    }
+    :enable(worker) => {
+      @admin.send(Server.people.set_disabled(@workers[Int(worker)].1, false))
+      @workers[Int(worker)].0 = signed_in(worker.name)
+      _ = @disabled.swap_remove(worker)
+    }
+    :count_now(back) => {
+      edit poll = @polls[max(0, @polls.size - 1 - back)]
+      may = poll.phase is :open and poll.weights.all((worker, _) => poll.choices.has(worker))
+      expect (@admin.post_call(Server.ending.count_now(poll.id)).status() == 200) == may
+      if may { poll.phase = :counted }
+    }
+    :withdraw(back) => {
+      edit poll = @polls[max(0, @polls.size - 1 - back)]
+      may = poll.phase is :open
+      expect (@admin.post_call(Server.ending.withdraw(poll.id, "No")).status() == 200) == may
+      if may { poll.phase = :withdrawn }
+    }
+    :sleep_a_day => {
+      wait(24h)
+      @today += 1
+      for edit poll in @polls {
+        if poll.phase is :open and poll.closing_day < @today { poll.phase = :counted }
+      }
+    }
+    :crash => {
+      kill()
+      start([])
+    }
+  }
+}
+
+// Voting closes at 8 pm tomorrow.
+fn Camp.open(edit self) {
+  closing_day = @today + 1
+  wording = Wording { ..gym_hours(), closing_day: date("2027-03-{closing_day.zero_pad(2)}") }
+  id = @admin.send(Server.drafts.add(wording))
+  var weights = copy @nights
+  weights.retain((worker, _) => not @disabled.has(worker))
+  may = weights.any((_, nights) => nights > 0)
+  expect (@admin.post_call(Server.opening.open(seen_plan(@admin, id))).status() == 200) == may
+  if may { @polls.push(Poll { id, closing_day, weights }) }
+}
+
+fn Camp.cast(edit self, worker: Worker, back: Back, choice: Choice) {
+  edit poll = @polls[max(0, @polls.size - 1 - back)]
+  may = poll.phase is :open and poll.weights.has(worker) and not @disabled.has(worker)
+  reply = @workers[Int(worker)].0.post_call(Server.voting.cast(poll.id, choice))
+  expect (reply.status() == 200) == may
+  if may { poll.choices[worker] = choice }
+}
+
+fn Camp.check(self, poll: Poll) {
+  roll = @admin.send(Server.questions.roll(poll.id))
+  expect roll.map(line => (line.name, line.nights, line.standing is :disabled(_))).sorted()
+    == poll.weights
+      .map((worker, nights) => (Text(worker.name), nights, poll.marked.has(worker)))
+      .sorted()
+
+  var totals = List.filled(3, (0, 0))
+  for worker, choice in poll.choices {
+    totals[choice].0 += poll.weights[worker]
+    totals[choice].1 += 1
+  }
+
+  match @admin.send(Server.questions.one(poll.id)).stage {
+    :open => expect poll.phase is :open
+    :withdrawn(_, _) => expect poll.phase is :withdrawn
+    :counted(shown) =>
+      expect poll.phase is :counted and shown.map(it => (it.nights, it.heads)) == totals
+  }
+}
+
+fn compare(steps: [Step]) {
+  play(() => {
+    var camp = Camp { admin: signed_in("admin"), workers: Worker.all.map(it => invited(it.name)) }
+    first_steps: List<Step> = [:roster(:ann, 9), :roster(:bo, 4), :open]
+    last_steps: List<Step> = [:sleep_a_day, :sleep_a_day]
+    for step in first_steps + steps + last_steps {
+      camp.take_step(step)
+      for poll in camp.polls { camp.check(poll) }
+    }
+
+    listed = camp.admin.send(Server.questions.list(1))
+    expect listed.open.is_empty() and listed.past.size == min(camp.polls.size, 10)
+  })
+}
+
+test "the server agrees with a plain model of the rules" (steps: Steps) {
+  set_time_limit(5m)
+  compare(steps)
+}
+
+test "the server agrees with the model when two questions overlap and much changes between them" {
+  compare([
+    :cast(:ann, 0, 0),
+    :roster(:cy, 7),
+    :roster(:ann, 2),
+    :disable(:bo),
+    :sleep_a_day,
+    :open,
+    :enable(:bo),
+    :all_cast(0, 2),
+    :cast(:bo, 1, 1),
+    :crash,
+    :count_now(0),
+    :roster(:bo, none),
+    :sleep_a_day,
+    :withdraw(1),
+    :cast(:ann, 1, 2),
+  ])
+}
