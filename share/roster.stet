@@ -78,6 +78,7 @@ pub fn Roster.nights_within(self, dates: Stretch) -> Int {
 
   var nights = 0
   for night in dates.first.day_number()..=dates.last.day_number() {
+    // So far, it has counted the rostered nights before this one.
     invariant nights
       == range_list(dates.first.day_number(), night).count(it => is_rostered(self, it))
 

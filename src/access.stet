@@ -4,7 +4,7 @@ import calls
 import server/backend { User }
 import server/private_rows { Private }
 import ../share/tally { Total, Vote }
-import ./result_spec { choice_of, heads_for, is_result, nights_for }
+import ./result_spec { choice_of, is_result }
 import ./state { Ballot, Question, SavedRoster, State, Voter }
 
 // A roster says when someone's house is empty, so a worker sees only their own.
@@ -79,16 +79,11 @@ pub fn totals(db: State, question_id: Str) -> List<Total>? {
   if asked.ending is none or asked.is_withdrawn() { return none }
   cast = db.ballots.all().under(question_id).to_list()
   votes = cast.map(((key, sealed)) => unseal(db, key, sealed))
+
+  // Each vote is one ballot, and the ballots are those of the people on the roll who voted.
   spec keys = cast.map(row => row.0)
   prove result_spec.lists_ballots(db, question_id, keys)
-  prove every option in 0..asked.wording.options.size {
-    votes.sum(vote => if vote.choice == option { vote.nights } else { 0 })
-        == nights_for(db, question_id, option)
-      and votes.count(vote => vote.choice == option) == heads_for(db, question_id, option)
-  } by {
-    result_spec.ballots_add_up(db, question_id, keys, option)
-  }
-
+  proof result_spec.votes_add_up(db, question_id, keys, votes)
   tally.count(asked.wording.options.size, votes)
 }
 

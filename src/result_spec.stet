@@ -1,7 +1,7 @@
 // What a question's result has to be, for the claims in access.stet and questions.stet. It shares
 // no code with the count that it checks.
 import server/private_rows
-import ../share/tally { Total }
+import ../share/tally { Total, Vote }
 import ./state { State }
 
 // The option that a voter's saved ballot is for, or none if they haven't voted.
@@ -65,7 +65,7 @@ proof fn ballots_follow_roll(db: State, question_id: Str, keys: [(Text, Text)]) 
   same_members_sorted(keys, voted, (a, b) => a < b)
 }
 
-pub proof fn ballots_add_up(db: State, question_id: Str, keys: [(Text, Text)], option: Int) {
+proof fn ballots_add_up(db: State, question_id: Str, keys: [(Text, Text)], option: Int) {
   require lists_ballots(db, question_id, keys)
   claim nights_for(db, question_id, option)
     == keys.sum(key => if choice_of(db, key) == some(option) {
@@ -77,4 +77,20 @@ pub proof fn ballots_add_up(db: State, question_id: Str, keys: [(Text, Text)], o
   claim heads_for(db, question_id, option) == keys.count(key => choice_of(db, key) == some(option))
 
   ballots_follow_roll(db, question_id, keys)
+}
+
+pub proof fn votes_add_up(db: State, question_id: Str, keys: [(Text, Text)], votes: [Vote]) {
+  require lists_ballots(db, question_id, keys), votes.size == keys.size
+  require every i in 0..keys.size {
+    choice_of(db, keys[i]) == some(votes[i].choice)
+      and db.voters.row(keys[i])?.nights == votes[i].nights
+  }
+
+  claim every option: Int {
+    nights_for(db, question_id, option)
+        == votes.sum(vote => if vote.choice == option { vote.nights } else { 0 })
+      and heads_for(db, question_id, option) == votes.count(vote => vote.choice == option)
+  } by {
+    ballots_add_up(db, question_id, keys, option)
+  }
 }

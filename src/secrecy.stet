@@ -218,9 +218,7 @@ proof fn only_one_is_faithful(
   require is_faithful(first, one, reader_id), is_faithful(second, other, reader_id)
   claim identical(first, second)
 
-  prove question_looks_same(one, other, reader_id, first.id)
   prove identical(first.mine, second.mine)
-  prove identical(first.stage, second.stage)
 }
 
 proof fn only_one_list_is_faithful(
@@ -235,8 +233,4 @@ proof fn only_one_list_is_faithful(
   require every shown in first { is_faithful(shown, one, reader_id) }
   require every shown in second { is_faithful(shown, other, reader_id) }
   claim identical(first, second)
-
-  prove every i in 0..first.size { identical(first[i], second[i]) } by {
-    only_one_is_faithful(one, other, reader_id, first[i], second[i])
-  }
 }
