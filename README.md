@@ -15,29 +15,37 @@ The server also starts with no settings, but nobody can sign in until it's given
 To check it, run `stet prove` and `stet test --scripts`. The tests and `--watch` need Node 22.15 or later, and one script needs Python 3.9.
 
 ## What's proved
-These hold for every input, given that Stet's store and its calendar work as documented.
+These hold for every input, given that Stet's store, accounts and calendar work as documented. They're about calls that return, so they don't rule out a request that panics.
 - **The count of nights** is the number of dates from the first to the last, including both, on which the roster has the worker in camp. share/roster_spec.stet says what that means.
-- **Each saved weight is that count,** from the voter's roster at opening. Everyone who has a roster then is on the roll, unless they're disabled, and no mutation changes a roll afterward.
-- **An opened question** is never reworded, extended or deleted. It can only be withdrawn or counted early while it's open, and only counted early if it has as many ballots as voters.
-- **A ballot** is only saved by its own voter, who is on the roll, while voting is open, and for one of the options. It's never removed. The check that decides accepts every such ballot, though that it's then saved is only tested.
-- **Only a manager** changes a roster, a draft, a question, someone else's name or the camp's settings.
-- **A roll's note that a voter was shut out** is never changed or removed. That it's written is only tested.
-- **The function that gives totals** does so just when voting has closed and the question wasn't withdrawn, and its head count adds up to the number of ballots. Each ballot takes its weight from the roll, the tally gives each option the nights and heads of the votes that it's handed, and the leaders are the options with the highest score above 0. That these steps are joined up correctly is only tested.
+- **Each saved weight is that count,** from the voter's roster at opening. Everyone who has a roster then is on the roll, unless they're disabled, and no change alters a roll afterward.
+- **An opened question** has the words and the closing time that its manager was shown, and is never reworded, extended or deleted. It ends once. While it's open, a manager can withdraw it, or count it if everyone on the roll has a ballot. From its closing time on, it can only be closed. That the server does close it then is only tested.
+- **A ballot** is taken exactly when its voter is on the roll, voting is open and it's for one of the options. It's saved for the option that they chose. Nobody else can save it, and it's never removed.
+- **The result** gives each option the roll's weights, and the head count, of just those who chose it. src/result_spec.stet says what that means. A question is sent with totals just when its closing or its early count has been saved, and they're always that result. No ballot or weight can change after that.
+- **What's sent with a question** is what's saved: the turnout, the reader's own weight and ballot, and everyone's weight and mark on the roll. Which questions the first screen lists, and in what order, is only tested.
+- **The leaders** are the options with the highest score above 0, and a percentage is the nearest whole one. That the page picks the winner by nights is only tested.
+- **Disabling a voter, or withdrawing their invitation,** marks every open roll that they're on. Nobody else is marked, and a mark is never changed or removed.
+- **Only a manager** changes a roster, a draft, a question, someone else's name or the camp's settings. The one exception is the server's closing a question whose time has come.
+- **Other people's ballots** make no difference to the replies about a question, its roll, the list of questions or your own roster, apart from the turnout and a counted question's totals. Nor do drafts, or other people's current rosters. Ballots don't change whether or how voting, opening, withdrawing or counting early is refused either, except by whether everyone has voted. src/secrecy.stet covers just those eight calls. It doesn't cover the copies of rosters that a roll keeps, what a mutation saves for later, mail or timing.
 
-The compiler also checks that only three functions can look inside a ballot: for its own voter, for the totals, and for the rules.
+The compiler also checks that only four functions can look inside a ballot, that only the two mutations that mark the rolls disable or remove an account, and that no change skips the proofs.
+
+## What's checked as it runs
+The proved rules about saved data are also checked on every change. They say nothing of rows that another release saved, so a start checks that each of those ballots is its voter's own, on the roll and for one of the options. It doesn't recount their weights.
 
 ## What's only tested
-- **Secrecy.** Scenes are played twice, with a different ballot or roster, and what everyone else is sent has to be the same.
+- **The rest of secrecy.** Scenes are played twice, with a different ballot, roster or email address. Outsiders then make every call, and have to be sent the same. In the scenes about ballots, a manager also opens, counts and withdraws questions.
 - **The page:** its figures, calendars, bars and messages.
-- Turning a closing time in the camp's zone into an instant, the emails, and accounts.
-- Lost replies, people acting at once, crashes and restarts.
-- A camp of 1,000 workers, through the built server, with weights that are worked out separately in Python.
+- Turning a closing time in the camp's zone into an instant, the preview's weights, the emails, and accounts.
+- That a valid roster, draft or opening is accepted.
+- Lost replies, people acting at once, crashes and restarts, and a slow disk or a clock that's set back at the closing time.
+- Generated histories of rosters, votes, shut-outs and endings, against a plain model of the rules.
+- A camp of 1,000 workers, through the built server, with weights and results that are worked out separately in Python. One question is counted early, and another closes while votes are still arriving.
 
 Ballots aren't anonymous to whoever runs the server: its data says how each person voted, and its log says when. In a small poll the totals can give a vote away too, as NOTES.md explains.
 
 ## Finding your way
 - share/ has what the server and the page both use: rosters, the wording of a question, and the tally.
-- src/ is the server. Start with state.stet and rules.stet for what's saved, and access.stet for who may see it.
+- src/ is the server. Start with state.stet and rules.stet for what's saved, and access.stet for who may see it. result_spec.stet and secrecy.stet are only for proofs.
 - site/src/ is the page, with a file for each screen.
 
 The page uses Stet's look, data_table, dialog, toasts, menus, combobox, relative_time, avatar and icons. It leaves out tabs, since a ballot, its weight and the roll are meant to be read together, and tooltips, which a phone can't show. This copy of Stet has no parts for charts or calendars, so those are drawn by hand.

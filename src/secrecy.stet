@@ -1,6 +1,6 @@
 // Proves that what someone is sent doesn't depend on other people's secrets. Each function makes
 // one call on two states that should look the same to its caller. Nothing runs this code, so add a
-// function here for each new export that reads ballots, or that a worker may call.
+// function here for each new export that reads ballots.
 import calls { Seen }
 import server/backend { Now, Staff, Tx, User }
 import server/private_rows { Private }
