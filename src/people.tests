@@ -1,5 +1,5 @@
 import test_tabs { open_tab }
-import server/scenarios { TestClient, anonymous, checkpoint }
+import server/scenarios { TestClient, anonymous, checkpoint, wait }
 import ./account { mailed_code, signed_in }
 import ./main { play }
 import ./people
@@ -41,6 +41,22 @@ test "an admin invites someone as a manager, demotes them, and disables them"
     office.click("Disable")
     expect column(office, 2) == ["admin", "worker"] and column(office, 3) == ["Active", "Disabled"]
     expect ann.send(Server.people.list()) fails e and e.kind is :signed_out
+  })
+}
+
+test "a role that's held up on its way doesn't undo a later one" with scenarios, test_tabs {
+  play(() => {
+    ((ann, _), (bo, _)) = (invited("ann"), invited("bo", :admin))
+    (phone, office) = (signed_in("admin").open_tab("/people"), bo.open_tab("/people"))
+    phone.click("Manage ann@example.com")
+    phone.set_network(:offline)
+    phone.click("Make admin")
+    office.click("Manage ann@example.com")
+    office.click("Make manager")
+
+    phone.set_network(:ok)
+    wait(1m)
+    expect ann.send(Server.account.is_manager()) and not ann.send(Server.account.is_admin())
   })
 }
 

@@ -1,8 +1,8 @@
 import calls { Edit }
-import test_tabs { css }
+import test_tabs { BrowserTab, css, open_tab }
 import server/scenarios { TestClient, anonymous, wait }
 import ../share/roster { Roster, repeating }
-import ./account { signed_in }
+import ./account { sign_in_by_form, signed_in }
 import ./camp { Settings }
 import ./drafts { gym_hours }
 import ./main { play }
@@ -44,6 +44,31 @@ test "a vote that can't be sent isn't shown as cast" with test_tabs {
     wait(1m)
     expect tab.has_text(css("body"), "The server can't be reached")
     expect not tab.has_text(css("body"), "You voted for")
+  })
+}
+
+// Signs Ann in on a browser of its own, at a question's screen.
+fn anns_device(browser: Str, id: Str) -> BrowserTab {
+  tab = open_tab("/questions/{id}", browser: browser)
+  sign_in_by_form(tab, "ann", "a-password")
+  tab
+}
+
+test "a vote that's held up on a phone doesn't undo a later one from another device"
+    with test_tabs {
+  play(() => {
+    (crew, id) = (sample_crew(), opened(gym_hours()))
+    (phone, mess) = (anns_device("phone", id), anns_device("mess", id))
+    phone.click("Late")
+    phone.set_network(:offline)
+    phone.click("Cast my vote")
+    mess.click("Early")
+    mess.click("Cast my vote")
+    expect mess.is_visible("You voted for “Early”.")
+
+    phone.set_network(:ok)
+    wait(1m)
+    expect choice_of(crew.ann, id) == 0
   })
 }
 
