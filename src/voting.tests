@@ -72,6 +72,42 @@ test "a vote that's held up on a phone doesn't undo a later one from another dev
   })
 }
 
+type Choice = Int where 0 <= it <= 2
+type Choices = List<Choice> where it.size <= 3
+
+// Returns false if that's already the ballot, since the button is then disabled.
+fn press_for(tab: BrowserTab, choice: Choice) -> Bool {
+  tab.click(gym_hours().options[choice].text)
+  if tab.is_disabled(css(".ballot button")) { return false }
+  tab.click(css(".ballot button"))
+  true
+}
+
+test "the vote that was pressed last stands, in whatever order they arrive" (
+  earlier: Choices,
+  held_up: Choice,
+  later: Choices,
+) with test_tabs {
+  set_time_limit(5m)
+  play(() => {
+    ((ann, _), id) = (rostered("ann", repeating(14, 7, "2027-03-01")), opened(gym_hours()))
+    mess = anns_device("mess", id)
+    for choice in earlier { _ = press_for(mess, choice) }
+
+    phone = anns_device("phone", id)
+    phone.set_network(:offline, optional: true)
+    _ = press_for(phone, held_up)
+    var last_pressed = held_up
+    for choice in later {
+      if press_for(mess, choice) { last_pressed = choice }
+    }
+
+    phone.set_network(:ok)
+    wait(1m)
+    expect choice_of(ann, id) == last_pressed
+  })
+}
+
 test "only those on the roll can vote, and only for one of the options" with test_tabs {
   play(() => {
     (crew, id) = (sample_crew(), opened(gym_hours()))
