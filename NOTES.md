@@ -45,5 +45,6 @@ The brief is silent on these. Each says what the app does for now.
 - A question's dates may already have begun when it opens. The nights that have passed count too.
 - A question can't be opened unless someone has a night in its dates.
 - The option with the most nights wins. A tie is reported as a tie, and the head count doesn't break it.
+- A vote is refused if another of the voter's own has been saved since the screen that it came from was drawn, so one that's held up on a phone can't undo a later one. They're told, and can press again. A change of role is refused likewise, if the role is no longer the one that was shown.
 - Everyone on the roll is emailed when a question opens, with their weight and its closing time.
 - Withdrawing a question takes a reason, which everyone sees.

@@ -19,7 +19,7 @@ These hold for every input, given that Stet's store, accounts and calendar work 
 - **The count of nights** is the number of dates from the first to the last, including both, on which the roster has the worker in camp. share/roster_spec.stet says what that means.
 - **Each saved weight is that count,** from the voter's roster at opening. Everyone who has a roster then is on the roll, unless they're disabled, and no change alters a roll afterward.
 - **An opened question** has the words and the closing time that its manager was shown, and is never reworded, extended or deleted. It ends once. While it's open, a manager can withdraw it, or count it if everyone on the roll has a ballot. From its closing time on, it can only be closed. That the server does close it then is only tested.
-- **A ballot** is taken exactly when its voter is on the roll, voting is open and it's for one of the options. It's saved for the option that they chose. Nobody else can save it, and it's never removed.
+- **A ballot** is taken exactly when its voter is on the roll, voting is open, it's for one of the options, and no other vote of theirs has been saved since the one that they were shown. It's saved for the option that they chose. Nobody else can save it, and it's never removed.
 - **The result** gives each option the roll's weights, and the head count, of just those who chose it. src/result_spec.stet says what that means. A question is sent with totals just when its closing or its early count has been saved, and they're always that result. No ballot or weight can change after that.
 - **What's sent with a question** is what's saved: the turnout, the reader's own weight and ballot, and everyone's weight and mark on the roll. Which questions the first screen lists, and in what order, is only tested.
 - **The leaders** are the options with the highest score above 0, and a percentage is the nearest whole one. That the page picks the winner by nights is only tested.

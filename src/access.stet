@@ -33,9 +33,9 @@ pub fn own_place(db: State, user: User, question_id: Str) -> Voter? {
 }
 
 // Returns none if the user hasn't voted.
-pub fn own_choice(db: State, user: User, question_id: Str) -> Int? {
+pub fn own_ballot(db: State, user: User, question_id: Str) -> Ballot? {
   sealed = try db.ballots.get((question_id, user.id))
-  sealed.read(private_rows.read_as(user.id))?.choice
+  copy try sealed.read(private_rows.read_as(user.id))
 }
 
 pub spec fn may_vote(db: State, user_id: Str, question_id: Str, choice: Int, now: Moment) -> Bool {

@@ -22,7 +22,7 @@ import ./state { database }
 
 // Only these functions can look inside a saved ballot.
 claim never uses private_rows.read_as except [
-  access.own_choice,
+  access.own_ballot,
   access.totals,
   rules.ballots_are_valid,
   state.State.invariants,

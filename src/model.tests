@@ -43,6 +43,7 @@ data Poll {
   closing_day: Int,
   weights: Map<Worker, Int>,
   choices: Map<Worker, Int> = Map(),
+  revisions: Map<Worker, Int> = Map(),
   marked: Set<Worker> = Set(),
   phase: Phase = :open,
 }
@@ -123,9 +124,13 @@ fn Camp.open(edit self) {
 fn Camp.cast(edit self, worker: Worker, back: Back, choice: Choice) {
   edit poll = @polls[max(0, @polls.size - 1 - back)]
   may = poll.phase is :open and poll.weights.has(worker) and not @disabled.has(worker)
-  reply = @workers[Int(worker)].0.post_call(Server.voting.cast(poll.id, choice))
-  expect (reply.status() == 200) == may
-  if may { poll.choices[worker] = choice }
+  replacing = poll.revisions.get(worker) else 0
+  casting = Server.voting.cast(poll.id, choice, replacing: replacing)
+  expect (@workers[Int(worker)].0.post_call(casting).status() == 200) == may
+  if may {
+    poll.choices[worker] = choice
+    poll.revisions[worker] = replacing + 1
+  }
 }
 
 fn Camp.check(self, poll: Poll) {

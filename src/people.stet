@@ -89,9 +89,18 @@ export mutation rename(_: Staff, edit db: State, id: Text, change: Edit<UserName
   name
 }
 
-export mutation set_role(staff: Staff, edit _db: State, edit tx: Tx, id: Text, role: Role) {
+export mutation set_role(
+  staff: Staff,
+  edit _db: State,
+  edit tx: Tx,
+  id: Text,
+  change: Edit<Role>,
+) -> Role {
   roles.check_at_least(staff.role, :admin)
+  member = tx.members.get(id) else fail calls.not_found("That person isn't on the camp's list.")
+  role = change.over(roles.with_rank(member.role))
   members.set_role(edit tx, id, role.rank(), members.as_staff(staff), database)
+  role
 }
 
 // For someone who has left. They're signed out and can't sign in, and their rows stay.

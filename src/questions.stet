@@ -7,12 +7,12 @@ import ../share/stretch { Stretch }
 import ../share/tally { Total }
 import ../share/wording { Wording }
 import ./access
-import ./result_spec { choice_of, is_result }
+import ./result_spec { choice_of, is_result, revision_of }
 import ./state { Question, ShutOut, State }
 
 // The reader's own line of a roll. `roster` is theirs as it was when the question opened, and
-// `nights_now` is what today's roster would give instead.
-pub data MyPlace { nights: Int, roster: Roster, nights_now: Int, choice: Int? }
+// `nights_now` is what today's roster would give instead. `revision` is their ballot's, or 0.
+pub data MyPlace { nights: Int, roster: Roster, nights_now: Int, choice: Int?, revision: Int }
 
 pub type Stage = open | counted(totals: List<Total>) | withdrawn(by: Text, reason: Text)
 
@@ -67,7 +67,9 @@ spec fn is_own_place(shown: MyPlace?, db: State, key: (Text, Text), dates: Stret
   mine.nights == voter.nights
     and identical(mine.roster, voter.roster)
     and mine.nights_now == rostered_nights(db.rosters.row(key.1)?.roster else Roster {}, dates)
-    and if db.is_valid() { mine.choice == choice_of(db, key) }
+    and if db.is_valid() {
+      mine.choice == choice_of(db, key) and mine.revision == revision_of(db, key)
+    }
 }
 
 const page_size = 10
@@ -127,11 +129,13 @@ fn stage_of(db: State, id: Str, question: Question) -> Stage {
 fn my_place(db: State, user: User, id: Str, question: Question) -> MyPlace? {
   voter = try access.own_place(db, user, id)
   roster_now = access.own_roster(db, user)?.roster else Roster {}
+  ballot = access.own_ballot(db, user, id)
   MyPlace {
     nights: voter.nights,
     roster: voter.roster,
     nights_now: roster_now.nights_within(question.wording.dates),
-    choice: access.own_choice(db, user, id),
+    choice: ballot?.choice,
+    revision: ballot?.revision else 0,
   }
 }
 

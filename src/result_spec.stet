@@ -10,6 +10,12 @@ pub spec fn choice_of(db: State, key: (Text, Text)) -> Int? {
   sealed.read(private_rows.read_as(sealed.owner))?.choice
 }
 
+// This is 0 if they haven't voted.
+pub spec fn revision_of(db: State, key: (Text, Text)) -> Int {
+  sealed = db.ballots.row(key) else return 0
+  sealed.read(private_rows.read_as(sealed.owner))?.revision else 0
+}
+
 // The weights, on this question's roll, of just those who chose the option.
 pub spec fn nights_for(db: State, question_id: Str, option: Int) -> Int {
   db.voters.entries().sum(((key, voter)) => {

@@ -20,7 +20,7 @@ test "one long stay outweighs two short ones, and rosters edited later make no d
   play(() => {
     (crew, id) = (sample_crew(), opened(gym_hours()))
     crew.ann.send(Server.voting.cast(id, 0))
-    crew.ann.send(Server.voting.cast(id, 2))
+    crew.ann.send(Server.voting.cast(id, 2, replacing: 1))
     set_roster(crew.bo_id, repeating(1, 0, "2027-01-01"))
     for voter in [copy crew.bo, copy crew.cy] { voter.send(Server.voting.cast(id, 1)) }
     crew.di.send(Server.voting.cast(id, 0))

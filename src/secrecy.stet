@@ -143,12 +143,14 @@ pub fn casting_keeps_secrets(
   edit same_tx: Tx,
   id: Text,
   choice: Int,
+  replacing: Int,
 ) -> ProofOnly<Bool> fails nothing {
-  proved require look_same(one, other, tx.user_id) and identical(tx, same_tx)
+  proved require look_same(one, other, user.id) and identical(tx, same_tx)
   claim result
 
-  first = outcome(() => voting.cast(user, edit one, edit tx, id, choice))
-  second = outcome(() => voting.cast(user, edit other, edit same_tx, id, choice))
+  first = outcome(() => voting.cast(user, edit one, edit tx, id, choice, replacing: replacing))
+  second =
+    outcome(() => voting.cast(user, edit other, edit same_tx, id, choice, replacing: replacing))
   proof_only(identical(first, second))
 }
 

@@ -67,8 +67,8 @@ pub data Voter { name: Text, roster: Roster, nights: Int }
 // people who leave, so it's recorded on the roll for good, where everyone can see it.
 pub type ShutOut = disabled(at: Moment) | uninvited(at: Moment)
 
-// `choice` is an option's position.
-pub data Ballot { choice: Int }
+// `choice` is an option's position. `revision` goes up by one each time that its voter votes.
+pub data Ballot { choice: Int, revision: Int = 1 }
 
 pub type State {
   pub camp_name: CampName = "Nights in Camp",

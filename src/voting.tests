@@ -69,6 +69,11 @@ test "a vote that's held up on a phone doesn't undo a later one from another dev
     phone.set_network(:ok)
     wait(1m)
     expect choice_of(crew.ann, id) == 0
+    expect phone.has_text(css(".ballot"), "another vote of yours arrived first")
+    expect phone.is_visible("You voted for “Early”.")
+
+    phone.click("Change my vote")  // Now that she has seen it, she may.
+    expect choice_of(crew.ann, id) == 1
   })
 }
 

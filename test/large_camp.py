@@ -47,6 +47,10 @@ class Client:
         assert status == 200, (export, status, body)
         return json.loads(body)
 
+    def try_to_vote(self, question_id, choice):
+        revision = self.call("questions/one", id=question_id)["mine"]["revision"]
+        return self.try_call("voting/cast", question_id=question_id, choice=choice, replacing=revision)
+
     def sign_in(self, name):
         self.call("account/sign_in", email=f"{name}@example.com", password=PASSWORD)
         return self
@@ -150,7 +154,8 @@ def invite_workers(admin, log_path):
 
 def vote(workers, question_id, choices):
     def cast(name):
-        workers[name].call("voting/cast", question_id=question_id, choice=choices[name])
+        status, body = workers[name].try_to_vote(question_id, choices[name])
+        assert status == 200, (status, body)
 
     in_parallel(cast, choices)
 
@@ -192,7 +197,7 @@ def count_on_time(admin, workers, question_id):
         rng = random.Random(first)
         for name in itertools.cycle(names[first:900:4]):
             choice = rng.randrange(OPTIONS)
-            status, body = workers[name].try_call("voting/cast", question_id=question_id, choice=choice)
+            status, body = workers[name].try_to_vote(question_id, choice)
             if status != 200:
                 assert b"Voting has closed." in body, (status, body)
                 return

@@ -35,7 +35,7 @@ view BallotForm(question: Posted, mine: MyPlace) {
     data-never-store=""
     on.submit={
       choice = @shown else return
-      await Server.voting.cast(question.id, choice)
+      await Server.voting.cast(question.id, choice, replacing: mine.revision)
       if @picked == choice { @picked = none }
     }
   >

@@ -1,4 +1,5 @@
 // A manager's list of accounts. For anyone else the query is refused, and they get the error page.
+import calls { Edit }
 import fields
 import icons { Icon }
 import extra/data_table { DataTable }
@@ -97,7 +98,9 @@ view PersonMenu(person: Person, is_admin: Bool) {
     <MenuItem on.click={@is_renaming = true}>"Correct name"</MenuItem>
     if person.may_change {
       for role in Role.all.filter(it => is_admin and it != person.role) key role {
-        <MenuItem on.click={await Server.people.set_role(person.id, role)}>
+        <MenuItem
+          on.click={_ = await Server.people.set_role(person.id, Edit.of(person.role, role))}
+        >
           "Make {role.name}"
         </MenuItem>
       }
