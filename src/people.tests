@@ -103,3 +103,13 @@ test "inviting a disabled person again doesn't let them in" with scenarios {
     expect admin.send(Server.rosters.everyone()).map(worker => worker.name) == ["Admin"]
   })
 }
+
+test "inviting someone at a crewmate's address doesn't replace the crewmate" with scenarios {
+  play(() => {
+    admin = signed_in("admin")
+    admin.send(Server.people.invite("Cy Ng", "ngs@example.com", :manager))
+    _ = admin.post_call(Server.people.invite("Di Ng", "Ngs@example.com", :worker))
+    expect admin.send(Server.people.list()).map(person => (person.name, person.role))
+      == [("Admin", :admin), ("Cy Ng", :manager)]
+  })
+}
