@@ -63,6 +63,15 @@ data Invitation { name: UserName, email: Text, role: Role }
 
 Invitation is backend.Change {
   fn save(self, staff: Staff, edit db: State, edit tx: Tx) {
+    // Nobody who is already listed gets another name or role.
+    claim if succeeds {
+      every id: Text {
+        if (old db).names.row(id) is not none { db.names.row(id) == (old db).names.row(id) }
+      }
+    }
+
+    claim before members.set_role(_, id, _, _, _) { (old db).names.row(id) is none }
+
     if @role is not :worker { roles.check_at_least(staff.role, :admin) }
     member = password_reset.invite(edit tx, @email, members.as_staff(staff), database)
     members.set_role(edit tx, member.id, @role.rank(), members.as_staff(staff), database)
