@@ -46,5 +46,6 @@ The brief is silent on these. Each says what the app does for now.
 - A question can't be opened unless someone has a night in its dates.
 - The option with the most nights wins. A tie is reported as a tie, and the head count doesn't break it.
 - A vote is refused if another of the voter's own has been saved since the screen that it came from was drawn, so one that's held up on a phone can't undo a later one. They're told, and can press again. A change of role is refused likewise, if the role is no longer the one that was shown.
+- Each person needs an email address of their own. An invitation's link lasts a week, and a manager sends a new one from that person's menu.
 - Everyone on the roll is emailed when a question opens, with their weight and its closing time.
 - Withdrawing a question takes a reason, which everyone sees.

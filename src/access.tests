@@ -44,11 +44,14 @@ test "only managers can tell what a worker's email address is" with scenarios {
     // These are the calls that `two_worlds` can't make up for itself.
     id = admin.send(Server.drafts.add(gym_hours()))
     (draft, plan) = (Seen.of(admin.send(Server.drafts.one(id))), seen_plan(admin, id))
+    [invitee] =
+      admin.send(Server.people.list()).filter(it => it.is_invited) else panic("that's Ann")
     for outsider in [bo, anonymous()] {
       expect outsider.send(Server.drafts.add(gym_hours())) fails _
       expect outsider.send(Server.drafts.update(id, Edit.of(gym_hours(), gym_hours()))) fails _
       expect outsider.send(Server.drafts.delete(draft)) fails _
       expect outsider.send(Server.opening.open(plan)) fails _
+      expect outsider.send(Server.people.invite_again(invitee.id)) fails _
     }
 
     admin.send(Server.opening.open(plan))
@@ -81,7 +84,7 @@ test "a worker can't tell what's on someone else's roster, beyond their weight" 
 // List what a lower role may use after `except`, so that a route that's added later is refused too.
 const only_for_admins = """
   /_calls/people/* except /_calls/people/list /_calls/people/invite /_calls/people/withdraw
-  /_calls/people/set_disabled /_calls/people/rename
+  /_calls/people/set_disabled /_calls/people/rename /_calls/people/invite_again
   """
 
 // Every roster is recorded before either user is set up, so that both open questions with one roll.

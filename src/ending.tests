@@ -6,7 +6,7 @@ import ./account { signed_in }
 import ./drafts { gym_hours }
 import ./main { play }
 import ./opening { opened, opened_by, sample_crew }
-import ./people { id_of }
+import ./people { id_of, send_a_new_link }
 import ./questions
 import ./voting
 
@@ -173,6 +173,7 @@ test "a withdrawn question's ballots stay sealed after its closing time" {
 
     admin.send(Server.ending.withdraw(id, "Wrong dates"))
     open_and_count_another(admin, id, [crew.ann, crew.bo, crew.cy, crew.di])
+    send_a_new_link(admin)
     admin.send(Server.people.invite("Ed", "ed@example.com", :worker))
     admin.send(Server.people.withdraw(id_of(admin, "ed")))
     wait(75h)

@@ -51,7 +51,7 @@ export query list(staff: Staff) -> List<Person> {
   })
 }
 
-// Adds a member, and mails them a link. Until they've used it, inviting them again sends a new one.
+// Adds a member, and mails them a link.
 // Checking the mail settings needs a port, which a transaction can't use. So this returns `After`,
 // and Invitation's `save` is the transaction.
 export mutation invite(_: Staff, name: UserName, email: Text, role: Role) -> After<Invitation, ()> {
@@ -74,10 +74,36 @@ Invitation is backend.Change {
 
     if @role is not :worker { roles.check_at_least(staff.role, :admin) }
     member = password_reset.invite(edit tx, @email, members.as_staff(staff), database)
+
+    // The library takes a second invitation to an address as being for the same member.
+    if db.names.get(member.id) is some(holder) {
+      fail calls.invalid(
+        "{holder} has been invited at that address. To send them a new link, use their menu below.",
+        field: "email",
+      )
+    }
+
     members.set_role(edit tx, member.id, @role.rank(), members.as_staff(staff), database)
-    db.names.put(member.id, @name)
+    db.names.insert(member.id, @name)
   }
 }
+
+// Mails a new link to someone who hasn't accepted, which ends their old one.
+export mutation invite_again(_: Staff, id: Text) -> After<NewLink, ()> {
+  account_mail.check_can_send()
+  After(NewLink { id })
+}
+
+data NewLink { id: Text }
+
+NewLink is backend.Change {
+  fn save(self, staff: Staff, edit _db: State, edit tx: Tx) {
+    member = tx.members.get(@id) else fail not_listed()
+    _ = password_reset.invite(edit tx, member.name, members.as_staff(staff), database)
+  }
+}
+
+fn not_listed() -> calls.CallError { calls.not_found("That person isn't on the camp's list.") }
 
 // Removes someone who hasn't accepted, which ends their link and frees their address.
 export mutation withdraw(staff: Staff, edit db: State, edit tx: Tx, id: Text) {
@@ -92,8 +118,7 @@ export mutation withdraw(staff: Staff, edit db: State, edit tx: Tx, id: Text) {
 }
 
 export mutation rename(_: Staff, edit db: State, id: Text, change: Edit<UserName>) -> UserName {
-  name =
-    change.over(db.names.get(id) else fail calls.not_found("That person isn't on the camp's list."))
+  name = change.over(db.names.get(id) else fail not_listed())
   db.names.put(id, name)
   name
 }
@@ -106,7 +131,7 @@ export mutation set_role(
   change: Edit<Role>,
 ) -> Role {
   roles.check_at_least(staff.role, :admin)
-  member = tx.members.get(id) else fail calls.not_found("That person isn't on the camp's list.")
+  member = tx.members.get(id) else fail not_listed()
   role = change.over(roles.with_rank(member.role))
   members.set_role(edit tx, id, role.rank(), members.as_staff(staff), database)
   role

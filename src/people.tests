@@ -20,6 +20,12 @@ pub fn id_of(staff: TestClient, name: Str) -> Text {
   copy (everyone.first_where(it => it.email == "{name}@example.com") else panic("not listed")).id
 }
 
+// `two_worlds` can't make up this call for itself.
+pub fn send_a_new_link(manager: TestClient) {
+  manager.send(Server.people.invite("Fi", "fi@example.com", :worker))
+  manager.send(Server.people.invite_again(id_of(manager, "fi")))
+}
+
 test "an admin invites someone as a manager, demotes them, and disables them"
     with scenarios, test_tabs {
   play(() => {
@@ -99,6 +105,7 @@ test "inviting a disabled person again doesn't let them in" with scenarios {
     admin.send(Server.people.invite("ann", "ann@example.com", :worker))
     admin.send(Server.people.set_disabled(id_of(admin, "ann"), true))
     _ = admin.post_call(Server.people.invite("ann", "ann@example.com", :worker))
+    expect admin.send(Server.people.invite_again(id_of(admin, "ann"))) fails _
     expect admin.send(Server.people.list()).count(person => person.is_disabled) == 1
     expect admin.send(Server.rosters.everyone()).map(worker => worker.name) == ["Admin"]
   })
@@ -107,9 +114,32 @@ test "inviting a disabled person again doesn't let them in" with scenarios {
 test "inviting someone at a crewmate's address doesn't replace the crewmate" with scenarios {
   play(() => {
     admin = signed_in("admin")
+    since = checkpoint()
     admin.send(Server.people.invite("Cy Ng", "ngs@example.com", :manager))
-    _ = admin.post_call(Server.people.invite("Di Ng", "Ngs@example.com", :worker))
+    code = mailed_code("ngs", since)
+    expect admin.send(Server.people.invite("Di Ng", "Ngs@example.com", :worker)) fails e
+      and e.message.starts_with("Cy Ng has been invited")
     expect admin.send(Server.people.list()).map(person => (person.name, person.role))
       == [("Admin", :admin), ("Cy Ng", :manager)]
+    expect anonymous().send(Server.reset.set_password(code, "a-password")) succeeds
+  })
+}
+
+test "someone whose invitation has expired is sent a new link, and keeps their role"
+    with scenarios, test_tabs {
+  play(() => {
+    (admin, (meg, _)) = (signed_in("admin"), invited("meg", :manager))
+    admin.send(Server.people.invite("cy", "cy@example.com", :manager))
+    id = id_of(admin, "cy")
+    wait(8 * 24h)
+    expect meg.send(Server.people.invite_again(id)) fails e and e.kind is :forbidden
+
+    (office, since) = (admin.open_tab("/people"), checkpoint())
+    office.click("Manage cy@example.com")
+    office.click("Send a new link")
+    expect office.is_visible("Sent cy a new link")
+    anonymous().send(Server.reset.set_password(mailed_code("cy", since), "a-password"))
+    expect signed_in("cy").send(Server.account.is_manager())
+    expect admin.send(Server.people.invite_again(id)) fails e and e.code == "taken"
   })
 }

@@ -5,6 +5,7 @@ import icons { Icon }
 import extra/data_table { DataTable }
 import widgets/dialog
 import widgets/menus { Menu, MenuItem, MenuLink }
+import widgets/toasts
 import ../../src/account
 import ../../src/people { Person }
 import ../../src/roles { Role }
@@ -78,6 +79,13 @@ view PersonMenu(person: Person, is_admin: Bool) {
     }
   }
 
+  action invite_again() {
+    skip if running
+
+    await Server.people.invite_again(person.id)
+    toasts.show("Sent {person.name} a new link", kind: :success)
+  }
+
   action withdraw() {
     skip if running
 
@@ -110,6 +118,9 @@ view PersonMenu(person: Person, is_admin: Bool) {
         </MenuItem>
       } else {
         <MenuItem on.click={disable()}>"Disable account"</MenuItem>
+      }
+      if person.is_invited and not person.is_disabled {
+        <MenuItem on.click={invite_again()}>"Send a new link"</MenuItem>
       }
       if person.is_invited {
         <MenuItem on.click={withdraw()}>"Withdraw invitation"</MenuItem>
