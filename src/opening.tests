@@ -3,6 +3,7 @@ import tasks
 import test_tabs { css }
 import server/scenarios { TestClient, kill, start, wait }
 import ../share/roster { Roster, repeating }
+import ../share/wording { Option, OptionText, Options }
 import ./account { signed_in }
 import ./drafts { gym_hours }
 import ./main { play }
@@ -100,6 +101,23 @@ test "a question isn't opened with nobody in camp, or after its closing time" {
     seen = seen_plan(admin, id)
     wait(75h)
     expect admin.send(Server.opening.open(seen)) fails e and e.message.contains("has passed")
+  })
+}
+
+// Returns whether a question with just these two options gets as far as the voters.
+fn can_open_with(first: OptionText, second: OptionText) -> Bool {
+  options =
+    Options.of([Option { id: 0, text: first }, Option { id: 1, text: second }]) else return false
+  admin = signed_in("admin")
+  id = admin.send(Server.drafts.add(Wording { ..gym_hours(), options }))
+  admin.post_call(Server.opening.open(seen_plan(admin, id))).status() == 200
+}
+
+test "a question isn't opened with the same option twice, apart from a doubled space" {
+  play(() => {
+    _ = rostered("ann", repeating(14, 7, "2027-03-01"))
+    expect can_open_with("Late shift", "Early shift")
+    expect not can_open_with("Late shift", "Late  shift")
   })
 }
 
