@@ -121,6 +121,32 @@ test "a question isn't opened with the same option twice, apart from a doubled s
   })
 }
 
+// What typing or pasting can leave in an option, and a voter can't see.
+table Unseen       | text: Str {
+  space            | " "
+  tab              | "\t"
+  no_break_space   | "\u{a0}"
+  zero_width_space | "\u{200b}"
+  soft_hyphen      | "\u{ad}"
+  direction_mark   | "\u{200e}"
+}
+
+type Gap = List<Unseen> where it.size <= 3
+
+test "options are told apart by their words, and by nothing that a voter can't see" (
+  before: Gap,
+  between: Gap,
+  after: Gap,
+  is_same: Bool,
+) {
+  play(() => {
+    _ = rostered("ann", repeating(14, 7, "2027-03-01"))
+    gaps = [before, between, after].map(gap => gap.map(it => it.text).join(""))
+    word = if is_same { "SHIFT" } else { "swim" }
+    expect can_open_with("Late shift", "{gaps[0]}late{gaps[1]} {word}{gaps[2]}") == not is_same
+  })
+}
+
 test "an open question can't be edited, deleted or opened again" {
   play(() => {
     (_, admin) = (sample_crew(), signed_in("admin"))
