@@ -39,7 +39,7 @@ The brief is silent on these. Each says what the app does for now.
 - A night goes by the date of its evening. Someone who flies in on the 1st and out on the 8th has seven nights.
 - A rotation starts on a fly-in date, and repeats its swings from then until the next rotation starts. It gives no nights before that date.
 - Extra nights add to the rotation, and leave takes nights away. Where they overlap, leave wins. Nothing counts after a roster's last night.
-- A question has 2 to 8 different options, and covers up to 366 nights.
+- A question has 2 to 8 different options, and covers up to 366 nights. Case, spacing and invisible characters don't make two options different.
 - Voting closes at a date and time on the camp's clock, no later than the day of the question's last night. A question can't be opened once that time has passed.
 - The server saves a question's closing when its time comes, or as soon as it's running again, and the result shows only after that. So setting the server's clock back never reopens a question, even one that a fast clock closed too soon.
 - A question's dates may already have begun when it opens. The nights that have passed count too.

@@ -39,3 +39,18 @@ pub data Wording {
 pub fn are_different(options: [Option]) -> Bool {
   Set.of(options.map(option => unicode.name_key(option.text))).size == options.size
 }
+
+// This is stricter than `are_different`, which has to go on accepting the questions that are saved.
+pub fn look_different(options: [Option]) -> Bool {
+  Set.of(options.map(option => unicode.name_key(as_seen(option.text)))).size == options.size
+}
+
+// A page draws a run of spaces as one, and some characters as nothing.
+fn as_seen(text: Str) -> Text {
+  var seen = ""
+  for char in text.chars {
+    if not unicode.is_default_ignorable(char) { seen.push_char(char) }
+  }
+
+  unicode.words(seen).join(" ")
+}

@@ -3,7 +3,7 @@ import calls { Seen }
 import server/backend { Now, Staff, Tx }
 import ../share/camp_zone { CampZone }
 import ../share/stretch { Stretch }
-import ../share/wording { Wording }
+import ../share/wording { Wording, look_different }
 import ./account
 import ./camp_clock
 import ./drafts
@@ -91,6 +91,10 @@ fn weigh(db: State, id: Str, dates: Stretch) -> Voter? {
 
 fn obstacle_to(plan: Plan, now: Moment) -> Text? {
   if plan.closes_at <= now { return "Its closing time has passed. Choose a later one." }
+  if not look_different(plan.wording.options) {
+    return "Two of its options look the same. Change or remove one."
+  }
+
   if plan.roll.all(weight => weight.nights == 0) {
     return "Nobody is rostered for any of these nights. Check the dates, or record some rosters."
   }
