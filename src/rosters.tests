@@ -1,5 +1,5 @@
 import test_tabs { BrowserTab, css }
-import server/scenarios { TestClient, kill, start }
+import server/scenarios { TestClient, kill, start, wait }
 import ../share/roster { date, repeating, rotation_from, with_change }
 import ./account { signed_in }
 import ./main { play }
@@ -87,6 +87,14 @@ test "a worker at home sees when they next fly in" with test_tabs {
     (fly_in, flight) = each(("2027-02-22", "In Mon 8 Mar"), ("2029-01-01", "None rostered"))
     tab = rostered("bo", repeating(7, 7, fly_in)).0.open_tab("/my-roster")
     expect tab.texts(css(".stats dd"))[..2] == ["Away", flight]
+  })
+}
+
+test "on the morning of a flight, that's the next flight" with test_tabs {
+  play(() => {
+    (ann, _) = rostered("ann", repeating(14, 7, "2027-03-02"))
+    wait(12h)  // It's 5 am on 2 March.
+    expect ann.open_tab("/my-roster").texts(css(".stats dd"))[..2] == ["In camp", "In Tue 2 Mar"]
   })
 }
 
