@@ -37,6 +37,7 @@ The brief is silent on these. Each says what the app does for now.
 
 ## Other rules
 - A night goes by the date of its evening. Someone who flies in on the 1st and out on the 8th has seven nights.
+- A flight stays the next one until its day is over.
 - A rotation starts on a fly-in date, and repeats its swings from then until the next rotation starts. It gives no nights before that date.
 - Extra nights add to the rotation, and leave takes nights away. Where they overlap, leave wins. Nothing counts after a roster's last night.
 - A question has 2 to 8 different options, and covers up to 366 nights. Case, spacing and invisible characters don't make two options different.

@@ -84,7 +84,11 @@ test "a worker's calendar shows each night, and adds up each month" with test_ta
 
 test "a worker at home sees when they next fly in" with test_tabs {
   play(() => {
-    (fly_in, flight) = each(("2027-02-22", "In Mon 8 Mar"), ("2029-01-01", "None rostered"))
+    (fly_in, flight) = each(
+      ("2027-02-22", "Out Mon 1 Mar"),
+      ("2027-02-21", "In Sun 7 Mar"),
+      ("2029-01-01", "None rostered"),
+    )
     tab = rostered("bo", repeating(7, 7, fly_in)).0.open_tab("/my-roster")
     expect tab.texts(css(".stats dd"))[..2] == ["Away", flight]
   })

@@ -8,10 +8,12 @@ pub fn pattern(rotation: Rotation) -> Text {
   rotation.swings.map(swing => "{swing.nights_in} in, {swing.nights_away} away").join(", ")
 }
 
-// The next day on which someone flies in or out, if that's within a year.
+// The next day on which someone flies in or out, if that's within a year. Today counts, since a
+// roster doesn't say when the plane leaves.
 pub fn next_flight(roster: Roster, today: Date) -> Text {
-  is_here = roster.night(today.day_number()).is_in_camp
-  for days in 1..=366 {
+  is_here =
+    today.plus_days(-1) is some(last_night) and roster.night(last_night.day_number()).is_in_camp
+  for days in 0..=366 {
     day = today.plus_days(days) else break
     if roster.night(day.day_number()).is_in_camp != is_here {
       return "{if is_here { "Out" } else { "In" }} {words.day(day)}"
