@@ -7,6 +7,7 @@ import ./camp { Settings }
 import ./drafts { gym_hours }
 import ./main { play }
 import ./opening { opened, sample_crew }
+import ./people
 import ./questions
 import ./rosters { bar_width, rostered, set_roster }
 
@@ -132,6 +133,17 @@ test "only those on the roll can vote, and only for one of the options" with tes
     set_roster(crew.ann_id, Roster {})  // She's still on the roll.
     crew.ann.send(Server.voting.cast(id, 2))
     expect choice_of(crew.ann, id) == 2 and choice_of(crew.bo, id) is none
+  })
+}
+
+test "someone who was disabled at opening isn't told that they had no roster" with test_tabs {
+  play(() => {
+    (crew, admin) = (sample_crew(), signed_in("admin"))
+    admin.send(Server.people.set_disabled(crew.ann_id, true))
+    id = opened(gym_hours())
+    admin.send(Server.people.set_disabled(crew.ann_id, false))
+    tab = signed_in("ann").open_tab("/questions/{id}")
+    expect not tab.has_text(css(".ballot .alert"), "since you weren't on a roster")
   })
 }
 
