@@ -147,6 +147,23 @@ test "someone who was disabled at opening isn't told that they had no roster" wi
   })
 }
 
+test "whatever left someone off the roll, the page and the refusal both name it" with test_tabs {
+  play(() => {
+    (crew, admin) = (sample_crew(), signed_in("admin"))
+    (has_no_roster, is_disabled) = each((true, false), (false, true), (true, true))
+    if has_no_roster { set_roster(crew.ann_id, Roster {}) }
+    if is_disabled { admin.send(Server.people.set_disabled(crew.ann_id, true)) }
+    id = opened(gym_hours())
+    admin.send(Server.people.set_disabled(crew.ann_id, false))
+
+    ann = signed_in("ann")
+    shown = ann.open_tab("/questions/{id}").texts(css(".ballot .alert"))[0]
+    expect ann.send(Server.voting.cast(id, 0)) fails e and e.message == shown
+    expect (shown.contains("roster") or not has_no_roster)
+      and (shown.contains("disabled") or not is_disabled)
+  })
+}
+
 test "voting closes by the camp's clock as it was set at opening" with test_tabs {
   play(() => {
     (crew, id, admin) = (sample_crew(), opened(gym_hours()), signed_in("admin"))
