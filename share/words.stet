@@ -5,6 +5,8 @@ import ./camp_zone { CampZone }
 import ./stretch { Stretch }
 import ./wording { Wording }
 
+pub const not_on_roll = "You can't vote on this one. When it opened, you had no roster or your account was disabled."
+
 pub fn nights(count: Int) -> Text { count.with_noun("night", "nights") }
 
 pub fn day(date: Date) -> Text { zone.format("%a %-d %b", date.start_of_day()) }

@@ -4,6 +4,7 @@ import calls
 import server/backend { User }
 import server/private_rows { Private }
 import ../share/tally { Total, Vote }
+import ../share/words
 import ./result_spec { choice_of, is_result }
 import ./state { Ballot, Question, SavedRoster, State, Voter }
 
@@ -51,9 +52,7 @@ pub fn check_ballot(db: State, user_id: Str, question_id: Str, choice: Int, now:
 
   asked = open_question(db, question_id, now)
   if not db.voters.has((question_id, user_id)) {
-    fail calls.forbidden(
-      "You can't vote on this one, since you weren't on a roster when it opened."
-    )
+    fail calls.forbidden(words.not_on_roll)
   }
 
   if not (0 <= choice < asked.wording.options.size) {

@@ -11,9 +11,7 @@ pub view BallotCard(question: Posted) {
       <BallotForm question={question} mine={mine}/>
     } else {
       <OptionList options={question.wording.options}/>
-      <p class="alert">
-        "You can't vote on this one, since you weren't on a roster when it opened."
-      </p>
+      <p class="alert">{words.not_on_roll}</p>
     }
   </div>
 }
