@@ -3,18 +3,22 @@
 ## Open questions
 The brief is silent on these. Each says what the app does for now.
 
-- **Is the ballot secret enough?** No screen shows how someone else voted, but a weighted total can give it away. If one voter has 17 nights and an option gets one vote and 17 nights, that was them. The ballot says so. Hiding the roll would make that harder for workers, though not for a manager, and nobody could then check the weights.
+- **Is the ballot secret enough?** No screen shows how someone else voted, but a weighted total can give it away. If one voter has 17 nights and an option gets one vote and 17 nights, that was them. The ballot says so. With two options and weights of 10 to 24 nights, the totals and the roll give away about 90% of the ballots if 4 people vote, 25% if 10 do, and 2% if 14 do, when everyone on the roll votes. Hiding the roll would make that harder for workers, though not for a manager, and nobody could then check the weights.
 - **Should the result show while voting is open?** It doesn't, to anyone. Each jump in a running total would name a voter and their choice, and a manager could withdraw a question that was going badly.
 - **May someone with no nights in the dates vote?** Yes, if they have a roster. They add one to the head count and nothing to the weighted result.
 - **May a manager vote?** Yes, if they have a roster, which they may record themselves. They're on the roll like anyone else.
 - **What about a manager who disables a voter's account?** That has to be possible, for people who leave, and it stops them from voting. Their weight and any ballot stay, and the roll of each open question tells everyone, even if the account is enabled again. The same goes for withdrawing an invitation.
+- **Should a manager be checked before a question opens?** They're trusted until then. One can cut a roster or disable a worker, open the question, and put things back. That worker's own screen shows it, but the roll has no mark. One can also invite a second address of their own under any name, and vote with it. A record of changes that everyone can read would expose the first, and having an admin approve invitations would stop the second.
+- **May a manager change any name?** Yes, even their own or an admin's. A question records who opened or withdrew it by name alone, so a manager can take another's name, withdraw it, and change back. Only the server's log then says who it was. Leaving staff's names to admins would stop that.
+- **Is a week long enough to accept an invitation?** Someone who misses it can't sign in until a manager sends a new link. Meanwhile they're on rolls with no mark, and People shows them as Invited, as if their link still worked. Disabling and enabling them ends the link too. It could last a whole swing.
+- **Should voting be extended after an outage?** It isn't. A question closes at its time even if the server was down until then, and closes early for good if the server's clock runs fast.
 
 ## Rules that must always hold
 
 ### Who may see and do what
 - A **visitor** can only sign in, or ask for a new password. Nobody joins without an invitation.
 - A **worker** sees their own roster, every question that has been opened, its roll, how many have voted, their own ballot, and the result once voting has closed. They vote.
-- A **manager** also sees and records every roster, drafts, opens and withdraws questions, names the camp and sets its time zone, and invites and disables workers.
+- A **manager** also sees and records every roster, drafts, opens and withdraws questions, names the camp and sets its time zone, corrects anyone's name, and invites and disables workers.
 - An **admin** is a manager who also gives out roles.
 
 ### Weights

@@ -19,7 +19,7 @@ These hold for every input, given that Stet's store, accounts and calendar work 
 - **The count of nights** is the number of dates from the first to the last, including both, on which the roster has the worker in camp. share/roster_spec.stet says what that means.
 - **Each saved weight is that count,** from the voter's roster at opening. Everyone who has a roster then is on the roll, unless they're disabled, and no change alters a roll afterward.
 - **An opened question** has the words and the closing time that its manager was shown, and is never reworded, extended or deleted. It ends once. While it's open, a manager can withdraw it, or count it if everyone on the roll has a ballot. From its closing time on, it can only be closed. That the server does close it then is only tested.
-- **A ballot** is taken exactly when its voter is on the roll, voting is open, it's for one of the options, and no other vote of theirs has been saved since the one that they were shown. It's saved for the option that they chose. Nobody else can save it, and it's never removed.
+- **A signed-in voter's ballot** is taken exactly when they're on the roll, voting is open, it's for one of the options, and it replaces their latest vote, if any. It's saved for the option that they chose. Nobody else can save it, and it's never removed.
 - **The result** gives each option the roll's weights, and the head count, of just those who chose it. src/result_spec.stet says what that means. A question is sent with totals just when its closing or its early count has been saved, and they're always that result. No ballot or weight can change after that.
 - **What's sent with a question** is what's saved: the turnout, the reader's own weight and ballot, and everyone's weight and mark on the roll. Which questions the first screen lists, and in what order, is only tested.
 - **The leaders** are the options with the highest score above 0, and a percentage is the nearest whole one. That the page picks the winner by nights is only tested.
@@ -28,17 +28,18 @@ These hold for every input, given that Stet's store, accounts and calendar work 
 - **An invitation** never changes the name or the role of someone who is already listed.
 - **Other people's ballots** make no difference to the replies about a question, its roll, the list of questions or your own roster, apart from the turnout and a counted question's totals. Nor do drafts, or other people's current rosters. With the same exceptions, and whether everyone has voted, those ballots don't change whether or how voting, opening, withdrawing or counting early is refused. src/secrecy.stet covers just those eight calls. It doesn't cover the copies of rosters that a roll keeps, what a mutation saves for later, mail or timing.
 
-The compiler also checks that only four functions can look inside a ballot, that only the two mutations that mark the rolls disable or remove an account, and that no change skips the proofs.
+The compiler also checks that only four functions can look inside a ballot, that only the two mutations that mark the rolls disable or remove an account, that only two set a role, and that no change skips the proofs.
 
 ## What's checked as it runs
 The proved rules about saved data are also checked on every change. They say nothing of rows that another release saved, so a start checks that each of those ballots is its voter's own, on the roll and for one of the options. It doesn't recount their weights.
 
 ## What's only tested
 - **The rest of secrecy.** Scenes are played twice, with a different ballot, roster or email address. Outsiders then make every call, and have to be sent the same. In the scenes about ballots, a manager also opens, counts and withdraws questions.
-- **The page:** its figures, calendars, bars and messages.
+- **The page:** its figures, calendars, bars and messages, and that it sends the option that was picked and says which vote that replaces.
 - Turning a closing time in the camp's zone into an instant, the preview's weights, the emails, and accounts.
-- That a valid roster, draft or opening is accepted.
-- Lost replies, people acting at once, crashes and restarts, and a slow disk or a clock that's set back at the closing time.
+- That a valid roster, draft or opening is accepted, and that a roster or a draft is saved as it was typed. Also the names on a roll, and that no two options look the same.
+- That an account which is recorded as disabled can't sign in, and one that's enabled again can.
+- Lost replies, votes and roles that arrive out of order, people acting at once, crashes and restarts, and a slow disk or a clock that's set back at the closing time.
 - Generated histories of rosters, votes, shut-outs and endings, against a plain model of the rules.
 - A camp of 1,000 workers, through the built server, with weights and results that are worked out separately in Python. One question is counted early, and another closes while votes are still arriving.
 
