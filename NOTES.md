@@ -3,7 +3,7 @@
 ## Open questions
 The brief is silent on these. Each says what the app does for now.
 
-- **Is the ballot secret enough?** No screen shows how someone else voted, but a weighted total can give it away. If one voter has 17 nights and an option gets one vote and 17 nights, that was them. The ballot says so. With two options and weights of 10 to 24 nights, the totals and the roll give away about 90% of the ballots if 4 people vote, 25% if 10 do, and 2% if 14 do, when everyone on the roll votes. Hiding the roll would make that harder for workers, though not for a manager, and nobody could then check the weights.
+- **Is the ballot secret enough?** No screen shows how someone else voted, but a weighted total can give it away. If one voter has 17 nights and an option gets one vote and 17 nights, that was them. The ballot says so. If everyone votes, with two options and weights of 10 to 24 nights, the totals give away about 90% of the ballots on a roll of 4, 25% on one of 10, and 2% on one of 14. Hiding the roll would make that harder for workers, though not for a manager, and nobody could then check the weights.
 - **Should the result show while voting is open?** It doesn't, to anyone. Each jump in a running total would name a voter and their choice, and a manager could withdraw a question that was going badly.
 - **May someone with no nights in the dates vote?** Yes, if they have a roster. They add one to the head count and nothing to the weighted result.
 - **May a manager vote?** Yes, if they have a roster, which they may record themselves. They're on the roll like anyone else.

@@ -5,7 +5,8 @@ import ./camp_zone { CampZone }
 import ./stretch { Stretch }
 import ./wording { Wording }
 
-pub const not_on_roll = "You can't vote on this one. When it opened, you had no roster or your account was disabled."
+pub const not_on_roll =
+  "You can't vote on this one. When it opened, you had no roster or your account was disabled."
 
 pub fn nights(count: Int) -> Text { count.with_noun("night", "nights") }
 

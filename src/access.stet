@@ -51,9 +51,7 @@ pub fn check_ballot(db: State, user_id: Str, question_id: Str, choice: Int, now:
   claim succeeds == may_vote(db, user_id, question_id, choice, now)
 
   asked = open_question(db, question_id, now)
-  if not db.voters.has((question_id, user_id)) {
-    fail calls.forbidden(words.not_on_roll)
-  }
+  if not db.voters.has((question_id, user_id)) { fail calls.forbidden(words.not_on_roll) }
 
   if not (0 <= choice < asked.wording.options.size) {
     fail calls.invalid("Choose one of the options.")

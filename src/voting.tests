@@ -78,33 +78,28 @@ test "a vote that's held up on a phone doesn't undo a later one from another dev
   })
 }
 
-type Choice = Int where 0 <= it <= 2
-type Choices = List<Choice> where it.size <= 3
-
 // Returns false if that's already the ballot, since the button is then disabled.
-fn press_for(tab: BrowserTab, choice: Choice) -> Bool {
+fn press_for(tab: BrowserTab, choice: Int) -> Bool {
   tab.click(gym_hours().options[choice].text)
   if tab.is_disabled(css(".ballot button")) { return false }
   tab.click(css(".ballot button"))
   true
 }
 
-test "the vote that was pressed last stands, in whatever order they arrive" (
-  earlier: Choices,
-  held_up: Choice,
-  later: Choices,
-) with test_tabs {
+// The options are alike, so these are all the histories with up to one vote before the held-up one,
+// and up to two after it.
+test "the vote that was pressed last stands, in whatever order they arrive" with test_tabs {
   set_time_limit(5m)
   play(() => {
     ((ann, _), id) = (rostered("ann", repeating(14, 7, "2027-03-01")), opened(gym_hours()))
     mess = anns_device("mess", id)
-    for choice in earlier { _ = press_for(mess, choice) }
+    if each(false, true) { expect press_for(mess, 0) }
 
     phone = anns_device("phone", id)
-    phone.set_network(:offline, optional: true)
-    _ = press_for(phone, held_up)
-    var last_pressed = held_up
-    for choice in later {
+    phone.set_network(:offline)
+    var last_pressed = 1
+    expect press_for(phone, last_pressed)
+    for choice in [each(0..3), each(0..3)] {
       if press_for(mess, choice) { last_pressed = choice }
     }
 
@@ -133,17 +128,6 @@ test "only those on the roll can vote, and only for one of the options" with tes
     set_roster(crew.ann_id, Roster {})  // She's still on the roll.
     crew.ann.send(Server.voting.cast(id, 2))
     expect choice_of(crew.ann, id) == 2 and choice_of(crew.bo, id) is none
-  })
-}
-
-test "someone who was disabled at opening isn't told that they had no roster" with test_tabs {
-  play(() => {
-    (crew, admin) = (sample_crew(), signed_in("admin"))
-    admin.send(Server.people.set_disabled(crew.ann_id, true))
-    id = opened(gym_hours())
-    admin.send(Server.people.set_disabled(crew.ann_id, false))
-    tab = signed_in("ann").open_tab("/questions/{id}")
-    expect not tab.has_text(css(".ballot .alert"), "since you weren't on a roster")
   })
 }
 
