@@ -9,10 +9,16 @@ import ./rosters { column }
 
 // Returns someone whom the admin has invited, and their account's id.
 pub fn invited(name: Str, role: Role = :worker) -> (TestClient, Text) {
+  (id, code) = only_invited(name, role)
+  anonymous().send(Server.reset.set_password(code, "a-password"))
+  (signed_in(name), id)
+}
+
+// Returns the id of someone who hasn't accepted yet, and the code in their link.
+pub fn only_invited(name: Str, role: Role = :worker) -> (Text, Text) {
   (admin, since) = (signed_in("admin"), checkpoint())
   admin.send(Server.people.invite(name, "{name}@example.com", role))
-  anonymous().send(Server.reset.set_password(mailed_code(name, since), "a-password"))
-  (signed_in(name), id_of(admin, name))
+  (id_of(admin, name), mailed_code(name, since))
 }
 
 pub fn id_of(staff: TestClient, name: Str) -> Text {
