@@ -10,7 +10,6 @@ The brief is silent on these. Each says what the app does for now.
 - **What about a manager who disables a voter's account?** That has to be possible, for people who leave, and it stops them from voting. Their weight and any ballot stay, and the roll of each open question tells everyone, even if the account is enabled again. The same goes for withdrawing an invitation.
 - **Should a manager be checked before a question opens?** They're trusted until then. One can cut a roster or disable a worker, open the question, and put things back. That worker's own screen shows it, but the roll has no mark. One can also invite a second address of their own under any name, and vote with it. A record of changes that everyone can read would expose the first, and having an admin approve invitations would stop the second.
 - **May a manager change any name?** Yes, even their own or an admin's. A question records who opened or withdrew it by name alone, so a manager can take another's name, withdraw it, and change back. Only the server's log then says who it was. Leaving staff's names to admins would stop that.
-- **Is a week long enough to accept an invitation?** Someone who misses it can't sign in until a manager sends a new link. Meanwhile they're on rolls with no mark, and People shows them as Invited, as if their link still worked. Disabling and enabling them ends the link too. It could last a whole swing.
 - **Should voting be extended after an outage?** It isn't. A question closes at its time even if the server was down until then, and closes early for good if the server's clock runs fast.
 
 ## Rules that must always hold
@@ -39,6 +38,10 @@ The brief is silent on these. Each says what the app does for now.
 11. Nobody sees any totals until voting has closed, and never those of a withdrawn question.
 12. Every ballot is counted once, for its own option, in both the weighted result and the head count.
 
+### Accounts
+13. If I'm a worker on an open roll, and my account isn't disabled or withdrawn, I can get in and vote with only my own mailbox.
+14. Asking for a link never changes anyone's name, role, roster or weight, and never tells a visitor who is listed.
+
 ## Other rules
 - A night goes by the date of its evening. Someone who flies in on the 1st and out on the 8th has seven nights.
 - A flight stays the next one until its day is over.
@@ -51,6 +54,9 @@ The brief is silent on these. Each says what the app does for now.
 - A question can't be opened unless someone has a night in its dates.
 - The option with the most nights wins. A tie is reported as a tie, and the head count doesn't break it.
 - A vote is refused if another of the voter's own has been saved since the screen that it came from was drawn, so one that's held up on a phone can't undo a later one. They're told, and can press again. A change of role is refused likewise, if the role is no longer the one that was shown.
-- Each person needs an email address of their own. An invitation's link lasts a week, and a manager sends a new one from that person's menu.
+- Each person needs an email address of their own. An invitation's link lasts a week, and ends sooner if they're disabled. A manager can send a new one from that person's menu.
+- An invited worker can also get one from "Forgot your password?", however old the invitation is. It works once, lasts a week, and ends any earlier link.
+- For an invited manager or admin, that form only replaces a link that still works, and adds no time. Once it has lapsed, they need an admin's "Send a new link". This goes by their role when they ask.
+- The form sends one address at most one mail in ten minutes, unless that mail's link has been used. It sends nothing to someone who is disabled, or whose invitation was withdrawn.
 - Everyone on the roll is emailed when a question opens, with their weight and its closing time.
 - Withdrawing a question takes a reason, which everyone sees.

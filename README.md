@@ -26,9 +26,10 @@ These hold for every input, given that Stet's store, accounts and calendar work 
 - **Disabling a voter, or withdrawing their invitation,** marks every open roll that they're on. Nobody else is marked, and a mark is never changed or removed.
 - **Only a manager** changes a roster, a draft, a question, someone else's name or the camp's settings. The one exception is the server's closing a question whose time has come.
 - **An invitation** never changes the name or the role of someone who is already listed.
+- **"Forgot your password?"** only renews the invitation of someone who is a worker, hasn't accepted and isn't disabled, at the moment that it's saved. That change leaves every name, roster and weight alone. That such a worker does get a link is only tested.
 - **Other people's ballots** make no difference to the replies about a question, its roll, the list of questions or your own roster, apart from the turnout and a counted question's totals. Nor do drafts, or other people's current rosters. With the same exceptions, and whether everyone has voted, those ballots don't change whether or how voting, opening, withdrawing or counting early is refused. src/secrecy.stet covers just those eight calls. It doesn't cover the copies of rosters that a roll keeps, what a mutation saves for later, mail or timing.
 
-The compiler also checks that only four functions can look inside a ballot, that only the two mutations that mark the rolls disable or remove an account, that only two set a role, and that no change skips the proofs.
+The compiler also checks that only four functions can look inside a ballot, that only the two mutations that mark the rolls disable or remove an account, that only two set a role, that only three start or renew an invitation, and that no change skips the proofs.
 
 ## What's checked as it runs
 The proved rules about saved data are also checked on every change. They say nothing of rows that another release saved, so a start checks that each of those ballots is its voter's own, on the roll and for one of the options. It doesn't recount their weights.
@@ -41,6 +42,8 @@ The proved rules about saved data are also checked on every change. They say not
 - That an account which is recorded as disabled can't sign in, and one that's enabled again can.
 - Lost replies, votes and roles that arrive out of order, people acting at once, crashes and restarts, and a slow disk or a clock that's set back at the closing time.
 - Generated histories of rosters, votes, shut-outs and endings, against a plain model of the rules.
+- Generated histories of an invitee, against a plain model of when a link is mailed and how long it works.
+- That asking for a link gets the same reply for any address, and the same wait for a slow disk. Finer differences in timing aren't tested.
 - A camp of 1,000 workers, through the built server, with weights and results that are worked out separately in Python. One question is counted early, and another closes while votes are still arriving.
 
 Ballots aren't anonymous to whoever runs the server: its data says how each person voted, and its log says when. In a small poll the totals can give a vote away too, as NOTES.md explains.

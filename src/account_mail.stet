@@ -48,7 +48,7 @@ pub fn send_links<D: members.Database>(database: D) {
       database,
       code => link_text(site_url, code, "an hour"),
       subject: "Reset your password",
-      invitation_text: code => link_text(site_url, code, "a week of being invited"),
+      invitation_text: code => link_text(site_url, code, invitation_limit),
       invitation_subject: "You're invited to vote on camp questions",
     )
   }
@@ -59,5 +59,7 @@ fn link_text(site_url: Href, code: Str, limit: Str) -> Text {
   link: Href = "{site_url}/reset#{code}"
   "{link}\n\nTo choose a password, open that link within {limit}. {closing}"
 }
+
+const invitation_limit = "a week. A manager's or an admin's week starts when they're invited"
 
 const closing = "If you didn't expect this email, ignore it.\n"

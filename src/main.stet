@@ -11,10 +11,12 @@ import server/config
 import server/earlier_pages
 import server/http
 import server/members
+import server/password_reset
 import server/private_rows
 import server/saved_state
 import ./access
 import ./people
+import ./reset
 import ./routes
 import ./rules
 import ./secrecy  // so that its claims are proved
@@ -37,6 +39,10 @@ claim never uses members.delete_account
 
 // A role is only set by an admin who has seen the old one, or for someone who is new.
 claim never uses members.set_role except [people.set_role, people.Invitation.save]
+
+// An invitee only gets more time from a manager, or from the one function that checks their role.
+claim never uses password_reset.invite except [people.Invitation.save, people.NewLink.save]
+claim never uses password_reset.queue_code except [reset.save_request]
 
 fn main() {
   system.private_file_modes()  // so that this machine's other users can't read what it saves

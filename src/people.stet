@@ -112,6 +112,7 @@ export mutation withdraw(staff: Staff, edit db: State, edit tx: Tx, id: Text) {
   members.withdraw_invitation(edit tx, id, members.as_staff(staff), database)
   db.names.remove(id)
   db.disabled.remove(id)
+  db.links_sent.remove(id)
   db.rosters.remove(id)
   mark_open_rolls(edit db, id, tx.now, :uninvited(tx.now))
 }

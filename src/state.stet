@@ -80,6 +80,10 @@ pub type State {
   // When each disabled account was disabled. Queries can't read the accounts themselves.
   pub disabled: store.Table<Text, Moment> = store.Table(),
 
+  // When "Forgot your password?" last mailed each invitee, and how often anyone has used it.
+  pub links_sent: store.Table<Text, Moment> = store.Table(),
+  pub link_requests: Int = 0,
+
   pub rosters: store.Table<Text, SavedRoster> = store.Table(),  // by user id
   pub drafts: store.Table<Text, SavedDraft> = store.Table(),
   pub questions: store.Table<Text, Question, store.InMemory, QuestionIndexes> = store.Table(),
@@ -139,6 +143,8 @@ pub State is saved_state.Stored {
       camp_zone: _,
       names,
       disabled: _,
+      links_sent: _,
+      link_requests: _,
       rosters: _,
       drafts: _,
       questions: _,

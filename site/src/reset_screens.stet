@@ -20,7 +20,7 @@ view ForgotPassword() at "/forgot-password" in Welcome {
     <button class="primary">"Send a link"</button>
     <p role="status">
       if @is_sent {
-        "If that address has an account, a link is on its way. We send at most one every ten minutes. If your invitation has expired, ask to be invited again."
+        "If that address has an account or an invitation, a link is on its way. We send at most one every ten minutes. A manager or an admin whose invitation has lapsed gets none, and needs an admin to press “Send a new link”."
       }
     </p>
     <a href="/">"Back"</a>
