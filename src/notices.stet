@@ -5,9 +5,11 @@ import json { Json }
 import smtp
 import server/jobs
 import server/mail
+import server/members
 import server/saved_state { Tx }
 import ../share/words
 import ./mail_settings { Mailer }
+import ./reset
 import ./state { Question, Voter, database }
 
 data Notice { question_id: Text, voter_id: Text }
@@ -47,7 +49,7 @@ fn send(mailer: Mailer, site_url: Href, job: jobs.Job<Notice>) {
     sender: smtp.Mailbox { name: "", address: mailer.sender },
     to: [smtp.Mailbox { name: "", address }],
     subject: "A new camp question needs your vote",
-    text: body(question, voter, link),
+    text: body(question, voter, link) + how_to_get_in(member, site_url),
   }
 
   jobs.require_sent(mail.try_send_smtp(mailer.relay, job.idempotency_key, message))
@@ -62,4 +64,17 @@ fn body(question: Question, voter: Voter, link: Href) -> Text {
 
     {link}
     """
+}
+
+// This is empty for a voter who has accepted their invitation.
+fn how_to_get_in(member: members.Member, site_url: Href) -> Text {
+  if not member.invited { return "" }
+  form: Href = "{site_url}/forgot-password"
+  way_in: Text = if reset.may_renew(member) {
+    "enter this email address at \"Forgot your password?\", and we'll send you a new link:\n\n{form}"
+  } else {
+    "use the link in your invitation. If that has lapsed, ask an admin to send you a new link."
+  }
+
+  "\n\nYou haven't chosen a password yet. To get in, {way_in}"
 }

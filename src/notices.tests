@@ -1,10 +1,12 @@
 import server/scenarios { Checkpoint, checkpoint, kill, set_peer, start, wait }
+import ../share/roster { repeating }
 import ./account { signed_in }
 import ./drafts { gym_hours }
 import ./ending
 import ./main { play }
 import ./opening { opened, sample_crew }
-import ./people
+import ./people { only_invited }
+import ./rosters { set_roster }
 
 with scenarios
 
@@ -27,6 +29,31 @@ test "each voter is emailed their own weight, the closing time and a link" {
 
     expect mail_to("bo", since)[0].contains("weighs 4 nights")
       and mail_to("admin", since).is_empty()
+  })
+}
+
+test "a voter who hasn't accepted is also told a way in that works for their role" {
+  play(() => {
+    for (id, _) in [only_invited("cy"), only_invited("di", each(:manager, :admin))] {
+      set_roster(id, repeating(14, 7, "2027-03-01"))
+    }
+
+    since = checkpoint()
+    id = opened(gym_hours())
+    wait(1m)
+    [to_cy] = mail_to("cy", since) else panic("Cy gets one email")
+    expect to_cy.lines().filter(line => not line.is_blank()) == [
+      "Gym hours?",
+      "This covers 7 to 22 Mar 2027, so your vote weighs 9 nights.",
+      "Voting closes on Thu 4 Mar 2027, 8:00 pm Perth time.",
+      "https://app.example/questions/{id}",
+      `You haven't chosen a password yet. To get in, enter this email address at "Forgot your password?", and we'll send you a new link:`,
+      "https://app.example/forgot-password",
+    ]
+
+    expect mail_to("di", since)[0].lines().filter(line => not line.is_blank())[4..] == [
+      "You haven't chosen a password yet. To get in, use the link in your invitation. If that has lapsed, ask an admin to send you a new link.",
+    ]
   })
 }
 

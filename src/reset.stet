@@ -27,7 +27,7 @@ export mutation send_link(edit session: Session, email: Text) by anyone {
 }
 
 // An old invitation mustn't come back with a manager's or an admin's rights.
-fn may_renew(member: members.Member) -> Bool {
+pub fn may_renew(member: members.Member) -> Bool {
   member.invited and not member.disabled and member.role < Role.manager.rank()
 }
 

@@ -79,14 +79,19 @@ test "a worker who missed their invitation gets in by themselves, and votes"
     (cy_id, first_link) = only_invited("cy")
     set_roster(cy_id, repeating(14, 7, "2027-03-01"))
     wait(8 * 24h)
-    march = stretch_of("2027-03-01", "2027-03-31")
+    (march, since) = (stretch_of("2027-03-01", "2027-03-31"), checkpoint())
     id = opened(Wording { ..gym_hours(), dates: march, closing_day: date("2027-03-20") })
+    wait(1m)
+    [notice] = since.outgoing_calls("MAIL cy@example.com") else panic("Cy gets one email")
+    expect notice.body.contains("weighs 24 nights") and notice.body.contains("/forgot-password")
     expect not use_link(first_link)
+    roll_before_accepting = signed_in("admin").send(Server.questions.roll(id))
 
     [link] = ask_by_form("cy") else panic("Cy gets one link")
     expect use_link(link) and not use_link(link)
 
     cy = signed_in("cy")
+    expect cy.send(Server.questions.roll(id)) == roll_before_accepting
     cy.send(Server.voting.cast(id, 1))
     signed_in("admin").send(Server.ending.count_now(id))
     :counted(totals) = cy.send(Server.questions.one(id)).stage else panic("it's been counted")
