@@ -1,11 +1,16 @@
 import test_tabs { open_tab }
 import server/scenarios { TestClient, anonymous, checkpoint, wait }
+import ../share/roster { repeating }
 import ./account { mailed_code, signed_in }
+import ./drafts { gym_hours }
+import ./ending
 import ./main { play }
+import ./opening { opened }
 import ./people
+import ./questions
 import ./reset
 import ./roles { Role }
-import ./rosters { column }
+import ./rosters { column, rostered }
 
 // Returns someone whom the admin has invited, and their account's id.
 pub fn invited(name: Str, role: Role = :worker) -> (TestClient, Text) {
@@ -102,6 +107,23 @@ test "a manager corrects a name, which a worker can't do" with scenarios, test_t
     office.type("Full name", "Ann Wu")
     office.click("Save")
     expect ann.send(Server.account.my_name()) == "Ann Wu"
+  })
+}
+
+test "a manager can't rename herself or other staff, so a withdrawal bears her own name"
+    with scenarios {
+  play(() => {
+    ((meg, _), _) = (invited("meg", :manager), invited("ned", :manager))
+    (_, _) = (only_invited("di", :manager), rostered("ann", repeating(14, 7, "2027-03-01")))
+    (id, everyone) = (opened(gym_hours()), meg.send(Server.people.list()))
+    for person in everyone.filter(it => it.name != "ann") {
+      expect meg.send(Server.people.rename(person.id, Edit.of(person.name, "Ned"))) fails e
+        and e.message == "Only an admin can change a manager's or an admin's name."
+    }
+
+    expect meg.send(Server.people.list()) == everyone
+    meg.send(Server.ending.withdraw(id, "No"))
+    expect meg.send(Server.questions.one(id)).stage == :withdrawn("meg", "No")
   })
 }
 
