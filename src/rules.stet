@@ -1,6 +1,8 @@
 // The longer tests in `State.rules`. Each compares the saved data before a change with that after
 // it.
+import server/members
 import server/private_rows
+import ./roles { Role }
 import ./state { Question, State }
 
 // The change touches nothing that's for managers to change. Closing a question on time is the
@@ -13,6 +15,15 @@ pub fn leaves_camp_alone(before: State, after: State) -> Bool {
     and after.drafts.all_changes(before.drafts, (_, _, _) => false)
     and after.questions.all_changes(before.questions, (_, _, it) => it?.ending is some(:on_time))
     and after.shut_outs.all_changes(before.shut_outs, (_, _, _) => false)
+}
+
+// Nobody who is a manager or an admin has their name replaced. A name is only added or removed along
+// with its account.
+pub fn keeps_staff_names(before: State, after: State, accounts: members.Members) -> Bool {
+  after.names.all_changes(before.names, (id, old_name, new_name) => {
+    if old_name is none or new_name is none { return true }
+    accounts.get(id) is some(account) and account.role < Role.manager.rank()
+  })
 }
 
 // Each weight that's saved is the count of that voter's rostered nights in the question's dates.

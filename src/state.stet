@@ -159,6 +159,12 @@ pub State is saved_state.Stored {
     named = tx.keeps_rule("only a manager can set someone else's name", only_own_name or is_manager)
     proved require named
 
+    by_admin = tx.keeps_rule(
+      "only an admin changes a manager's or an admin's name",
+      tx.role >= Role.admin.rank() or rules.keeps_staff_names(before, after, tx.members),
+    )
+    proved require by_admin
+
     by_manager = tx.keeps_rule(
       "only a manager runs the camp",
       is_manager or rules.leaves_camp_alone(before, after),

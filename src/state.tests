@@ -54,6 +54,22 @@ test "only a manager can set someone else's name" {
   expect not is_allowed("bo", current => current.names.put("ann", "Ann"))
 }
 
+test "only an admin can change a manager's or an admin's name, even their own" {
+  (editor, holder) = (each(Role.manager, Role.admin), each(Role.worker, Role.manager, Role.admin))
+  var tx = saved_state.fake_tx("meg", Moment.epoch(), editor.rank())
+  id = members.add_account(edit tx, "ned", members.no_password(), database).id
+  members.set_role(edit tx, id, holder.rank(), members.allowed_by_app(), database)
+  var renaming = saved_state.fake_tx(each("meg", id), Moment.epoch(), editor.rank())
+  renaming.members = tx.members
+
+  var before = State {}
+  before.names.put(id, "Ned")
+  var after = copy before
+  after.names.put(id, "Meg")
+  saved_state.run_rules(before, after, edit renaming)
+  expect (renaming.broken_rule is none) == (editor is :admin or holder is :worker)
+}
+
 test "only a manager can change a roster" {
   longer = saved_roster(28)
   expect is_allowed("meg", current => current.rosters.put("ann", longer))
