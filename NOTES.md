@@ -9,7 +9,6 @@ The brief is silent on these. Each says what the app does for now.
 - **May a manager vote?** Yes, if they have a roster, which they may record themselves. They're on the roll like anyone else.
 - **What about a manager who disables a voter's account?** That has to be possible, for people who leave, and it stops them from voting. Their weight and any ballot stay, and the roll of each open question tells everyone, even if the account is enabled again. The same goes for withdrawing an invitation.
 - **Should a manager be checked before a question opens?** They're trusted until then. One can cut a roster or disable a worker, open the question, and put things back. That worker's own screen shows it, but the roll has no mark. One can also invite a second address of their own under any name, and vote with it. A record of changes that everyone can read would expose the first, and having an admin approve invitations would stop the second.
-- **May a manager change any name?** Yes, even their own or an admin's. A question records who opened or withdrew it by name alone, so a manager can take another's name, withdraw it, and change back. Only the server's log then says who it was. Leaving staff's names to admins would stop that.
 - **Should voting be extended after an outage?** It isn't. A question closes at its time even if the server was down until then, and closes early for good if the server's clock runs fast.
 
 ## Rules that must always hold
@@ -17,8 +16,8 @@ The brief is silent on these. Each says what the app does for now.
 ### Who may see and do what
 - A **visitor** can only sign in, or ask for a new password. Nobody joins without an invitation.
 - A **worker** sees their own roster, every question that has been opened, its roll, how many have voted, their own ballot, and the result once voting has closed. They vote.
-- A **manager** also sees and records every roster, drafts, opens and withdraws questions, names the camp and sets its time zone, corrects anyone's name, and invites and disables workers.
-- An **admin** is a manager who also gives out roles.
+- A **manager** also sees and records every roster, drafts, opens and withdraws questions, names the camp and sets its time zone, and invites, renames and disables workers.
+- An **admin** is a manager who also gives out roles, and can change anyone's name, including their own.
 
 ### Weights
 1. My ballot weighs exactly my rostered nights within the question's dates, including both ends.
@@ -41,6 +40,7 @@ The brief is silent on these. Each says what the app does for now.
 ### Accounts
 13. If I'm a worker on an open roll, and my account isn't disabled or withdrawn, I can get in and vote with only my own mailbox.
 14. Asking for a link never changes anyone's name, role, roster or weight, and never tells a visitor who is listed.
+15. Nobody but an admin can change the name that a manager or an admin acts under. This goes by the roles when the change is saved, and covers people who are only invited.
 
 ## Other rules
 - A night goes by the date of its evening. Someone who flies in on the 1st and out on the 8th has seven nights.

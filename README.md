@@ -25,6 +25,7 @@ These hold for every input, given that Stet's store, accounts and calendar work 
 - **The leaders** are the options with the highest score above 0, and a percentage is the nearest whole one. That the page picks the winner by nights is only tested.
 - **Disabling a voter, or withdrawing their invitation,** marks every open roll that they're on. Nobody else is marked, and a mark is never changed or removed.
 - **Only a manager** changes a roster, a draft, a question, someone else's name or the camp's settings. The one exception is the server's closing a question whose time has come.
+- **Only an admin** replaces the name of someone who is a manager or an admin when the change is saved, even one who is only invited. That a question records the name of whoever opened or withdrew it is only tested.
 - **An invitation** never changes the name or the role of someone who is already listed.
 - **"Forgot your password?"** only renews the invitation of someone who is a worker, hasn't accepted and isn't disabled, at the moment that it's saved. That change leaves every name, roster and weight alone. That such a worker does get a link is only tested.
 - **Other people's ballots** make no difference to the replies about a question, its roll, the list of questions or your own roster, apart from the turnout and a counted question's totals. Nor do drafts, or other people's current rosters. With the same exceptions, and whether everyone has voted, those ballots don't change whether or how voting, opening, withdrawing or counting early is refused. src/secrecy.stet covers just those eight calls. It doesn't cover the copies of rosters that a roll keeps, what a mutation saves for later, mail or timing.

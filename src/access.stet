@@ -6,10 +6,16 @@ import server/private_rows { Private }
 import ../share/tally { Total, Vote }
 import ../share/words
 import ./result_spec { choice_of, is_result }
+import ./roles { Role }
 import ./state { Ballot, Question, SavedRoster, State, Voter }
 
 // A roster says when someone's house is empty, so a worker sees only their own.
 pub fn own_roster(db: State, user: User) -> SavedRoster? { db.rosters.get(user.id) }
+
+// A question says who opened or withdrew it by name alone, so those names are left to admins.
+pub fn may_rename(staff_rank: Int, holder_rank: Int) -> Bool {
+  staff_rank >= Role.admin.rank() or holder_rank < Role.manager.rank()
+}
 
 // Everyone in the camp may see a question once it has been opened.
 pub fn question(db: State, id: Str) -> Question {

@@ -30,8 +30,8 @@ claim never uses private_rows.read_as except [
   state.State.invariants,
 ]
 
-// Only these can close an account. `State.rules` can't see accounts, so each has claims of its own
-// that it marks the rolls.
+// Only these can close an account. `State.rules` can't see how accounts have changed, so each has
+// claims of its own that it marks the rolls.
 claim never uses members.disable except [people.set_disabled]
 claim never uses members.withdraw_invitation except [people.withdraw]
 claim never uses members.remove_account except [people.withdraw]

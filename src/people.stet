@@ -1,6 +1,6 @@
 // What managers and admins do to other people's accounts. Each can change those of a lower rank,
 // and admins can also demote or disable each other. Nobody can change their own, so an admin is
-// always left. A name isn't part of an account, and any manager can correct anyone's.
+// always left. A manager can correct a worker's name, and an admin anyone's, even their own.
 //
 // Nothing here sets a password or an address, since whoever can do that can sign in as anyone, and
 // read what's private to them. People choose their own passwords, by a link that's mailed to them.
@@ -36,6 +36,7 @@ pub data Person {
   is_invited: Bool,
   is_disabled: Bool,
   may_change: Bool,
+  may_rename: Bool,
 }
 
 export query list(staff: Staff) -> List<Person> {
@@ -48,6 +49,7 @@ export query list(staff: Staff) -> List<Person> {
     is_disabled: member.disabled,
     may_change: member.role < staff.role
       or (member.role == staff.role and staff.role >= Role.admin.rank() and member.id != staff.id),
+    may_rename: access.may_rename(staff.role, member.role),
   })
 }
 
@@ -117,7 +119,18 @@ export mutation withdraw(staff: Staff, edit db: State, edit tx: Tx, id: Text) {
   mark_open_rolls(edit db, id, tx.now, :uninvited(tx.now))
 }
 
-export mutation rename(_: Staff, edit db: State, id: Text, change: Edit<UserName>) -> UserName {
+export mutation rename(
+  _: Staff,
+  edit db: State,
+  edit tx: Tx,
+  id: Text,
+  change: Edit<UserName>,
+) -> UserName {
+  member = tx.members.get(id) else fail not_listed()
+  if not access.may_rename(tx.role, member.role) {
+    fail calls.forbidden("Only an admin can change a manager's or an admin's name.")
+  }
+
   name = change.over(db.names.get(id) else fail not_listed())
   db.names.put(id, name)
   name

@@ -5,7 +5,7 @@ import ./account { mailed_code, signed_in }
 import ./drafts { gym_hours }
 import ./ending
 import ./main { play }
-import ./opening { opened }
+import ./opening { opened, opened_by }
 import ./people
 import ./questions
 import ./reset
@@ -124,6 +124,67 @@ test "a manager can't rename herself or other staff, so a withdrawal bears her o
     expect meg.send(Server.people.list()) == everyone
     meg.send(Server.ending.withdraw(id, "No"))
     expect meg.send(Server.questions.one(id)).stage == :withdrawn("meg", "No")
+  })
+}
+
+test "People offers a manager only workers' names to correct, and an admin everyone's"
+    with scenarios, test_tabs {
+  play(() => {
+    (_, _, _) = (invited("ann"), invited("meg", :manager), invited("ned", :manager))
+    (_, _) = (only_invited("bo"), only_invited("di", :manager))
+    reader = each("meg", "admin")
+    office = signed_in(reader).open_tab("/people")
+    for name in ["admin", "ann", "bo", "di", "meg", "ned"] {
+      office.click("Manage {name}@example.com")
+      expect office.is_visible("Edit roster")
+      expect office.is_visible("Correct name") == (reader == "admin" or name is "ann" | "bo")
+      office.press("escape")
+    }
+  })
+}
+
+test "a correction is refused if its worker is made a manager before it's saved"
+    with scenarios, test_tabs {
+  play(() => {
+    ((ann, id), (meg, _)) = (invited("ann"), invited("meg", :manager))
+    office = meg.open_tab("/people")
+    office.click("Manage ann@example.com")
+    office.click("Correct name")
+    office.type("Full name", "Anne Lee")
+    _ = signed_in("admin").send(Server.people.set_role(id, Edit.of(:worker, :manager)))
+    wait(each(0s, 1m))
+    office.click("Save")
+    expect office.is_visible("Only an admin can change a manager's or an admin's name.")
+    expect ann.send(Server.account.my_name()) == "ann"
+  })
+}
+
+test "an admin renames anyone, and questions and rolls keep the names that they had"
+    with scenarios {
+  play(() => {
+    ((meg, _), _) = (invited("meg", :manager), rostered("ann", repeating(14, 7, "2027-03-01")))
+    (admin, _, id) = (signed_in("admin"), only_invited("di", :admin), opened_by(meg, gym_hours()))
+    meg.send(Server.ending.withdraw(id, "No"))
+    for person in admin.send(Server.people.list()) {
+      _ = admin.send(Server.people.rename(person.id, Edit.of(person.name, "{person.name} Lee")))
+    }
+
+    expect admin.send(Server.people.list()).map(person => person.name)
+      == ["Admin Lee", "meg Lee", "ann Lee", "di Lee"]
+    question = admin.send(Server.questions.one(id))
+    expect question.opened_by == "meg" and question.stage == :withdrawn("meg", "No")
+    expect admin.send(Server.questions.roll(id)).map(line => line.name) == ["ann"]
+  })
+}
+
+test "a manager can't rename an invited manager by withdrawing them and inviting them again"
+    with scenarios {
+  play(() => {
+    ((meg, _), (id, _)) = (invited("meg", :manager), only_invited("di", :manager))
+    everyone = meg.send(Server.people.list())
+    expect meg.send(Server.people.withdraw(id)) fails e and e.kind is :forbidden
+    expect meg.send(Server.people.invite("Ned", "di@example.com", :worker)) fails _
+    expect meg.send(Server.people.list()) == everyone
   })
 }
 

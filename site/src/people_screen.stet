@@ -103,7 +103,9 @@ view PersonMenu(person: Person, is_admin: Bool) {
   <Menu class="ghost icon" aria-label="Manage {person.email}">
     view label() { <Icon name={icons.ellipsis}/> }
     <MenuLink href="/rosters/{person.id}">"Edit roster"</MenuLink>
-    <MenuItem on.click={@is_renaming = true}>"Correct name"</MenuItem>
+    if person.may_rename {
+      <MenuItem on.click={@is_renaming = true}>"Correct name"</MenuItem>
+    }
     if person.may_change {
       for role in Role.all.filter(it => is_admin and it != person.role) key role {
         <MenuItem
