@@ -1,15 +1,7 @@
 # Notes
 
 ## Open questions
-The brief is silent on these. Each says what the app does for now.
-
-- **Is the ballot secret enough?** No screen shows how someone else voted, but a weighted total can give it away. If one voter has 17 nights and an option gets one vote and 17 nights, that was them. The ballot says so. If everyone votes, with two options and weights of 10 to 24 nights, the totals give away about 90% of the ballots on a roll of 4, 25% on one of 10, and 2% on one of 14. Hiding the roll would make that harder for workers, though not for a manager, and nobody could then check the weights.
-- **Should the result show while voting is open?** It doesn't, to anyone. Each jump in a running total would name a voter and their choice, and a manager could withdraw a question that was going badly.
-- **May someone with no nights in the dates vote?** Yes, if they have a roster. They add one to the head count and nothing to the weighted result.
-- **May a manager vote?** Yes, if they have a roster, which they may record themselves. They're on the roll like anyone else.
-- **What about a manager who disables a voter's account?** That has to be possible, for people who leave, and it stops them from voting. Their weight and any ballot stay, and the roll of each open question tells everyone, even if the account is enabled again. The same goes for withdrawing an invitation.
-- **Should a manager be checked before a question opens?** They're trusted until then. One can cut a roster or disable a worker, open the question, and put things back. That worker's own screen shows it, but the roll has no mark. One can also invite a second address of their own under any name, and vote with it. A record of changes that everyone can read would expose the first, and having an admin approve invitations would stop the second.
-- **Should voting be extended after an outage?** It isn't. A question closes at its time even if the server was down until then, and closes early for good if the server's clock runs fast.
+There are none.
 
 ## Rules that must always hold
 
@@ -34,7 +26,7 @@ The brief is silent on these. Each says what the app does for now.
 8. I have one ballot on a question, and only if I'm on its roll. It's for one of the question's options.
 9. Nobody else can cast, change or remove my ballot, and I can only cast or change it while voting is open.
 10. Nobody else is shown my ballot, or whether I've voted. That includes managers.
-11. Nobody sees any totals until voting has closed, and never those of a withdrawn question.
+11. No result shows while voting is open. Nobody sees any totals until voting has closed, and never those of a withdrawn question.
 12. Every ballot is counted once, for its own option, in both the weighted result and the head count.
 
 ### Accounts
@@ -47,16 +39,22 @@ The brief is silent on these. Each says what the app does for now.
 - A flight stays the next one until its day is over.
 - A rotation starts on a fly-in date, and repeats its swings from then until the next rotation starts. It gives no nights before that date.
 - Extra nights add to the rotation, and leave takes nights away. Where they overlap, leave wins. Nothing counts after a roster's last night.
-- A question has 2 to 8 different options, and covers up to 366 nights. Case, spacing and invisible characters don't make two options different.
+- A question has 2 to 8 different options, and covers up to 366 nights. Case, spacing and invisible characters don't make two options different, but a look-alike letter from another alphabet does.
 - Voting closes at a date and time on the camp's clock, no later than the day of the question's last night. A question can't be opened once that time has passed.
 - The server saves a question's closing when its time comes, or as soon as it's running again, and the result shows only after that. So setting the server's clock back never reopens a question, even one that a fast clock closed too soon.
 - A question's dates may already have begun when it opens. The nights that have passed count too.
 - A question can't be opened unless someone has a night in its dates.
 - The option with the most nights wins. A tie is reported as a tie, and the head count doesn't break it.
-- A vote is refused if another of the voter's own has been saved since the screen that it came from was drawn, so one that's held up on a phone can't undo a later one. They're told, and can press again. A change of role is refused likewise, if the role is no longer the one that was shown.
+- A vote is refused if another of the voter's own has been saved since the screen that it came from was drawn, so one that's held up on a phone can't undo a later one. They're told, and can press again. A change of role is refused likewise, if the role is no longer the one that was shown. A held-up change to an account still lands if that was changed and changed back meanwhile.
 - Each person needs an email address of their own. An invitation's link lasts a week, and ends sooner if they're disabled. A manager can send a new one from that person's menu.
 - An invited worker can also get one from "Forgot your password?", however old the invitation is. It works once, lasts a week, and ends any earlier link.
 - For an invited manager or admin, that form only replaces a link that still works, and adds no time. Once it has lapsed, they need an admin's "Send a new link". This goes by their role when they ask.
 - The form sends one address at most one mail in ten minutes, unless that mail's link has been used. It sends nothing to someone who is disabled, or whose invitation was withdrawn.
 - Everyone on the roll is emailed when a question opens, with their weight and its closing time. Someone who hasn't accepted their invitation is also told how to get in. The roll doesn't show who has accepted.
 - Withdrawing a question takes a reason, which everyone sees.
+- The roll is visible to everyone, so a weighted total can give a vote away: if one voter has 17 nights, and an option gets one vote and 17 nights, that was them. The ballot warns of this.
+- Someone with a roster but no nights in the dates may vote. They add one to the head count, and nothing to the weighted result.
+- A manager with a roster, which they may record themselves, is on the roll and votes like anyone else.
+- A manager may disable a voter, or withdraw their invitation, which stops them from voting. Their weight and any ballot stay, and each open roll says so, even if the account is enabled again.
+- Managers are trusted with rosters and invitations until a question opens, and admins are trusted with names. README.md gives both limits.
+- An outage doesn't extend voting, and a closed question never reopens.

@@ -1,6 +1,6 @@
 # Nights in Camp Count
 
-A poll for a fly-in, fly-out mining camp. The manager records each worker's roster, and posts questions that cover a stretch of dates. Each ballot weighs as many nights as its voter is rostered in camp during those dates, and the weights are fixed when the question opens. When voting closes, the weighted result is shown beside the plain head count. NOTES.md has the rules, and the questions that the brief left open.
+A poll for a fly-in, fly-out mining camp. The manager records each worker's roster, and posts questions that cover a stretch of dates. Each ballot weighs as many nights as its voter is rostered in camp during those dates, and the weights are fixed when the question opens. When voting closes, the weighted result is shown beside the plain head count. NOTES.md has the rules.
 
 ## Starting it
     ADMIN_EMAIL=you@example.com ADMIN_PASSWORD=choose-a-password stet run --watch
@@ -47,7 +47,12 @@ The proved rules about saved data are also checked on every change. They say not
 - That asking for a link gets the same reply for any address, and the same wait for a slow disk. Finer differences in timing aren't tested.
 - A camp of 1,000 workers, through the built server, with weights and results that are worked out separately in Python. One question is counted early, and another closes while votes are still arriving.
 
-Ballots aren't anonymous to whoever runs the server: its data says how each person voted, and its log says when. In a small poll the totals can give a vote away too, as NOTES.md explains.
+## Who is trusted
+- **Managers, with rosters and invitations, until a question opens.** One can cut a roster or disable a worker, open the question and put things back, and the roll has no mark. One can also invite a second address of their own under any name, and vote with it.
+- **Admins, with names.** A question records who opened or withdrew it by name alone, so an admin could take another's name, withdraw it and change back. Only the server's log would say who it was.
+- **Whoever runs the server, with ballots.** Its data says how each person voted, and its log says when.
+
+In a small poll the totals can give a vote away too. If everyone votes, with two options and weights of 10 to 24 nights, they give away about 90% of the ballots on a roll of 4, 25% on one of 10, and 2% on one of 14.
 
 ## Finding your way
 - share/ has what the server and the page both use: rosters, the wording of a question, and the tally.
