@@ -45,7 +45,7 @@ The proved rules about saved data are also checked on every change. They say not
 - Generated histories of rosters, votes, shut-outs and endings, against a plain model of the rules.
 - Generated histories of an invitee, against a plain model of when a link is mailed and how long it works.
 - That asking for a link gets the same reply for any address, and the same wait for a slow disk. Finer differences in timing aren't tested.
-- A camp of 1,000 workers, through the built server, with weights and results that are worked out separately in Python. One question is counted early, and another closes while votes are still arriving.
+- A camp of 1,000 workers, through the built server, with weights and results that are worked out separately in Python. Each gets in by asking for a new link. One question is counted early, and another closes while votes are still arriving.
 
 ## Who is trusted
 - **Managers, with rosters and invitations, until a question opens.** One can cut a roster or disable a worker, open the question and put things back, and the roll has no mark. One can also invite a second address of their own under any name, and vote with it.

@@ -132,23 +132,30 @@ def open_question(admin, weights, open_for):
 
 
 def invite_workers(admin, log_path):
-    """Returns a client for each worker, by name."""
+    """Returns a client for each worker, by name. Each ignores their invitation, and asks for a new link."""
     names = [f"worker{n}" for n in range(WORKERS)]
     for name in names:
         admin.call("people/invite", name=name, email=f"{name}@example.com", role="worker")
 
-    def all_codes():
+    def newest_codes(mails_each):
         with open(log_path) as log:
-            codes = dict(re.findall(r"(worker\d+)@example\.com.*?/reset#([\w-]+)", log.read(), re.S))
-        return len(codes) == WORKERS and codes
+            mailed = re.findall(r"(worker\d+)@example\.com.*?/reset#([\w-]+)", log.read(), re.S)
+        return len(mailed) == WORKERS * mails_each and dict(mailed)
 
     # Each has an address of their own, since the server limits the sign-ins from any one.
-    def accept(n):
-        client = Client(f"127.1.{n // 250}.{n % 250 + 1}")
-        client.call("reset/set_password", code=codes[names[n]], password=PASSWORD)
-        return client.sign_in(names[n])
+    clients = [Client(f"127.1.{n // 250}.{n % 250 + 1}") for n in range(WORKERS)]
 
-    codes = wait_for("the invitations", all_codes)
+    def ask_twice(n):
+        for _ in range(2):
+            clients[n].call("reset/send_link", email=f"{names[n]}@example.com")
+
+    def accept(n):
+        clients[n].call("reset/set_password", code=codes[names[n]], password=PASSWORD)
+        return clients[n].sign_in(names[n])
+
+    wait_for("the invitations", lambda: newest_codes(1))
+    in_parallel(ask_twice, range(WORKERS))
+    codes = wait_for("one new link each", lambda: newest_codes(2))
     return dict(zip(names, in_parallel(accept, range(WORKERS))))
 
 
