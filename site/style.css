@@ -64,6 +64,7 @@
 .strip-cell { width: 55% }
 .entry-title { justify-content: space-between }
 .person small { display: block }
+dialog { text-align: start }  /* One in a table's last cell would inherit its alignment. */
 .add { justify-self: start }
 
 /* Filled cells are the nights that count. Leave is hatched, so color isn't the only sign. */
