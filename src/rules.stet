@@ -17,8 +17,8 @@ pub fn leaves_camp_alone(before: State, after: State) -> Bool {
     and after.shut_outs.all_changes(before.shut_outs, (_, _, _) => false)
 }
 
-// Nobody who is a manager or an admin has their name replaced. A name is only added or removed along
-// with its account.
+// Nobody who is a manager or an admin has their name replaced. A name is only added or removed
+// along with its account.
 pub fn keeps_staff_names(before: State, after: State, accounts: members.Members) -> Bool {
   after.names.all_changes(before.names, (id, old_name, new_name) => {
     if old_name is none or new_name is none { return true }
