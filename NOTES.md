@@ -1,14 +1,15 @@
 # Notes
 
 ## Open questions
-There are none.
+- **Should a sheet's limit of 1,000 count only the people that it changes?** The download has everyone, so in a camp of over 1,000 it's too long to import. That's refused, which changes nothing, and the manager has to split it.
+- **Should a mistake on a disabled person's row stop an import?** It does, since any mistake does. The row is only skipped once it can be read.
 
 ## Rules that must always hold
 
 ### Who may see and do what
 - A **visitor** can only sign in, or ask for a new password. Nobody joins without an invitation.
 - A **worker** sees their own roster, every question that has been opened, its roll, how many have voted, their own ballot, and the result once voting has closed. They vote.
-- A **manager** also sees and records every roster, drafts, opens and withdraws questions, names the camp and sets its time zone, and invites, renames and disables workers.
+- A **manager** also sees and records every roster, drafts, opens and withdraws questions, names the camp and sets its time zone, invites, renames and disables workers, and imports and downloads the sheet of people and rosters.
 - An **admin** is a manager who also gives out roles, and can change anyone's name, including their own.
 
 ### Weights
@@ -34,6 +35,11 @@ There are none.
 14. Asking for a link never changes anyone's name, role, roster or weight, and never tells a visitor who is listed.
 15. Nobody but an admin can change the name that a manager or an admin acts under. This goes by the roles when the change is saved, and covers people who are only invited.
 
+### Importing a sheet
+16. An import saves exactly what its preview showed, or saves and mails nothing.
+17. An import never changes a listed person's name, role or access, or any opened question's roll, weights or ballots.
+18. Importing the sheet that I just downloaded, or just imported, changes nothing and mails nobody.
+
 ## Other rules
 - A night goes by the date of its evening. Someone who flies in on the 1st and out on the 8th has seven nights.
 - A flight stays the next one until its day is over.
@@ -58,3 +64,17 @@ There are none.
 - A manager may disable a voter, or withdraw their invitation, which stops them from voting. Their weight and any ballot stay, and each open roll says so, even if the account is enabled again.
 - Managers are trusted with rosters and invitations until a question opens, and admins are trusted with names. README.md gives both limits.
 - An outage doesn't extend voting, and a closed question never reopens.
+
+### The sheet
+- A sheet is a CSV file in UTF-8, or pasted cells with tabs between them. It has from 1 to 1,000 people, one to a row. Blank rows, spaces around a cell and a byte order mark are ignored.
+- Its first row names the columns, in any order or case: Name, Email, Rotation, Fly-in, Leave, Extra nights, Last night. Email is required, Rotation and Fly-in come together, and none may be repeated. Other columns are ignored, and the preview names them.
+- A row that stops short has empty cells. One with something beyond the first row's last column is a mistake, since a stray comma has probably moved its cells.
+- A date is `2027-03-01` or `1/3/2027`, day first, with a four-digit year. A rotation is `14/7`, `5/2/4/3` or `14 in, 7 away`. Leave and Extra nights take a date, or `DATE to DATE`. Semicolons separate entries, and rotations pair with fly-in dates, earliest first.
+- People are matched by address, as at sign-in, and an address on two rows is a mistake. A new address needs a name, and is invited as a worker. For someone listed, only the roster changes, and no mail is sent. A disabled person's row is skipped.
+- A cell replaces its part of the roster, an empty cell clears it, and a missing column leaves it alone. What's left alone counts toward a roster's limits.
+- A roster with the same entries as before, in any order, is unchanged, and keeps who last changed it and when.
+- Nothing is saved or mailed until the manager confirms a preview. That lists the new, changed, unchanged and skipped, with rosters and a month's nights, and names anyone with a roster who is missing and isn't disabled.
+- The preview warns if someone would lose their whole roster, or if a new person has the name of anyone else in the sheet or the camp, even someone disabled. Case, spacing and invisible characters don't make names different. Warnings don't stop an import.
+- Any mistake stops it. The first 50 are listed by row and column, at most one to a cell, with a count of the rest.
+- Confirming is refused, and the preview refreshed, if someone in the sheet has since been invited, withdrawn, disabled, enabled or given other entries in their roster. Nothing else holds it up, not even a change to the roster of someone who is skipped.
+- The download has the seven columns and everyone who isn't disabled, in order of name, with dates like `2027-03-01` and rotations like `14 in, 7 away`. A cell that could run as a formula gets a `'` before it, which an import takes off.
