@@ -1,7 +1,8 @@
-// How dates and counts are written, on the page and in mail.
+// How dates, rotations and counts are written, on the page, in mail and in a sheet.
 import time { Date, YearMonth }
 import zone
 import ./camp_zone { CampZone }
+import ./roster { Rotation }
 import ./stretch { Stretch }
 import ./wording { Wording }
 
@@ -30,6 +31,11 @@ pub fn dates(span: Stretch) -> Text {
   }
 
   "{zone.format(pattern, span.first.start_of_day())} to {day_and_year(span.last)}"
+}
+
+// Such as "14 in, 7 away", or "5 in, 2 away, 4 in, 3 away".
+pub fn swings(rotation: Rotation) -> Text {
+  rotation.swings.map(swing => "{swing.nights_in} in, {swing.nights_away} away").join(", ")
 }
 
 pub fn closing(question: Wording, camp_zone: CampZone) -> Text {

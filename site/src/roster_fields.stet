@@ -7,9 +7,9 @@ import widgets/combobox { Combobox }
 import ../../share/roster {
   ChangeKind, Roster, Rotation, Swing, max_changes, max_rotations, max_swings,
 }
+import ../../share/words
 import ../../src/rosters
 import ./layout { Field, RemoveButton, new_row_id }
-import ./roster_summary
 
 pub view RotationFields(edit roster: Draft<Roster>, today: Date) {
   fn add_rotation() {
@@ -103,7 +103,7 @@ pub view CrewmatePicker(worker_id: Str, on.pick: Roster) {
       view row(other) {
         {other.name}
         if other.roster.rotations.last() is some(latest) {
-          <small class="muted">" · {roster_summary.pattern(latest)}"</small>
+          <small class="muted">" · {words.swings(latest)}"</small>
         }
       }
     </Combobox>

@@ -1,12 +1,7 @@
 // Puts a roster into words.
 import time { Date }
-import ../../share/roster { Roster, Rotation }
+import ../../share/roster { Roster }
 import ../../share/words
-
-// Such as "14 in, 7 away", or "5 in, 2 away, 4 in, 3 away".
-pub fn pattern(rotation: Rotation) -> Text {
-  rotation.swings.map(swing => "{swing.nights_in} in, {swing.nights_away} away").join(", ")
-}
 
 // The next day on which someone flies in or out, if that's within a year. Today counts, since a
 // roster doesn't say when the plane leaves.
@@ -27,7 +22,7 @@ pub fn next_flight(roster: Roster, today: Date) -> Text {
 pub view RosterLines(roster: Roster) {
   <ul class="list roster-lines">
     for rotation in roster.rotations {
-      <li><div>{pattern(rotation)}</div>"from {words.day_and_year(rotation.fly_in)}"</li>
+      <li><div>{words.swings(rotation)}</div>"from {words.day_and_year(rotation.fly_in)}"</li>
     }
     for change in roster.changes.sorted_by(it => it.dates.first) {
       <li><div>{change.kind.label}</div>{words.dates(change.dates)}</li>

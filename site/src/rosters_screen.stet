@@ -9,7 +9,6 @@ import ../../src/camp
 import ../../src/rosters { Worker }
 import ./calendar { Legend, MonthStepper, MonthStrip }
 import ./layout { Shell }
-import ./roster_summary
 
 data Row { id: Text, name: Text, rotation: Text, tonight: Text, nights: Int }
 
@@ -76,7 +75,7 @@ fn row_for(worker: Worker, month: YearMonth, today: Date) -> Row {
   Row {
     id: worker.id,
     name: worker.name,
-    rotation: rotation.map(it => roster_summary.pattern(it)) else "",
+    rotation: rotation.map(it => words.swings(it)) else "",
     tonight: if roster.is_blank() { no_roster } else { roster.night(today.day_number()).label },
     nights: roster.nights_within(Stretch.of_month(month)),
   }
