@@ -39,6 +39,13 @@ pub data Roster { rotations: Rotations = [], changes: Changes = [], last_night: 
 
 pub fn Roster.is_blank(self) -> Bool { self == Roster {} }
 
+// The leave or the extra nights, earliest first.
+pub fn Roster.stretches(self, kind: ChangeKind) -> List<Stretch> {
+  @changes.filter(change => change.kind == kind)
+    .map(change => change.dates)
+    .sorted_by(dates => (dates.first, dates.last))
+}
+
 pub fn are_in_order(rotations: [Rotation]) -> Bool {
   for i in 1..rotations.size {
     if rotations[i].fly_in <= rotations[i - 1].fly_in { return false }

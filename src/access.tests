@@ -118,6 +118,7 @@ fn set_up_users(name: Str) -> Customer {
     staff_only: [
       "/_calls/people/* /_calls/camp/save /_calls/drafts/* /_calls/opening/* /_calls/ending/*",
       "/_calls/rosters/* except /_calls/rosters/mine",
+      "/_calls/spreadsheet/*",
     ],
     refused: [(signed_out, "/_calls/account/my_name"), (clerk, only_for_admins)],
     leavers: [(leaver, admin.new_call(disabling))],

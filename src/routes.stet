@@ -12,6 +12,7 @@ import ./people
 import ./questions
 import ./reset
 import ./rosters
+import ./spreadsheet
 import ./state { database }
 import ./voting
 
@@ -33,6 +34,7 @@ pub fn add(edit router: backend.Router) {
   questions.add_routes(edit router)
   reset.add_routes(edit router)
   rosters.add_routes(edit router)
+  spreadsheet.add_routes(edit router)
   voting.add_routes(edit router)
   backend.add_sign_out(edit router, database)
   router.background(() => account_mail.send_codes(database))

@@ -7,6 +7,7 @@ import ../../share/stretch { Stretch }
 import ../../share/words
 import ../../src/camp
 import ../../src/rosters { Worker }
+import ../../src/spreadsheet
 import ./calendar { Legend, MonthStepper, MonthStrip }
 import ./layout { Shell }
 
@@ -22,10 +23,20 @@ view RostersScreen() at "/rosters" in Shell {
   live in_camp = @everyone.count(worker => worker.roster.night(@today.day_number()).is_in_camp)
   live without_roster = @everyone.count(worker => worker.roster.is_blank())
 
+  action download() {
+    skip if running
+
+    text = await Server.spreadsheet.download()
+    Files.download(Files.from_bytes("rosters-{@today}.csv", "text/csv", text))
+  }
+
   <title>"Rosters"</title>
   <header>
     <hgroup><h1>"Rosters"</h1><p>"Choose a name to record or change a roster."</p></hgroup>
-    <a class="button" href="/people">"Invite a worker"</a>
+    <div class="row">
+      <button on.click={download()}>"Download the sheet"</button>
+      <a class="button" href="/people">"Invite a worker"</a>
+    </div>
   </header>
   <dl class="stats">
     <div><dt>"In camp tonight"</dt><dd>"{@in_camp}"</dd></div>
