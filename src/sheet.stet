@@ -1,4 +1,4 @@
-// The sheet of people and rosters that a manager downloads and imports.
+// The sheet of people and rosters: its columns, and how the download is written.
 import csv
 import unicode
 import ../share/roster { ChangeKind, Roster }
@@ -18,7 +18,7 @@ pub table Column | label: Str {
 pub data Listing { name: Text, email: Text, roster: Roster }
 
 // Excel needs this to know that a file is in UTF-8.
-const byte_order_mark = "\u{feff}"
+pub const byte_order_mark = "\u{feff}"
 
 pub fn write(people: [Listing]) -> Text {
   var writer = csv.Writer.for_people(',', [:words])

@@ -1,0 +1,233 @@
+// Reads a sheet, and finds the mistakes that don't depend on who is listed.
+import csv { Separator }
+import smtp
+import time { Date }
+import unicode
+import ../share/roster { Rotation, Rotations, max_rotations }
+import ../share/stretch { Stretch }
+import ./sheet { Column, byte_order_mark }
+import ./sheet_cells { BadCell, entries_in, quoted, read_date, read_stretch, read_swings }
+
+pub const max_people = 1_000
+
+// `row` is the number that a spreadsheet shows, or none if the mistake is in the whole sheet.
+pub data Mistake { row: Int? = none, column: Column? = none, reason: Text }
+
+// A part is empty if its cell is, if it has a mistake, or if there's no such column.
+pub data Row {
+  number: Int,
+  name: Text,
+  email: Text,
+  rotations: Rotations,
+  leave: List<Stretch>,
+  extra: List<Stretch>,
+  last_night: Date?,
+}
+
+// `columns` has the position of each that the sheet has. No two of `rows` have the same address.
+pub data Sheet {
+  columns: Map<Column, Int> = Map(),
+  ignored: List<Text> = [],
+  rows: List<Row> = [],
+  mistakes: List<Mistake> = [],
+}
+
+pub fn read_sheet(text: Str) -> Sheet {
+  lines = lines_in(text.strip_prefix(byte_order_mark) else text) catch mistake {
+    return Sheet { mistakes: [mistake] }
+  }
+
+  [header, ..] = lines else return Sheet { mistakes: [Mistake { reason: "The sheet is empty." }] }
+  var sheet = Sheet {}
+  sheet.read_header(header, lines[1..])
+  var row_numbers = Map<Text, Int>()  // by address
+  for line in lines[1..] {
+    if line.cells.size > header.cells.size and line.has_anything_from(header.cells.size) {
+      reason =
+        "This has more cells than the first row. If a cell has a comma in it, put quotes around it."
+      sheet.mistakes.push(Mistake { row: line.number, reason })
+    }
+
+    row = sheet.read_row(line)
+    if not sheet.columns.has(:email) { continue }
+    address = address_key(row.email)
+    if row.email.is_empty() {
+      sheet.note(line, :email, "Each row needs an email address.")
+    } else if row_numbers.get(address) is some(earlier) {
+      sheet.note(line, :email, "{quoted(row.email)} is on row {earlier} too.")
+    } else {
+      row_numbers[address] = line.number
+      sheet.rows.push(row)
+    }
+  }
+
+  if lines.size == 1 {
+    sheet.mistakes.push(Mistake { reason: "The sheet has nobody in it, below its first row." })
+  }
+
+  sheet
+}
+
+// A browser's sign-in form sends ann@müller.de as ann@xn--mller-kva.de.
+pub fn as_at_sign_in(email: Str) -> Text {
+  address = smtp.Address.parse_international(email) else return email
+  address.with_ascii_domain().as_str()
+}
+
+// Two addresses have the same key if they would sign in to the same account.
+fn address_key(email: Str) -> Text {
+  unicode.nfc(unicode.fold_simple(unicode.nfc(as_at_sign_in(email))))
+}
+
+// ## From text to cells
+
+// A row that isn't blank, with its cells trimmed.
+data Line { number: Int, cells: List<Text> }
+
+fn Line.has_anything_from(self, position: Size) -> Bool {
+  @cells[position..].any(cell => not cell.is_empty())
+}
+
+// Pasted cells have tabs between them, and a file's have commas. A cell can hold either, so this
+// goes by which of them finds the columns' names.
+fn lines_in(text: Str) -> List<Line> {
+  is_pasted = text.has('\t') and columns_named(text, '\t') >= columns_named(text, ',')
+  lines = first_lines(text, if is_pasted { '\t' } else { ',' }, max_people + 2)
+  if lines.size > max_people + 1 {
+    fail Mistake {
+      reason: "A sheet holds up to {max_people.with_commas()} people, and this has more. Split it up, and import each part.",
+    }
+  }
+
+  lines
+}
+
+fn columns_named(text: Str, separator: Separator) -> Int {
+  lines = first_lines(text, separator, 1) catch _ { return 0 }
+  lines.sum(header => header.cells.count(cell => column_called(cell) is not none))
+}
+
+fn first_lines(text: Str, separator: Separator, most: Int) -> List<Line> {
+  // A spreadsheet doesn't quote a pasted cell such as Robert "Bob" Lee.
+  leniency = csv.Leniency { quotes: :allow_stray, trim_around_quotes: true }
+  strict = csv.repair(text, separator, leniency)
+  var reader = csv.reader_with_blank_lines(strict, separator)
+  var lines = List<Line>(), number = 0
+  while lines.size < most {
+    number += 1
+    has_row = reader.next() catch e {
+      reason = if e.kind is :bare_cr { "line break" } else { "quotation mark" }
+      fail Mistake { row: number, reason: "A stray {reason} keeps the rest from being read." }
+    }
+
+    if not has_row { break }
+    cells = reader.row.map(cell => Text(unicode.trim(csv.unescape_formula(unicode.trim(cell)))))
+    line = Line { number, cells }
+    if line.has_anything_from(0) { lines.push(line) }
+  }
+
+  lines
+}
+
+// ## From cells to rows
+
+fn column_called(heading: Str) -> Column? {
+  Column.all.first_where(column => column.label.equals_no_case_ascii(heading))
+}
+
+fn Sheet.note(edit self, line: Line, column: Column, reason: Str) {
+  @mistakes.push(Mistake { row: line.number, column, reason })
+}
+
+fn Sheet.read_header(edit self, header: Line, below: [Line]) {
+  for position, heading in header.cells {
+    if column_called(heading) is some(column) {
+      if @columns.has(column) {
+        @note(header, column, "This column is repeated. Keep just one.")
+      }
+
+      _ = @columns.get_or_insert(column, position)
+    } else if not heading.is_empty() {
+      @ignored.push(heading)
+    } else if below.any(line => line.cells.get(position) is some(cell) and not cell.is_empty()) {
+      @ignored.push("column {position + 1}, which has no name")
+    }
+  }
+
+  if not @columns.has(:email) {
+    @note(header, :email, "The sheet has no Email column. Its first row has to name the columns.")
+  }
+
+  for (one, other) in [(Column.rotation, Column.fly_in), (Column.fly_in, Column.rotation)] {
+    if @columns.has(one) and not @columns.has(other) {
+      @note(header, one, "This needs a {other.label} column too.")
+    }
+  }
+}
+
+fn Sheet.cell(self, line: Line, column: Column) -> Text {
+  position = @columns.get(column) else return ""
+  line.cells.get(position) else ""
+}
+
+fn Sheet.read_row(edit self, line: Line) -> Row {
+  rotations = @read_rotations(line)
+  leave = @read_entries(line, :leave, entry => read_stretch(entry))
+  extra = @read_entries(line, :extra, entry => read_stretch(entry))
+  last_nights = @read_entries(line, :last_night, entry => read_date(entry)) else []
+  if last_nights.size > 1 {
+    @note(line, :last_night, "A roster has only one last night.")
+  }
+
+  Row {
+    number: line.number,
+    name: @cell(line, :full_name),
+    email: @cell(line, :email),
+    rotations: rotations else [],
+    leave: leave else [],
+    extra: extra else [],
+    last_night: last_nights.first(),
+  }
+}
+
+// Notes the cell's first mistake and returns none, if it has one.
+fn Sheet.read_entries<T: Owned>(
+  edit self,
+  line: Line,
+  column: Column,
+  read_entry: fn(Str) -> T fails BadCell,
+) -> List<T>? {
+  cell = @cell(line, column)
+  entries_in(cell).map(entry => read_entry(entry)) catch e {
+    @note(line, column, e.reason)
+    none
+  }
+}
+
+fn Sheet.read_rotations(edit self, line: Line) -> Rotations? {
+  typed_swings = @read_entries(line, :rotation, entry => read_swings(entry))
+  typed_fly_ins = @read_entries(line, :fly_in, entry => read_date(entry))
+  (swings, fly_ins) = (try typed_swings, try typed_fly_ins)
+  if not @columns.has(:rotation) or not @columns.has(:fly_in) { return none }
+  if swings.size != fly_ins.size {
+    (has, dates) =
+      (swings.size.with_noun("rotation", "rotations"), fly_ins.size.with_noun("date", "dates"))
+    @note(line, :fly_in, "Each rotation needs one fly-in date, but this row has {has} and {dates}.")
+    return none
+  }
+
+  if swings.size > max_rotations {
+    @note(line, :rotation, "A roster holds up to {max_rotations} rotations.")
+    return none
+  }
+
+  rotations = Rotations.of(List.filled_by(swings.size, i => {
+    Rotation { id: fly_ins[i].day_number(), fly_in: fly_ins[i], swings: swings[i] }
+  }))
+
+  if rotations is none {
+    @note(line, :fly_in, "Each date has to be after the one before it.")
+  }
+
+  rotations
+}
