@@ -41,9 +41,18 @@ pub fn Roster.is_blank(self) -> Bool { self == Roster {} }
 
 // The leave or the extra nights, earliest first.
 pub fn Roster.stretches(self, kind: ChangeKind) -> List<Stretch> {
-  @changes.filter(change => change.kind == kind)
+  @changes
+    .filter(change => change.kind == kind)
     .map(change => change.dates)
     .sorted_by(dates => (dates.first, dates.last))
+}
+
+// This ignores the entries' ids, and the order in which leave and extra nights were entered.
+pub fn Roster.has_same_entries(self, other: Roster) -> Bool {
+  @rotations.map(it => (it.fly_in, it.swings)) == other.rotations.map(it => (it.fly_in, it.swings))
+    and @stretches(:leave) == other.stretches(:leave)
+    and @stretches(:extra) == other.stretches(:extra)
+    and @last_night == other.last_night
 }
 
 pub fn are_in_order(rotations: [Rotation]) -> Bool {

@@ -128,3 +128,23 @@ test "the count matches a wall planner that's filled in by hand" (
 
   expect roster.nights_within(Stretch { first: date_of(first), last: date_of(last) }) == expected
 }
+
+test "rosters have the same entries whatever their ids and order, and not if any entry differs" {
+  rotation = repeating(14, 7, "2027-03-01")
+  one = with_change(rotation, :leave, "2027-03-02", "2027-03-03")
+  both = with_change(one, :leave, "2027-03-02", "2027-03-05")
+  var reordered = with_change(rotation, :leave, "2027-03-02", "2027-03-05")
+  reordered = with_change(reordered, :leave, "2027-03-02", "2027-03-03")
+  reordered.rotations[0].id = 7
+  expect both.has_same_entries(reordered)
+
+  other = each(
+    both,
+    with_change(one, :extra, "2027-03-02", "2027-03-02"),
+    with_change(rotation, :extra, "2027-03-02", "2027-03-03"),
+    Roster { ..one, rotations: repeating(14, 8, "2027-03-01").rotations },
+    Roster { ..one, rotations: repeating(14, 7, "2027-03-22").rotations },
+    Roster { ..one, last_night: date("2027-12-24") },
+  )
+  expect not one.has_same_entries(other)
+}

@@ -46,7 +46,7 @@ pub fn look_different(options: [Option]) -> Bool {
 }
 
 // A page draws a run of spaces as one, and some characters as nothing.
-fn as_seen(text: Str) -> Text {
+pub fn as_seen(text: Str) -> Text {
   var seen = ""
   for char in text.chars {
     if not unicode.is_default_ignorable(char) { seen.push_char(char) }

@@ -45,5 +45,5 @@ export mutation save(
 
 fn find_worker(db: State, id: Str) -> Worker {
   name = db.names.get(id) else fail calls.not_found("That person isn't on the camp's list.")
-  Worker { id, name, roster: db.rosters.get(id)?.roster else Roster {} }
+  Worker { id, name, roster: db.roster_of(id) }
 }

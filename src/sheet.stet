@@ -1,19 +1,10 @@
-// The sheet of people and rosters: its columns, and how the download is written.
+// Writes the sheet that a manager downloads.
 import csv
 import unicode
 import ../share/roster { ChangeKind, Roster }
+import ../share/sheet_layout { Column }
 import ../share/words
 import ./sheet_cells
-
-pub table Column | label: Str {
-  full_name      | "Name"
-  email          | "Email"
-  rotation       | "Rotation"
-  fly_in         | "Fly-in"
-  leave          | "Leave"
-  extra          | "Extra nights"
-  last_night     | "Last night"
-}
 
 pub data Listing { name: Text, email: Text, roster: Roster }
 

@@ -3,12 +3,11 @@ import csv { Separator }
 import smtp
 import time { Date }
 import unicode
-import ../share/roster { Rotation, Rotations, max_rotations }
+import ../share/roster { ChangeKind, Rotation, Rotations, max_rotations }
+import ../share/sheet_layout { Column, max_people }
 import ../share/stretch { Stretch }
-import ./sheet { Column, byte_order_mark }
+import ./sheet { byte_order_mark }
 import ./sheet_cells { BadCell, entries_in, quoted, read_date, read_stretch, read_swings }
-
-pub const max_people = 1_000
 
 // `row` is the number that a spreadsheet shows, or none if the mistake is in the whole sheet.
 pub data Mistake { row: Int? = none, column: Column? = none, reason: Text }
@@ -22,6 +21,10 @@ pub data Row {
   leave: List<Stretch>,
   extra: List<Stretch>,
   last_night: Date?,
+}
+
+pub fn Row.stretches(self, kind: ChangeKind) -> [Stretch] {
+  if kind is :leave { @leave } else { @extra }
 }
 
 // `columns` has the position of each that the sheet has. No two of `rows` have the same address.

@@ -3,13 +3,12 @@ import test_tabs
 import server/scenarios { TestClient, anonymous }
 import ../share/roster { date, repeating, rotation_from, with_change }
 import ./account { signed_in }
+import ./import_plan { header }
 import ./main { play }
 import ./people { invited }
 import ./rosters { rostered }
 
 with scenarios
-
-const header = "Name,Email,Rotation,Fly-in,Leave,Extra nights,Last night"
 
 // The cells of the file that the button on Rosters saves.
 fn downloaded(manager: TestClient) -> List<List<Text>> {

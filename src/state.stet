@@ -108,6 +108,9 @@ pub spec fn State.is_valid(self) -> Bool {
 
 pub proof fn new_state_is_valid() { claim State {}.is_valid() }
 
+// This is blank if none has been recorded.
+pub fn State.roster_of(self, id: Str) -> Roster { @rosters.get(id)?.roster else Roster {} }
+
 pub fn State.has_everyone_voted(self, question_id: Str) -> Bool {
   // A rule and a mutation both call this, so only this claim would notice a mistake in it.
   claim result == every key: (Text, Text) {

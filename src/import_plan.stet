@@ -1,0 +1,191 @@
+// Works out what importing a sheet would do, for its preview.
+import unicode
+import server/account as account_library
+import server/members { Member, Members }
+import ../share/roster { Change, ChangeKind, Changes, Roster, max_changes }
+import ../share/sheet_layout { Column, max_people }
+import ../share/wording { as_seen }
+import ./sheet_cells { quoted }
+import ./sheet_reader { Mistake, Row, Sheet, as_at_sign_in }
+import ./state { State, UserName }
+
+const most_mistakes_listed = 50
+
+// `id` is the person's user id.
+pub type Step =
+  | invite(roster: Roster)
+  | change(id: Text, before: Roster, after: Roster)
+  | keep(id: Text, roster: Roster)
+  | skip(id: Text)
+
+// For someone who is listed, `name` is the camp's and not the sheet's.
+pub data Line { email: Text, name: UserName, step: Step }
+
+// All that an import would do. The page passes this back, so what's saved is what was shown.
+pub type Plan = List<Line> where it.size <= max_people
+
+pub data KeptName { name: Text, in_sheet: Text }
+
+// The last three lists are of people. `namesakes` are new, and share someone else's name.
+pub data Preview {
+  plan: Plan,
+  ignored_columns: List<Text>,
+  kept_names: List<KeptName>,
+  missing: List<Text>,
+  losing_roster: List<Text>,
+  namesakes: List<Text>,
+}
+
+pub type Verdict = ready(Preview) | stopped(mistakes: List<Mistake>, more: Int)
+
+pub fn check(sheet: Sheet, db: State, accounts: Members) -> Verdict {
+  var mistakes = copy sheet.mistakes, lines = List<Line>()
+  for row in sheet.rows {
+    line = line_for(row, sheet, db, member_at(accounts, row.email), edit mistakes) else continue
+    lines.push(line)
+  }
+
+  if not mistakes.is_empty() {
+    mistakes.sort_by(it => (it.row else 0, it.column.map(column => Int(column)) else -1))
+    listed = min(mistakes.size, most_mistakes_listed)
+    return :stopped(mistakes[..listed].list(), mistakes.size - listed)
+  }
+
+  :ready(Preview {
+    ignored_columns: sheet.ignored,
+    kept_names: kept_names(sheet.rows, lines),
+    missing: missing_from(lines, db),
+    losing_roster: lines
+      .filter(it => it.step is :change(_, _, after) and after.is_blank())
+      .map(it => it.name),
+    namesakes: namesakes(sheet.rows, lines, db),
+    plan: lines,
+  })
+}
+
+pub fn member_at(accounts: Members, email: Str) -> Member? {
+  if accounts.by_name(email) is some(member) { return member }
+  accounts.by_name(as_at_sign_in(email))
+}
+
+// Returns none only after adding to `mistakes`.
+fn line_for(
+  row: Row,
+  sheet: Sheet,
+  db: State,
+  member: Member?,
+  edit mistakes: List<Mistake>,
+) -> Line? {
+  listed = member else return newcomer(row, sheet, edit mistakes)
+  (id, name) = (listed.id, db.names.get(listed.id) else "Unnamed")
+  if db.disabled.has(id) { return Line { email: listed.name, name, step: :skip(id) } }
+
+  before = db.roster_of(id)
+  after = try roster_after(row, sheet, before, edit mistakes)
+  step: Step = if after.has_same_entries(before) {
+    :keep(id, before)
+  } else {
+    :change(id, before, after)
+  }
+
+  Line { email: listed.name, name, step }
+}
+
+fn newcomer(row: Row, sheet: Sheet, edit mistakes: List<Mistake>) -> Line? {
+  roster = roster_after(row, sheet, Roster {}, edit mistakes)
+  (email, name) = (as_at_sign_in(row.email), UserName.of(row.name))
+  if not account_library.is_email(email) {
+    reason = "{quoted(row.email)} isn't an email address."
+    mistakes.push(Mistake { row: row.number, column: :email, reason })
+    return none
+  }
+
+  if name is none {
+    reason = "{quoted(row.email)} is a new address, so it needs a name, of up to 100 characters."
+    mistakes.push(Mistake { row: row.number, column: :full_name, reason })
+  }
+
+  Line { email, name: try name, step: :invite(try roster) }
+}
+
+// Replaces each part of the roster that the sheet has a column for.
+fn roster_after(row: Row, sheet: Sheet, before: Roster, edit mistakes: List<Mistake>) -> Roster? {
+  var changes = before.changes.filter(change => not sheet.columns.has(column_for(change.kind)))
+
+  // A roster form that's open tells entries apart by their ids, so none is reused.
+  used_ids = Set.of(before.changes.map(change => change.id))
+  var id = 0
+  for kind in ChangeKind.all {
+    for dates in row.stretches(kind) {
+      while used_ids.has(id) { id += 1 }
+      changes.push(Change { id, kind, dates })
+      id += 1
+    }
+  }
+
+  if changes.size > max_changes {
+    mistakes.push(Mistake {
+      row: row.number,
+      column: column_for(if row.leave.size >= row.extra.size { :leave } else { :extra }),
+      reason: "A roster holds up to {max_changes} stretches of leave and extra nights, and this would make {changes.size}.",
+    })
+
+    return none
+  }
+
+  Roster {
+    rotations: if sheet.columns.has(:rotation) { row.rotations } else { before.rotations },
+    changes,
+    last_night: if sheet.columns.has(:last_night) { row.last_night } else { before.last_night },
+  }
+}
+
+table column_for(kind: ChangeKind) -> Column {
+  :leave => :leave
+  :extra => :extra
+}
+
+// ## What the preview points out
+// Each of `lines` comes from the row at the same position.
+
+fn kept_names(rows: [Row], lines: [Line]) -> List<KeptName> {
+  var kept = List<KeptName>()
+  for i, line in lines {
+    in_sheet = rows[i].name
+    if not in_sheet.is_empty() and unicode.nfc(in_sheet) != unicode.nfc(unicode.trim(line.name)) {
+      kept.push(KeptName { name: line.name, in_sheet })
+    }
+  }
+
+  kept
+}
+
+fn missing_from(lines: [Line], db: State) -> List<Text> {
+  in_sheet = Set.of(lines.filter_map(line => line.step.listed_id()))
+  db.rosters.all()
+    .keys()
+    .filter(id => not in_sheet.has(id) and not db.disabled.has(id))
+    .filter_map(id => db.names.get(id))
+    .sorted()
+}
+
+// This is none for someone who is new.
+pub fn Step.listed_id(self) -> Text? {
+  match self {
+    :invite(_) => none
+    :change(id, _, _) | :keep(id, _) | :skip(id) => id
+  }
+}
+
+fn namesakes(rows: [Row], lines: [Line], db: State) -> List<Text> {
+  var uses = Map<Text, Int>()
+  for name in db.names.all().values() { uses.get_or_insert(name_key(name), 0) += 1 }
+  for row in rows { uses.get_or_insert(name_key(row.name), 0) += 1 }
+
+  // A new person's own row is one use.
+  lines
+    .filter(line => line.step is :invite(_) and uses[name_key(line.name)] > 1)
+    .map(line => "{line.name} ({line.email})")
+}
+
+fn name_key(name: Str) -> Text { unicode.name_key(as_seen(name)) }
