@@ -38,10 +38,10 @@ claim never uses members.remove_account except [people.withdraw]
 claim never uses members.delete_account
 
 // A role is only set by an admin who has seen the old one, or for someone who is new.
-claim never uses members.set_role except [people.set_role, people.Invitation.save]
+claim never uses members.set_role except [people.set_role, people.add]
 
 // An invitee only gets more time from a manager, or from the one function that checks their role.
-claim never uses password_reset.invite except [people.Invitation.save, people.NewLink.save]
+claim never uses password_reset.invite except [people.add, people.NewLink.save]
 claim never uses password_reset.queue_code except [reset.save_request]
 
 fn main() {

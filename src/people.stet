@@ -64,29 +64,42 @@ data Invitation { name: UserName, email: Text, role: Role }
 
 Invitation is backend.Change {
   fn save(self, staff: Staff, edit db: State, edit tx: Tx) {
-    // Nobody who is already listed gets another name or role.
-    claim if succeeds {
-      every id: Text {
-        if (old db).names.row(id) is not none { db.names.row(id) == (old db).names.row(id) }
-      }
-    }
-
-    claim before members.set_role(_, id, _, _, _) { (old db).names.row(id) is none }
-
-    if @role is not :worker { roles.check_at_least(staff.role, :admin) }
-    member = password_reset.invite(edit tx, @email, members.as_staff(staff), database)
-
-    // The library takes a second invitation to an address as being for the same member.
-    if db.names.get(member.id) is some(holder) {
-      fail calls.invalid(
-        "{holder} has been invited at that address. To send them a new link, use their menu below.",
-        field: "email",
-      )
-    }
-
-    members.set_role(edit tx, member.id, @role.rank(), members.as_staff(staff), database)
-    db.names.insert(member.id, @name)
+    _ = add(staff, edit db, edit tx, @name, @email, @role)
   }
+}
+
+// Lists someone new, queues their invitation, and returns their id.
+pub fn add(
+  staff: Staff,
+  edit db: State,
+  edit tx: Tx,
+  name: UserName,
+  email: Str,
+  role: Role,
+) -> Text {
+  // Nobody who is already listed gets another name or role.
+  claim if succeeds {
+    every id: Text {
+      if (old db).names.row(id) is not none { db.names.row(id) == (old db).names.row(id) }
+    }
+  }
+
+  claim before members.set_role(_, id, _, _, _) { (old db).names.row(id) is none }
+
+  if role is not :worker { roles.check_at_least(staff.role, :admin) }
+  member = password_reset.invite(edit tx, email, members.as_staff(staff), database)
+
+  // The library takes a second invitation to an address as being for the same member.
+  if db.names.get(member.id) is some(holder) {
+    fail calls.invalid(
+      "{holder} has been invited at that address. To send them a new link, use their menu below.",
+      field: "email",
+    )
+  }
+
+  members.set_role(edit tx, member.id, role.rank(), members.as_staff(staff), database)
+  db.names.insert(member.id, name)
+  member.id
 }
 
 // Mails a new link to someone who hasn't accepted, which ends their old one.

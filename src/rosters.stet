@@ -25,7 +25,6 @@ export query everyone(_: Staff, db: State) -> List<Worker> {
   ids.map(id => find_worker(db, id))
 }
 
-// Saving a blank roster removes it, which leaves that person off the rolls of later questions.
 export mutation save(
   _: Staff,
   edit db: State,
@@ -34,13 +33,17 @@ export mutation save(
   change: Edit<Roster>,
 ) -> Roster {
   roster = change.over(find_worker(db, id).roster)
+  record(edit db, tx, id, roster)
+  roster
+}
+
+// Saving a blank roster removes it, which leaves that person off the rolls of later questions.
+pub fn record(edit db: State, tx: Tx, id: Str, roster: Roster) {
   if roster.is_blank() {
     db.rosters.remove(id)
   } else {
     db.rosters.put(id, SavedRoster { roster, changed_by: tx.user_id, changed_at: tx.now })
   }
-
-  roster
 }
 
 fn find_worker(db: State, id: Str) -> Worker {
