@@ -63,6 +63,7 @@
 .board-month { margin: 0; font-size: 1.15rem }
 .strip-cell { width: 55% }
 .entry-title { justify-content: space-between }
+td .roster-lines li { min-height: 0; padding-block: .1rem; border: 0 }
 .person small { display: block }
 dialog { text-align: start }  /* One in a table's last cell would inherit its alignment. */
 .add { justify-self: start }

@@ -14,7 +14,10 @@ pub const byte_order_mark = "\u{feff}"
 pub fn write(people: [Listing]) -> Text {
   var writer = csv.Writer.for_people(',', [:words])
   writer.write_row(Column.all.map(column => Text(column.label)))
-  for person in people { writer.write_row(Column.all.map(column => person.cell(column))) }
+  for person in people {
+    writer.write_row(Column.all.map(column => person.cell(column)))
+  }
+
   "{byte_order_mark}{writer.take_text()}"
 }
 

@@ -6,6 +6,7 @@ import ./account_screen
 import ./camp_screen
 import ./draft_form
 import ./draft_screen
+import ./import_screen
 import ./layout { Layout, Splash }
 import ./my_roster_screen
 import ./people_screen

@@ -34,6 +34,7 @@ view RostersScreen() at "/rosters" in Shell {
   <header>
     <hgroup><h1>"Rosters"</h1><p>"Choose a name to record or change a roster."</p></hgroup>
     <div class="row">
+      <a class="button" href="/rosters/import">"Import a sheet"</a>
       <button on.click={download()}>"Download the sheet"</button>
       <a class="button" href="/people">"Invite a worker"</a>
     </div>

@@ -1,0 +1,2 @@
+.stats.outcomes { grid-template-columns: repeat(4, auto) }
+.remark p { margin: 0; max-height: 9rem; overflow-y: auto; overflow-wrap: anywhere }
