@@ -76,8 +76,10 @@ fn line_for(
   member: Member?,
   edit mistakes: List<Mistake>,
 ) -> Line? {
+  // The accounts are read first, so one has no name if it has only just been withdrawn.
   listed = member else return newcomer(row, sheet, edit mistakes)
-  (id, name) = (listed.id, db.names.get(listed.id) else "Unnamed")
+  id = listed.id
+  name = db.names.get(id) else return newcomer(row, sheet, edit mistakes)
   if db.disabled.has(id) { return Line { email: listed.name, name, step: :skip(id) } }
 
   before = db.roster_of(id)

@@ -23,6 +23,9 @@ pub fn config() -> http.Config {
   }
 }
 
+// A plan that replaces 1,000 of the longest rosters comes to about 25 MB.
+const sheet_limits = http.Options { max_body: 32 << 20 }
+
 // A file's add_routes serves its queries and mutations.
 pub fn add(edit router: backend.Router) {
   account.add_routes(edit router)
@@ -34,7 +37,7 @@ pub fn add(edit router: backend.Router) {
   questions.add_routes(edit router)
   reset.add_routes(edit router)
   rosters.add_routes(edit router)
-  spreadsheet.add_routes(edit router)
+  router.with(sheet_limits, group => spreadsheet.add_routes(edit group))
   voting.add_routes(edit router)
   backend.add_sign_out(edit router, database)
   router.background(() => account_mail.send_codes(database))

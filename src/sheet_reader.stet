@@ -45,7 +45,7 @@ pub fn read_sheet(text: Str) -> Sheet {
   sheet.read_header(header, lines[1..])
   var row_numbers = Map<Text, Int>()  // by address
   for line in lines[1..] {
-    if line.cells.size > header.cells.size and line.has_anything_from(header.cells.size) {
+    if line.cells.size > header.width {
       reason =
         "This has more cells than the first row. If a cell has a comma in it, put quotes around it."
       sheet.mistakes.push(Mistake { row: line.number, reason })
@@ -84,12 +84,11 @@ fn address_key(email: Str) -> Text {
 
 // ## From text to cells
 
-// A row that isn't blank, with its cells trimmed.
-data Line { number: Int, cells: List<Text> }
+// A row that isn't blank, with its cells trimmed. A spreadsheet can pad each row with thousands of
+// empty cells, so only `width` counts those at the end.
+data Line { number: Int, cells: List<Text>, width: Int }
 
-fn Line.has_anything_from(self, position: Size) -> Bool {
-  @cells[position..].any(cell => not cell.is_empty())
-}
+fn Line.cell(self, position: Int) -> Text { @cells.get(position) else "" }
 
 // Pasted cells have tabs between them, and a file's have commas. A cell can hold either, so this
 // goes by which of them finds the columns' names.
@@ -125,8 +124,8 @@ fn first_lines(text: Str, separator: Separator, most: Int) -> List<Line> {
 
     if not has_row { break }
     cells = reader.row.map(cell => Text(unicode.trim(csv.unescape_formula(unicode.trim(cell)))))
-    line = Line { number, cells }
-    if line.has_anything_from(0) { lines.push(line) }
+    last = cells.find_last_where(cell => not cell.is_empty()) else continue
+    lines.push(Line { number, cells: cells[..last + 1].list(), width: cells.size })
   }
 
   lines
@@ -143,7 +142,8 @@ fn Sheet.note(edit self, line: Line, column: Column, reason: Str) {
 }
 
 fn Sheet.read_header(edit self, header: Line, below: [Line]) {
-  for position, heading in header.cells {
+  for position in 0..header.width {
+    heading = header.cell(position)
     if column_called(heading) is some(column) {
       if @columns.has(column) {
         @note(header, column, "This column is repeated. Keep just one.")
@@ -152,7 +152,7 @@ fn Sheet.read_header(edit self, header: Line, below: [Line]) {
       _ = @columns.get_or_insert(column, position)
     } else if not heading.is_empty() {
       @ignored.push(heading)
-    } else if below.any(line => line.cells.get(position) is some(cell) and not cell.is_empty()) {
+    } else if below.any(line => not line.cell(position).is_empty()) {
       @ignored.push("column {position + 1}, which has no name")
     }
   }
@@ -170,7 +170,7 @@ fn Sheet.read_header(edit self, header: Line, below: [Line]) {
 
 fn Sheet.cell(self, line: Line, column: Column) -> Text {
   position = @columns.get(column) else return ""
-  line.cells.get(position) else ""
+  line.cell(position)
 }
 
 fn Sheet.read_row(edit self, line: Line) -> Row {

@@ -4,12 +4,13 @@
 Each question covers 366 nights. Every weight and every total is compared with one that's worked out
 here, by writing each roster out on a calendar.
 """
-import http.client, itertools, json, os, random, re, subprocess, tempfile, time, uuid
+import itertools, random, re, tempfile, time
 from concurrent.futures import ThreadPoolExecutor
 from datetime import date, datetime, timedelta, timezone
 
-URL, PORT = os.environ["URL"], int(os.environ["PORT"])
-WORKERS, OPTIONS, PASSWORD = 1000, 8, "red-dirt-and-spinifex"
+from built_server import PASSWORD, Client, wait_for, with_server
+
+WORKERS, OPTIONS = 1000, 8
 FIRST = date.today() + timedelta(days=10)
 PERTH = timezone(timedelta(hours=8))
 
@@ -17,54 +18,6 @@ PERTH = timezone(timedelta(hours=8))
 def day(number):
     """Days are numbered from the question's first night."""
     return str(FIRST + timedelta(days=number))
-
-
-class Client:
-    def __init__(self, address="127.0.0.1"):
-        self.address, self.cookie = address, ""
-
-    def request(self, method, path, body=None):
-        headers = {
-            "content-type": "application/json",
-            "cookie": self.cookie,
-            "idempotency-key": str(uuid.uuid4()),
-            "origin": URL,
-        }
-        connection = http.client.HTTPConnection("127.0.0.1", PORT, 60, (self.address, 0))
-        try:
-            connection.request(method, path, body, headers)
-            reply = connection.getresponse()
-            self.cookie = reply.headers.get("set-cookie", self.cookie).split(";")[0]
-            return reply.status, reply.read()
-        finally:
-            connection.close()
-
-    def try_call(self, export, **arguments):
-        return self.request("POST", f"/_calls/{export}", json.dumps(arguments))
-
-    def call(self, export, **arguments):
-        status, body = self.try_call(export, **arguments)
-        assert status == 200, (export, status, body)
-        return json.loads(body)
-
-    def try_to_vote(self, question_id, choice):
-        revision = self.call("questions/one", id=question_id)["mine"]["revision"]
-        return self.try_call("voting/cast", question_id=question_id, choice=choice, replacing=revision)
-
-    def sign_in(self, name):
-        self.call("account/sign_in", email=f"{name}@example.com", password=PASSWORD)
-        return self
-
-
-def wait_for(what, attempt):
-    for _ in range(1200):
-        try:
-            if found := attempt():
-                return found
-        except OSError:
-            pass
-        time.sleep(0.1)
-    raise SystemExit(f"gave up waiting for {what}")
 
 
 def in_parallel(function, items):
@@ -231,19 +184,6 @@ def hold_polls(admin, log_path):
     for poll in polls:
         check_result(workers["worker0"], *poll)
     return polls
-
-
-def with_server(folder, scene):
-    """Starts the server, runs `scene` as the admin, and then kills it without warning."""
-    settings = {"ADMIN_EMAIL": "admin@example.com", "ADMIN_PASSWORD": PASSWORD, "DATA": f"{folder}/data", "SMTP": "log"}
-    with open(f"{folder}/log", "w") as log:
-        server = subprocess.Popen([os.environ["PROGRAM"]], env=os.environ | settings, stdout=log, stderr=log)
-    try:
-        wait_for("the server", lambda: Client().request("GET", "/healthz")[0] == 200)
-        return scene(Client().sign_in("admin"))
-    finally:
-        server.kill()
-        server.wait()
 
 
 with tempfile.TemporaryDirectory() as folder:

@@ -113,10 +113,7 @@ view Remarks(preview: Preview) {
     lead="A sheet doesn't rename anyone"
     items={preview.kept_names.map(it => "“{it.name}” keeps that name, and not “{it.in_sheet}”")}
   />
-  <Remark
-    lead="Missing from the sheet, so their rosters stay as they are"
-    items={preview.missing}
-  />
+  <Remark lead="Missing from the sheet, so their rosters stay as they are" items={preview.missing}/>
   <Remark lead="Columns that are ignored" items={preview.ignored_columns}/>
 }
 
