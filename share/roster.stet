@@ -41,6 +41,11 @@ pub fn Roster.is_blank(self) -> Bool { self == Roster {} }
 
 // The leave or the extra nights, earliest first.
 pub fn Roster.stretches(self, kind: ChangeKind) -> List<Stretch> {
+  claim every change in @changes { change.kind != kind or result.has(change.dates) }
+  claim every dates in result {
+    any change in @changes { change.kind == kind and change.dates == dates }
+  }
+
   @changes
     .filter(change => change.kind == kind)
     .map(change => change.dates)
@@ -49,6 +54,11 @@ pub fn Roster.stretches(self, kind: ChangeKind) -> List<Stretch> {
 
 // This ignores the entries' ids, and the order in which leave and extra nights were entered.
 pub fn Roster.has_same_entries(self, other: Roster) -> Bool {
+  // Taking two rosters for the same never hides a change to someone's weight.
+  claim if result {
+    every night: Int { is_rostered(self, night) == is_rostered(other, night) }
+  }
+
   @rotations.map(it => (it.fly_in, it.swings)) == other.rotations.map(it => (it.fly_in, it.swings))
     and @stretches(:leave) == other.stretches(:leave)
     and @stretches(:extra) == other.stretches(:extra)

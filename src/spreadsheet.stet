@@ -6,6 +6,7 @@ import server/members { Members }
 import ./account
 import ./account_mail
 import ./import_plan { Line, Plan, Verdict, member_at }
+import ./import_spec { is_left_alone, is_saved, is_true_of }
 import ./people
 import ./rosters
 import ./sheet { Listing }
@@ -43,22 +44,66 @@ data Import { plan: Plan }
 
 Import is backend.Change {
   fn save(self, staff: Staff, edit db: State, edit tx: Tx) {
-    if not @plan.all(line => is_still_true(line, db, tx.members)) {
-      fail calls.invalid(
-        "Nothing was saved, because someone in the sheet has changed since the preview."
-      ).with_code("out-of-date")
-    }
+    _ = save_plan(@plan, staff, edit db, edit tx)
+  }
+}
 
-    var done = Set<Text>()
-    for line in @plan {
-      id = carry_out(line, staff, edit db, edit tx)
-      if not done.add(id) { fail calls.invalid("{line.email} is in the plan twice.") }
+// Returns the id of the person on each line.
+fn save_plan(plan: [Line], staff: Staff, edit db: State, edit tx: Tx) -> List<Text> {
+  claim if succeeds {
+    every line in plan { is_true_of(line.step, old db) }
+  }
+
+  // Each line is saved as it was shown, and nobody else is added or changed.
+  claim if succeeds {
+    result.size == plan.size
+      and (every i in 0..plan.size { is_saved(plan[i].step, plan[i].name, result[i], old db, db) })
+      and (every id: Text { result.has(id) or is_left_alone(id, old db, db) })
+  }
+
+  // Nobody who is listed is renamed, and nobody who is disabled gets another roster.
+  claim if succeeds {
+    every id: Text {
+      if (old db).names.row(id) is not none {
+        db.names.row(id) == (old db).names.row(id)
+          and ((old db).disabled.row(id) is none or is_left_alone(id, old db, db))
+      }
     }
   }
+
+  // Rolls, weights, ballots and accounts are as they were, and anyone new is a worker.
+  claim identical(db, State { ..old db, names: db.names, rosters: db.rosters })
+  claim never uses members.enable
+  claim before people.add(_, _, _, _, _, role) { role is :worker }
+
+  // A plan with nobody new queues no invitation.
+  claim if not plan.any(line => line.step is :invite(_)) { people.add never called }
+
+  if not plan.all(line => is_still_true(line, db, tx.members)) {
+    fail calls.invalid(
+      "Nothing was saved, because someone in the sheet has changed since the preview."
+    ).with_code("out-of-date")
+  }
+
+  spec before = db
+  var ids = List<Text>()
+  for done, line in plan {
+    invariant ids.size == done
+    invariant every i in 0..done { is_saved(plan[i].step, plan[i].name, ids[i], before, db) }
+    invariant every id: Text { ids.has(id) or is_left_alone(id, before, db) }
+
+    id = carry_out(line, staff, edit db, edit tx)
+    if ids.has(id) { fail calls.invalid("{line.email} is in the plan twice.") }
+    ids.push(id)
+  }
+
+  ids
 }
 
 // A line doesn't depend on anyone's name or role, or on whether they've accepted an invitation.
 fn is_still_true(line: Line, db: State, accounts: Members) -> Bool {
+  claim if result { is_true_of(line.step, db) }
+
   if member_at(accounts, line.email)?.id != line.step.listed_id() { return false }
   match line.step {
     :invite(_) => true
@@ -70,6 +115,11 @@ fn is_still_true(line: Line, db: State, accounts: Members) -> Bool {
 
 // Returns the person's id.
 fn carry_out(line: Line, staff: Staff, edit db: State, edit tx: Tx) -> Text {
+  claim if succeeds { is_saved(line.step, line.name, result, old db, db) }
+  claim if succeeds {
+    every id: Text { id == result or is_left_alone(id, old db, db) }
+  }
+
   match line.step {
     :invite(roster) => {
       id = people.add(staff, edit db, edit tx, line.name, line.email, :worker)
