@@ -6,11 +6,13 @@ import ../share/wording { Wording }
 import ./account { signed_in }
 import ./drafts { gym_hours }
 import ./ending
+import ./import_plan { Plan, preview_of }
 import ./main { play }
 import ./opening { seen_plan }
 import ./people { invited }
 import ./questions
 import ./rosters { set_roster }
+import ./spreadsheet
 import ./voting
 
 with scenarios
@@ -24,6 +26,8 @@ type Back = Int where 0 <= it <= 1
 
 type Step =
   | roster(Worker, Nights?)
+  | preview(left_out: Worker, nights: Nights?)
+  | confirm
   | open
   | cast(Worker, Back, Choice)
   | all_cast(Back, Choice)
@@ -48,12 +52,21 @@ data Poll {
   phase: Phase = :open,
 }
 
+// A preview of a sheet that gives `nights` to each of `workers`. `shown` is how they stood then.
+data Import {
+  plan: Plan = [],
+  workers: List<Worker> = [],
+  nights: Nights? = none,
+  shown: List<Text> = [],
+}
+
 data Camp {
   admin: TestClient,
   workers: List<(TestClient, Text)>,
   nights: Map<Worker, Int> = Map(),
   disabled: Set<Worker> = Set(),
   polls: List<Poll> = [],
+  previewed: Import = Import {},
   today: Int = 1,  // in March, at about 5 pm
 }
 
@@ -68,6 +81,8 @@ fn Camp.take_step(edit self, step: Step) {
       set_roster(@workers[Int(worker)].1, nights.map(it => roster_with(it)) else Roster {})
       if nights is some(it) { @nights[worker] = it } else { _ = @nights.swap_remove(worker) }
     }
+    :preview(left_out, nights) => @preview(Worker.all.filter(it => it != left_out), nights)
+    :confirm => @confirm()
     :open => @open()
     :cast(worker, back, choice) => @cast(worker, back, choice)
     :all_cast(back, choice) => for worker in Worker.all { @cast(worker, back, choice) }
@@ -106,6 +121,32 @@ fn Camp.take_step(edit self, step: Step) {
       kill()
       start([])
     }
+  }
+}
+
+fn Camp.standing(self, worker: Worker) -> Text {
+  if @disabled.has(worker) { "disabled" } else { "{@nights.get(worker) else -1}" }
+}
+
+fn Camp.preview(edit self, workers: List<Worker>, nights: Nights?) {
+  cell = nights.map(it => "1/3/2027 to {6 + it}/3/2027") else ""
+  rows = workers.map(worker => "{worker.name}@example.com,{cell}")
+  plan = preview_of(@admin, "Email,Extra nights\n{rows.join("\n")}").plan
+  @previewed = Import { plan, workers, nights, shown: workers.map(it => @standing(it)) }
+}
+
+fn Camp.confirm(edit self) {
+  Import { plan, workers, nights, shown } = copy @previewed
+  may = workers.map(it => @standing(it)) == shown
+  expect (@admin.post_call(Server.spreadsheet.confirm(plan)).status() == 200) == may
+  for worker in workers {
+    if not may or @disabled.has(worker) { continue }
+    if nights is some(it) { @nights[worker] = it } else { _ = @nights.swap_remove(worker) }
+  }
+
+  for worker in Worker.all {
+    roster = @admin.send(Server.rosters.one(@workers[Int(worker)].1)).roster
+    expect roster.changes.map(change => change.dates.last.day - 6).first() == @nights.get(worker)
   }
 }
 
@@ -157,8 +198,8 @@ fn Camp.check(self, poll: Poll) {
 fn compare(steps: [Step]) {
   play(() => {
     var camp = Camp { admin: signed_in("admin"), workers: Worker.all.map(it => invited(it.name)) }
-    first_steps: List<Step> = [:roster(:ann, 9), :roster(:bo, 4), :open]
-    last_steps: List<Step> = [:sleep_a_day, :sleep_a_day]
+    first_steps: List<Step> = [:roster(:ann, 9), :roster(:bo, 4), :open, :preview(:ann, 4)]
+    last_steps: List<Step> = [:confirm, :sleep_a_day, :sleep_a_day]
     for step in first_steps + steps + last_steps {
       camp.take_step(step)
       for poll in camp.polls { camp.check(poll) }
@@ -191,5 +232,25 @@ test "the server agrees with the model when two questions overlap and much chang
     :sleep_a_day,
     :withdraw(1),
     :cast(:ann, 1, 2),
+  ])
+}
+
+test "the server agrees with the model when rosters are imported while voting is open" {
+  compare([
+    :cast(:ann, 0, 1),
+    :preview(:bo, 2),
+    :roster(:bo, 6),
+    :crash,
+    :confirm,
+    :confirm,
+    :open,
+    :disable(:ann),
+    :preview(:cy, none),
+    :enable(:ann),
+    :confirm,
+    :disable(:ann),
+    :confirm,
+    :all_cast(1, 2),
+    :open,
   ])
 }
