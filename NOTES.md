@@ -66,7 +66,7 @@
 - An outage doesn't extend voting, and a closed question never reopens.
 
 ### The sheet
-- A sheet is a CSV file in UTF-8, or pasted cells with tabs between them. It has from 1 to 1,000 people, one to a row. Blank rows, spaces around a cell and a byte order mark are ignored.
+- A sheet is a CSV file in UTF-8, or pasted cells with tabs between them. It has from 1 to 1,000 people, one to a row, and the server takes up to 32 MB. Blank rows, spaces around a cell and a byte order mark are ignored.
 - Its first row names the columns, in any order or case: Name, Email, Rotation, Fly-in, Leave, Extra nights, Last night. Email is required, Rotation and Fly-in come together, and none may be repeated. Other columns are ignored, and the preview names them.
 - A row that stops short has empty cells. One with something beyond the first row's last column is a mistake, since a stray comma has probably moved its cells.
 - A date is `2027-03-01` or `1/3/2027`, day first, with a four-digit year. A rotation is `14/7`, `5/2/4/3` or `14 in, 7 away`. Leave and Extra nights take a date, or `DATE to DATE`. Semicolons separate entries, and rotations pair with fly-in dates, earliest first.

@@ -7,12 +7,12 @@ A poll for a fly-in, fly-out mining camp. The manager records each worker's rost
 
 Open http://127.0.0.1:8081 and sign in. Then:
 1. Under **People**, invite the workers and any other managers, and set the camp's name and time zone. `stet run` prints each email in place of sending it.
-2. Under **Rosters**, record each rotation, with any leave or extra nights.
+2. Under **Rosters**, record each rotation, with any leave or extra nights. **Import a sheet** there invites and rosters up to 1,000 workers at once, from a CSV file or pasted cells. **Download the sheet** gives one to edit and import again.
 3. Under **Questions**, write one, check its weights and open it. The result shows at its closing time, or you can count it as soon as everyone has voted.
 
 The server also starts with no settings, but nobody can sign in until it's given an admin. Admins can demote or disable each other.
 
-To check it, run `stet prove` and `stet test --scripts`. The tests and `--watch` need Node 22.15 or later, and one script needs Python 3.9.
+To check it, run `stet prove` and `stet test --scripts`. The tests and `--watch` need Node 22.15 or later, and two scripts need Python 3.9.
 
 ## What's proved
 These hold for every input, given that Stet's store, accounts and calendar work as documented. They're about calls that return, so they don't rule out a request that panics.
@@ -27,6 +27,9 @@ These hold for every input, given that Stet's store, accounts and calendar work 
 - **Only a manager** changes a roster, a draft, a question, someone else's name or the camp's settings. The one exception is the server's closing a question whose time has come.
 - **Only an admin** replaces the name of someone who is a manager or an admin when the change is saved, even one who is only invited. That a question records the name of whoever opened or withdrew it is only tested.
 - **An invitation** never changes the name or the role of someone who is already listed.
+- **A confirmed import** saves the new names and the rosters in the plan that it's sent, and no others. It's refused unless each listed person in that plan is still disabled if they're skipped, and otherwise is enabled and has a roster with the entries that were shown. Anyone who is unchanged, skipped or not in the plan keeps their roster, with who last changed it and when. That the plan follows from the sheet, that the page shows it and sends it back, and that a plan which is still true is accepted, are only tested.
+- **An import** never renames or enables anyone, changes a disabled person's roster, or touches a question, a roll or a ballot. Anyone that it adds is invited as a worker, and a plan with nobody new invites nobody. That each new person's mail arrives is only tested.
+- **Two rosters that count as having the same entries** put their worker in camp on the same nights. That a downloaded sheet reads back with the same entries is only tested.
 - **"Forgot your password?"** only renews the invitation of someone who is a worker, hasn't accepted and isn't disabled, at the moment that it's saved. That change leaves every name, roster and weight alone. That such a worker does get a link is only tested.
 - **Other people's ballots** make no difference to the replies about a question, its roll, the list of questions or your own roster, apart from the turnout and a counted question's totals. Nor do drafts, or other people's current rosters. With the same exceptions, and whether everyone has voted, those ballots don't change whether or how voting, opening, withdrawing or counting early is refused. src/secrecy.stet covers just those eight calls. It doesn't cover the copies of rosters that a roll keeps, what a mutation saves for later, mail or timing.
 
@@ -42,10 +45,12 @@ The proved rules about saved data are also checked on every change. They say not
 - That a valid roster, draft or opening is accepted, and that a roster or a draft is saved as it was typed. Also the names on a roll, and that no two options look the same.
 - That an account which is recorded as disabled can't sign in, and one that's enabled again can.
 - Lost replies, votes and roles that arrive out of order, people acting at once, crashes and restarts, and a slow disk or a clock that's set back at the closing time.
-- Generated histories of rosters, votes, shut-outs and endings, against a plain model of the rules.
+- **Sheets:** reading them, their mistakes, matching addresses, the preview's warnings, and that no cell of the download runs as a formula. Generated rosters are written and read back, and imported twice. No real spreadsheet has opened the download.
+- Generated histories of rosters, imports, votes, shut-outs and endings, against a plain model of the rules.
 - Generated histories of an invitee, against a plain model of when a link is mailed and how long it works.
 - That asking for a link gets the same reply for any address, and the same wait for a slow disk. Measured by hand, the one request in ten minutes that renews an invitation takes about 0.15 ms longer.
 - A camp of 1,000 workers, through the built server, with weights and results that are worked out separately in Python. Each gets in by asking for a new link. One question is counted early, and another closes while votes are still arriving.
+- A sheet of 1,000 workers, through the built server, which is killed before it can mail them. Each is then given the longest roster there is.
 
 ## Who is trusted
 - **Managers, with rosters and invitations, until a question opens.** One can cut a roster or disable a worker, open the question and put things back, and the roll has no mark. One can also invite a second address of their own under any name, and vote with it.
@@ -56,17 +61,17 @@ In a small poll the totals can give a vote away too. If everyone votes, with two
 
 ## Finding your way
 - share/ has what the server and the page both use: rosters, the wording of a question, and the tally.
-- src/ is the server. Start with state.stet and rules.stet for what's saved, and access.stet for who may see it. result_spec.stet and secrecy.stet are only for proofs.
+- src/ is the server. Start with state.stet and rules.stet for what's saved, and access.stet for who may see it. A sheet goes through sheet_reader.stet, import_plan.stet and spreadsheet.stet. import_spec.stet, result_spec.stet and secrecy.stet are only for proofs.
 - site/src/ is the page, with a file for each screen.
 
-The page uses Stet's look, data_table, dialog, toasts, menus, combobox, relative_time, avatar and icons. It leaves out tabs, since a ballot, its weight and the roll are meant to be read together, and tooltips, which a phone can't show. This copy of Stet has no parts for charts or calendars, so those are drawn by hand.
+The page uses Stet's look, data_table, dialog, toasts, menus, combobox, relative_time, avatar, icons and uploads' file button. It leaves out tabs, since a ballot, its weight and the roll are meant to be read together, and tooltips, which a phone can't show. The example of a sheet is a plain table, since it has to keep a spreadsheet's rows and columns, where data_table would sort them or make cards. A sheet is read and not stored, so it has no upload queue. This copy of Stet has no parts for charts or calendars, so those are drawn by hand.
 
 ## Putting it online
 Stet's pages are experimental.
 
 For a hosting service, run `stet release --verify --target x86_64-linux-gnu` and then `stet deploy docker`, which adds a Dockerfile and out/backup. Ship everything in out/, and give it these settings. `stet doc DEPLOY BACKUPS` has the rest.
 - HOST=0.0.0.0 serves other machines, and PORT is 8080 by default. HOSTS lists the names that people call it by, separated by commas, such as notes.example.com or a router's nas.lan or nas.fritz.box. The server refuses any other, apart from an address or a local name such as localhost.
-- STET_BEHIND_PROXY=https says that a proxy in front of it handles TLS. With no proxy, as on a local network, set it to `none`. Passwords and cookies then travel unencrypted.
+- STET_BEHIND_PROXY=https says that a proxy in front of it handles TLS. With no proxy, as on a local network, set it to `none`. Passwords and cookies then travel unencrypted. Have a proxy allow bodies of 32 MB under /_calls/spreadsheet/, as the server does. An ordinary import of 1,000 people sends about 1 MB.
 - DATA is the folder that it saves in, which has to be on a disk that lasts. After the first start, set DATA_THERE=1, so that it won't start empty if that disk is missing. Back it up with `out/backup --from FOLDER --to NEW_FOLDER`, and never with cp.
 - ADMIN_EMAIL and ADMIN_PASSWORD add an admin. Use an address that's yours, since its mail can reset the password. If no admin can sign in, a new address adds another.
 - SMTP is the mail relay's HOST:PORT, and SMTP_LOGIN is user:password@HOST if it needs a login. MAIL_FROM is the sender's address, and SITE_URL is where a mail's links lead.
