@@ -64,6 +64,15 @@ data Invitation { name: UserName, email: Text, role: Role }
 
 Invitation is backend.Change {
   fn save(self, staff: Staff, edit db: State, edit tx: Tx) {
+    // Nobody who is already listed gets another name or role.
+    claim if succeeds {
+      every id: Text {
+        if (old db).names.row(id) is not none { db.names.row(id) == (old db).names.row(id) }
+      }
+    }
+
+    claim before members.set_role(_, id, _, _, _) { (old db).names.row(id) is none }
+
     _ = add(staff, edit db, edit tx, @name, @email, @role)
   }
 }
@@ -77,13 +86,7 @@ pub fn add(
   email: Str,
   role: Role,
 ) -> Text {
-  // Nobody who is already listed gets another name or role.
-  claim if succeeds {
-    every id: Text {
-      if (old db).names.row(id) is not none { db.names.row(id) == (old db).names.row(id) }
-    }
-  }
-
+  // An import calls this too, and main lets it set a role.
   claim before members.set_role(_, id, _, _, _) { (old db).names.row(id) is none }
 
   if role is not :worker { roles.check_at_least(staff.role, :admin) }

@@ -71,7 +71,7 @@ fn save_plan(plan: [Line], staff: Staff, edit db: State, edit tx: Tx) -> List<Te
     }
   }
 
-  // Rolls, weights, ballots and accounts are as they were, and anyone new is a worker.
+  // Rolls, weights and ballots are as they were, nobody is let back in, and anyone new is a worker.
   claim identical(db, State { ..old db, names: db.names, rosters: db.rosters })
   claim never uses members.enable
   claim before people.add(_, _, _, _, _, role) { role is :worker }
