@@ -1,15 +1,14 @@
 # Notes
 
 ## Open questions
-- **Should a sheet's limit of 1,000 count only the people that it changes?** The download has everyone, so in a camp of over 1,000 it's too long to import. That's refused, which changes nothing, and the manager has to split it.
-- **Should a mistake on a disabled person's row stop an import?** It does, since any mistake does. The row is only skipped once it can be read.
+- **Is "up to" acceptable in a reminder's line, when someone on the roll is disabled?** The ticket asks for the exact number who were due a mail, and for a refusal if that's nobody. But a manager could then disable Bo, press, and tell from the turnout whether he had voted, which rule 10 forbids. So in just that case the line says "Meg reminded up to 3 people", and a press may be accepted though it mails nobody. The right people are still mailed. An exact number would need an exception to rule 10.
 
 ## Rules that must always hold
 
 ### Who may see and do what
 - A **visitor** can only sign in, or ask for a new password. Nobody joins without an invitation.
 - A **worker** sees their own roster, every question that has been opened, its roll, how many have voted, their own ballot, and the result once voting has closed. They vote.
-- A **manager** also sees and records every roster, drafts, opens and withdraws questions, names the camp and sets its time zone, invites, renames and disables workers, and imports and downloads the sheet of people and rosters.
+- A **manager** also sees and records every roster, drafts, opens and withdraws questions, sends reminders and sees each question's latest, names the camp and sets its time zone, invites, renames and disables workers, and imports and downloads the sheet of people and rosters.
 - An **admin** is a manager who also gives out roles, and can change anyone's name, including their own.
 
 ### Weights
@@ -40,6 +39,11 @@
 17. An import never changes a listed person's name, role or access, or any opened question's roll, weights or ballots.
 18. Importing the sheet that I just downloaded, or just imported, changes nothing and mails nobody.
 
+### Reminders
+19. I'm only reminded of a question whose roll I'm on, while it's open and I haven't voted.
+20. A question never has two reminders within 24 hours, even if two managers press at once.
+21. A reminder changes no weight, ballot or closing time.
+
 ## Other rules
 - A night goes by the date of its evening. Someone who flies in on the 1st and out on the 8th has seven nights.
 - A flight stays the next one until its day is over.
@@ -65,8 +69,16 @@
 - Managers are trusted with rosters and invitations until a question opens, and admins are trusted with names. README.md gives both limits.
 - An outage doesn't extend voting, and a closed question never reopens.
 
+### Sending a reminder
+- A manager confirms it first. It mails everyone on the roll who hasn't voted, even with no nights, unless they're disabled or their invitation was withdrawn. Its subject is "Reminder: a camp question needs your vote", and the rest is as in the opening mail.
+- The first can go at any time after opening, and each later one 24 hours after the last, whoever sent that. Pressing too soon is refused with the time that the next can go, to the second, and says so if voting closes first.
+- It's also refused if voting has ended, or there's nobody to remind. A refusal mails nobody, and doesn't restart the 24 hours.
+- A mail that's held up is dropped if its worker votes or is shut out, or voting ends. The question's next reminder replaces it, so that nobody gets two at once. Like the opening mail, it's given up after failing for three days.
+- Managers see who sent the latest reminder, by their name at the time, with its date and how many were due a mail. That stays after voting ends. The date, and the time in a refusal, go by the camp's time zone as it's set now.
+- If the roll has someone who accepted their invitation and is now disabled, the number is the most that can have been due, going by the turnout. It says "up to" unless the turnout settles it, and there's only "nobody to remind" if that number is 0.
+
 ### The sheet
-- A sheet is a CSV file in UTF-8, or pasted cells with tabs between them. It has from 1 to 1,000 people, one to a row, and the server takes up to 32 MB. Blank rows, spaces around a cell and a byte order mark are ignored.
+- A sheet is a CSV file in UTF-8, or pasted cells with tabs between them. It has from 1 to 1,000 people, one to a row, and the server takes up to 32 MB. That counts everyone in it, changed or not, so a larger camp splits its download. Blank rows, spaces around a cell and a byte order mark are ignored.
 - Its first row names the columns, in any order or case: Name, Email, Rotation, Fly-in, Leave, Extra nights, Last night. Email is required, Rotation and Fly-in come together, and none may be repeated. Other columns are ignored, and the preview names them.
 - A row that stops short has empty cells. One with something beyond the first row's last column is a mistake, since a stray comma has probably moved its cells.
 - A date is `2027-03-01` or `1/3/2027`, day first, with a four-digit year. A rotation is `14/7`, `5/2/4/3` or `14 in, 7 away`. Leave and Extra nights take a date, or `DATE to DATE`. Semicolons separate entries, and rotations pair with fly-in dates, earliest first.
@@ -75,6 +87,6 @@
 - A roster with the same entries as before, in any order, is unchanged, and keeps who last changed it and when.
 - Nothing is saved or mailed until the manager confirms a preview. That lists the new, changed, unchanged and skipped, with rosters and a month's nights, and names anyone with a roster who is missing and isn't disabled.
 - The preview warns if someone would lose their whole roster, or if a new person has the name of anyone else in the sheet or the camp, even someone disabled. Case, spacing and invisible characters don't make names different. Warnings don't stop an import.
-- Any mistake stops it. The first 50 are listed by row and column, at most one to a cell, with a count of the rest.
+- Any mistake stops it, even on a disabled person's row. The first 50 are listed by row and column, at most one to a cell, with a count of the rest.
 - Confirming is refused, and the preview refreshed, if someone in the sheet has since been invited, withdrawn, disabled, enabled or given other entries in their roster. Nothing else holds it up, not even a change to the roster of someone who is skipped.
 - The download has the seven columns and everyone who isn't disabled, in order of name, with dates like `2027-03-01` and rotations like `14 in, 7 away`. A cell that could run as a formula gets a `'` before it, which an import takes off.
