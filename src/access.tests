@@ -10,6 +10,7 @@ import ./ending
 import ./main { play }
 import ./opening { opened, seen_plan }
 import ./people { id_of, invited }
+import ./reminders
 import ./rosters { rostered }
 import ./voting
 
@@ -59,6 +60,7 @@ test "only managers can tell what a worker's email address is" with scenarios {
     for outsider in [bo, anonymous()] {
       expect outsider.send(Server.ending.count_now(id)) fails _
       expect outsider.send(Server.ending.withdraw(id, "No")) fails _
+      expect outsider.send(Server.reminders.send(id)) fails _
     }
   })
 }
@@ -118,7 +120,7 @@ fn set_up_users(name: Str) -> Customer {
     staff_only: [
       "/_calls/people/* /_calls/camp/save /_calls/drafts/* /_calls/opening/* /_calls/ending/*",
       "/_calls/rosters/* except /_calls/rosters/mine",
-      "/_calls/spreadsheet/*",
+      "/_calls/spreadsheet/* /_calls/reminders/*",
     ],
     refused: [(signed_out, "/_calls/account/my_name"), (clerk, only_for_admins)],
     leavers: [(leaver, admin.new_call(disabling))],

@@ -8,6 +8,7 @@ import ./main { play }
 import ./opening { opened, opened_by, sample_crew }
 import ./people { id_of, send_a_new_link }
 import ./questions
+import ./reminders
 import ./voting
 
 with scenarios
@@ -171,6 +172,7 @@ test "a withdrawn question's ballots stay sealed after its closing time" {
       () => crew.ann.post_call(Server.voting.cast(id, 1)),
     )
 
+    admin.send(Server.reminders.send(id))
     admin.send(Server.ending.withdraw(id, "Wrong dates"))
     open_and_count_another(admin, id, [crew.ann, crew.bo, crew.cy, crew.di])
     send_a_new_link(admin)

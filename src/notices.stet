@@ -1,5 +1,5 @@
 // Emails each voter when a question opens, since half of them are at home and won't see a notice in
-// the mess.
+// the mess. A reminder is the same mail again, under another subject.
 import error
 import json { Json }
 import smtp
@@ -23,19 +23,50 @@ Notices is jobs.Queue {
   Value = Notice
 }
 
+data Reminders {}
+
+Reminders is jobs.Queue {
+  name = "reminders"
+  Value = Notice
+}
+
 // Call this in the change that opens the question, so that a crash can't lose the mail.
 pub fn queue(edit tx: Tx, question_id: Str, voter_id: Str) {
   Notices {}.add(edit tx, question_id, Notice { question_id, voter_id })
 }
 
+// These replace any that are still held up, or a long outage would end with several mails each.
+pub fn queue_reminders(edit tx: Tx, question_id: Str, voter_ids: [Text]) {
+  Reminders {}.remove_for(edit tx, question_id)
+  for voter_id in voter_ids {
+    Reminders {}.add(edit tx, question_id, Notice { question_id, voter_id })
+  }
+}
+
 // Runs until the server stops. `account_mail.send_links` logs what's wrong with the settings.
 pub fn send_queued() {
   (mailer, site_url) = (mail_settings.mailer(), mail_settings.site_url()) catch _ { return }
-  Notices {}.run_calls(database, :one_peer, job => send(mailer, site_url, job))
+  Notices {}.run_calls(
+    database,
+    :one_peer,
+    job => send(mailer, site_url, job, "A new camp question needs your vote"),
+  )
+}
+
+// Runs until the server stops.
+pub fn send_reminders() {
+  (mailer, site_url) = (mail_settings.mailer(), mail_settings.site_url()) catch _ { return }
+  Reminders {}.run_calls(database, :one_peer, job => remind(mailer, site_url, job))
+}
+
+// Sends nothing if the voter has voted while this was waiting.
+fn remind(mailer: Mailer, site_url: Href, job: jobs.Job<Notice>) {
+  if database.state().ballots.has((job.value.question_id, job.value.voter_id)) { return }
+  send(mailer, site_url, job, "Reminder: a camp question needs your vote")
 }
 
 // Sends nothing if the question has ended or the voter has left while this was waiting.
-fn send(mailer: Mailer, site_url: Href, job: jobs.Job<Notice>) {
+fn send(mailer: Mailer, site_url: Href, job: jobs.Job<Notice>, subject: Str) {
   Notice { question_id, voter_id } = job.value
   question = database.state().questions.get(question_id) else return
   voter = database.state().voters.get((question_id, voter_id)) else return
@@ -48,7 +79,7 @@ fn send(mailer: Mailer, site_url: Href, job: jobs.Job<Notice>) {
   message = smtp.Mail {
     sender: smtp.Mailbox { name: "", address: mailer.sender },
     to: [smtp.Mailbox { name: "", address }],
-    subject: "A new camp question needs your vote",
+    subject,
     text: body(question, voter, link) + how_to_get_in(member, site_url),
   }
 

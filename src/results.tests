@@ -11,6 +11,7 @@ import ./opening { opened, opened_by, sample_crew }
 import ./rosters { bar_width, rostered, set_roster }
 import ./voting
 import ./questions
+import ./reminders
 import ./people { send_a_new_link }
 
 with scenarios
@@ -124,6 +125,7 @@ test "while voting is open, nobody else can tell how someone voted" {
       () => crew.ann.post_call(Server.voting.cast(id, 1)),
     )
 
+    admin.send(Server.reminders.send(id))
     send_a_new_link(admin)
     open_and_count_another(admin, id, [crew.ann, crew.bo, crew.cy, crew.di])
   })
@@ -143,6 +145,7 @@ test "while voting is open, nobody else can tell who has voted, even by disablin
     send_a_new_link(admin)
     open_and_count_another(admin, id, [crew.ann, crew.bo, crew.cy, crew.di])
     admin.send(Server.people.set_disabled(crew.bo_id, true))
+    admin.send(Server.reminders.send(id))
   })
 }
 
@@ -166,6 +169,7 @@ fn compare_swapped_votes(end_voting: concurrent fn(TestClient, Str, [TestClient]
     )
 
     admin.send(Server.ending.withdraw(opened_by(admin, gym_hours()), "Asked already"))
+    admin.send(Server.reminders.send(id))
     send_a_new_link(admin)
     end_voting(admin, id, [crew.bo, crew.cy, crew.di, crew.ann, ed])
   })

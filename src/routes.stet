@@ -10,6 +10,7 @@ import ./notices
 import ./opening
 import ./people
 import ./questions
+import ./reminders
 import ./reset
 import ./rosters
 import ./spreadsheet
@@ -35,6 +36,7 @@ pub fn add(edit router: backend.Router) {
   opening.add_routes(edit router)
   people.add_routes(edit router)
   questions.add_routes(edit router)
+  reminders.add_routes(edit router)
   reset.add_routes(edit router)
   rosters.add_routes(edit router)
   router.with(sheet_limits, group => spreadsheet.add_routes(edit group))
@@ -44,6 +46,7 @@ pub fn add(edit router: backend.Router) {
   router.background(() => account_mail.send_links(database))
   router.background(() => ending.close_when_due())
   router.background(() => notices.send_queued())
+  router.background(() => notices.send_reminders())
 }
 
 // Says who sent each request.

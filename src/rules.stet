@@ -15,6 +15,7 @@ pub fn leaves_camp_alone(before: State, after: State) -> Bool {
     and after.drafts.all_changes(before.drafts, (_, _, _) => false)
     and after.questions.all_changes(before.questions, (_, _, it) => it?.ending is some(:on_time))
     and after.shut_outs.all_changes(before.shut_outs, (_, _, _) => false)
+    and after.reminders.all_changes(before.reminders, (_, _, _) => false)
 }
 
 // Nobody who is a manager or an admin has their name replaced. A name is only added or removed
@@ -120,5 +121,16 @@ pub fn ballots_are_valid(before: State, after: State, user_id: Str, now: Moment)
       and before.voters.has((question_id, voter_id))
       and question.is_open(now)
       and 0 <= ballot.choice < question.wording.options.size
+  })
+}
+
+// A reminder is saved with the true time, while its question is open, and at least 24 hours after
+// the one that it replaces. It's never removed, since that would restart the wait.
+pub fn reminders_are_spaced(before: State, after: State, now: Moment) -> Bool {
+  after.reminders.all_changes(before.reminders, (question_id, old_reminder, new_reminder) => {
+    reminder = new_reminder else return false
+    question = before.questions.get(question_id) else return false
+    if old_reminder is some(last) and now < last.at + 24h { return false }
+    reminder.at == now and question.is_open(now)
   })
 }

@@ -70,6 +70,10 @@ pub type ShutOut = disabled(at: Moment) | uninvited(at: Moment)
 // `choice` is an option's position. `revision` goes up by one each time that its voter votes.
 pub data Ballot { choice: Int, revision: Int = 1 }
 
+// A question's latest reminder. `by` is a name, as it was then. `people` is how many were due a
+// mail, or if that would give away who had voted, the most that can have been.
+pub data Reminder { by: Text, at: Moment, people: Int, is_exact: Bool }
+
 pub type State {
   pub camp_name: CampName = "Nights in Camp",
   pub camp_zone: CampZone = :perth,
@@ -90,6 +94,7 @@ pub type State {
   pub voters: store.Table<(Text, Text), Voter> = store.Table(),  // by question id and user id
   pub shut_outs: store.Table<(Text, Text), ShutOut> = store.Table(),  // likewise
   pub ballots: store.Table<(Text, Text), Private<Ballot>> = store.Table(),  // likewise
+  pub reminders: store.Table<Text, Reminder> = store.Table(),  // by question id
 }
 
 pub State is store.Tables
@@ -154,6 +159,7 @@ pub State is saved_state.Stored {
       voters: _,
       shut_outs,
       ballots: _,
+      reminders: _,
     } = after
 
     is_manager = tx.role >= Role.manager.rank()
@@ -219,6 +225,12 @@ pub State is saved_state.Stored {
       rules.ballots_are_valid(before, after, tx.user_id, tx.now),
     )
     proved require valid
+
+    spaced = tx.keeps_rule(
+      "an open question has at most one reminder in 24 hours",
+      rules.reminders_are_spaced(before, after, tx.now),
+    )
+    proved require spaced
   }
 
   // These run after every change too, and a start runs them on rows that another release saved.

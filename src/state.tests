@@ -283,3 +283,34 @@ test "a mark is only for someone who is shut out of an open roll, and says how a
     current => current.shut_outs.put((question_id, voter_id), mark),
   )
 }
+
+fn force_reminder(edit current: State, question_id: Str, at: Moment) {
+  current.reminders.put(question_id, Reminder { by: "Meg", at, people: 2, is_exact: true })
+}
+
+test "only a manager saves a reminder, with the true time, and only for an open question" {
+  now = Moment.epoch()
+  expect is_allowed("meg", current => force_reminder(edit current, "gym", now))
+  expect not is_allowed("ann", current => force_reminder(edit current, "gym", now))
+  expect not is_allowed("meg", current => force_reminder(edit current, "gym", now - 1h))
+  expect not is_allowed("meg", current => force_reminder(edit current, "menu", now))
+
+  var before = sample_state()
+  before.questions.put(
+    "gym",
+    each(
+      Question { ..gym_question(), closes_at: now },
+      Question { ..gym_question(), ending: :counted_early(now) },
+    ),
+  )
+  expect not is_allowed_from(before, "meg", current => force_reminder(edit current, "gym", now))
+}
+
+test "a reminder is never removed, and is only replaced after 24 hours" {
+  (now, age) = (Moment.epoch(), each(-48h, 1ms, 24h - 1ms, 24h))
+  var before = sample_state()
+  force_reminder(edit before, "gym", now - age)
+  expect is_allowed_from(before, "meg", current => force_reminder(edit current, "gym", now))
+    == (age == 24h)
+  expect not is_allowed_from(before, "meg", current => current.reminders.remove("gym"))
+}

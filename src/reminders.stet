@@ -1,0 +1,56 @@
+// Chasing those who haven't voted. A manager sends a reminder without learning who gets it.
+import calls
+import server/backend { Staff, Tx }
+import server/members { Members }
+import ./access
+import ./account
+import ./camp_clock
+import ./notices
+import ./state { Reminder, State }
+
+const time_between_reminders = 24h
+
+export mutation send(_: Staff, edit db: State, edit tx: Tx, id: Text) {
+  question = access.open_question(db, id, tx.now)
+  (people, is_exact) = count_due(db, tx.members, id)
+  if people <= 0 {
+    fail calls.invalid("There's nobody to remind. Everyone who can vote has voted.")
+  }
+
+  if db.reminders.get(id) is some(last) and tx.now < last.at + time_between_reminders {
+    next = last.at + time_between_reminders
+    when = camp_clock.describe(db.camp_zone, next)
+    advice: Text = if next < question.closes_at {
+      "The next can go on {when}."
+    } else {
+      "The next could go on {when}, but voting will have closed."
+    }
+
+    fail calls.invalid("{last.by} sent a reminder less than 24 hours ago. {advice}")
+  }
+
+  by = account.name_of(db, tx.user_id)
+  db.reminders.put(id, Reminder { by, at: tx.now, people, is_exact })
+  due = db.voters.keys_in(:under(id))
+    .filter(key => is_enabled(tx.members, key.1) and not db.ballots.has(key))
+  notices.queue_reminders(edit tx, id, due.map(key => key.1))
+}
+
+// Withdrawing an invitation removes its account.
+fn is_enabled(accounts: Members, id: Str) -> Bool { accounts.get(id)?.disabled == false }
+
+// Returns the most people that can be due a mail, and whether just that many are. This goes by the
+// turnout, and not by whose ballots there are. Otherwise a manager could disable someone, send a
+// reminder, and tell from its count or its refusal whether they had voted.
+fn count_due(db: State, accounts: Members, id: Str) -> (Int, Bool) {
+  roll = db.voters.keys_in(:under(id))
+  turnout = db.ballots.count_under(id)
+  enabled = roll.count(key => is_enabled(accounts, key.1))
+
+  // Someone who never accepted their invitation can't have voted, which is no secret.
+  may_have_voted =
+    roll.count(key => accounts.get(key.1) is some(it) and it.disabled and not it.invited)
+  most = min(enabled, enabled + may_have_voted - turnout)
+  fewest = max(0, enabled - turnout)
+  (most, most == fewest)
+}
