@@ -1,5 +1,6 @@
 // Chasing those who haven't voted. A manager sends a reminder without learning who gets it.
 import calls
+import time { Date }
 import server/backend { Staff, Tx }
 import server/members { Members }
 import ./access
@@ -9,6 +10,14 @@ import ./notices
 import ./state { Reminder, State }
 
 const time_between_reminders = 24h
+
+// `day` is on the camp's clock. Unless `is_exact`, `people` is only the most that were due a mail.
+pub data Sent { by: Text, day: Date, people: Int, is_exact: Bool }
+
+export query latest(_: Staff, db: State, id: Text) -> Sent? {
+  Reminder { by, at, people, is_exact } = try db.reminders.get(id)
+  Sent { by, day: camp_clock.today(db.camp_zone, at), people, is_exact }
+}
 
 export mutation send(_: Staff, edit db: State, edit tx: Tx, id: Text) {
   question = access.open_question(db, id, tx.now)

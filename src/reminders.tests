@@ -1,17 +1,20 @@
 import calls { Edit }
 import tasks
+import test_tabs { BrowserTab, css }
 import time { TimeOfDay }
 import server/scenarios {
   Checkpoint, TestClient, anonymous, checkpoint, kill, move_clock, set_peer, start, wait,
 }
+import server/two_worlds
 import ../share/roster { Roster, date, repeating, rotation_from, stretch_of, with_change }
 import ../share/wording { Wording }
 import ./account { signed_in }
+import ./camp { Settings }
 import ./drafts { gym_hours }
-import ./ending
+import ./ending { open_and_count_another }
 import ./main { play }
 import ./opening { opened_by }
-import ./people { id_of, invited, only_invited }
+import ./people { id_of, invited, only_invited, send_a_new_link }
 import ./reset
 import ./rosters { rostered, set_roster }
 import ./voting
@@ -66,6 +69,11 @@ fn march_camp() -> Camp {
 
 fn Camp.remind(self) { @meg.send(Server.reminders.send(@id)) }
 
+// What a manager's screen says of the latest reminder.
+fn Camp.line(self) -> Text { line_in(@meg.open_tab("/questions/{@id}")) }
+
+fn line_in(tab: BrowserTab) -> Text { tab.texts(css(".reminder")).join("") }
+
 fn Camp.disable(self, name: Str) {
   @meg.send(Server.people.set_disabled(id_of(@meg, name), true))
 }
@@ -103,7 +111,7 @@ test "a reminder is the opening mail again, for each of the roll who hasn't vote
   })
 }
 
-test "the next reminder waits 24 hours, whoever sends it, and even after a restart" {
+test "the next reminder waits 24 hours, whoever sends it, and even after a restart" with test_tabs {
   play(() => {
     (camp, admin) = (march_camp(), signed_in("admin"))
     wait_until("01T18:00")
@@ -122,6 +130,7 @@ test "the next reminder waits 24 hours, whoever sends it, and even after a resta
     wait(1m)
     admin.send(Server.reminders.send(camp.id))
     expect mailed(since) == "cy di"
+    expect camp.line() == "Admin reminded 2 people on 2 Mar 2027"
   })
 }
 
@@ -183,7 +192,8 @@ test "of managers who press at once, one sends the reminder" {
 
 type Meanwhile = nothing | withdrawn | closed | counted | di_disabled
 
-test "a reminder that's held up is dropped once its worker has voted or left, or voting has ended" {
+test "a reminder that's held up is dropped once its worker has voted or left, or voting has ended"
+    with test_tabs {
   play(() => {
     camp = march_camp()
     wait_until("05T12:00")
@@ -214,6 +224,8 @@ test "a reminder that's held up is dropped once its worker has voted or left, or
       :di_disabled => "cy"
       :withdrawn | :closed | :counted => ""
     }
+
+    expect camp.line() == "Meg reminded 3 people on 5 Mar 2027"
   })
 }
 
@@ -287,5 +299,156 @@ test "a reminder is refused once voting has ended, and from a worker or a visito
     expect camp.meg.send(Server.reminders.send(closed)) fails e
       and e.message == "Voting has closed."
     expect mailed(since) == ""
+  })
+}
+
+// ## Through the page
+
+fn press_remind(tab: BrowserTab) {
+  tab.click("Send a reminder")
+  tab.click("Send it")
+}
+
+test "a manager confirms a reminder, and only managers see its button and its line" with test_tabs {
+  play(() => {
+    (camp, since) = (march_camp(), checkpoint())
+    wait_until("01T18:00")
+    address: Text = "/questions/{camp.id}"
+    (megs, admins) = (camp.meg.open_tab(address), signed_in("admin").open_tab(address))
+    megs.click("Send a reminder")
+    megs.click("Cancel")
+    expect line_in(megs) == "" and camp.meg.send(Server.reminders.latest(camp.id)) is none
+
+    press_remind(megs)
+    wait(5s)
+    for tab in [megs, admins] { expect line_in(tab) == "Meg reminded 3 people on 1 Mar 2027" }
+    for worker in [copy camp.ann, copy camp.bo] {
+      screen = worker.open_tab(address).screen()
+      expect screen.contains("1 of 4 voted") and not screen.contains("remind")
+      expect worker.send(Server.reminders.latest(camp.id)) fails e and e.kind is :forbidden
+    }
+
+    expect mailed(since) == "bo cy di"
+  })
+}
+
+test "a manager whose reply is lost can press again, and nobody is mailed twice" with test_tabs {
+  play(() => {
+    (camp, since) = (march_camp(), checkpoint())
+    tab = camp.meg.open_tab("/questions/{camp.id}")
+    tab.click("Send a reminder")
+
+    // If the page never hears back, the second press repeats the call, and gets its saved reply.
+    (losses, said) = each((1, "The next can go on Tue 2 Mar 2027"), (100, "is on its way"))
+    tab.set_network(:lost_reply(losses))
+    tab.click("Send it")
+    wait(1m)
+    tab.set_network(:ok)
+    press_remind(tab)
+    expect tab.has_text(css("body"), said)
+    wait(1m)
+    expect line_in(tab) == "Meg reminded 3 people on 1 Mar 2027"
+    expect mailed(since) == "bo cy di"
+  })
+}
+
+test "a screen that was drawn before the last vote, or the withdrawal, says why it's refused"
+    with test_tabs {
+  play(() => {
+    (camp, since) = (march_camp(), checkpoint())
+    tab = camp.meg.open_tab("/questions/{camp.id}")
+    tab.set_network(:late_request(10s))
+    press_remind(tab)
+    camp.everyone_votes()
+    is_withdrawn = each(false, true)
+    if is_withdrawn {
+      camp.meg.send(Server.ending.withdraw(camp.id, "Posted twice"))
+    }
+
+    wait(12s)
+    expect tab.is_visible(
+      if is_withdrawn {
+        "That question has been withdrawn."
+      } else {
+        "There's nobody to remind. Everyone who can vote has voted."
+      }
+    )
+
+    expect tab.is_visible("Send a reminder") == not is_withdrawn
+    expect line_in(tab) == "" and mailed(since) == ""
+  })
+}
+
+test "the line's date and a refusal's time go by the camp's time zone as it's set now"
+    with test_tabs {
+  play(() => {
+    camp = march_camp()
+    was = camp.meg.send(Server.camp.settings())
+    _ = camp.meg.send(Server.camp.save(Edit.of(was, Settings { ..was, zone: :sydney })))
+    wait_until("01T21:30")  // in Perth
+    camp.remind()
+    expect camp.line() == "Meg reminded 3 people on 2 Mar 2027"
+    expect camp.remind() fails e and e.message.contains("Wed 3 Mar 2027, 12:30 am Sydney time")
+  })
+}
+
+test "the count leaves out those who are shut out, unless that could show who has voted"
+    with test_tabs {
+  play(() => {
+    camp = march_camp()
+    (name, is_withdrawn, said) = each(
+      ("cy", true, "2 people on 1 Mar 2027"),
+      ("cy", false, "2 people on 1 Mar 2027"),
+      (
+        "ann",
+        false,
+        "up to 3 people on 1 Mar 2027. An exact count could show whether someone who was disabled had voted.",
+      ),
+      (
+        "bo",
+        false,
+        "up to 3 people on 1 Mar 2027. An exact count could show whether someone who was disabled had voted.",
+      ),
+    )
+
+    if is_withdrawn {
+      camp.meg.send(Server.people.withdraw(id_of(camp.meg, name)))
+    } else {
+      camp.disable(name)
+    }
+
+    camp.remind()
+    expect camp.line() == "Meg reminded {said}"
+  })
+}
+
+test "the count is exact if nobody has voted, whoever is disabled" with test_tabs {
+  play(() => {
+    var camp = march_camp()
+    camp.id = opened_by(camp.meg, march_question())
+    for name in ["ann", "bo", "cy", "di"] { camp.disable(name) }
+    camp.remind()
+    expect camp.line() == "Meg reminded 1 person on 1 Mar 2027"
+  })
+}
+
+// In one world Bo is all that's left to remind, and in the other there's nobody.
+test "a manager can't tell who has voted from whether a reminder is refused" {
+  set_time_limit(5m)
+  two_worlds.run(play, worlds => {
+    (ann, ann_id) = rostered("ann", repeating(14, 7, "2027-03-01"))
+    ((bo, _), admin) = (rostered("bo", bos_roster()), signed_in("admin"))
+    id = opened_by(admin, march_question())
+    _ = worlds.secretly_either(
+      owner: bo,
+      outsiders: [copy admin],
+      () => ann.post_call(Server.voting.cast(id, 0)),
+      () => bo.post_call(Server.voting.cast(id, 0)),
+    )
+
+    send_a_new_link(admin)
+    open_and_count_another(admin, id, [ann, bo])
+    admin.send(Server.people.set_disabled(ann_id, true))
+    _ = admin.post_call(Server.reminders.send(id))
   })
 }

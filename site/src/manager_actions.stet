@@ -1,9 +1,12 @@
 // What a manager can do to a question that has been opened.
 import router
 import widgets/dialog
+import widgets/toasts
+import ../../share/words
 import ../../src/drafts
 import ../../src/ending
 import ../../src/questions { Posted }
+import ../../src/reminders
 
 pub view ManagerActions(question: Posted) {
   var is_withdrawing = false
@@ -17,11 +20,23 @@ pub view ManagerActions(question: Posted) {
     }
   }
 
+  action remind() {
+    skip if running
+
+    detail = "Everyone on the roll who hasn't voted gets an email. A question can have one reminder in 24 hours."
+    if await dialog.confirm("Send a reminder?", detail: detail, accept: "Send it") {
+      await Server.reminders.send(question.id)
+      toasts.show("The reminder is on its way", kind: :success)
+    }
+  }
+
+  <LatestReminder id={question.id}/>
   <div class="row">
     if question.stage is :open {
       if question.turnout == question.roll_size {
         <button on.click={count_now()}>"Count it now"</button>
       }
+      <button on.click={remind()}>"Send a reminder"</button>
       <button on.click={@is_withdrawing = true}>"Withdraw question"</button>
     } else {
       <button
@@ -36,6 +51,23 @@ pub view ManagerActions(question: Posted) {
   </div>
   if @is_withdrawing {
     <WithdrawDialog id={question.id} on.close={@is_withdrawing = false}/>
+  }
+}
+
+view LatestReminder(id: Text) {
+  live latest = Server.reminders.latest(id)
+
+  if @latest is some(some(sent)) {
+    people = sent.people.with_noun("person", "people")
+    day = words.day_and_year(sent.day)
+    <p class="muted reminder">
+      if sent.is_exact {
+        "{sent.by} reminded {people} on {day}"
+      } else {
+        "{sent.by} reminded up to {people} on {day}. "
+        "An exact count could show whether someone who was disabled had voted."
+      }
+    </p>
   }
 }
 
