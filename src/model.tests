@@ -1,6 +1,6 @@
 // Runs generated histories on the server and on a plain model of the rules, with real accounts,
 // closing times and crashes, which the proofs take on trust.
-import server/scenarios { TestClient, kill, start, wait }
+import server/scenarios { TestClient, checkpoint, kill, start, wait }
 import ../share/roster { Roster, date, with_change }
 import ../share/wording { Wording }
 import ./account { signed_in }
@@ -11,6 +11,7 @@ import ./main { play }
 import ./opening { seen_plan }
 import ./people { invited }
 import ./questions
+import ./reminders
 import ./rosters { set_roster }
 import ./spreadsheet
 import ./voting
@@ -35,6 +36,7 @@ type Step =
   | enable(Worker)
   | count_now(Back)
   | withdraw(Back)
+  | remind(Back)
   | sleep_a_day
   | crash
 
@@ -50,7 +52,10 @@ data Poll {
   revisions: Map<Worker, Int> = Map(),
   marked: Set<Worker> = Set(),
   phase: Phase = :open,
+  reminded: Reminded? = none,
 }
+
+data Reminded { day: Int, people: Int, is_exact: Bool }
 
 // A preview of a sheet that gives `nights` to each of `workers`. `shown` is how they stood then.
 data Import {
@@ -110,6 +115,7 @@ fn Camp.take_step(edit self, step: Step) {
       expect (@admin.post_call(Server.ending.withdraw(poll.id, "No")).status() == 200) == may
       if may { poll.phase = :withdrawn }
     }
+    :remind(back) => @remind(back)
     :sleep_a_day => {
       wait(24h)
       @today += 1
@@ -174,12 +180,44 @@ fn Camp.cast(edit self, worker: Worker, back: Back, choice: Choice) {
   }
 }
 
+fn Camp.remind(edit self, back: Back) {
+  edit poll = @polls[max(0, @polls.size - 1 - back)]
+  roll = Worker.all.filter(it => poll.weights.has(it))
+  enabled = roll.filter(it => not @disabled.has(it))
+
+  // A manager only knows the turnout, so the count has to fit whichever of the roll that is.
+  var groups: List<List<Worker>> = [[]]
+  for worker in roll { groups += groups.map(group => group + [worker]) }
+  counts = groups
+    .filter(voted => voted.size == poll.choices.size)
+    .map(voted => enabled.count(it => not voted.has(it)))
+  people = counts.max() else panic("the true voters are one such group")
+  may = poll.phase is :open and people > 0 and poll.reminded?.day != @today
+
+  wait(10s)  // for any opening mail
+  since = checkpoint()
+  expect (@admin.post_call(Server.reminders.send(poll.id)).status() == 200) == may
+  wait(10s)
+  for worker in Worker.all {
+    is_due = may and enabled.has(worker) and not poll.choices.has(worker)
+    expect since.outgoing_calls("MAIL {worker.name}@").size == if is_due { 1 } else { 0 }
+  }
+
+  if may {
+    poll.reminded = Reminded { day: @today, people, is_exact: counts.min() == people }
+  }
+}
+
 fn Camp.check(self, poll: Poll) {
   roll = @admin.send(Server.questions.roll(poll.id))
   expect roll.map(line => (line.name, line.nights, line.standing is :disabled(_))).sorted()
     == poll.weights
       .map((worker, nights) => (Text(worker.name), nights, poll.marked.has(worker)))
       .sorted()
+
+  latest = @admin.send(Server.reminders.latest(poll.id))
+  expect latest.map(it => Reminded { day: it.day.day, people: it.people, is_exact: it.is_exact })
+    == poll.reminded
 
   var totals = List.filled(3, (0, 0))
   for worker, choice in poll.choices {
@@ -199,7 +237,7 @@ fn compare(steps: [Step]) {
   play(() => {
     var camp = Camp { admin: signed_in("admin"), workers: Worker.all.map(it => invited(it.name)) }
     first_steps: List<Step> = [:roster(:ann, 9), :roster(:bo, 4), :open, :preview(:ann, 4)]
-    last_steps: List<Step> = [:confirm, :sleep_a_day, :sleep_a_day]
+    last_steps: List<Step> = [:confirm, :remind(0), :sleep_a_day, :sleep_a_day]
     for step in first_steps + steps + last_steps {
       camp.take_step(step)
       for poll in camp.polls { camp.check(poll) }
@@ -252,5 +290,23 @@ test "the server agrees with the model when rosters are imported while voting is
     :confirm,
     :all_cast(1, 2),
     :open,
+  ])
+}
+
+test "the server agrees with the model when reminders are sent as people vote and are disabled" {
+  compare([
+    :remind(0),
+    :roster(:cy, 0),
+    :open,
+    :cast(:bo, 0, 1),
+    :disable(each(Worker.all)),
+    :remind(0),
+    :crash,
+    :remind(1),
+    :all_cast(1, 0),
+    :cast(:ann, 0, 2),
+    :sleep_a_day,
+    :remind(1),
+    :remind(0),
   ])
 }
