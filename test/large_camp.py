@@ -131,6 +131,28 @@ def check_result(reader, question_id, weights, choices):
     assert question in reader.call("questions/list", wanted_page=1)["past"]
 
 
+def remind(admin, workers, question_id, weights, log_path, rng):
+    """400 workers vote, and just the other 600 are reminded, each with their own weight."""
+    voted = rng.sample(list(workers)[:-1], 400)  # count_early needs the last not to have voted.
+    vote(workers, question_id, {name: rng.randrange(OPTIONS) for name in voted})
+    started = time.monotonic()
+    admin.call("reminders/send", id=question_id)
+    answered = time.monotonic() - started
+    latest = admin.call("reminders/latest", id=question_id)
+    assert answered < 5 and (latest["people"], latest["is_exact"]) == (600, True), (answered, latest)
+    assert admin.try_call("reminders/send", id=question_id)[0] == 400
+
+    def reminded():
+        with open(log_path) as log:
+            mailed = re.findall(r"(worker\d+)@example\.com[^@]*?Reminder: [^@]*?weighs (\d+) night", log.read())
+        return sorted((name, int(nights)) for name, nights in mailed)
+
+    wait_for("the reminders", lambda: len(reminded()) >= 600)
+    print(f"reminding took {answered:.2f} s, and mailing {time.monotonic() - started:.2f} s")
+    time.sleep(1)  # for any mail too many
+    assert reminded() == sorted((name, nights) for name, nights in weights.items() if name not in voted)
+
+
 def count_early(admin, workers, question_id, weights, rng):
     """Everyone votes, and some change their minds. Returns their final choices."""
     *others, last = workers
@@ -178,6 +200,7 @@ def hold_polls(admin, log_path):
 
     # Replacing every roster changes the second question's weights, and none of the first's.
     new_weights = record_rosters(admin, rng)
+    remind(admin, workers, first_id, weights, log_path, rng)
     polls = [(first_id, weights, count_early(admin, workers, first_id, weights, rng))]
     second_id = open_question(admin, new_weights, timedelta(seconds=12))
     polls.append((second_id, new_weights, count_on_time(admin, workers, second_id)))
