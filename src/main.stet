@@ -15,7 +15,9 @@ import server/password_reset
 import server/private_rows
 import server/saved_state
 import ./access
+import ./notices
 import ./people
+import ./reminders
 import ./reset
 import ./routes
 import ./rules
@@ -43,6 +45,9 @@ claim never uses members.set_role except [people.set_role, people.add]
 // An invitee only gets more time from a manager, or from the one function that checks their role.
 claim never uses password_reset.invite except [people.add, people.NewLink.save]
 claim never uses password_reset.queue_code except [reset.save_request]
+
+// A reminder's mail only comes from the mutation that keeps them 24 hours apart.
+claim never uses notices.queue_reminders except [reminders.send]
 
 fn main() {
   system.private_file_modes()  // so that this machine's other users can't read what it saves

@@ -8,9 +8,10 @@ import server/mail
 import server/members
 import server/saved_state { Tx }
 import ../share/words
+import ./access
 import ./mail_settings { Mailer }
 import ./reset
-import ./state { Question, Voter, database }
+import ./state { Question, State, Voter, database }
 
 data Notice { question_id: Text, voter_id: Text }
 
@@ -61,6 +62,15 @@ pub fn send_reminders() {
 
 // Sends nothing if the voter has voted while this was waiting.
 fn remind(mailer: Mailer, site_url: Href, job: jobs.Job<Notice>) {
+  spec key = (job.value.question_id, job.value.voter_id)
+  claim before mail.try_send_smtp(_, _, _) {
+    (any saved_state.Database<State>.state(_) returned db { db.ballots.row(key) is none })
+      and (any saved_state.Database<State>.state(_) returned db { db.voters.row(key) is not none })
+      and (any saved_state.Database<State>.state(_) returned db {
+        any Clock.now() returned now { access.is_voting_on(db, key.0, now) }
+      })
+  }
+
   if database.state().ballots.has((job.value.question_id, job.value.voter_id)) { return }
   send(mailer, site_url, job, "Reminder: a camp question needs your vote")
 }

@@ -7,6 +7,7 @@ import ./access
 import ./account
 import ./camp_clock
 import ./notices
+import ./reminder_spec { is_due }
 import ./state { Reminder, State }
 
 const time_between_reminders = 24h
@@ -20,6 +21,24 @@ export query latest(_: Staff, db: State, id: Text) -> Sent? {
 }
 
 export mutation send(_: Staff, edit db: State, edit tx: Tx, id: Text) {
+  claim identical(db, State { ..old db, reminders: db.reminders })
+
+  spec now = (old tx).now
+  spec count = count_due(old db, (old tx).members, id)
+  spec is_too_soon = (old db).reminders.row(id) is some(last) and now < last.at + 24h
+  claim succeeds == (access.is_voting_on(old db, id, now) and count.0 > 0 and not is_too_soon)
+  claim if succeeds {
+    db.reminders.row(id) is some(it) and it.at == now and (it.people, it.is_exact) == count
+  }
+
+  // `State.rules` keeps the saved reminders apart, and these tie the mail to a saved one.
+  claim notices.queue_reminders.calls.size == if succeeds { 1 } else { 0 }
+  claim before notices.queue_reminders(_, question_id, voter_ids) {
+    question_id == id and voter_ids.all_distinct(it => it) and every voter_id: Text {
+      voter_ids.has(voter_id) == is_due(old db, (old tx).members, id, voter_id)
+    }
+  }
+
   question = access.open_question(db, id, tx.now)
   (people, is_exact) = count_due(db, tx.members, id)
   if people <= 0 {
@@ -40,9 +59,26 @@ export mutation send(_: Staff, edit db: State, edit tx: Tx, id: Text) {
 
   by = account.name_of(db, tx.user_id)
   db.reminders.put(id, Reminder { by, at: tx.now, people, is_exact })
-  due = db.voters.keys_in(:under(id))
-    .filter(key => is_enabled(tx.members, key.1) and not db.ballots.has(key))
-  notices.queue_reminders(edit tx, id, due.map(key => key.1))
+  notices.queue_reminders(edit tx, id, who_is_due(db, tx.members, id))
+}
+
+fn who_is_due(db: State, accounts: Members, id: Str) -> List<Text> {
+  claim result.all_distinct(it => it)
+  claim every voter_id: Text { result.has(voter_id) == is_due(db, accounts, id, voter_id) }
+
+  keys = db.voters.keys_in(:under(id))
+  roll = keys.map(key => key.1)
+  prove every i in 0..keys.size { keys[i] == (Text(id), roll[i]) }
+  prove roll.all_distinct(it => it)
+  prove every voter_id: Text {
+    if db.voters.row((id, voter_id)) is not none { keys.has((id, voter_id)) }
+  }
+
+  prove every voter_id: Text {
+    roll.has(voter_id) == (db.voters.row((id, voter_id)) is not none)
+  }
+
+  roll.filter(voter_id => is_enabled(accounts, voter_id) and not db.ballots.has((id, voter_id)))
 }
 
 // Withdrawing an invitation removes its account.
@@ -51,7 +87,7 @@ fn is_enabled(accounts: Members, id: Str) -> Bool { accounts.get(id)?.disabled =
 // Returns the most people that can be due a mail, and whether just that many are. This goes by the
 // turnout, and not by whose ballots there are. Otherwise a manager could disable someone, send a
 // reminder, and tell from its count or its refusal whether they had voted.
-fn count_due(db: State, accounts: Members, id: Str) -> (Int, Bool) {
+pub fn count_due(db: State, accounts: Members, id: Str) -> (Int, Bool) {
   roll = db.voters.keys_in(:under(id))
   turnout = db.ballots.count_under(id)
   enabled = roll.count(key => is_enabled(accounts, key.1))

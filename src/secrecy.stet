@@ -8,6 +8,7 @@ import ../share/wording { Reason }
 import ./ending
 import ./opening { Plan }
 import ./questions { Posted, is_faithful }
+import ./reminders
 import ./result_spec { heads_for, nights_for }
 import ./rosters
 import ./state { Ballot, State }
@@ -187,6 +188,25 @@ pub fn counting_keeps_secrets(
   first = outcome(() => ending.count_now(staff, edit one, edit tx, id))
   second = outcome(() => ending.count_now(staff, edit other, edit same_tx, id))
   proof_only(identical(first, second))
+}
+
+// The reminder's line is compared too, since its count could say whether a disabled person voted.
+pub fn reminding_keeps_secrets(
+  edit one: State,
+  edit other: State,
+  staff: Staff,
+  edit tx: Tx,
+  edit same_tx: Tx,
+  id: Text,
+) -> ProofOnly<Bool> fails nothing {
+  proved require look_same(one, other, tx.user_id) and identical(tx, same_tx)
+  claim result
+
+  first = outcome(() => reminders.send(staff, edit one, edit tx, id))
+  second = outcome(() => reminders.send(staff, edit other, edit same_tx, id))
+  first_line = outcome(() => reminders.latest(staff, one, id))
+  second_line = outcome(() => reminders.latest(staff, other, id))
+  proof_only(identical(first, second) and identical(first_line, second_line))
 }
 
 // A manager may see the rosters and the drafts, so here only the ballots differ.
