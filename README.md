@@ -8,7 +8,7 @@ A poll for a fly-in, fly-out mining camp. The manager records each worker's rost
 Open http://127.0.0.1:8081 and sign in. Then:
 1. Under **People**, invite the workers and any other managers, and set the camp's name and time zone. `stet run` prints each email in place of sending it.
 2. Under **Rosters**, record each rotation, with any leave or extra nights. **Import a sheet** there invites and rosters up to 1,000 workers at once, from a CSV file or pasted cells. **Download the sheet** gives one to edit and import again.
-3. Under **Questions**, write one, check its weights and open it. The result shows at its closing time, or you can count it as soon as everyone has voted.
+3. Under **Questions**, write one, check its weights and open it. **Send a reminder** mails those who haven't voted, at most once in 24 hours. The result shows at its closing time, or you can count it as soon as everyone has voted.
 
 The server also starts with no settings, but nobody can sign in until it's given an admin. Admins can demote or disable each other.
 
@@ -23,6 +23,9 @@ These hold for every input, given that Stet's store, accounts and calendar work 
 - **The result** gives each option the roll's weights, and the head count, of just those who chose it. src/result_spec.stet says what that means. A question is sent with totals just when its closing or its early count has been saved, and they're always that result. No ballot or weight can change after that.
 - **What's sent with a question** is what's saved: the turnout, the reader's own weight and ballot, and everyone's weight and mark on the roll. Which questions the first screen lists, and in what order, is only tested.
 - **The leaders** are the options with the highest score above 0, and a percentage is the nearest whole one. That the page picks the winner by nights is only tested.
+- **A reminder** is accepted exactly when voting is open, its count is above 0, and the question has had none for 24 hours. Only a manager can save one, and it changes no question, roll or ballot. It queues one mail for each person on the roll who has no ballot and an enabled account, and for nobody else. A refusal queues none.
+- **Each try at mailing a reminder** first finds its worker on the roll with no ballot, and voting open. A vote that's saved while the relay is being called doesn't stop that mail. That it goes to their address, what it says and that it arrives are only tested.
+- **A reminder's count** is never below the number who were due a mail. It's just that number unless it's marked "up to", which it only is if someone on the roll is disabled. This takes it that everyone who has voted still has an account, and has accepted their invitation. That "up to" is as low as the turnout allows, and the line that shows it, are only tested.
 - **Disabling a voter, or withdrawing their invitation,** marks every open roll that they're on. Nobody else is marked, and a mark is never changed or removed.
 - **Only a manager** changes a roster, a draft, a question, someone else's name or the camp's settings. The one exception is the server's closing a question whose time has come.
 - **Only an admin** replaces the name of someone who is a manager or an admin when the change is saved, even one who is only invited. That a question records the name of whoever opened or withdrew it is only tested.
@@ -31,37 +34,38 @@ These hold for every input, given that Stet's store, accounts and calendar work 
 - **An import** never renames or enables anyone, changes a disabled person's roster, or touches a question, a roll or a ballot. Anyone that it adds is invited as a worker, and a plan with nobody new invites nobody. That each new person's mail arrives is only tested.
 - **Two rosters that count as having the same entries** put their worker in camp on the same nights. That a downloaded sheet reads back with the same entries is only tested.
 - **"Forgot your password?"** only renews the invitation of someone who is a worker, hasn't accepted and isn't disabled, at the moment that it's saved. That change leaves every name, roster and weight alone. That such a worker does get a link is only tested.
-- **Other people's ballots** make no difference to the replies about a question, its roll, the list of questions or your own roster, apart from the turnout and a counted question's totals. Nor do drafts, or other people's current rosters. With the same exceptions, and whether everyone has voted, those ballots don't change whether or how voting, opening, withdrawing or counting early is refused. src/secrecy.stet covers just those eight calls. It doesn't cover the copies of rosters that a roll keeps, what a mutation saves for later, mail or timing.
+- **Other people's ballots** make no difference to the replies about a question, its roll, the list of questions or your own roster, apart from the turnout and a counted question's totals. Nor do drafts, or other people's current rosters. With the same exceptions, and whether everyone has voted, those ballots don't change whether or how voting, opening, withdrawing, counting early or reminding is refused, or what a reminder's line then says. src/secrecy.stet covers just those ten calls. It doesn't cover the copies of rosters that a roll keeps, what else a mutation saves for later, mail or timing.
 
-The compiler also checks that only four functions can look inside a ballot, that only the two mutations that mark the rolls disable or remove an account, that only two set a role, that only three start or renew an invitation, and that no change skips the proofs.
+The compiler also checks that only four functions can look inside a ballot, that only the two mutations that mark the rolls disable or remove an account, that only two set a role, that only three start or renew an invitation, that only one queues a reminder, and that no change skips the proofs.
 
 ## What's checked as it runs
 The proved rules about saved data are also checked on every change. They say nothing of rows that another release saved, so a start checks that each of those ballots is its voter's own, on the roll and for one of the options. It doesn't recount their weights.
 
 ## What's only tested
-- **The rest of secrecy.** Scenes are played twice, with a different ballot, roster or email address. Outsiders then make every call, and have to be sent the same. In the scenes about ballots, a manager also opens, counts and withdraws questions.
+- **The rest of secrecy.** Scenes are played twice, with a different ballot, roster or email address. Outsiders then make every call, and have to be sent the same. In the scenes about ballots, a manager also opens, counts and withdraws questions, and sends reminders, even after disabling a voter.
 - **The page:** its figures, calendars, bars and messages, and that it sends the option that was picked and says which vote that replaces.
 - Turning a closing time in the camp's zone into an instant, the preview's weights, the emails, and accounts.
 - That a valid roster, draft or opening is accepted, and that a roster or a draft is saved as it was typed. Also the names on a roll, and that no two options look the same.
 - That an account which is recorded as disabled can't sign in, and one that's enabled again can.
+- The time that a reminder's refusal gives, and that a new reminder replaces one that's still held up.
 - Lost replies, votes and roles that arrive out of order, people acting at once, crashes and restarts, and a slow disk or a clock that's set back at the closing time.
 - **Sheets:** reading them, their mistakes, matching addresses, the preview's warnings, and that no cell of the download runs as a formula. Generated rosters are written and read back, and imported twice. No real spreadsheet has opened the download.
-- Generated histories of rosters, imports, votes, shut-outs and endings, against a plain model of the rules.
+- Generated histories of rosters, imports, votes, reminders, shut-outs and endings, against a plain model of the rules.
 - Generated histories of an invitee, against a plain model of when a link is mailed and how long it works.
 - That asking for a link gets the same reply for any address, and the same wait for a slow disk. Measured by hand, the one request in ten minutes that renews an invitation takes about 0.15 ms longer.
-- A camp of 1,000 workers, through the built server, with weights and results that are worked out separately in Python. Each gets in by asking for a new link. One question is counted early, and another closes while votes are still arriving.
+- A camp of 1,000 workers, through the built server, with weights and results that are worked out separately in Python. Each gets in by asking for a new link. When 400 have voted, the other 600 are reminded. One question is counted early, and another closes while votes are still arriving.
 - A sheet of 1,000 workers, through the built server, which is killed before it can mail them. Each is then given the longest roster there is.
 
 ## Who is trusted
 - **Managers, with rosters and invitations, until a question opens.** One can cut a roster or disable a worker, open the question and put things back, and the roll has no mark. One can also invite a second address of their own under any name, and vote with it.
 - **Admins, with names.** A question records who opened or withdrew it by name alone, so an admin could take another's name, withdraw it and change back. Only the server's log would say who it was.
-- **Whoever runs the server, with ballots.** Its data says how each person voted, and its log says when.
+- **Whoever runs the server, with ballots.** Its data says how each person voted, and its log says when. Whoever runs the mail relay can see who was reminded, and so who hadn't voted. So can anyone who reads MAIL_FROM's bounces and automatic replies, so don't give that mailbox to a manager.
 
 In a small poll the totals can give a vote away too. If everyone votes, with two options and weights of 10 to 24 nights, they give away about 90% of the ballots on a roll of 4, 25% on one of 10, and 2% on one of 14.
 
 ## Finding your way
 - share/ has what the server and the page both use: rosters, the wording of a question, and the tally.
-- src/ is the server. Start with state.stet and rules.stet for what's saved, and access.stet for who may see it. A sheet goes through sheet_reader.stet, import_plan.stet and spreadsheet.stet. import_spec.stet, result_spec.stet and secrecy.stet are only for proofs.
+- src/ is the server. Start with state.stet and rules.stet for what's saved, and access.stet for who may see it. A sheet goes through sheet_reader.stet, import_plan.stet and spreadsheet.stet. import_spec.stet, reminder_spec.stet, result_spec.stet and secrecy.stet are only for proofs.
 - site/src/ is the page, with a file for each screen.
 
 The page uses Stet's look, data_table, dialog, toasts, menus, combobox, relative_time, avatar, icons and uploads' file button. It leaves out tabs, since a ballot, its weight and the roll are meant to be read together, and tooltips, which a phone can't show. The example of a sheet is a plain table, since it has to keep a spreadsheet's rows and columns, where data_table would sort them or make cards. A sheet is read and not stored, so it has no upload queue. This copy of Stet has no parts for charts or calendars, so those are drawn by hand.
