@@ -23,7 +23,7 @@ These hold for every input, given that Stet's store, accounts and calendar work 
 - **The result** gives each option the roll's weights, and the head count, of just those who chose it. src/result_spec.stet says what that means. A question is sent with totals just when its closing or its early count has been saved, and they're always that result. No ballot or weight can change after that.
 - **What's sent with a question** is what's saved: the turnout, the reader's own weight and ballot, and everyone's weight and mark on the roll. Which questions the first screen lists, and in what order, is only tested.
 - **The leaders** are the options with the highest score above 0, and a percentage is the nearest whole one. That the page picks the winner by nights is only tested.
-- **A reminder** is accepted exactly when voting is open, its count is above 0, and the question has had none for 24 hours. Only a manager can save one, and it changes no question, roll or ballot. It queues one mail for each person on the roll who has no ballot and an enabled account, and for nobody else. A refusal queues none.
+- **A reminder** is accepted exactly when voting is open, its count is above 0, and the question has had none for 24 hours. Only a manager can save one, and it changes no question, roll or ballot. Its mailing list has each person on the roll who has no ballot and an enabled account, once, and nobody else. A refusal makes no list. That one mail is queued for each on the list is only tested.
 - **Each try at mailing a reminder** first finds its worker on the roll with no ballot, and voting open. A vote that's saved while the relay is being called doesn't stop that mail. That it goes to their address, what it says and that it arrives are only tested.
 - **A reminder's count** is never below the number who were due a mail. It's just that number unless it's marked "up to", which it only is if someone on the roll is disabled. This takes it that everyone who has voted still has an account, and has accepted their invitation. That "up to" is as low as the turnout allows, and the line that shows it, are only tested.
 - **Disabling a voter, or withdrawing their invitation,** marks every open roll that they're on. Nobody else is marked, and a mark is never changed or removed.
