@@ -15,28 +15,45 @@ The server also starts with no settings, but nobody can sign in until it's given
 To check it, run `stet prove` and `stet test --scripts`. The tests and `--watch` need Node 22.15 or later, and two scripts need Python 3.9.
 
 ## What's proved
-These hold for every input, given that Stet's store, accounts and calendar work as documented. They're about calls that return, so they don't rule out a request that panics.
+These hold for every input, given that Stet's store, accounts and calendar work as documented. They're about what the server saves and replies, and don't rule out a request that panics. "A manager" includes an admin.
+
+Three things that they rely on are only tested:
+- **The page:** that it shows what it's sent, and sends what was chosen.
+- **Mail:** that one is queued for each person who is due it, goes to their address, says the right thing and arrives.
+- **Accounts:** who can sign in, that only an admin gives out roles, and that an account gets the role that was asked for.
+
+### Weights and results
 - **The count of nights** is the number of dates from the first to the last, including both, on which the roster has the worker in camp. share/roster_spec.stet says what that means.
 - **Each saved weight is that count,** from the voter's roster at opening. Everyone who has a roster then is on the roll, unless they're disabled, and no change alters a roll afterward.
-- **An opened question** has the words and the closing time that its manager was shown, and is never reworded, extended or deleted. It ends once. While it's open, a manager can withdraw it, or count it if everyone on the roll has a ballot. From its closing time on, it can only be closed. That the server does close it then is only tested.
-- **A signed-in voter's ballot** is taken exactly when they're on the roll, voting is open, it's for one of the options, and it replaces their latest vote, if any. It's saved for the option that they chose. Nobody else can save it, and it's never removed.
-- **The result** gives each option the roll's weights, and the head count, of just those who chose it. src/result_spec.stet says what that means. A question is sent with totals just when its closing or its early count has been saved, and they're always that result. No ballot or weight can change after that.
-- **What's sent with a question** is what's saved: the turnout, the reader's own weight and ballot, and everyone's weight and mark on the roll. Which questions the first screen lists, and in what order, is only tested.
+- **An opened question** has the words and the closing time that its manager confirmed, and is never reworded, extended or deleted. It ends once. While it's open, a manager can withdraw it, or count it if everyone on the roll has voted. From its closing time on, it can only be closed. That the server does close it then is only tested.
+- **A signed-in voter's ballot** is taken exactly when they're on the roll, voting is open, it's for one of the options, and no other vote of theirs has been saved since their screen was drawn. It's saved for the option that they chose. Nobody else can save it, and it's never removed.
+- **The result** gives each option the weights and the head count of just those who chose it. src/result_spec.stet says what that means. Totals are sent once a question has been closed or counted early, and at no other time. No ballot or weight can change after that.
+- **The figures that are sent with a question** are the saved ones: the turnout, your own weight and ballot, and each weight and mark on the roll. Which questions the first screen lists, and in what order, is only tested.
 - **The leaders** are the options with the highest score above 0, and a percentage is the nearest whole one. That the page picks the winner by nights is only tested.
-- **A reminder** is accepted exactly when voting is open, its count is above 0, and the question has had none for 24 hours. Only a manager can save one, and it changes no question, roll or ballot. Its mailing list has each person on the roll who has no ballot and an enabled account, once, and nobody else. A refusal makes no list. That one mail is queued for each on the list is only tested.
-- **Each try at mailing a reminder** first finds its worker on the roll with no ballot, and voting open. A vote that's saved while the relay is being called doesn't stop that mail. That it goes to their address, what it says and that it arrives are only tested.
-- **A reminder's count** is never below the number who were due a mail. It's just that number unless it's marked "up to", which it only is if someone on the roll is disabled. This takes it that everyone who has voted still has an account, and has accepted their invitation. That "up to" is as low as the turnout allows, and the line that shows it, are only tested.
-- **Disabling a voter, or withdrawing their invitation,** marks every open roll that they're on. Nobody else is marked, and a mark is never changed or removed.
-- **Only a manager** changes a roster, a draft, a question, someone else's name or the camp's settings. The one exception is the server's closing a question whose time has come.
-- **Only an admin** replaces the name of someone who is a manager or an admin when the change is saved, even one who is only invited. That a question records the name of whoever opened or withdrew it is only tested.
-- **An invitation** never changes the name or the role of someone who is already listed.
-- **A confirmed import** saves the new names and the rosters in the plan that it's sent, and no others. It's refused unless each listed person in that plan is still disabled if they're skipped, and otherwise is enabled and has a roster with the entries that were shown. Anyone who is unchanged, skipped or not in the plan keeps their roster, with who last changed it and when. That the plan follows from the sheet, that the page shows it and sends it back, and that a plan which is still true is accepted, are only tested.
-- **An import** never renames or enables anyone, changes a disabled person's roster, or touches a question, a roll or a ballot. Anyone that it adds is invited as a worker, and a plan with nobody new invites nobody. That each new person's mail arrives is only tested.
-- **Two rosters that count as having the same entries** put their worker in camp on the same nights. That a downloaded sheet reads back with the same entries is only tested.
-- **"Forgot your password?"** only renews the invitation of someone who is a worker, hasn't accepted and isn't disabled, at the moment that it's saved. That change leaves every name, roster and weight alone. That such a worker does get a link is only tested.
-- **Other people's ballots** make no difference to the replies about a question, its roll, the list of questions or your own roster, apart from the turnout and a counted question's totals. Nor do drafts, or other people's current rosters. With the same exceptions, and whether everyone has voted, those ballots don't change whether or how voting, opening, withdrawing, counting early or reminding is refused, or what a reminder's line then says. src/secrecy.stet covers just those ten calls. It doesn't cover the copies of rosters that a roll keeps, what else a mutation saves for later, mail or timing.
 
-The compiler also checks that only four functions can look inside a ballot, that only the two mutations that mark the rolls disable or remove an account, that only two set a role, that only three start or renew an invitation, that only one queues a reminder, and that no change skips the proofs.
+### Reminders
+- **A reminder** is accepted exactly when voting is open, the question has had none for 24 hours, and the number to remind is above 0. The 24 hours are between presses, so a mail that's held up can arrive just before the next. Only a manager can send one, and it changes no question, roll or ballot.
+- **Its mailing list** has everyone on the roll who hasn't voted and isn't disabled or withdrawn, once each, and nobody else. A refusal makes no list.
+- **Before each try at mailing it,** the server checks that the worker is on the roll and hasn't voted, and that voting is open. A vote that's saved during the try doesn't stop that mail. That it's dropped for someone who has since been disabled or withdrawn is only tested.
+- **The number to remind** is the size of that list, unless it's marked "up to". That only happens if someone on the roll is disabled. The number may then be too high, even when the list is empty, but never too low. How much too high is only tested. This proof assumes that everyone who has voted has accepted their invitation and still has an account.
+
+### People and sheets
+- **Disabling a voter, or withdrawing their invitation,** puts a mark by their name on every open roll that they're on. Nobody else is marked, and a mark is never changed or removed.
+- **Only a manager** changes a roster, a draft, a question, someone else's name or the camp's settings. The one exception is that the server closes a question whose time has come.
+- **Only an admin** changes the name of a manager or an admin, even one who is only invited. That a question records the name of whoever opened or withdrew it is only tested.
+- **Inviting someone** never changes the name or the role of anyone who is already listed.
+- **"Forgot your password?"** only adds time to the invitation of a worker who hasn't accepted and isn't disabled. Doing so changes no name, roster or weight. That such a worker does get a link is only tested.
+- **A confirmed import** saves the new names and the rosters in its preview, and no others. It's refused if someone listed in it has since been disabled, enabled or withdrawn, or if a roster that it showed now has other entries. That the preview matches the sheet, that each new account has the address that was shown, and that an up-to-date preview is accepted, are only tested.
+- **An import** never renames or enables anyone, changes a disabled person's roster, or touches a question, a roll or a ballot. It only ever asks for a new person to be a worker, and invites nobody if nobody is new.
+- **Two rosters that count as the same,** when an import compares them, put their worker in camp on the same nights. That a downloaded sheet reads back the same is only tested.
+
+### Secrecy
+- **Reading** a question, its roll, the list of questions or your own roster tells you nothing of other people's ballots, apart from the turnout and a counted question's totals. Nor does it show drafts, or other people's current rosters.
+- **A refusal** to vote, open, withdraw, count early or remind tells you nothing of those ballots beyond the turnout, the totals and whether everyone has voted. Nor does a reminder's line.
+
+Those proofs, in src/secrecy.stet, cover no other screen or call, and neither mail nor timing. Nor do they cover the copies of rosters that a roll keeps, or anything else that a call saves for later. Some things do get out: the totals can give a vote away (see "Who is trusted"), and a manager knows that anyone who is still "Invited" hasn't voted.
+
+The compiler also checks that only four functions can read what a ballot chose, though others can see that it was cast. It checks that only the two calls that mark the rolls disable or remove an account, that only two set a role, that only three start or renew an invitation, that only one queues a reminder, and that no change skips the proofs.
 
 ## What's checked as it runs
 The proved rules about saved data are also checked on every change. They say nothing of rows that another release saved, so a start checks that each of those ballots is its voter's own, on the roll and for one of the options. It doesn't recount their weights.
@@ -61,7 +78,7 @@ The proved rules about saved data are also checked on every change. They say not
 - **Admins, with names.** A question records who opened or withdrew it by name alone, so an admin could take another's name, withdraw it and change back. Only the server's log would say who it was.
 - **Whoever runs the server, with ballots.** Its data says how each person voted, and its log says when. Whoever runs the mail relay can see who was reminded, and so who hadn't voted. So can anyone who reads MAIL_FROM's bounces and automatic replies, so don't give that mailbox to a manager.
 
-In a small poll the totals can give a vote away too. If everyone votes, with two options and weights of 10 to 24 nights, they give away about 90% of the ballots on a roll of 4, 25% on one of 10, and 2% on one of 14.
+In a small poll the totals can give a vote away too. If everyone votes, with two options and weights of 10 to 24 nights, they give away about 90% of the ballots on a roll of 4, 25% on one of 10, and 2% on one of 14. A large roll is no protection if few vote, or if an option gets only one or two votes.
 
 ## Finding your way
 - share/ has what the server and the page both use: rosters, the wording of a question, and the tally.
