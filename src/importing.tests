@@ -6,7 +6,7 @@ import ../share/roster { repeating, with_change }
 import ./account { signed_in }
 import ./import_plan { header }
 import ./main { play }
-import ./people { id_of, invited }
+import ./people { id_of, invited, only_invited }
 import ./questions
 import ./reset { use_link }
 import ./rosters { column, set_roster }
@@ -132,6 +132,63 @@ test "all of a sheet's mistakes are listed at once, and it can't be confirmed" {
 
     expect not tab.is_visible("Confirm the import") and tab.count(css(".mistakes p")) == 0
     expect saved_people() == before and mailed(since).is_empty()
+  })
+}
+
+// A crew list in which Fi and Gus have a ditto mark under Crew, which is the column at `position`.
+fn with_dittos(position: Int, ditto: Str, separator: Str) -> Text {
+  var rows: List<List<Text>> = [
+    ["Name", "Email", "Rotation", "Fly-in"],
+    ["Ed", "ed@example.com", "14/7", "1/3/2027"],
+    ["Fi", "fi@example.com", "14/7", "1/3/2027"],
+    ["Gus", "gus@example.com", "7/7", "8/3/2027"],
+  ]
+
+  for i, crew in ["Crew", "A crew", ditto, ditto] { rows[i].insert(position, crew) }
+  rows.map(row => row.join(separator)).join("\n")
+}
+
+const holds_a_tab = "A cell that starts here has a tab in it, so it may have swallowed other cells or rows. Check the quotation marks, or choose a CSV file."
+
+test "pasted ditto marks stop an import, and the same cells in a CSV file don't" {
+  play(() => {
+    ((meg, _), position) = (invited("meg", :manager), each(0, 2, 4))
+    (before, since) = (saved_people(), checkpoint())
+    tab = previewing(meg, with_dittos(position, `"`, "\t"))
+    expect tab.texts(css(".mistakes li")) == ["Row 3: {holds_a_tab}"]
+    expect not tab.is_visible("Confirm the import")
+    expect saved_people() == before and mailed(since).is_empty()
+
+    choose_file(tab, with_dittos(position, `""""`, ","))
+    expect counts(tab) == "3 0 0 0"
+    confirm(tab)
+    expect weights(march_question()) == ["Ed 24", "Fi 24", "Gus 14"]
+  })
+}
+
+test "pasted quotation marks can't shift a row's cells, or join two names" {
+  play(() => {
+    _ = only_invited("ann")
+    tab = previewing(
+      signed_in("admin"),
+      each(
+        "Email\tCrew\tRoom\tLeave\tExtra nights\nann@example.com\t\"\t\"\t\t18/3/2027",
+        "Name\tEmail\n\"Bo\tb@example.com\nCy\"\tc@example.com",
+      ),
+    )
+    expect tab.texts(css(".mistakes li")) == ["Row 2: {holds_a_tab}"]
+  })
+}
+
+test "a file's cell may hold a tab, and a pasted one a line break" {
+  play(() => {
+    (tab, between) = (signed_in("admin").open_tab("/rosters/import"), each(",", "\t"))
+    start = "Name{between}Email{between}Notes\nBo{between}bo@example.com{between}"
+    choose_file(tab, "{start}\"one\ttwo\"")
+    expect counts(tab) == "1 0 0 0"
+    tab.click("Use another sheet")
+    paste(tab, "{start}\"one\ntwo\"")
+    expect counts(tab) == "1 0 0 0"
   })
 }
 
