@@ -151,3 +151,41 @@ test "any jumble of cells gives people or mistakes" (pieces: List<Piece>, is_pas
   found = read_sheet("{header}\n{pieces.map(piece => piece.text).join("")}")
   expect not found.rows.is_empty() or not found.mistakes.is_empty()
 }
+
+// What someone might have in a column of free text. A spreadsheet pastes these just as they are.
+table Remark | text: Str   | is_harmless: Bool {
+  blank      | ""          | true
+  plain      | "A crew"    | true
+  inches     | `5" pipe`   | true
+  nickname   | `"Bob" Lee` | true
+  two_lines  | "\"A\nB\""  | true
+  ditto      | `"`         | false
+  spaced     | ` " `       | false
+  two_dittos | `" "`       | true
+  doubled    | `""`        | true
+  opening    | `"Bo`       | false
+  closing    | `Cy"`       | true
+}
+
+type Turn = Int where 0 <= it < 6
+
+test "everyone who is pasted is read with their own roster, or there's a mistake" (
+  remarks: [(Remark, Remark, Remark); 3],
+  turn: Turn,
+) {
+  var rows: List<List<Text>> = [["Crew", "Email", "Leave", "Room", "Extra nights", "Notes"]]
+  for i, (crew, room, notes) in remarks {
+    rows.push([crew.text, "w{i}@example.com", "", room.text, "{i + 1}/3/2027", notes.text])
+  }
+
+  // Each column has a turn at being the first, and the last.
+  found =
+    read_sheet(rows.map(row => (row[turn..].list() + row[..turn].list()).join("\t")).join("\n"))
+  if found.mistakes.is_empty() {
+    expect found.rows.map(
+      row => (row.email, row.leave.size, row.extra.map(it => Int(it.first.day)))
+    ) == [("w0@example.com", 0, [1]), ("w1@example.com", 0, [2]), ("w2@example.com", 0, [3])]
+  } else {
+    expect remarks.any(((crew, room, notes)) => [crew, room, notes].any(it => not it.is_harmless))
+  }
+}
