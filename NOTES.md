@@ -44,6 +44,9 @@
 20. A question never has two reminders within 24 hours, even if two managers press at once.
 21. A reminder changes no weight, ballot or closing time.
 
+### Nobody is lost on the way
+22. Each person in the cells that I paste is in the preview with their own roster, or the import is stopped.
+
 ## Other rules
 - A night goes by the date of its evening. Someone who flies in on the 1st and out on the 8th has seven nights.
 - A flight stays the next one until its day is over.
@@ -81,6 +84,7 @@
 - A sheet is a CSV file in UTF-8, or pasted cells with tabs between them. It has from 1 to 1,000 people, one to a row, and the server takes up to 32 MB. That counts everyone in it, changed or not, so a larger camp splits its download. Blank rows, spaces around a cell and a byte order mark are ignored.
 - Its first row names the columns, in any order or case: Name, Email, Rotation, Fly-in, Leave, Extra nights, Last night. Email is required, Rotation and Fly-in come together, and none may be repeated. Other columns are ignored, and the preview names them.
 - A row that stops short has empty cells. One with something beyond the first row's last column is a mistake, since a stray comma has probably moved its cells.
+- In pasted cells, a cell that holds a tab is a mistake, in any column, since two ditto marks would otherwise quote everything between them. It's listed at the row where it starts, and the rest of that row isn't checked. Text with commas between its cells is read as a file, even if it's pasted.
 - A date is `2027-03-01` or `1/3/2027`, day first, with a four-digit year. A rotation is `14/7`, `5/2/4/3` or `14 in, 7 away`. Leave and Extra nights take a date, or `DATE to DATE`. Semicolons separate entries, and rotations pair with fly-in dates, earliest first.
 - People are matched by address, as at sign-in, and an address on two rows is a mistake. A new address needs a name, and is invited as a worker. For someone listed, only the roster changes, and no mail is sent. A disabled person's row is skipped.
 - A cell replaces its part of the roster, an empty cell clears it, and a missing column leaves it alone. What's left alone counts toward a roster's limits.

@@ -7,7 +7,7 @@ A poll for a fly-in, fly-out mining camp. The manager records each worker's rost
 
 Open http://127.0.0.1:8081 and sign in. Then:
 1. Under **People**, invite the workers and any other managers, and set the camp's name and time zone. `stet run` prints each email in place of sending it.
-2. Under **Rosters**, record each rotation, with any leave or extra nights. **Import a sheet** there invites and rosters up to 1,000 workers at once, from a CSV file or pasted cells. **Download the sheet** gives one to edit and import again.
+2. Under **Rosters**, record each rotation, with any leave or extra nights. **Import a sheet** there invites and rosters up to 1,000 workers at once, from a CSV file or pasted cells. **Download the sheet** gives one to edit and import again. A CSV file that's typed by hand needs its quotes and commas right, since a stray one can join two rows or move a date into the next column, with no mistake listed.
 3. Under **Questions**, write one, check its weights and open it. **Send a reminder** mails those who haven't voted, at most once in 24 hours. The result shows at its closing time, or you can count it as soon as everyone has voted.
 
 The server also starts with no settings, but nobody can sign in until it's given an admin. Admins can demote or disable each other.
@@ -66,7 +66,7 @@ The proved rules about saved data are also checked on every change. They say not
 - That an account which is recorded as disabled can't sign in, and one that's enabled again can.
 - The time that a reminder's refusal gives, and that a new reminder replaces one that's still held up.
 - Lost replies, votes and roles that arrive out of order, people acting at once, crashes and restarts, and a slow disk or a clock that's set back at the closing time.
-- **Sheets:** reading them, their mistakes, matching addresses, the preview's warnings, and that no cell of the download runs as a formula. Generated rosters are written and read back, and imported twice. No real spreadsheet has opened the download.
+- **Sheets:** reading them, their mistakes, matching addresses, the preview's warnings, and that no cell of the download runs as a formula. Generated rosters are written and read back, and imported twice. Generated quotation marks are pasted among people's cells. No real spreadsheet has opened the download.
 - Generated histories of rosters, imports, votes, reminders, shut-outs and endings, against a plain model of the rules.
 - Generated histories of an invitee, against a plain model of when a link is mailed and how long it works.
 - That asking for a link gets the same reply for any address, and the same wait for a slow disk. Measured by hand, the one request in ten minutes that renews an invitation takes about 0.15 ms longer.

@@ -35,16 +35,20 @@ pub data Sheet {
   mistakes: List<Mistake> = [],
 }
 
-pub fn read_sheet(text: Str) -> Sheet {
-  lines = lines_in(text.strip_prefix(byte_order_mark) else text) catch mistake {
-    return Sheet { mistakes: [mistake] }
+pub fn read_sheet(text: Str, is_file: Bool = false) -> Sheet {
+  var sheet = Sheet {}
+  unmarked = text.strip_prefix(byte_order_mark) else text
+  lines = lines_in(unmarked, is_file, edit sheet.mistakes) catch mistake {
+    sheet.mistakes.push(mistake)
+    return sheet
   }
 
   [header, ..] = lines else return Sheet { mistakes: [Mistake { reason: "The sheet is empty." }] }
-  var sheet = Sheet {}
+  if header.is_garbled { return sheet }
   sheet.read_header(header, lines[1..])
   var row_numbers = Map<Text, Int>()  // by address
   for line in lines[1..] {
+    if line.is_garbled { continue }
     if line.cells.size > header.width {
       reason =
         "This has more cells than the first row. If a cell has a comma in it, put quotes around it."
@@ -85,16 +89,17 @@ fn address_key(email: Str) -> Text {
 // ## From text to cells
 
 // A row that isn't blank, with its cells trimmed. A spreadsheet can pad each row with thousands of
-// empty cells, so only `width` counts those at the end.
-data Line { number: Int, cells: List<Text>, width: Int }
+// empty cells, so only `width` counts those at the end. A garbled row has a mistake and no cells.
+data Line { number: Int, cells: List<Text> = [], width: Int = 0, is_garbled: Bool = false }
 
 fn Line.cell(self, position: Int) -> Text { @cells.get(position) else "" }
 
 // Pasted cells have tabs between them, and a file's have commas. A cell can hold either, so this
 // goes by which of them finds the columns' names.
-fn lines_in(text: Str) -> List<Line> {
-  is_pasted = text.has('\t') and columns_named(text, '\t') >= columns_named(text, ',')
-  lines = first_lines(text, if is_pasted { '\t' } else { ',' }, max_people + 2)
+fn lines_in(text: Str, is_file: Bool, edit mistakes: List<Mistake>) -> List<Line> {
+  has_tabs = text.has('\t') and columns_named(text, '\t') >= columns_named(text, ',')
+  separator: Separator = if has_tabs { '\t' } else { ',' }
+  lines = first_lines(text, separator, max_people + 2, has_tabs and not is_file, edit mistakes)
   if lines.size > max_people + 1 {
     fail Mistake {
       reason: "A sheet holds up to {max_people.with_commas()} people, and this has more. Split it up, and import each part.",
@@ -105,11 +110,18 @@ fn lines_in(text: Str) -> List<Line> {
 }
 
 fn columns_named(text: Str, separator: Separator) -> Int {
-  lines = first_lines(text, separator, 1) catch _ { return 0 }
+  var unused = List<Mistake>()
+  lines = first_lines(text, separator, 1, false, edit unused) catch _ { return 0 }
   lines.sum(header => header.cells.count(cell => column_called(cell) is not none))
 }
 
-fn first_lines(text: Str, separator: Separator, most: Int) -> List<Line> {
+fn first_lines(
+  text: Str,
+  separator: Separator,
+  most: Int,
+  are_pasted_cells: Bool,
+  edit mistakes: List<Mistake>,
+) -> List<Line> {
   // A spreadsheet doesn't quote a pasted cell such as Robert "Bob" Lee.
   leniency = csv.Leniency { quotes: :allow_stray, trim_around_quotes: true }
   strict = csv.repair(text, separator, leniency)
@@ -123,6 +135,20 @@ fn first_lines(text: Str, separator: Separator, most: Int) -> List<Line> {
     }
 
     if not has_row { break }
+
+    // Two pasted ditto marks read as quotes around all that's between them, tabs and all.
+    if are_pasted_cells and reader.row.any(cell => cell.has('\t')) {
+      reason = "A cell that starts here has a tab in it, so it may have swallowed other cells or rows. Check the quotation marks, or choose a CSV file."
+      mistakes.push(Mistake { row: number, reason })
+      lines.push(Line { number, is_garbled: true })
+
+      // The rows that were swallowed count toward the numbers of those below.
+      number += reader.row
+        .filter(cell => cell.has('\t'))
+        .sum(cell => cell.bytes.count(byte => byte == '\n'))
+      continue
+    }
+
     cells = reader.row.map(cell => Text(unicode.trim(csv.unescape_formula(unicode.trim(cell)))))
     last = cells.find_last_where(cell => not cell.is_empty()) else continue
     lines.push(Line { number, cells: cells[..last + 1].list(), width: cells.size })

@@ -81,6 +81,15 @@ test "rows are numbered as a spreadsheet does, which counts a cell of several li
   expect places_in("{start}b@example.com,\"open\nc@example.com") == ["4 -"]
 }
 
+test "each pasted cell with a tab is listed at the row where it starts, beside other mistakes" {
+  rows = List.filled_by(5, i => "w{i}@example.com\t\"\t")
+  text = "Email\tCrew\tLeave\n{rows[..4].join(each("\n", "\r\n"))}\n"
+  expect places_in("{text}a@example.com\t\tsoon") == ["2 -", "4 -", "6 Leave"]
+  expect places_in("{text}{rows[4]}") == ["2 -", "4 -", "6 -"]
+  expect places_in("Email\t\"\t\"\tLeave\na@example.com\t\t\tsoon") == ["1 -"]
+  expect places_in("Email\tCrew\na@example.com\t\n\"\t\"") == ["3 -"]
+}
+
 test "a stray comma doesn't silently drop the end of a row" {
   expect places_in("Email,Leave\na@example.com,1/3/2027, 5/3/2027") == ["2 -"]
   expect places_in("Email,Leave\na@example.com,1/3/2027,, ").is_empty()

@@ -29,9 +29,9 @@ export query download(_: Staff, request: Request) -> Text {
 }
 
 // `text` is a CSV file's, or pasted cells.
-export query preview(_: Staff, request: Request, text: Text) -> Verdict {
+export query preview(_: Staff, request: Request, text: Text, is_file: Bool = false) -> Verdict {
   accounts = database.members()
-  database.read(request, db => import_plan.check(read_sheet(text), db, accounts))
+  database.read(request, db => import_plan.check(read_sheet(text, is_file: is_file), db, accounts))
 }
 
 // Saves a preview's plan. A manager could make one up, but it would only do what their forms can.

@@ -31,25 +31,27 @@ view ImportScreen() at "/rosters/import" in Shell {
 view Importer(today: Date) {
   var pasted = ""
   var sheet = ""
+  var is_from_file = false
   var refusal = ""
 
   // This doesn't follow other people's changes, so that it can't change as it's being confirmed.
   var verdict: Verdict? = none
 
-  action check(text: Text) {
+  action check(text: Text, is_file: Bool = false) {
     restart if running
 
     @verdict = none
     @refusal = ""
-    found = await Server.spreadsheet.preview(text)
+    found = await Server.spreadsheet.preview(text, is_file: is_file)
     @sheet = text
+    @is_from_file = is_file
     @verdict = found
   }
 
   action check_file(file: File) {
     restart if running
 
-    if await Files.read_text(file) is some(text) { return check(text) }
+    if await Files.read_text(file) is some(text) { return check(text, is_file: true) }
     @verdict = none
     @refusal = "That file couldn't be read. Save the sheet as “CSV UTF-8”, or paste its cells."
   }
@@ -59,7 +61,7 @@ view Importer(today: Date) {
 
     await Server.spreadsheet.confirm(plan) catch error {
       if error.code != "out-of-date" { fail error }
-      @verdict = await Server.spreadsheet.preview(@sheet)
+      @verdict = await Server.spreadsheet.preview(@sheet, is_file: @is_from_file)
       @refusal = "{error.message} Check this fresh preview."
       await sleep(1s)  // so that a double click can't confirm it unread
       return
