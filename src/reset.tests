@@ -208,6 +208,19 @@ test "neither the reply to a request nor its wait for the disk shows who is list
   })
 }
 
+test "a worker gets a link after 1,000 others on their connection have each asked three times"
+    with scenarios {
+  set_time_limit(5m)
+  play(() => {
+    _ = only_invited("cy")
+    for i in 0..3_000 {
+      anonymous().send(Server.reset.send_link("w{i / 3}@example.com"))
+    }
+
+    expect ask_for_link("cy").map(link => use_link(link)) == [true]
+  })
+}
+
 test "a visitor's hourly limit is the same for an invitee's address as for any" with scenarios {
   play(() => {
     _ = only_invited("cy")
