@@ -6,8 +6,8 @@ PASSWORD = "red-dirt-and-spinifex"
 
 
 class Client:
-    def __init__(self, address="127.0.0.1"):
-        self.address, self.cookie = address, ""
+    def __init__(self):
+        self.cookie = ""
 
     def request(self, method, path, body=None):
         headers = {
@@ -16,7 +16,7 @@ class Client:
             "idempotency-key": str(uuid.uuid4()),
             "origin": URL,
         }
-        connection = http.client.HTTPConnection("127.0.0.1", PORT, 60, (self.address, 0))
+        connection = http.client.HTTPConnection("127.0.0.1", PORT, 60)
         try:
             connection.request(method, path, body, headers)
             reply = connection.getresponse()

@@ -1,6 +1,8 @@
 #!/usr/bin/env python3
 """Runs a camp of 1,000 workers through the built server, from their rosters to a result.
 
+They all share one IP address, and ask for links, choose passwords and sign in 250 at a time.
+
 Each question covers 366 nights. Every weight and every total is compared with one that's worked out
 here, by writing each roster out on a calendar.
 """
@@ -20,8 +22,8 @@ def day(number):
     return str(FIRST + timedelta(days=number))
 
 
-def in_parallel(function, items):
-    with ThreadPoolExecutor(4) as pool:
+def in_parallel(function, items, at_once=4):
+    with ThreadPoolExecutor(at_once) as pool:
         return list(pool.map(function, items))
 
 
@@ -95,11 +97,10 @@ def invite_workers(admin, log_path):
             mailed = re.findall(r"(worker\d+)@example\.com.*?/reset#([\w-]+)", log.read(), re.S)
         return len(mailed) == WORKERS * mails_each and dict(mailed)
 
-    # Each has an address of their own, since the server limits the sign-ins from any one.
-    clients = [Client(f"127.1.{n // 250}.{n % 250 + 1}") for n in range(WORKERS)]
+    clients = [Client() for _ in names]
 
-    def ask_twice(n):
-        for _ in range(2):
+    def ask_three_times(n):
+        for _ in range(3):
             clients[n].call("reset/send_link", email=f"{names[n]}@example.com")
 
     def accept(n):
@@ -107,9 +108,9 @@ def invite_workers(admin, log_path):
         return clients[n].sign_in(names[n])
 
     wait_for("the invitations", lambda: newest_codes(1))
-    in_parallel(ask_twice, range(WORKERS))
+    in_parallel(ask_three_times, range(WORKERS), at_once=250)
     codes = wait_for("one new link each", lambda: newest_codes(2))
-    return dict(zip(names, in_parallel(accept, range(WORKERS))))
+    return dict(zip(names, in_parallel(accept, range(WORKERS), at_once=250)))
 
 
 def vote(workers, question_id, choices):
