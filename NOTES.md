@@ -46,6 +46,7 @@
 
 ### Nobody is lost on the way
 22. Each person in the cells that I paste is in the preview with their own roster, or the import is stopped.
+23. Once I'm invited, I can get in by typing my own address, even when the whole camp shares my connection.
 
 ## Other rules
 - A night goes by the date of its evening. Someone who flies in on the 1st and out on the 8th has seven nights.

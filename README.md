@@ -70,7 +70,7 @@ The proved rules about saved data are also checked on every change. They say not
 - Generated histories of rosters, imports, votes, reminders, shut-outs and endings, against a plain model of the rules.
 - Generated histories of an invitee, against a plain model of when a link is mailed and how long it works.
 - That asking for a link gets the same reply for any address, and the same wait for a slow disk. Measured by hand, the one request in ten minutes that renews an invitation takes about 0.15 ms longer.
-- A camp of 1,000 workers, through the built server, with weights and results that are worked out separately in Python. Each gets in by asking for a new link. When 400 have voted, the other 600 are reminded. One question is counted early, and another closes while votes are still arriving.
+- A camp of 1,000 workers, through the built server, with weights and results that are worked out separately in Python. They share one IP address, and each gets in after asking three times for a new link. When 400 have voted, the other 600 are reminded. One question is counted early, and another closes while votes are still arriving.
 - A sheet of 1,000 workers, through the built server, which is killed before it can mail them. Each is then given the longest roster there is.
 
 ## Who is trusted
@@ -96,3 +96,5 @@ For a hosting service, run `stet release --verify --target x86_64-linux-gnu` and
 - DATA is the folder that it saves in, which has to be on a disk that lasts. After the first start, set DATA_THERE=1, so that it won't start empty if that disk is missing. Back it up with `out/backup --from FOLDER --to NEW_FOLDER`, and never with cp.
 - ADMIN_EMAIL and ADMIN_PASSWORD add an admin. Use an address that's yours, since its mail can reset the password. If no admin can sign in, a new address adds another.
 - SMTP is the mail relay's HOST:PORT, and SMTP_LOGIN is user:password@HOST if it needs a login. MAIL_FROM is the sender's address, and SITE_URL is where a mail's links lead.
+
+A whole camp may share one IP address, so "Forgot your password?" takes 10,000 requests at once from each, and then 10,000 more an hour.

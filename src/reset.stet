@@ -11,6 +11,9 @@ import ./state { State, database }
 
 const time_between_mails = 10m
 
+// A whole camp may share one connection, and an opening mail sends its invitees here all at once.
+const hourly_requests_per_ip = 10_000
+
 // This succeeds whether or not the address has an account, so it can't be used to look for members.
 export mutation send_link(edit session: Session, email: Text) by anyone {
   account_mail.check_can_send()
@@ -20,7 +23,13 @@ export mutation send_link(edit session: Session, email: Text) by anyone {
   // The library never gives an invitee more time, so it's told of nobody, or it would send a second
   // mail. It still counts the request against the caller's limit.
   name = if is_renewal { "" } else { email }
-  backend_password_reset.request(session, name, database, min_interval: time_between_mails)
+  backend_password_reset.request(
+    session,
+    name,
+    database,
+    max_hourly_per_ip: hourly_requests_per_ip,
+    min_interval: time_between_mails,
+  )
 
   id = member?.id else ""
   database.change(rules.no_caller(), (db, tx) => save_request(edit db, edit tx, id, is_renewal))

@@ -222,11 +222,17 @@ test "a worker gets a link after 1,000 others on their connection have each aske
 }
 
 test "a visitor's hourly limit is the same for an invitee's address as for any" with scenarios {
+  set_time_limit(5m)
   play(() => {
     _ = only_invited("cy")
-    addresses = ["cy@example.com", "nobody@example.com"]
-    asking = Server.reset.send_link(addresses[each(0, 1)])
-    for _ in 0..60 { anonymous().send(asking) }
+    (addresses, started) = (["cy@example.com", "nobody@example.com"], scenarios.now())
+    var taken = 0
+    while anonymous().post_call(Server.reset.send_link(addresses[taken % 2])).status() == 200 {
+      taken += 1
+    }
+
+    // It takes 10,000 at once, and another every 360 ms.
+    expect taken == 10_000 + (scenarios.now() - started) / 360
     for address in addresses {
       expect anonymous().send(Server.reset.send_link(address)) fails e
         and e.message == "There have been too many attempts. Try again later."
