@@ -76,3 +76,65 @@ test "a straight apostrophe or an accent after the @ is invited, and signs in as
     expect refusal_of(typed, each(true, false)) is none and gets_in_by_typing(typed)
   })
 }
+
+fn is_invited(typed: Str, is_by_sheet: Bool) -> Bool {
+  admin = signed_in("admin")
+  if not is_by_sheet {
+    return admin.post_call(Server.people.invite("Pat", typed, :worker)).status() == 200
+  }
+
+  verdict = admin.send(Server.spreadsheet.preview("Name\tEmail\nPat\t{typed}"))
+  :ready(preview) = verdict else return false
+  admin.send(Server.spreadsheet.confirm(preview.plan))
+  true
+}
+
+const odd_characters = "!#$%&'*+/=?^_`\{|}~-.\"(),:;<>[\\] 1Aë’ßİ\u{212a}\u{200d}\u{ff41}"
+
+type Odd = Int where 0 <= it < odd_characters.char_count()
+type Odds = List<Odd> where 1 <= it.size <= 2
+type Place = before_name | in_name | after_name | before_domain | in_domain | after_domain
+
+test "whoever is invited gets in by typing their address" (
+  odds: Odds,
+  place: Place,
+  is_by_sheet: Bool,
+) {
+  set_time_limit(5m)
+  odd = odds.map(i => "{odd_characters.chars.list()[i]}").join("")
+
+  // The next test has these, which need Chromium.
+  if place is :before_domain | :in_domain | :after_domain and odd.size > odds.size { return }
+  typed = match place {
+    :before_name => "{odd}pat@example.com"
+    :in_name => "p{odd}at@example.com"
+    :after_name => "pat{odd}@example.com"
+    :before_domain => "pat@{odd}example.com"
+    :in_domain => "pat@ex{odd}ample.com"
+    :after_domain => "pat@example.com{odd}"
+  }
+
+  play(() => {
+    expect not is_invited(typed, is_by_sheet) or gets_in_by_typing(typed)
+  })
+}
+
+test "a domain in any script is either refused, or signs in as it's typed" {
+  set_time_limit(5m)
+  usable = ["MÜLLER.de", "mu\u{308}ller.de", "例え.jp", "ΟΔΟΣ.gr", "אב1.com", "xn--strae-oqa.de"]
+  doubtful = [
+    "straße.de", "STRAẞE.de", "οδος.gr", "a\u{200d}b.com", "ｅxample.com", "x’y.com", "☃.com",
+    "ab--c.müller.de", "1אב.com", "xאב.com", "אב.1a.com", "ب١1.com", "{"ü".repeat(60)}.de",
+  ]
+
+  play(() => {
+    for i, domain in usable.map(it => Text(it)) + doubtful.map(it => Text(it)) {
+      typed = "pat{i}@{domain}"
+      if is_invited(typed, i % 2 == 0) {
+        expect gets_in_by_typing(typed)
+      } else {
+        expect i >= usable.size
+      }
+    }
+  })
+}
