@@ -61,6 +61,7 @@
 - The option with the most nights wins. A tie is reported as a tie, and the head count doesn't break it.
 - A vote is refused if another of the voter's own has been saved since the screen that it came from was drawn, so one that's held up on a phone can't undo a later one. They're told, and can press again. A change of role is refused likewise, if the role is no longer the one that was shown. A held-up change to an account still lands if that was changed and changed back meanwhile.
 - Each person needs an email address of their own. An invitation's link lasts a week, and ends sooner if they're disabled. A manager can send a new one from that person's menu.
+- A new address is refused, in a sheet or a single invitation, if it has anything but ASCII before the @, if it wouldn't sign in as typed (`al@straße.de`), or if it can't be mailed (`a%b@example.com`). One like `ann@müller.de` is listed as `ann@xn--mller-kva.de`, and signs in by either spelling.
 - An invited worker can also get one from "Forgot your password?", however old the invitation is. It works once, lasts a week, and ends any earlier link.
 - For an invited manager or admin, that form only replaces a link that still works, and adds no time. Once it has lapsed, they need an admin's "Send a new link". This goes by their role when they ask.
 - The form sends one address at most one mail in ten minutes, unless that mail's link has been used. It sends nothing to someone who is disabled, or whose invitation was withdrawn.

@@ -10,9 +10,11 @@ Open http://127.0.0.1:8081 and sign in. Then:
 2. Under **Rosters**, record each rotation, with any leave or extra nights. **Import a sheet** there invites and rosters up to 1,000 workers at once, from a CSV file or pasted cells. **Download the sheet** gives one to edit and import again. A CSV file that's typed by hand needs its quotes and commas right, since a stray one can join two rows or move a date into the next column, with no mistake listed.
 3. Under **Questions**, write one, check its weights and open it. **Send a reminder** mails those who haven't voted, at most once in 24 hours. The result shows at its closing time, or you can count it as soon as everyone has voted.
 
+A new address needs plain ASCII before the @, and has to sign in just as it's typed. Anyone who is already listed at one that doesn't, such as `zoë@example.com` or `al@straße.de`, still matches their row in a sheet, but can't sign in. They need inviting at another address, with their roster, and the old account disabling or its invitation withdrawing. That only puts them on the rolls of later questions.
+
 The server also starts with no settings, but nobody can sign in until it's given an admin. Admins can demote or disable each other.
 
-To check it, run `stet prove` and `stet test --scripts`. The tests and `--watch` need Node 22.15 or later, and two scripts need Python 3.9.
+To check it, run `stet prove` and `stet test --scripts`. The tests and `--watch` need Node 22.15 or later, two scripts need Python 3.9, and the tests of addresses need Chromium.
 
 ## What's proved
 These hold for every input, given that Stet's store, accounts and calendar work as documented. They're about what the server saves and replies, and don't rule out a request that panics. "A manager" includes an admin.
@@ -68,6 +70,7 @@ The proved rules about saved data are also checked on every change. They say not
 - Lost replies, votes and roles that arrive out of order, people acting at once, crashes and restarts, and a slow disk or a clock that's set back at the closing time.
 - **Sheets:** reading them, their mistakes, matching addresses, the preview's warnings, and that no cell of the download runs as a formula. Generated rosters are written and read back, and imported twice. Generated quotation marks are pasted among people's cells. No real spreadsheet has opened the download.
 - Generated histories of rosters, imports, votes, reminders, shut-outs and endings, against a plain model of the rules.
+- That whoever is invited can get in by typing their address. Odd characters are drawn into addresses, and domains in several scripts are typed in Chromium. No other browser has been tried.
 - Generated histories of an invitee, against a plain model of when a link is mailed and how long it works.
 - That asking for a link gets the same reply for any address, and the same wait for a slow disk. Measured by hand, the one request in ten minutes that renews an invitation takes about 0.15 ms longer.
 - A camp of 1,000 workers, through the built server, with weights and results that are worked out separately in Python. They share one IP address, and each gets in after asking three times for a new link. When 400 have voted, the other 600 are reminded. One question is counted early, and another closes while votes are still arriving.
@@ -94,7 +97,7 @@ For a hosting service, run `stet release --verify --target x86_64-linux-gnu` and
 - HOST=0.0.0.0 serves other machines, and PORT is 8080 by default. HOSTS lists the names that people call it by, separated by commas, such as notes.example.com or a router's nas.lan or nas.fritz.box. The server refuses any other, apart from an address or a local name such as localhost.
 - STET_BEHIND_PROXY=https says that a proxy in front of it handles TLS. With no proxy, as on a local network, set it to `none`. Passwords and cookies then travel unencrypted. Have a proxy allow bodies of 32 MB under /_calls/spreadsheet/, as the server does. An ordinary import of 1,000 people sends about 1 MB.
 - DATA is the folder that it saves in, which has to be on a disk that lasts. After the first start, set DATA_THERE=1, so that it won't start empty if that disk is missing. Back it up with `out/backup --from FOLDER --to NEW_FOLDER`, and never with cp.
-- ADMIN_EMAIL and ADMIN_PASSWORD add an admin. Use an address that's yours, since its mail can reset the password. If no admin can sign in, a new address adds another.
+- ADMIN_EMAIL and ADMIN_PASSWORD add an admin. Use an address that's yours, since its mail can reset the password, and write it in plain ASCII, since it isn't checked as an invitation's is. If no admin can sign in, a new address adds another.
 - SMTP is the mail relay's HOST:PORT, and SMTP_LOGIN is user:password@HOST if it needs a login. MAIL_FROM is the sender's address, and SITE_URL is where a mail's links lead.
 
 A whole camp may share one IP address, so "Forgot your password?" takes 10,000 requests at once from each, and then 10,000 more an hour.

@@ -3,6 +3,7 @@ import calls
 import server/backend { Password, Session, User }
 import ../share/joining { anyone_may_join }
 import ./account_mail
+import ./address
 import ./roles { Role }
 import ./state { database, State }
 
@@ -38,7 +39,7 @@ export mutation join(
 export mutation sign_in(edit session: Session, email: Text, password: Password) by anyone {
   safe to repeat
 
-  backend.sign_in(edit session, email, password, database)
+  backend.sign_in(edit session, address.account_name(database.members(), email), password, database)
 }
 
 export mutation change_password(

@@ -1,11 +1,10 @@
 import test_tabs { css }
-import server/scenarios { anonymous, checkpoint, wait }
+import server/scenarios { anonymous, as_user, checkpoint, wait }
 import ./account { signed_in }
-import ./import_plan { preview_of }
-import ./main { play }
+import ./main { play, play_with_admin }
 import ./people
 import ./reset { use_link }
-import ./spreadsheet { mailed, saved_people }
+import ./spreadsheet { import_sheet, mailed, saved_people }
 
 with scenarios, test_tabs
 
@@ -74,6 +73,35 @@ test "a straight apostrophe or an accent after the @ is invited, and signs in as
   play(() => {
     typed = each("pat.o'brien@example.com", "ann@müller.de")
     expect refusal_of(typed, each(true, false)) is none and gets_in_by_typing(typed)
+  })
+}
+
+test "an address is found whether or not the browser converts its domain" {
+  play(() => {
+    (admin, typed) = (signed_in("admin"), each("ann@müller.de", "ann@xn--mller-kva.de"))
+    admin.send(
+      Server.people.invite("Ann", each(" ann@Müller.de ", "ann@xn--mller-kva.de"), :worker)
+    )
+    expect admin.send(Server.people.invite("Bo", typed, :worker)) fails e
+      and e.message.starts_with("Ann has been invited")
+
+    wait(8 * 24h)
+    since = checkpoint()
+    anonymous().send(Server.reset.send_link(typed))
+    wait(5s)
+    [mail] = since.outgoing_calls("MAIL ann@xn--mller-kva.de") else panic("Ann gets one link")
+    expect use_link(mail.body.lines()[0].cut('#').1 else "")
+    expect anonymous().send(Server.account.sign_in(typed, "a-password")) succeeds
+  })
+}
+
+test "someone who is already listed at a refused address still matches their row" {
+  listed = each("zoë@example.com", "pat.o’brien@example.com", "al@straße.de", "ann@müller.de")
+  play_with_admin(listed, () => {
+    admin = as_user("admin")
+      .with_login(anonymous().post_call(Server.account.sign_in(listed, "a-password")))
+    expect import_sheet(admin, admin.send(Server.spreadsheet.download())) == ["Admin: unchanged"]
+    expect admin.send(Server.people.invite("Twin", listed, :worker)) fails e and e.code == "taken"
   })
 }
 

@@ -1,12 +1,12 @@
 // Works out what importing a sheet would do, for its preview.
 import unicode
-import server/account as account_library
 import server/members { Member, Members }
 import ../share/roster { Change, ChangeKind, Changes, Roster, max_changes }
 import ../share/sheet_layout { Column, max_people }
 import ../share/wording { as_seen }
+import ./address { member_at }
 import ./sheet_cells { quoted }
-import ./sheet_reader { Mistake, Row, Sheet, as_at_sign_in }
+import ./sheet_reader { Mistake, Row, Sheet }
 import ./state { State, UserName }
 
 const most_mistakes_listed = 50
@@ -63,11 +63,6 @@ pub fn check(sheet: Sheet, db: State, accounts: Members) -> Verdict {
   })
 }
 
-pub fn member_at(accounts: Members, email: Str) -> Member? {
-  if accounts.by_name(email) is some(member) { return member }
-  accounts.by_name(as_at_sign_in(email))
-}
-
 // Returns none only after adding to `mistakes`.
 fn line_for(
   row: Row,
@@ -95,13 +90,12 @@ fn line_for(
 
 fn newcomer(row: Row, sheet: Sheet, edit mistakes: List<Mistake>) -> Line? {
   roster = roster_after(row, sheet, Roster {}, edit mistakes)
-  (email, name) = (as_at_sign_in(row.email), UserName.of(row.name))
-  if not account_library.is_email(email) {
-    reason = "{quoted(row.email)} isn't an email address."
-    mistakes.push(Mistake { row: row.number, column: :email, reason })
+  email = address.for_newcomer(row.email) catch e {
+    mistakes.push(Mistake { row: row.number, column: :email, reason: e.reason })
     return none
   }
 
+  name = UserName.of(row.name)
   if name is none {
     reason = "{quoted(row.email)} is a new address, so it needs a name, of up to 100 characters."
     mistakes.push(Mistake { row: row.number, column: :full_name, reason })

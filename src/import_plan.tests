@@ -3,7 +3,7 @@ import server/scenarios { TestClient, checkpoint, wait }
 import ../share/roster { date, repeating, with_change }
 import ../share/stretch { Stretch }
 import ./account { signed_in }
-import ./main { play }
+import ./main { play, play_with_admin }
 import ./people { id_of, only_invited }
 import ./rosters { set_roster }
 import ./sheet
@@ -114,13 +114,13 @@ test "a new person is pointed out if they have anyone else's name" with scenario
 }
 
 test "an address is matched as the sign-in form would send it" with scenarios {
-  play(() => {
-    admin = signed_in("admin")
+  // Nobody can be invited at this address, but an older camp may have someone at it.
+  play_with_admin("zo\u{eb}@example.com", () => {
+    admin = signed_in("zo\u{eb}")
     admin.send(Server.people.invite("Ann", "ann@xn--mller-kva.de", :worker))
-    admin.send(Server.people.invite("Zoë", "zo\u{eb}@example.com", :worker))
     preview =
       preview_of(admin, "Email,Name\nAnn@Müller.de\nZOE\u{308}@example.com\nbo@müller.de,Bo")
-    expect steps(preview) == ["Ann: unchanged", "Zoë: unchanged", "Bo: new, 0"]
+    expect steps(preview) == ["Ann: unchanged", "Admin: unchanged", "Bo: new, 0"]
     expect preview.plan[2].email == "bo@xn--mller-kva.de"
   })
 }

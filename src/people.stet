@@ -5,6 +5,7 @@
 // Nothing here sets a password or an address, since whoever can do that can sign in as anyone, and
 // read what's private to them. People choose their own passwords, by a link that's mailed to them.
 import calls { Edit }
+import unicode
 import server/backend { After, Staff, Tx }
 import server/members
 import server/password_reset
@@ -12,6 +13,7 @@ import ./access
 import ./account
 import ./account { UserName }
 import ./account_mail
+import ./address
 import ./roles
 import ./roles { Role }
 import ./state { database, ShutOut, State }
@@ -57,7 +59,7 @@ export query list(staff: Staff) -> List<Person> {
 // transaction can't use. So this returns `After`, and Invitation's `save` is the transaction.
 export mutation invite(_: Staff, name: UserName, email: Text, role: Role) -> After<Invitation, ()> {
   account_mail.check_can_send()
-  After(Invitation { name, email, role })
+  After(Invitation { name, email: unicode.trim(email), role })
 }
 
 data Invitation { name: UserName, email: Text, role: Role }
@@ -90,7 +92,12 @@ pub fn add(
   claim before members.set_role(_, id, _, _, _) { (old db).names.row(id) is none }
 
   if role is not :worker { roles.check_at_least(staff.role, :admin) }
-  member = password_reset.invite(edit tx, email, members.as_staff(staff), database)
+  listed_as = match address.member_at(tx.members, email) {
+    some(holder) => holder.name
+    none => address.for_newcomer(email) catch e { fail calls.invalid(e.reason, field: "email") }
+  }
+
+  member = password_reset.invite(edit tx, listed_as, members.as_staff(staff), database)
 
   // The library takes a second invitation to an address as being for the same member.
   if db.names.get(member.id) is some(holder) {

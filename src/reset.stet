@@ -6,6 +6,7 @@ import server/members
 import server/password_reset
 import server/rules
 import ./account_mail
+import ./address
 import ./roles { Role }
 import ./state { State, database }
 
@@ -17,12 +18,13 @@ const hourly_requests_per_ip = 10_000
 // This succeeds whether or not the address has an account, so it can't be used to look for members.
 export mutation send_link(edit session: Session, email: Text) by anyone {
   account_mail.check_can_send()
-  member = database.members().by_name(email)
+  listed_as = address.account_name(database.members(), email)
+  member = database.members().by_name(listed_as)
   is_renewal = member is some(it) and may_renew(it)
 
   // The library never gives an invitee more time, so it's told of nobody, or it would send a second
   // mail. It still counts the request against the caller's limit.
-  name = if is_renewal { "" } else { email }
+  name = if is_renewal { "" } else { listed_as }
   backend_password_reset.request(
     session,
     name,

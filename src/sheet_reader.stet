@@ -1,11 +1,11 @@
 // Reads a sheet, and finds the mistakes that don't depend on who is listed.
 import csv { Separator }
-import smtp
 import time { Date }
 import unicode
 import ../share/roster { ChangeKind, Rotation, Rotations, max_rotations }
 import ../share/sheet_layout { Column, max_people }
 import ../share/stretch { Stretch }
+import ./address { as_at_sign_in }
 import ./sheet { byte_order_mark }
 import ./sheet_cells { BadCell, entries_in, quoted, read_date, read_stretch, read_swings }
 
@@ -73,12 +73,6 @@ pub fn read_sheet(text: Str, is_file: Bool = false) -> Sheet {
   }
 
   sheet
-}
-
-// A browser's sign-in form sends ann@müller.de as ann@xn--mller-kva.de.
-pub fn as_at_sign_in(email: Str) -> Text {
-  address = smtp.Address.parse_international(email) else return email
-  address.with_ascii_domain().as_str()
 }
 
 // Two addresses have the same key if they would sign in to the same account.

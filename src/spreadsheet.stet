@@ -5,7 +5,8 @@ import server/backend { After, Request, Staff, Tx }
 import server/members { Members }
 import ./account
 import ./account_mail
-import ./import_plan { Line, Plan, Verdict, member_at }
+import ./address { member_at }
+import ./import_plan { Line, Plan, Verdict }
 import ./import_spec { is_left_alone, is_saved, is_true_of }
 import ./people
 import ./rosters

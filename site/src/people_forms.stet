@@ -18,7 +18,16 @@ pub view InviteForm(is_admin: Bool) {
     <h2>"Invite someone"</h2>
     <div class="fields">
       <Field label="Their name" name="name" required autocomplete="off"/>
-      <Field label="Their email" name="email" type="email" required autocomplete="off"/>
+      // With type="email", a browser could send another address than the one that was typed.
+      <Field
+        label="Their email"
+        name="email"
+        inputmode="email"
+        required
+        autocomplete="off"
+        autocapitalize="none"
+        spellcheck="false"
+      />
       <div>
         <label>
           "Their role"
