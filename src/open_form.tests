@@ -2,11 +2,14 @@
 import csv
 import test_tabs { BrowserTab, css }
 import server/scenarios { wait }
-import ../share/roster { repeating }
+import ../share/roster {
+  Change, ChangeKind, NightsIn, Roster, Rotation, repeating, rotation_from, stretch_of,
+}
 import ./account { signed_in }
 import ./main { play }
-import ./people { id_of, invited }
-import ./rosters { rostered }
+import ./people { invited }
+import ./rosters { rostered, set_roster }
+import ./sheet
 import ./spreadsheet { import_sheet, march_question, roster_of, weights }
 
 with scenarios, test_tabs
@@ -107,4 +110,103 @@ test "if an import moves the rotation that's being edited, just one of the two i
     expect save_answering(tab, answer) == 1
     expect anns_cells() == "{rotation} | 2027-03-05 to 2027-03-12 | "
   })
+}
+
+// ## Against a model
+
+// Ann starts with each of these, in a month of its own.
+table Entry    | month: Int {
+  rotation     | 3
+  early_leave  | 4
+  late_leave   | 5
+  extra_nights | 6
+}
+
+// What someone makes of an entry. For the rotation, `first` is its fly-in and `last` its nights in.
+table Fate  | first: Int | last: Int {
+  untouched | 5          | 12
+  earlier   | 3          | 12
+  longer    | 5          | 20
+  both      | 4          | 14
+  removed   | 0          | 0
+}
+
+fn Entry.day(self, day: Int) -> Text { "2027-{@month.zero_pad(2)}-{day.zero_pad(2)}" }
+
+// `added` are new entries in July. Each entry's id is its month.
+fn roster_after(fates: [Fate], added: [ChangeKind]) -> Roster {
+  var roster = Roster {}
+  for entry in Entry.all {
+    fate = fates[Int(entry)]
+    if fate is :removed { continue }
+    if entry is :rotation {
+      rotation = rotation_from(entry.day(fate.first), [(NightsIn(fate.last), 7)])
+      roster.rotations.push(Rotation { ..rotation, id: entry.month })
+    } else {
+      kind: ChangeKind = if entry is :extra_nights { :extra } else { :leave }
+      dates = stretch_of(entry.day(fate.first), entry.day(fate.last))
+      roster.changes.push(Change { id: entry.month, kind, dates })
+    }
+  }
+
+  for kind in added {
+    roster.changes.push(Change {
+      id: 7 + Int(kind),
+      kind,
+      dates: stretch_of("2027-07-05", "2027-07-12"),
+    })
+  }
+
+  roster
+}
+
+fn edit_in_form(tab: BrowserTab, entry: Entry, fate: Fate) {
+  row = ".entry:nth-child({Int(entry) + 1} of .entry)"
+  if fate is :removed { return tab.click(css("{row} button.icon")) }
+  tab.type(css("{row} .fields > :first-child [type=date]"), entry.day(fate.first))
+  if entry is :rotation {
+    tab.type("Nights in camp", "{fate.last}")
+  } else {
+    tab.type(css("{row} .fields > :last-child [type=date]"), entry.day(fate.last))
+  }
+}
+
+test "a save keeps each entry as one person left it, and asks just when both changed it" (
+  entry: Entry,
+  mine: Fate,
+  theirs: [Fate; 4],
+  added: ChangeKind?,
+  is_by_sheet: Bool,
+  keeps_mine: Bool,
+  is_offline: Bool,
+) {
+  set_time_limit(5m)
+  play(() => {
+    (_, id) = invited("ann")
+    untouched = List.filled(4, Fate.untouched)
+    set_for_ann(id, roster_after(untouched, []), is_by_sheet)
+    tab = invited("meg", :manager).0.open_tab("/rosters/{id}")
+    edit_in_form(tab, entry, mine)
+
+    if is_offline { tab.set_network(:offline) }
+    additions = [added].filter_map(it => it)
+    set_for_ann(id, roster_after(theirs, []), is_by_sheet)
+    set_for_ann(id, roster_after(theirs, additions), is_by_sheet)
+    tab.set_network(:ok)
+
+    their_fate = theirs[Int(entry)]
+    is_disputed = mine is not :untouched and their_fate is not :untouched and mine != their_fate
+    var kept = theirs.list()
+    if their_fate is :untouched or (is_disputed and keeps_mine) { kept[Int(entry)] = mine }
+    asked = save_answering(tab, if keeps_mine { "Keep mine" } else { "Use theirs" })
+    expect asked == if is_disputed { 1 } else { 0 }
+    expect roster_of("ann").has_same_entries(roster_after(kept, additions))
+  })
+}
+
+// Saves as another manager's form would, or imports a sheet.
+fn set_for_ann(id: Str, roster: Roster, is_by_sheet: Bool) {
+  if not is_by_sheet { return set_roster(id, roster) }
+  listing = sheet.Listing { name: "ann", email: "ann@example.com", roster }
+  _ = import_sheet(signed_in("admin"), sheet.write([listing]))
 }
