@@ -44,15 +44,17 @@
 20. A question never has two reminders within 24 hours, even if two managers press at once.
 21. A reminder changes no weight, ballot or closing time.
 
-### Nobody is lost on the way
+### Keeping my nights and my vote
 22. Each person in the cells that I paste is in the preview with their own roster, or the import is stopped.
 23. Once I'm invited, I can get in by typing my own address, even when the whole camp shares my connection.
+24. Saving a roster never brings back an entry that I removed and nobody else changed, or saves one that nobody entered.
 
 ## Other rules
 - A night goes by the date of its evening. Someone who flies in on the 1st and out on the 8th has seven nights.
 - A flight stays the next one until its day is over.
 - A rotation starts on a fly-in date, and repeats its swings from then until the next rotation starts. It gives no nights before that date.
 - Extra nights add to the rotation, and leave takes nights away. Where they overlap, leave wins. Nothing counts after a roster's last night.
+- If a roster is changed while its form is open, by an import or another form, the next Save is stopped once. An entry that only one side changed is kept as they left it. If both changed or removed it differently, the form shows what's saved and asks which to keep, and keeps that one whole.
 - A question has 2 to 8 different options, and covers up to 366 nights. Case, spacing and invisible characters don't make two options different, but a look-alike letter from another alphabet does.
 - Voting closes at a date and time on the camp's clock, no later than the day of the question's last night. A question can't be opened once that time has passed.
 - The server saves a question's closing when its time comes, or as soon as it's running again, and the result shows only after that. So setting the server's clock back never reopens a question, even one that a fast clock closed too soon.
@@ -91,6 +93,7 @@
 - People are matched by address, as at sign-in, and an address on two rows is a mistake. A new address needs a name, and is invited as a worker. For someone listed, only the roster changes, and no mail is sent. A disabled person's row is skipped.
 - A cell replaces its part of the roster, an empty cell clears it, and a missing column leaves it alone. What's left alone counts toward a roster's limits.
 - A roster with the same entries as before, in any order, is unchanged, and keeps who last changed it and when.
+- A sheet doesn't say which entry became which. For an open roster form, a new rotation is a change to the one with the nearest fly-in that has gone, and new leave or extra nights to the nearest of that kind that shared a night with them. Anything else is a new entry.
 - Nothing is saved or mailed until the manager confirms a preview. That lists the new, changed, unchanged and skipped, with rosters and a month's nights, and names anyone with a roster who is missing and isn't disabled.
 - The preview warns if someone would lose their whole roster, or if a new person has the name of anyone else in the sheet or the camp, even someone disabled. Case, spacing and invisible characters don't make names different. Warnings don't stop an import.
 - Any mistake stops it, even on a disabled person's row. The first 50 are listed by row and column, at most one to a cell, with a count of the rest.

@@ -45,7 +45,7 @@ Three things that they rely on are only tested:
 - **Only an admin** changes the name of a manager or an admin, even one who is only invited. That a question records the name of whoever opened or withdrew it is only tested.
 - **Inviting someone** never changes the name or the role of anyone who is already listed.
 - **"Forgot your password?"** only adds time to the invitation of a worker who hasn't accepted and isn't disabled. Doing so changes no name, roster or weight. That such a worker does get a link is only tested.
-- **A confirmed import** saves the new names and the rosters in its preview, and no others. It's refused if someone listed in it has since been disabled, enabled or withdrawn, or if a roster that it showed now has other entries. That the preview matches the sheet, that each new account has the address that was shown, and that an up-to-date preview is accepted, are only tested.
+- **A confirmed import** saves the new names and the rosters in its preview, and no others, though it may reorder a roster's leave and extra nights. It's refused if someone listed in it has since been disabled, enabled or withdrawn, or if a roster that it showed now has other entries. That the preview matches the sheet, that each new account has the address that was shown, and that an up-to-date preview is accepted, are only tested.
 - **An import** never renames or enables anyone, changes a disabled person's roster, or touches a question, a roll or a ballot. It only ever asks for a new person to be a worker, and invites nobody if nobody is new.
 - **Two rosters that count as the same,** when an import compares them, put their worker in camp on the same nights. That a downloaded sheet reads back the same is only tested.
 
@@ -69,6 +69,7 @@ The proved rules about saved data are also checked on every change. They say not
 - The time that a reminder's refusal gives, and that a new reminder replaces one that's still held up.
 - Lost replies, votes and roles that arrive out of order, people acting at once, crashes and restarts, and a slow disk or a clock that's set back at the closing time.
 - **Sheets:** reading them, their mistakes, matching addresses, the preview's warnings, and that no cell of the download runs as a formula. Generated rosters are written and read back, and imported twice. Generated quotation marks are pasted among people's cells. No real spreadsheet has opened the download.
+- That an import or another manager's save doesn't undo an edit in an open roster form. Generated pairs of edits are compared with a plain model of whose is kept.
 - Generated histories of rosters, imports, votes, reminders, shut-outs and endings, against a plain model of the rules.
 - That whoever is invited can get in by typing their address. Odd characters are drawn into addresses, and domains in several scripts are typed in Chromium. No other browser has been tried.
 - Generated histories of an invitee, against a plain model of when a link is mailed and how long it works.

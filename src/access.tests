@@ -11,7 +11,7 @@ import ./main { play }
 import ./opening { opened, seen_plan }
 import ./people { id_of, invited }
 import ./reminders
-import ./rosters { rostered }
+import ./rosters { edited, rostered }
 import ./voting
 
 // This fails if a user can see or change what's another's, or use what's only for staff. It finds
@@ -75,8 +75,8 @@ test "a worker can't tell what's on someone else's roster, beyond their weight" 
     _ = worlds.secretly_either(
       owner: ann,
       outsiders: [bo, anonymous()],
-      () => admin.post_call(Server.rosters.save(id, Edit.of(Roster {}, early))),
-      () => admin.post_call(Server.rosters.save(id, Edit.of(Roster {}, late))),
+      () => admin.post_call(Server.rosters.save(id, edited(Roster {}, early))),
+      () => admin.post_call(Server.rosters.save(id, edited(Roster {}, late))),
     )
 
     _ = opened(gym_hours())
@@ -109,7 +109,7 @@ fn set_up_users(name: Str) -> Customer {
   ((clerk, _), signed_out) = (invited("clerk-{name}", :manager), joined("old-{name}"))
   expect signed_out.post("/_calls/sign_out", "").status() == 204
 
-  change = Edit.of(repeating(14, 7, "2027-03-01"), repeating(8, 6, "2027-03-01"))
+  change = edited(repeating(14, 7, "2027-03-01"), repeating(8, 6, "2027-03-01"))
   _ = clerk.send(Server.rosters.save(id_of(admin, name), change))
   _ = clerk.send(Server.drafts.add(Wording { ..gym_hours(), details: "A draft for {name}" }))
   user.send(Server.voting.cast(opened(gym_hours()), 1))

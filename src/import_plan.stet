@@ -108,7 +108,7 @@ fn newcomer(row: Row, sheet: Sheet, edit mistakes: List<Mistake>) -> Line? {
 fn roster_after(row: Row, sheet: Sheet, before: Roster, edit mistakes: List<Mistake>) -> Roster? {
   var changes = before.changes.filter(change => not sheet.columns.has(column_for(change.kind)))
 
-  // A roster form that's open tells entries apart by their ids, so none is reused.
+  // These ids only have to differ, since `entry_ids` replaces those of a listed person's roster.
   used_ids = Set.of(before.changes.map(change => change.id))
   var id = 0
   for kind in ChangeKind.all {

@@ -32,8 +32,19 @@ spec fn has_roster(db: State, id: Text, roster: Roster) -> Bool {
   if roster == Roster {} {
     db.rosters.row(id) is none
   } else {
-    db.rosters.row(id) is some(saved) and identical(saved.roster, roster)
+    db.rosters.row(id) is some(saved) and has_entries_of(saved.roster, roster)
   }
+}
+
+// All but what a preview doesn't show: the entries' ids, and the order of leave and extra nights.
+pub spec fn has_entries_of(saved: Roster, shown: Roster) -> Bool {
+  saved.rotations.map(it => (it.fly_in, it.swings))
+      == shown.rotations.map(it => (it.fly_in, it.swings))
+    and is_permutation(
+      saved.changes.map(it => (it.kind, it.dates)),
+      shown.changes.map(it => (it.kind, it.dates)),
+    )
+    and saved.last_night == shown.last_night
 }
 
 // This includes who last changed their roster, and when.

@@ -92,7 +92,7 @@ test "if an import changes the leave that's being edited, just one of the two is
     tab = megs_form()
     mine = each("2027-03-05 to 2027-03-20", "")
     if mine == "" { tab.click("Remove leave, row 1") } else { tab.type("Last night", "2027-03-20") }
-    theirs = each("2027-03-03 to 2027-03-12", "2027-03-23 to 2027-03-25")
+    theirs = each("2027-03-03 to 2027-03-12", "2027-03-10 to 2027-03-25")
     import_for_ann("Leave", theirs)
     (answer, leave) = each(("Keep mine", mine), ("Use theirs", theirs))
     expect save_answering(tab, answer) == 1
@@ -109,6 +109,53 @@ test "if an import moves the rotation that's being edited, just one of the two i
       each(("Keep mine", "7 in, 7 away | 2027-03-01"), ("Use theirs", "14 in, 7 away | 2027-03-02"))
     expect save_answering(tab, answer) == 1
     expect anns_cells() == "{rotation} | 2027-03-05 to 2027-03-12 | "
+  })
+}
+
+test "leave on other nights is a new entry, which keeping the old one doesn't lose" {
+  play(() => {
+    tab = megs_form()
+    tab.type("Last night", "2027-03-20")
+    import_for_ann("Leave", "5/7/2027")
+    wait(5s)
+    expect tab.texts(css(".saved-now li")) == ["14 in, 7 away from 1 Mar 2027", "Leave 5 Jul 2027"]
+    expect save_answering(tab, "Keep mine") == 1
+    expect anns_cells() == "14 in, 7 away | 2027-03-01 | 2027-03-05 to 2027-03-20; 2027-07-05 | "
+  })
+}
+
+test "a save that crosses an import on its way is stopped once, and then merged" {
+  play(() => {
+    tab = megs_form()
+    tab.click("Remove leave, row 1")
+    tab.set_network(:late_request(10s), only: "/_calls/rosters/save")
+    tab.click("Save roster")
+    move_flight_in_download()
+    wait(20s)
+    expect tab.has_text(css("form"), "this has changed since you saw it")
+    tab.set_network(:ok)
+    tab.click("Save roster")
+    expect tab.address() == "/rosters" and anns_cells() == "14 in, 7 away | 2027-03-02 |  | "
+  })
+}
+
+test "an edit outlasts a reload and a lost reply, and doesn't come back once it's saved" {
+  play(() => {
+    tab = megs_form()
+    form = tab.address()
+    tab.type("Last night", "2027-03-06")
+    wait(5s)
+    tab.reload()
+    expect tab.value("Last night") == "2027-03-06"
+    tab.set_network(each(:ok, :lost_reply(1)), only: "/_calls/rosters/save")
+    tab.click("Save roster")
+    wait(20s)
+    expect tab.address() == "/rosters"
+    expect anns_cells() == "14 in, 7 away | 2027-03-01 | 2027-03-05 to 2027-03-06 | "
+
+    import_for_ann("Leave", "5/3/2027 to 9/3/2027")
+    tab.visit(form)
+    expect tab.value("Last night") == "2027-03-09" and tab.count(css(".saved-now")) == 0
   })
 }
 

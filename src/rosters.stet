@@ -2,6 +2,7 @@
 import calls { Edit }
 import server/backend { Staff, Tx, User }
 import ../share/roster { Roster }
+import ../share/roster_form { RosterForm }
 import ./access
 import ./account
 import ./state { SavedRoster, State }
@@ -30,11 +31,11 @@ export mutation save(
   edit db: State,
   edit tx: Tx,
   id: Text,
-  change: Edit<Roster>,
-) -> Roster {
-  roster = change.over(find_worker(db, id).roster)
-  record(edit db, tx, id, roster)
-  roster
+  change: Edit<RosterForm>,
+) -> RosterForm {
+  typed = change.over(RosterForm.of(find_worker(db, id).roster))
+  record(edit db, tx, id, typed.roster())
+  typed
 }
 
 // Saving a blank roster removes it, which leaves that person off the rolls of later questions.

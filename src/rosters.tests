@@ -25,10 +25,15 @@ pub fn bar_width(tab: BrowserTab, within: Str) -> Text {
   style.replace("width:", "").replace(";", "").trim()
 }
 
+// What the form sends, if it showed one roster and now has another.
+pub fn edited(was: Roster, now: Roster) -> Edit<RosterForm> {
+  Edit.of(RosterForm.of(was), RosterForm.of(now))
+}
+
 pub fn set_roster(id: Str, roster: Roster) {
   admin = signed_in("admin")
   was = admin.send(Server.rosters.one(id)).roster
-  _ = admin.send(Server.rosters.save(id, Edit.of(was, roster)))
+  _ = admin.send(Server.rosters.save(id, edited(was, roster)))
 }
 
 test "a worker sees their own roster, even after a restart, and can't change it" {
@@ -40,7 +45,7 @@ test "a worker sees their own roster, even after a restart, and can't change it"
     expect ann.send(Server.rosters.mine())?.roster == roster
     expect bo.send(Server.rosters.mine()) is none
 
-    longer = Edit.of(roster, repeating(28, 7, "2027-03-01"))
+    longer = edited(roster, repeating(28, 7, "2027-03-01"))
     expect ann.send(Server.rosters.save(id, longer)) fails e and e.kind is :forbidden
   })
 }
@@ -206,7 +211,7 @@ test "one manager's save doesn't silently undo another's" {
     was = repeating(14, 7, "2027-03-01")
     ((_, id), (meg, _)) = (rostered("ann", was), invited("meg", :manager))
     set_roster(id, repeating(8, 6, "2027-03-01"))
-    late = Edit.of(was, repeating(7, 7, "2027-03-01"))
+    late = edited(was, repeating(7, 7, "2027-03-01"))
     expect meg.send(Server.rosters.save(id, late)) fails e and e.code == "changed_elsewhere"
   })
 }

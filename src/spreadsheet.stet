@@ -6,6 +6,7 @@ import server/members { Members }
 import ./account
 import ./account_mail
 import ./address { member_at }
+import ./entry_ids
 import ./import_plan { Line, Plan, Verdict }
 import ./import_spec { is_left_alone, is_saved, is_true_of }
 import ./people
@@ -128,7 +129,9 @@ fn carry_out(line: Line, staff: Staff, edit db: State, edit tx: Tx) -> Text {
       id
     }
     :change(id, _, after) => {
-      rosters.record(edit db, tx, id, after)
+      // The last digits of an id are random.
+      first_new_id = tx.new_id()[20..].parse_digits(16) else panic("an id is in hex")
+      rosters.record(edit db, tx, id, entry_ids.carry_over(db.roster_of(id), after, first_new_id))
       id
     }
     :keep(id, _) | :skip(id) => id

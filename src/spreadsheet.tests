@@ -13,7 +13,7 @@ import ./opening { opened }
 import ./people { id_of, invited }
 import ./questions
 import ./reset { use_link }
-import ./rosters { rostered, set_roster }
+import ./rosters { edited, rostered, set_roster }
 import ./sheet_reader { three_workers }
 
 with scenarios
@@ -177,7 +177,7 @@ test "a downloaded sheet imports with no change, even if a roster was entered ou
     bos = with_change(bos, :extra, "2027-03-02", "2027-03-02")
     bos = with_change(bos, :leave, "2027-03-17", "2027-03-18")
     bos.rotations.push(rotation_from("2027-05-03", [(8, 6)]))
-    _ = meg.send(Server.rosters.save(id_of(meg, "bo"), Edit.of(roster_of("bo"), bos)))
+    _ = meg.send(Server.rosters.save(id_of(meg, "bo"), edited(roster_of("bo"), bos)))
     meg.send(Server.people.invite("=1+1", "sum@example.com", :worker))
     rows = downloaded(meg)
     expect rows.map(row => row[0])

@@ -4,11 +4,13 @@ import router
 import time { Date }
 import widgets/toasts
 import ../../share/roster { Changes, Roster, Rotations }
+import ../../share/roster_form { RosterForm, RotationEntry }
 import ../../src/camp
 import ../../src/rosters { Worker }
 import ./calendar { RosterCalendar }
 import ./layout { Field, Shell }
 import ./roster_fields { ChangeFields, CrewmatePicker, RotationFields }
+import ./roster_summary { RosterLines }
 
 view RosterEditorScreen(id: Text) at "/rosters/{id}" in Shell {
   live worker = await Server.rosters.one(id)
@@ -21,11 +23,12 @@ view RosterEditorScreen(id: Text) at "/rosters/{id}" in Shell {
       "This sets their weight on questions that open from now on. Open questions aren't affected."
     </p>
   </hgroup>
-  <RosterEditor worker={@worker} today={@today}/>
+  <RosterEditor key={@worker.id} worker={@worker} today={@today}/>
 }
 
 view RosterEditor(worker: Worker, today: Date) {
-  var draft = Draft.of(worker.roster)
+  var draft = Draft.of(RosterForm.of(worker.roster))
+  var opened_with = worker.roster
 
   <div class="workbench">
     <form
@@ -39,10 +42,24 @@ view RosterEditor(worker: Worker, today: Date) {
       }
     >
       <RotationFields roster={edit @draft} today={today}/>
-      <CrewmatePicker worker_id={worker.id} on.pick={@draft.rotations.set(value.rotations)}/>
+      <CrewmatePicker
+        worker_id={worker.id}
+        on.pick={@draft.rotations.set(value.rotations.map(it => RotationEntry.of(it)))}
+      />
       <ChangeFields roster={edit @draft}/>
       <h2>"Finishing up"</h2>
       <Field label="Last night in camp (optional)" type="date" value={edit @draft.last_night}/>
+      // The form asks whose entry to keep, but doesn't show the other person's.
+      if worker.roster != @opened_with and @draft.value()?.roster() != worker.roster {
+        <div class="saved-now">
+          <h2>"Saved while you were editing"</h2>
+          if worker.roster.is_blank() {
+            <p>"No roster"</p>
+          } else {
+            <RosterLines roster={worker.roster}/>
+          }
+        </div>
+      }
       <footer>
         <button class="primary">"Save roster"</button>
         <button type="button" on.click={router.push("/rosters")}>"Cancel"</button>
@@ -55,9 +72,9 @@ view RosterEditor(worker: Worker, today: Date) {
 }
 
 // Skips the rows that are half filled in, so that the calendar doesn't go blank meanwhile.
-fn typed_so_far(draft: Draft<Roster>) -> Roster {
-  rotations = Rotations.of(draft.rotations.filter_map(rotation => rotation.value()))
-  changes = Changes.of(draft.changes.filter_map(change => change.value()))
+fn typed_so_far(draft: Draft<RosterForm>) -> Roster {
+  rotations = Rotations.of(draft.rotations.filter_map(entry => entry.value()?.rotation()))
+  changes = Changes.of(draft.changes.filter_map(entry => entry.value()?.change()))
   Roster {
     rotations: rotations else [],
     changes: changes else [],

@@ -7,14 +7,16 @@ import widgets/combobox { Combobox }
 import ../../share/roster {
   ChangeKind, Roster, Rotation, Swing, max_changes, max_rotations, max_swings,
 }
+import ../../share/roster_form { Pattern, RosterForm, RotationEntry }
 import ../../share/words
 import ../../src/rosters
 import ./layout { Field, RemoveButton, new_row_id }
 
-pub view RotationFields(edit roster: Draft<Roster>, today: Date) {
+pub view RotationFields(edit roster: Draft<RosterForm>, today: Date) {
   fn add_rotation() {
     swing = Swing { nights_in: 14, nights_away: 7 }
-    @roster.rotations.push(Draft.of(Rotation { id: new_row_id(), fly_in: today, swings: [swing] }))
+    whole = [Pattern { fly_in: today, swings: [swing] }].list()
+    @roster.rotations.push(Draft.of(RotationEntry { id: new_row_id(), whole }))
   }
 
   <hgroup>
@@ -36,39 +38,44 @@ pub view RotationFields(edit roster: Draft<Roster>, today: Date) {
   }
 }
 
-view RotationRow(edit rotation: Draft<Rotation>, number: Int, on.remove) {
-  live swing_count = @rotation.swings.size
+view RotationRow(edit rotation: Draft<RotationEntry>, number: Int, on.remove) {
+  live swing_count = @rotation.whole[0].swings.size
 
-  <div class="entry stack" role="group" aria-label="Rotation {number}">
+  <div
+    class="entry stack"
+    role="group"
+    aria-label="Rotation {number}"
+    form-part={edit @rotation.whole}
+  >
     <div class="fields">
-      <Field label="First fly-in date" type="date" value={edit @rotation.fly_in} required/>
+      <Field label="First fly-in date" type="date" value={edit @rotation.whole[0].fly_in} required/>
       <RemoveButton label="Remove rotation {number}" on.click={on.remove()}/>
     </div>
-    for i, _ in @rotation.swings key i {
+    for i, _ in @rotation.whole[0].swings key i {
       then = if i == 0 { "Nights" } else { "Then nights" }
       <div class="fields">
         <Field
           label="{then} in camp"
           type="number"
-          value={edit @rotation.swings[i].nights_in}
+          value={edit @rotation.whole[0].swings[i].nights_in}
           required
         />
         <Field
           label="{then} away"
           type="number"
-          value={edit @rotation.swings[i].nights_away}
+          value={edit @rotation.whole[0].swings[i].nights_away}
           required
         />
       </div>
     }
     <div class="row">
       if @swing_count < max_swings {
-        <button type="button" class="link" on.click={_ = @rotation.swings.add()}>
+        <button type="button" class="link" on.click={_ = @rotation.whole[0].swings.add()}>
           "Add a swing, as in 5/2/4/3"
         </button>
       }
       if @swing_count > 1 {
-        <button type="button" class="link" on.click={_ = @rotation.swings.pop()}>
+        <button type="button" class="link" on.click={_ = @rotation.whole[0].swings.pop()}>
           "Remove the last swing"
         </button>
       }
@@ -110,11 +117,12 @@ pub view CrewmatePicker(worker_id: Str, on.pick: Roster) {
   </label>
 }
 
-pub view ChangeFields(edit roster: Draft<Roster>) {
+pub view ChangeFields(edit roster: Draft<RosterForm>) {
   fn add_change(kind: ChangeKind) {
     edit change = @roster.changes.add()
     change.id.set(new_row_id())
     change.kind.set(kind)
+    _ = change.whole.add()
   }
 
   <hgroup>
@@ -123,7 +131,12 @@ pub view ChangeFields(edit roster: Draft<Roster>) {
   </hgroup>
   for i, change in @roster.changes {
     kind = change.kind.value()?.label else ""
-    <div class="entry stack" role="group" aria-label={kind}>
+    <div
+      class="entry stack"
+      role="group"
+      aria-label={kind}
+      form-part={edit @roster.changes[i].whole}
+    >
       <div class="row entry-title">
         <b>{kind}</b>
         <RemoveButton
@@ -135,10 +148,15 @@ pub view ChangeFields(edit roster: Draft<Roster>) {
         <Field
           label="First night"
           type="date"
-          value={edit @roster.changes[i].dates.first}
+          value={edit @roster.changes[i].whole[0].first}
           required
         />
-        <Field label="Last night" type="date" value={edit @roster.changes[i].dates.last} required/>
+        <Field
+          label="Last night"
+          type="date"
+          value={edit @roster.changes[i].whole[0].last}
+          required
+        />
       </div>
     </div>
   }

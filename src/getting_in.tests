@@ -1,3 +1,4 @@
+// Whoever is invited can get in by typing their address. Some of these run in Chromium.
 import test_tabs { css }
 import server/scenarios { anonymous, as_user, checkpoint, wait }
 import ./account { signed_in }

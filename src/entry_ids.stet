@@ -1,0 +1,86 @@
+// A roster form that's open tells entries apart by their ids, and a sheet has none. So an import
+// works out which saved entry each of its own stands for.
+import ../share/roster { Change, Roster, Rotation }
+import ../share/roster_spec { is_rostered }
+import ./import_spec { has_entries_of }
+
+// Gives `imported` the ids and the order of the entries in `saved` that it keeps or changes. Its
+// other entries are numbered from `first_new_id`, and no entry may ever have had those numbers.
+pub fn carry_over(saved: Roster, imported: Roster, first_new_id: Int) -> Roster {
+  claim has_entries_of(result, imported)
+
+  // Nobody's weight depends on how the entries were paired.
+  claim every night: Int { is_rostered(result, night) == is_rostered(imported, night) }
+
+  rotation_sources = find_sources(
+    saved.rotations,
+    imported.rotations,
+    (a, b) => a.fly_in == b.fly_in and a.swings == b.swings,
+    (a, b) => some((a.fly_in.day_number() - b.fly_in.day_number()).abs()),
+  )
+
+  rotations = List.filled_by(imported.rotations.size, i => {
+    id = rotation_sources[i].map(at => saved.rotations[at].id) else (first_new_id + i)
+    Rotation { ..imported.rotations[i], id }
+  })
+
+  change_sources = find_sources(
+    saved.changes,
+    imported.changes,
+    (a, b) => a.kind == b.kind and a.dates == b.dates,
+    (a, b) => nights_apart(a, b),
+  )
+
+  changes = List.filled_by(imported.changes.size, i => {
+    id = change_sources[i].map(at => saved.changes[at].id) else (first_new_id + i)
+    Change { ..imported.changes[i], id }
+  })
+
+  positions = Map.of(range_of(saved.changes.size), at => (saved.changes[at].id, at))
+  in_order = changes.sorted_by(change => positions.get(change.id) else saved.changes.size)
+  Roster { rotations, changes: in_order, last_night: imported.last_night }
+}
+
+fn range_of(size: Int) -> List<Int> { List.filled_by(size, i => i) }
+
+// Leave that shares no night with the old leave is another entry, and not a change to that one.
+fn nights_apart(a: Change, b: Change) -> Int? {
+  if a.kind != b.kind or a.dates.last < b.dates.first or b.dates.last < a.dates.first {
+    return none
+  }
+
+  (a.dates.first.day_number() - b.dates.first.day_number()).abs()
+    + (a.dates.last.day_number() - b.dates.last.day_number()).abs()
+}
+
+// The position in `saved` of each imported entry, or none if it's new. Those that are the same are
+// paired first, and then any two that are each other's nearest.
+fn find_sources<T>(
+  saved: [T],
+  imported: [T],
+  is_same: fn(T, T) -> Bool,
+  distance: fn(T, T) -> Int?,
+) -> List<Int?> {
+  var sources: List<Int?> = List.filled(imported.size, none)
+  var unclaimed = range_of(saved.size), unpaired = List<Int>()
+  for i, entry in imported {
+    if unclaimed.find_where(at => is_same(saved[at], entry)) is some(found) {
+      sources[i] = unclaimed.remove(found)
+    } else {
+      unpaired.push(i)
+    }
+  }
+
+  for i in unpaired {
+    source = nearest(unclaimed, at => distance(saved[at], imported[i])) else continue
+    if nearest(unpaired, other => distance(saved[source], imported[other])) == i {
+      sources[i] = source
+    }
+  }
+
+  sources
+}
+
+fn nearest(positions: [Int], distance: fn(Int) -> Int?) -> Int? {
+  positions.filter_map(at => distance(at).map(it => (it, at))).min()?.1
+}
