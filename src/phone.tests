@@ -2,14 +2,17 @@
 import calls { Edit }
 import test_tabs { BrowserTab, css }
 import server/scenarios { TestClient }
-import ../share/roster { repeating }
+import ../share/roster { Roster, repeating }
+import ../share/wording { Option, Wording }
 import ./account { UserName, signed_in }
 import ./drafts { gym_hours }
 import ./ending
 import ./main { play }
-import ./opening { opened }
-import ./people { only_invited }
-import ./rosters { column, rostered, set_roster }
+import ./opening { opened, opened_by }
+import ./people { invited, only_invited }
+import ./reminders
+import ./rosters { column, edited, rostered, set_roster }
+import ./voting
 
 with scenarios, test_tabs
 
@@ -54,5 +57,57 @@ test "a roll's marks and a withdrawal's link fit a phone" {
     tab.reload()
     expect tab.has_text(css(".withdrawal"), link)
     expect not tab.overflows_horizontally(css("html, .withdrawal"))
+  })
+}
+
+// Nothing has to be scrolled to sideways, and no words spill out of their box or are cut off.
+fn expect_to_fit(tab: BrowserTab) {
+  for selector in [
+    "html",
+    "main :is(h1, h2, p, li, label, .card)",
+    "main :has(table)",
+    "td, .badge",
+  ] {
+    expect tab.count(css(selector)) == 0 or not tab.overflows_horizontally(css(selector))
+  }
+}
+
+test "every screen fits a phone, when all that people type is as long and unbroken as it can be" {
+  set_time_limit(5m)
+  play(() => {
+    roster = repeating(14, 7, "2027-03-01")
+    (admin, (meg, megs_id)) = (signed_in("admin"), invited("meg", :manager))
+    ((_, bo), (_, cy)) = (rostered("bo", roster), invited("cy"))
+    for (id, name) in [(megs_id, "meg"), (bo, "bo"), (cy, "cy")] {
+      rename(id, UserName(name), UserName(name.pad_end(100, fill: 'W')))
+    }
+
+    _ = meg.send(Server.rosters.save(megs_id, edited(Roster {}, roster)))
+    wording = Wording {
+      ..gym_hours(),
+      title: "W".repeat(150),
+      details: "W".repeat(2_000),
+      options: List.filled_by(2, id => Option { id, text: "{id}{"W".repeat(99)}" }),
+    }
+
+    draft = meg.send(Server.drafts.add(wording))
+    ids = List.filled_by(3, _ => opened_by(meg, wording))
+    for id in ids {
+      meg.send(Server.voting.cast(id, 0))
+      meg.send(Server.reminders.send(id))
+    }
+
+    signed_in("bo").send(Server.voting.cast(ids[1], 1))
+    meg.send(Server.ending.count_now(ids[1]))
+    tab = on_phone(meg, "/rosters/{bo}")
+    expect_to_fit(tab)
+
+    admin.send(Server.people.set_disabled(bo, true))
+    meg.send(Server.ending.withdraw(ids[2], "W".repeat(300)))
+    others: List<Text> = ["/", "/drafts/{draft}", "/my-roster", "/rosters", "/people", "/account"]
+    for address in ids.map(id => "/questions/{id}") + others {
+      tab.visit(address)
+      expect_to_fit(tab)
+    }
   })
 }
