@@ -69,6 +69,7 @@
 - The form sends one address at most one mail in ten minutes, unless that mail's link has been used. It sends nothing to someone who is disabled, or whose invitation was withdrawn.
 - Everyone on the roll is emailed when a question opens, with their weight and its closing time. Someone who hasn't accepted their invitation is also told how to get in. The roll doesn't show who has accepted.
 - Withdrawing a question takes a reason, which everyone sees.
+- On a phone 360 pixels wide, a question's screen is read whole without scrolling sideways. Names, marks and links wrap.
 - The roll is visible to everyone, so a weighted total can give a vote away: if one voter has 17 nights, and an option gets one vote and 17 nights, that was them. The ballot warns of this.
 - Someone with a roster but no nights in the dates may vote. They add one to the head count, and nothing to the weighted result.
 - A manager with a roster, which they may record themselves, is on the roll and votes like anyone else.

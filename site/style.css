@@ -15,6 +15,8 @@
 .shell > header nav { --muted-foreground: #b9bde0; background: var(--sky) }
 .shell > header nav a:is(:hover, [aria-current]) { background: #ffffff1c }
 .shell .brand svg { color: #ffe2a0 }
+/* What people type may have no spaces, as a link doesn't. */
+.shell > main :is(h1, h2, p, li) { overflow-wrap: anywhere }
 .shell > main > :is(hgroup, .question-heading, .stats, .invite) { margin-bottom: 1.75rem }
 .stats { grid-template-columns: repeat(3, auto) }
 .stats dd { font-size: clamp(1.1rem, 3.5vw, 1.9rem) }
@@ -29,6 +31,8 @@
 
 .bar { height: .6rem; border-radius: 1rem; background: var(--muted); overflow: hidden; print-color-adjust: exact }
 .bar > div { height: 100%; border-radius: inherit; background: var(--night) }
+.voter { padding-block: .3rem }
+.voter, .voter .badge { height: auto; white-space: normal; overflow-wrap: anywhere }
 .weight-cell { width: 45% }
 .weight { display: grid; grid-template-columns: 1fr 2.2em; align-items: center; gap: .5rem }
 
@@ -46,7 +50,7 @@
 .my-weight .night-away { background: var(--card) }
 .my-weight h2 { color: var(--night); font-size: 2.25rem; line-height: 1.15 }
 
-.question-heading { --gap: .6rem; overflow-wrap: anywhere }
+.question-heading { --gap: .6rem }
 .details { max-width: 46rem; white-space: pre-line }
 .dates { display: inline-flex; align-items: center; gap: .4em }
 

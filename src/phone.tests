@@ -60,13 +60,14 @@ test "a roll's marks and a withdrawal's link fit a phone" {
   })
 }
 
-// Nothing has to be scrolled to sideways, and no words spill out of their box or are cut off.
+// Nothing has to be scrolled to sideways, and no words spill out of their box or are cut off. By
+// design, a table juts into the page's margin, and a row's menu button is wider than its cell.
 fn expect_to_fit(tab: BrowserTab) {
   for selector in [
     "html",
     "main :is(h1, h2, p, li, label, .card)",
-    "main :has(table)",
-    "td, .badge",
+    "main :has(> table)",
+    "td:not(:has(button)), .badge",
   ] {
     expect tab.count(css(selector)) == 0 or not tab.overflows_horizontally(css(selector))
   }

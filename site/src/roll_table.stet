@@ -21,8 +21,10 @@ pub view RollTable(lines: List<Line>, most: Int) {
   <data_table.Table table={@table} label="The roll" empty="Nobody has a roster yet." cards={false}>
     view cell(line, field) {
       if field == "name" {
-        {line.name}
-        if not line.note.is_empty() { " " <span class="badge warning">{line.note}</span> }
+        <div class="voter">
+          {line.name}
+          if not line.note.is_empty() { " " <span class="badge warning">{line.note}</span> }
+        </div>
       } else {
         <div class="weight">
           <Bar part={line.nights} whole={most}/>
