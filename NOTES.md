@@ -1,7 +1,7 @@
 # Notes
 
 ## Open questions
-- **Is "up to" acceptable in a reminder's line, when someone on the roll is disabled?** The ticket asks for the exact number who were due a mail, and for a refusal if that's nobody. But a manager could then disable Bo, press, and tell from the turnout whether he had voted, which rule 10 forbids. So in just that case the line says "Meg reminded up to 3 people", and a press may be accepted though it mails nobody. The right people are still mailed. An exact number would need an exception to rule 10.
+None.
 
 ## Rules that must always hold
 
@@ -25,7 +25,7 @@
 ### Ballots
 8. I have one ballot on a question, and only if I'm on its roll. It's for one of the question's options.
 9. Nobody else can cast, change or remove my ballot, and I can only cast or change it while voting is open.
-10. Nobody else is shown my ballot, or whether I've voted. That includes managers.
+10. Nobody else is shown my ballot, or whether I've voted. That includes managers, though they can tell that someone who is still "Invited" hasn't voted.
 11. No result shows while voting is open. Nobody sees any totals until voting has closed, and never those of a withdrawn question.
 12. Every ballot is counted once, for its own option, in both the weighted result and the head count.
 
@@ -55,7 +55,7 @@
 - A rotation starts on a fly-in date, and repeats its swings from then until the next rotation starts. It gives no nights before that date.
 - Extra nights add to the rotation, and leave takes nights away. Where they overlap, leave wins. Nothing counts after a roster's last night.
 - If a roster is changed while its form is open, by an import or another form, the next Save is stopped once. An entry that only one side changed is kept as they left it. If both changed or removed it differently, the form shows what's saved and asks which to keep, and keeps that one whole.
-- A question has 2 to 8 different options, and covers up to 366 nights. Case, spacing and invisible characters don't make two options different, but a look-alike letter from another alphabet does.
+- A question has 2 to 8 different options, and covers up to 366 nights. Case, extra spaces and invisible characters don't make two options different, but a look-alike letter from another alphabet does. "6 am" and "6am" are different.
 - Voting closes at a date and time on the camp's clock, no later than the day of the question's last night. A question can't be opened once that time has passed.
 - The server saves a question's closing when its time comes, or as soon as it's running again, and the result shows only after that. So setting the server's clock back never reopens a question, even one that a fast clock closed too soon.
 - A question's dates may already have begun when it opens. The nights that have passed count too.
@@ -74,29 +74,29 @@
 - Someone with a roster but no nights in the dates may vote. They add one to the head count, and nothing to the weighted result.
 - A manager with a roster, which they may record themselves, is on the roll and votes like anyone else.
 - A manager may disable a voter, or withdraw their invitation, which stops them from voting. Their weight and any ballot stay, and each open roll says so, even if the account is enabled again.
-- Managers are trusted with rosters and invitations until a question opens, and admins are trusted with names. README.md gives both limits.
+- Managers are trusted with rosters and invitations until a question opens, and admins are trusted with names and roles. README.md gives both limits.
 - An outage doesn't extend voting, and a closed question never reopens.
 
 ### Sending a reminder
 - A manager confirms it first. It mails everyone on the roll who hasn't voted, even with no nights, unless they're disabled or their invitation was withdrawn. Its subject is "Reminder: a camp question needs your vote", and the rest is as in the opening mail.
 - The first can go at any time after opening, and each later one 24 hours after the last, whoever sent that. Pressing too soon is refused with the time that the next can go, to the second, and says so if voting closes first.
 - It's also refused if voting has ended, or there's nobody to remind. A refusal mails nobody, and doesn't restart the 24 hours.
-- A mail that's held up is dropped if its worker votes or is shut out, or voting ends. The question's next reminder replaces it, so that nobody gets two at once. Like the opening mail, it's given up after failing for three days.
-- Managers see who sent the latest reminder, by their name at the time, with its date and how many were due a mail. That stays after voting ends. The date, and the time in a refusal, go by the camp's time zone as it's set now.
-- If the roll has someone who accepted their invitation and is now disabled, the number is the most that can have been due, going by the turnout. It says "up to" unless the turnout settles it, and there's only "nobody to remind" if that number is 0.
+- A mail that's held up is dropped if its worker votes or is shut out, or voting ends. The question's next reminder replaces it, so that nobody gets two at once. Like the opening mail, it's given up after failing for three days, and isn't tried again if the relay refuses it for good.
+- Managers see who sent the latest reminder, by their name at the time, with its date and how many were due a mail, whether or not it reached them. That stays after voting ends. The date, and the time in a refusal, go by the camp's time zone as it's set now.
+- If the roll has someone who accepted their invitation and is now disabled, the number is the most that can have been due, going by the turnout. It says "up to" unless the turnout settles it, and there's only "nobody to remind" if that number is 0. An exact number would let a manager disable someone and tell whether they had voted.
 
 ### The sheet
 - A sheet is a CSV file in UTF-8, or pasted cells with tabs between them. It has from 1 to 1,000 people, one to a row, and the server takes up to 32 MB. That counts everyone in it, changed or not, so a larger camp splits its download. Blank rows, spaces around a cell and a byte order mark are ignored.
 - Its first row names the columns, in any order or case: Name, Email, Rotation, Fly-in, Leave, Extra nights, Last night. Email is required, Rotation and Fly-in come together, and none may be repeated. Other columns are ignored, and the preview names them.
 - A row that stops short has empty cells. One with something beyond the first row's last column is a mistake, since a stray comma has probably moved its cells.
 - In pasted cells, a cell that holds a tab is a mistake, in any column, since two ditto marks would otherwise quote everything between them. It's listed at the row where it starts, and the rest of that row isn't checked. Text with commas between its cells is read as a file, even if it's pasted.
-- A date is `2027-03-01` or `1/3/2027`, day first, with a four-digit year. A rotation is `14/7`, `5/2/4/3` or `14 in, 7 away`. Leave and Extra nights take a date, or `DATE to DATE`. Semicolons separate entries, and rotations pair with fly-in dates, earliest first.
+- A date is `2027-03-01` or `1/3/2027`, day first, with a four-digit year. A rotation is `14/7`, `5/2/4/3` or `14 in, 7 away`, always in nights, even `2/1`. Leave and Extra nights take a date, or `DATE to DATE`. Semicolons separate entries, and rotations pair with fly-in dates, earliest first.
 - People are matched by address, as at sign-in, and an address on two rows is a mistake. A new address needs a name, and is invited as a worker. For someone listed, only the roster changes, and no mail is sent. A disabled person's row is skipped.
 - A cell replaces its part of the roster, an empty cell clears it, and a missing column leaves it alone. What's left alone counts toward a roster's limits.
 - A roster with the same entries as before, in any order, is unchanged, and keeps who last changed it and when.
 - A sheet doesn't say which entry became which. For an open roster form, a new rotation is a change to the one with the nearest fly-in that has gone, and new leave or extra nights to the nearest of that kind that shared a night with them. Anything else is a new entry.
 - Nothing is saved or mailed until the manager confirms a preview. That lists the new, changed, unchanged and skipped, with rosters and a month's nights, and names anyone with a roster who is missing and isn't disabled.
 - The preview warns if someone would lose their whole roster, or if a new person has the name of anyone else in the sheet or the camp, even someone disabled. Case, spacing and invisible characters don't make names different. Warnings don't stop an import.
-- Any mistake stops it, even on a disabled person's row. The first 50 are listed by row and column, at most one to a cell, with a count of the rest.
+- Any mistake stops it, even on a disabled person's row, though the limit of 100 stretches isn't checked on a row that's skipped. The first 50 are listed by row and column, at most one to a cell, with a count of the rest.
 - Confirming is refused, and the preview refreshed, if someone in the sheet has since been invited, withdrawn, disabled, enabled or given other entries in their roster. Nothing else holds it up, not even a change to the roster of someone who is skipped.
 - The download has the seven columns and everyone who isn't disabled, in order of name, with dates like `2027-03-01` and rotations like `14 in, 7 away`. A cell that could run as a formula gets a `'` before it, which an import takes off.

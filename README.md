@@ -10,7 +10,7 @@ Open http://127.0.0.1:8081 and sign in. Then:
 2. Under **Rosters**, record each rotation, with any leave or extra nights. **Import a sheet** there invites and rosters up to 1,000 workers at once, from a CSV file or pasted cells. **Download the sheet** gives one to edit and import again. A CSV file that's typed by hand needs its quotes and commas right, since a stray one can join two rows or move a date into the next column, with no mistake listed.
 3. Under **Questions**, write one, check its weights and open it. **Send a reminder** mails those who haven't voted, at most once in 24 hours. The result shows at its closing time, or you can count it as soon as everyone has voted.
 
-A new address needs plain ASCII before the @, and has to sign in just as it's typed. Anyone who is already listed at one that doesn't, such as `zoë@example.com` or `al@straße.de`, still matches their row in a sheet, but can't sign in. They need inviting at another address, with their roster, and the old account disabling or its invitation withdrawing. That only puts them on the rolls of later questions.
+A new address needs plain ASCII before the @, and has to sign in just as it's typed. Anyone who is already listed at one that doesn't, such as `zoë@example.com` or `al@straße.de`, still matches their row in a sheet, but may not be able to sign in. They need inviting at another address, with their roster, and the old account disabling or its invitation withdrawing. That only puts them on the rolls of later questions.
 
 The server also starts with no settings, but nobody can sign in until it's given an admin. Admins can demote or disable each other.
 
@@ -80,7 +80,7 @@ The proved rules about saved data are also checked on every change. They say not
 
 ## Who is trusted
 - **Managers, with rosters and invitations, until a question opens.** One can cut a roster or disable a worker, open the question and put things back, and the roll has no mark. One can also invite a second address of their own under any name, and vote with it.
-- **Admins, with names.** A question records who opened or withdrew it by name alone, so an admin could take another's name, withdraw it and change back. Only the server's log would say who it was.
+- **Admins, with names and roles.** A question records who opened or withdrew it by name alone, so an admin could take another's name, withdraw it and change back. Only the server's log would say who it was. An admin could also make a worker whose invitation has lapsed a manager for a while, which stops them from getting a link, and the roll would have no mark.
 - **Whoever runs the server, with ballots.** Its data says how each person voted, and its log says when. Whoever runs the mail relay can see who was reminded, and so who hadn't voted. So can anyone who reads MAIL_FROM's bounces and automatic replies, so don't give that mailbox to a manager.
 
 In a small poll the totals can give a vote away too. If everyone votes, with two options and weights of 10 to 24 nights, they give away about 90% of the ballots on a roll of 4, 25% on one of 10, and 2% on one of 14. A large roll is no protection if few vote, or if an option gets only one or two votes.

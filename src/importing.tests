@@ -286,6 +286,15 @@ test "the example on the screen can be imported" {
   })
 }
 
+test "a rotation is in nights, as the screen says" {
+  play(() => {
+    tab = signed_in("admin").open_tab("/rosters/import")
+    expect tab.has_text(css("li"), "A rotation is in nights, never weeks, so 2/1 is two nights in")
+    paste(tab, "Name\tEmail\tRotation\tFly-in\nDi\tdi@example.com\t2/1\t1/3/2027")
+    expect column(tab, 5) == ["21"]
+  })
+}
+
 test "a worker isn't offered an import, and a manager who is demoted loses her preview" {
   play(() => {
     (meg, id) = invited("meg", :manager)

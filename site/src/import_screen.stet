@@ -161,7 +161,7 @@ view Example() {
     </li>
     <li>"Dates have the day first. Semicolons separate several entries in a cell."</li>
     <li>
-      "A rotation can also be written 14/7 or 5/2/4/3, if your spreadsheet doesn't take that for a date."
+      "A rotation is in nights, never weeks, so 2/1 is two nights in and one away. It can also be written 14/7 or 5/2/4/3, if your spreadsheet doesn't take that for a date."
     </li>
     <li>
       "A new address needs a name, and is invited as a worker. For anyone else, only the roster changes."
