@@ -63,7 +63,7 @@ The proved rules about saved data are also checked on every change. They say not
 ## What's only tested
 - **The rest of secrecy.** Scenes are played twice, with a different ballot, roster or email address. Outsiders then make every call, and have to be sent the same. In the scenes about ballots, a manager also opens, counts and withdraws questions, and sends reminders, even after disabling a voter.
 - **The page:** its figures, calendars, bars and messages, and that it sends the option that was picked and says which vote that replaces.
-- That the screens which show a question or a name fit a phone 360 pixels wide, in Chromium, with the longest words that can be typed.
+- That a question's screens, the roster form and the lists of questions, rosters and people fit a phone 360 pixels wide, in Chromium, with the longest words that can be typed.
 - Turning a closing time in the camp's zone into an instant, the preview's weights, the emails, and accounts.
 - That a valid roster, draft or opening is accepted, and that a roster or a draft is saved as it was typed. Also the names on a roll, and that no two options look the same.
 - That an account which is recorded as disabled can't sign in, and one that's enabled again can.
@@ -87,7 +87,7 @@ In a small poll the totals can give a vote away too. If everyone votes, with two
 
 ## Finding your way
 - share/ has what the server and the page both use: rosters, the wording of a question, and the tally.
-- src/ is the server. Start with state.stet and rules.stet for what's saved, and access.stet for who may see it. A sheet goes through sheet_reader.stet, import_plan.stet and spreadsheet.stet. import_spec.stet, reminder_spec.stet, result_spec.stet and secrecy.stet are only for proofs.
+- src/ is the server. Start with state.stet and rules.stet for what's saved, and access.stet for who may see it. A sheet goes through sheet_reader.stet, import_plan.stet, spreadsheet.stet and entry_ids.stet, and address.stet says which addresses can be invited. import_spec.stet, reminder_spec.stet, result_spec.stet and secrecy.stet are only for proofs.
 - site/src/ is the page, with a file for each screen.
 
 The page uses Stet's look, data_table, dialog, toasts, menus, combobox, relative_time, avatar, icons and uploads' file button. It leaves out tabs, since a ballot, its weight and the roll are meant to be read together, and tooltips, which a phone can't show. The example of a sheet is a plain table, since it has to keep a spreadsheet's rows and columns, where data_table would sort them or make cards. A sheet is read and not stored, so it has no upload queue. This copy of Stet has no parts for charts or calendars, so those are drawn by hand.

@@ -16,7 +16,7 @@
 .shell > header nav a:is(:hover, [aria-current]) { background: #ffffff1c }
 .shell .brand svg { color: #ffe2a0 }
 /* What people type may have no spaces, as a link doesn't. */
-.shell > main :is(h1, h2, p, li) { overflow-wrap: anywhere }
+.shell > main :is(h1, h2, p, .options li) { overflow-wrap: anywhere }
 .shell > main > :is(hgroup, .question-heading, .stats, .invite) { margin-bottom: 1.75rem }
 .stats { grid-template-columns: repeat(3, auto) }
 .stats dd { font-size: clamp(1.1rem, 3.5vw, 1.9rem) }

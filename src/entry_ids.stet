@@ -36,12 +36,10 @@ pub fn carry_over(saved: Roster, imported: Roster, first_new_id: Int) -> Roster 
     Change { ..imported.changes[i], id }
   })
 
-  positions = Map.of(range_of(saved.changes.size), at => (saved.changes[at].id, at))
+  positions = Map.of(positions_in(saved.changes), at => (saved.changes[at].id, at))
   in_order = changes.sorted_by(change => positions.get(change.id) else saved.changes.size)
   Roster { rotations, changes: in_order, last_night: imported.last_night }
 }
-
-fn range_of(size: Int) -> List<Int> { List.filled_by(size, i => i) }
 
 // Leave that shares no night with the old leave is another entry, and not a change to that one.
 fn nights_apart(a: Change, b: Change) -> Int? {
@@ -62,7 +60,7 @@ fn find_sources<T>(
   distance: fn(T, T) -> Int?,
 ) -> List<Int?> {
   var sources: List<Int?> = List.filled(imported.size, none)
-  var unclaimed = range_of(saved.size), unpaired = List<Int>()
+  var unclaimed = positions_in(saved), unpaired = List<Int>()
   for i, entry in imported {
     if unclaimed.find_where(at => is_same(saved[at], entry)) is some(found) {
       sources[i] = unclaimed.remove(found)
@@ -80,6 +78,8 @@ fn find_sources<T>(
 
   sources
 }
+
+fn positions_in<T>(entries: [T]) -> List<Int> { List.filled_by(entries.size, i => i) }
 
 fn nearest(positions: [Int], distance: fn(Int) -> Int?) -> Int? {
   positions.filter_map(at => distance(at).map(it => (it, at))).min()?.1
