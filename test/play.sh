@@ -4,6 +4,6 @@
 # It's skipped if Chromium doesn't start. To have it fail instead, as in CI, remove --skip-without-chromium.
 cd "$(dirname "$0")/.." || exit
 if REAL_CHROME=$(command -v "${CHROME:-chromium}"); then
-  export REAL_CHROME CHROME="$PWD/test/play/chromium.sh"
+  export REAL_CHROME CHROME="$PWD/dev/chromium.sh"
 fi
 exec node "$STET_ROOT/web/browser/screenshots.mjs" --skip-without-chromium "$PROGRAM" tmp/frames.png
