@@ -27,7 +27,7 @@ fn choose_file(tab: BrowserTab, contents: [u8]) {
   tab.type("Choose a CSV file", "camp.csv")
 }
 
-fn previewing(manager: TestClient, text: Str) -> BrowserTab {
+pub fn previewing(manager: TestClient, text: Str) -> BrowserTab {
   tab = manager.open_tab("/rosters/import")
   paste(tab, text)
   tab
@@ -41,7 +41,7 @@ fn remarks(tab: BrowserTab) -> List<Text> {
   tab.texts(css(".remark")).map(text => Text(text.cut_text(": ").1 else ""))
 }
 
-fn confirm(tab: BrowserTab) {
+pub fn confirm(tab: BrowserTab) {
   tab.click("Confirm the import")
   expect tab.address() == "/rosters" and tab.is_visible("The sheet has been imported")
 }

@@ -22,13 +22,15 @@ pub fn next_flight(roster: Roster, today: Date) -> Text {
 pub view RosterLines(roster: Roster) {
   <ul class="list roster-lines">
     for rotation in roster.rotations {
-      <li><div>{words.swings(rotation)}</div>"from {words.day_and_year(rotation.fly_in)}"</li>
+      <Entry what={words.swings(rotation)} dates="from {words.day_and_year(rotation.fly_in)}"/>
     }
     for change in roster.changes.sorted_by(it => it.dates.first) {
-      <li><div>{change.kind.label}</div>{words.dates(change.dates)}</li>
+      <Entry what={change.kind.label} dates={words.dates(change.dates)}/>
     }
     if roster.last_night is some(last) {
-      <li><div>"Last night in camp"</div>{words.day_and_year(last)}</li>
+      <Entry what="Last night in camp" dates={words.day_and_year(last)}/>
     }
   </ul>
 }
+
+view Entry(what: Str, dates: Str) { <li><div>{what}</div><span>{dates}</span></li> }

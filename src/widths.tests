@@ -1,0 +1,121 @@
+// The import preview, in windows from a phone's width to a desktop's. These need layout, so they
+// run in Chromium.
+import test_tabs { BoundingBox, BrowserTab, css, role }
+import server/scenarios { TestClient }
+import ./account { signed_in }
+import ./importing { confirm, previewing }
+import ./main { play }
+import ./rosters { column }
+import ./spreadsheet { import_sheet, march_question, weights }
+
+with scenarios, test_tabs
+
+const common_widths: List<Int> = [360, 768, 820, 960, 1_000, 1_024, 1_100, 1_280, 1_920]
+
+// In pixels, with room for a wider font.
+const one_line = 28.0
+const widest_word = 55.0
+
+// Nothing in the table has to be scrolled to sideways, or spills out of its cell.
+fn expect_table_in_view(tab: BrowserTab) {
+  expect not tab.overflows_horizontally(css("html, main :has(> table)"))
+  expect not tab.overflows_horizontally(css("tbody tr > :not(:has(button))"))
+}
+
+// How far apart two boxes are, in pixels.
+fn gap(a: BoundingBox, b: BoundingBox) -> F64 {
+  across = max(a.x - b.x - b.width, b.x - a.x - a.width)
+  down = max(a.y - b.y - b.height, b.y - a.y - a.height)
+  max(across, down)
+}
+
+fn expect_readable_rosters(tab: BrowserTab) {
+  labels = tab.bounding_boxes(css(".roster-lines li > :first-child"))
+  dates = tab.bounding_boxes(css(".roster-lines li > :last-child"))
+
+  // A browser only splits a word that's too wide for its box.
+  for part in labels + dates { expect part.height <= one_line or part.width >= widest_word }
+  expect not tab.overflows_horizontally(css(".roster-lines li, .roster-lines li > *"))
+
+  for i, label in labels {
+    own = gap(label, dates[i])
+    expect dates.all(other => gap(label, other) >= own)
+    expect labels.all(other => gap(other, dates[i]) >= own)
+  }
+}
+
+fn two_workers() -> TestClient {
+  admin = signed_in("admin")
+  _ = import_sheet(admin, """
+    Name,Email,Rotation,Fly-in,Leave,Extra nights
+    Siobhan Fitzgerald,siobhan.fitzgerald@example.com,14/7,1/3/2027,5/3/2027 to 12/3/2027,
+    Simon Lee,simon.lee@example.com,8/6,22/2/2027,,16/3/2027 to 18/3/2027
+    """)
+  admin
+}
+
+const two_changes = """
+  Name,Email,Rotation,Fly-in,Leave,Extra nights
+  Siobhan Fitzgerald,siobhan.fitzgerald@example.com,14/7,1/3/2027,28/3/2027 to 2/4/2027,
+  Simon Lee,simon.lee@example.com,8/6,23/2/2027,,16/3/2027 to 18/3/2027
+  """
+
+const christopher = "Christopher Papadopoulos,christopher.papadopoulos@villageservices.example.com,5/2/4/3,3/3/2027,28/12/2027 to 5/1/2028,28/3/2027 to 2/4/2027"
+
+test "two changes can be read whole on a tablet, or on half a monitor" {
+  set_time_limit(5m)
+  play(() => {
+    tab = previewing(two_workers(), two_changes)
+    tab.resize(each(1_024, 960, 820), 800)
+    expect column(tab, 2) == ["Changed", "Changed"] and column(tab, 5) == ["16 → 20", "20 → 20"]
+    expect column(tab, 3) == [
+      "14 in, 7 away from 1 Mar 2027 Leave 5 to 12 Mar 2027",
+      "8 in, 6 away from 22 Feb 2027 Extra nights 16 to 18 Mar 2027",
+    ]
+
+    expect column(tab, 4) == [
+      "14 in, 7 away from 1 Mar 2027 Leave 28 Mar to 2 Apr 2027",
+      "8 in, 6 away from 23 Feb 2027 Extra nights 16 to 18 Mar 2027",
+    ]
+
+    expect_table_in_view(tab)
+    expect_readable_rosters(tab)
+  })
+}
+
+test "a newcomer with a long address and a long roster can be read whole" {
+  set_time_limit(5m)
+  play(() => {
+    tab = previewing(two_workers(), "{two_changes}\n{christopher}")
+    for width in common_widths {
+      tab.resize(width, 800)
+      expect column(tab, 2) == ["New", "Changed", "Changed"]
+      expect column(tab, 5) == ["22", "16 → 20", "20 → 20"]
+      expect_table_in_view(tab)
+      expect_readable_rosters(tab)
+    }
+  })
+}
+
+test "a preview can be searched, filtered and confirmed on half a monitor" {
+  set_time_limit(5m)
+  play(() => {
+    tab = previewing(two_workers(), "{two_changes}\n{christopher}")
+    tab.resize(960, 800)
+    tab.type(css("[type=search]"), "Simon")
+    expect column(tab, 1) == ["Simon Lee simon.lee@example.com"]
+    expect_table_in_view(tab)
+
+    tab.type(css("[type=search]"), "")
+    tab.click("Filter by Status")
+    tab.click(role(:checkbox, "New"))
+    tab.press("escape")
+    expect column(tab, 1)
+      == ["Christopher Papadopoulos christopher.papadopoulos@villageservices.example.com"]
+    expect_table_in_view(tab)
+
+    confirm(tab)
+    expect weights(march_question())
+      == ["Christopher Papadopoulos 22", "Simon Lee 20", "Siobhan Fitzgerald 20"]
+  })
+}
