@@ -22,7 +22,7 @@ fn paste(tab: BrowserTab, text: Str) {
   tab.click("Preview")
 }
 
-fn choose_file(tab: BrowserTab, contents: [u8]) {
+pub fn choose_file(tab: BrowserTab, contents: [u8]) {
   tab.add_file("camp.csv", "text/csv", contents)
   tab.type("Choose a CSV file", "camp.csv")
 }

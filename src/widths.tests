@@ -1,10 +1,12 @@
-// The import preview, in windows from a phone's width to a desktop's. These need layout, so they
+// Tables and rosters, in windows from a phone's width to a desktop's. These need layout, so they
 // run in Chromium.
 import test_tabs { BoundingBox, BrowserTab, css, role }
 import server/scenarios { TestClient }
 import ./account { signed_in }
-import ./importing { confirm, previewing }
+import ./importing { choose_file, confirm, previewing }
+import ./import_plan { header }
 import ./main { play }
+import ./people
 import ./rosters { column }
 import ./spreadsheet { import_sheet, march_question, weights }
 
@@ -117,5 +119,78 @@ test "a preview can be searched, filtered and confirmed on half a monitor" {
     confirm(tab)
     expect weights(march_question())
       == ["Christopher Papadopoulos 22", "Simon Lee 20", "Siobhan Fitzgerald 20"]
+  })
+}
+
+// ## Any camp, at any width
+
+// Steps from 360 to 1,920, and the two tightest fits: where the side bar first appears, and where
+// there's first room for a table beside it.
+fn every_width() -> List<Int> { List.filled_by(27, step => 360 + 60 * step) + [769, 1_096] }
+
+// A roster's cells in a sheet. The longest has the widest entry of each kind.
+const no_roster = ",,,,"
+const shortest_roster = "1/0,1/3/2027,,,"
+const longest_roster = "100/300/200/300/300/300/300/300; 14/7,22/2/2027; 28/11/2028,28/11/2027 to 28/11/2028,28/3/2027 to 28/11/2027,28/11/2030"
+
+// A long name has 100 characters, and a long address 254.
+fn sheet_row(name: Str, has_long_names: Bool, roster: Str) -> Text {
+  if not has_long_names { return "{name},{name}@example.com,{roster}" }
+  domain = ["w".repeat(63), "w".repeat(63), "w".repeat(57), "com"].join(".")
+  "{name.pad_end(100, fill: 'W')},{name.pad_end(64, fill: 'w')}@{domain},{roster}"
+}
+
+// Sets up a camp, and returns a sheet that does a different thing to each person in it.
+fn camp_and_sheet(admin: TestClient, has_long_names: Bool, roster: Str) -> Text {
+  var first: List<Text> = [header, "Admin,admin@example.com,{roster}"]
+  var second: List<Text> = [header, sheet_row("new", has_long_names, roster)]
+  for (name, before, after) in [
+    ("gains", no_roster, roster),
+    ("loses", roster, no_roster),
+    ("keeps", roster, roster),
+    ("skipped", roster, roster),
+  ] {
+    first.push(sheet_row(name, has_long_names, before))
+    second.push(sheet_row(name, has_long_names, after))
+  }
+
+  _ = import_sheet(admin, first.join("\n"))
+  for person in admin.send(Server.people.list()) {
+    if person.name.starts_with("skipped") {
+      admin.send(Server.people.set_disabled(person.id, true))
+    }
+  }
+
+  second.join("\n")
+}
+
+test "a preview can be read whole at any width, whatever its names and rosters" {
+  set_time_limit(5m)
+  play(() => {
+    admin = signed_in("admin")
+    sheet = camp_and_sheet(admin, each(false, true), each(shortest_roster, longest_roster))
+    tab = admin.open_tab("/rosters/import")
+    choose_file(tab, sheet)
+    for width in every_width() {
+      tab.resize(width, 800)
+      expect column(tab, 2) == ["New", "Changed", "Changed", "Unchanged", "Skipped"]
+      expect tab.bounding_boxes(css("tbody tr:nth-child(2) > *")).size == 5
+      expect_table_in_view(tab)
+      expect_readable_rosters(tab)
+    }
+  })
+}
+
+test "the other tables and a worker's own roster can be read whole at any width" {
+  set_time_limit(5m)
+  play(() => {
+    admin = signed_in("admin")
+    _ = camp_and_sheet(admin, true, longest_roster)
+    address = each("/my-roster", "/people", "/rosters", "/questions/{march_question()}")
+    tab = admin.open_tab(address)
+    for width in every_width() {
+      tab.resize(width, 800)
+      if address == "/my-roster" { expect_readable_rosters(tab) } else { expect_table_in_view(tab) }
+    }
   })
 }
