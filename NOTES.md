@@ -49,6 +49,9 @@ None.
 23. Once I'm invited, I can get in by typing my own address, even when the whole camp shares my connection.
 24. Saving a roster never brings back an entry that I removed and nobody else changed, or saves one that nobody entered.
 
+### Reading the screen
+25. I can read all that an import will do to a person before I confirm it, on a phone, a tablet or a desktop.
+
 ## Other rules
 - A night goes by the date of its evening. Someone who flies in on the 1st and out on the 8th has seven nights.
 - A flight stays the next one until its day is over.
@@ -70,6 +73,7 @@ None.
 - Everyone on the roll is emailed when a question opens, with their weight and its closing time. Someone who hasn't accepted their invitation is also told how to get in. The roll doesn't show who has accepted.
 - Withdrawing a question takes a reason, which everyone sees.
 - On a phone 360 pixels wide, a question's screen is read whole without scrolling sideways. Names, marks and links wrap.
+- Where there's no room for a table, as in a window under about 1,100 pixels wide, the import preview and the Rosters board have a card for each person.
 - The roll is visible to everyone, so a weighted total can give a vote away: if one voter has 17 nights, and an option gets one vote and 17 nights, that was them. The ballot warns of this.
 - Someone with a roster but no nights in the dates may vote. They add one to the head count, and nothing to the weighted result.
 - A manager with a roster, which they may record themselves, is on the roll and votes like anyone else.
@@ -96,6 +100,7 @@ None.
 - A roster with the same entries as before, in any order, is unchanged, and keeps who last changed it and when.
 - A sheet doesn't say which entry became which. For an open roster form, a new rotation is a change to the one with the nearest fly-in that has gone, and new leave or extra nights to the nearest of that kind that shared a night with them. Anything else is a new entry.
 - Nothing is saved or mailed until the manager confirms a preview. That lists the new, changed, unchanged and skipped, with rosters and a month's nights, and names anyone with a roster who is missing and isn't disabled.
+- At any width from 360 to 1,920 pixels, the preview shows each person's name, address, status, rosters and nights without scrolling sideways. A roster breaks only between words, and each entry stays with its dates. A long name or address may break anywhere.
 - The preview warns if someone would lose their whole roster, or if a new person has the name of anyone else in the sheet or the camp, even someone disabled. Case, spacing and invisible characters don't make names different. Warnings don't stop an import.
 - Any mistake stops it, even on a disabled person's row, though the limit of 100 stretches isn't checked on a row that's skipped. The first 50 are listed by row and column, at most one to a cell, with a count of the rest.
 - Confirming is refused, and the preview refreshed, if someone in the sheet has since been invited, withdrawn, disabled, enabled or given other entries in their roster. Nothing else holds it up, not even a change to the roster of someone who is skipped.

@@ -67,7 +67,12 @@
 .board-month { margin: 0; font-size: 1.15rem }
 .strip-cell { width: 55% }
 .entry-title { justify-content: space-between }
-td .roster-lines li { min-height: 0; padding-block: .1rem; border: 0 }
+/* In a table, an entry's dates follow it or go under it, nearer than any other entry. A line down
+   the side tells one roster from the next. */
+td .roster-lines { display: grid; gap: .45rem; margin-block: .2rem; padding-inline-start: .6rem; border-inline-start: 2px solid var(--border) }
+td .roster-lines li { flex-wrap: wrap; justify-content: start; gap: 0 .3em; min-height: 0; padding: 0; border: 0 }
+td .roster-lines li > div { flex: initial }
+.person, .row-link { white-space: normal; overflow-wrap: anywhere }
 .person small { display: block }
 dialog { text-align: start }  /* One in a table's last cell would inherit its alignment. */
 .add { justify-self: start }

@@ -47,7 +47,7 @@ pub view ImportPreview(preview: Preview, today: Date) {
     <MonthStepper month={edit @month}/>
     <h2 class="board-month">"Nights in {words.month(@month)}"</h2>
   </div>
-  <DataTable table={@table} label="People in the sheet">
+  <DataTable table={@table} label="People in the sheet" class="in-pane">
     view cell(row, field) {
       if @by_email.get(row.email) is some(person) {
         match field {

@@ -52,8 +52,8 @@ view Board(everyone: List<Worker>, today: Date) {
   live rosters_by_id = Map.of(everyone, worker => (worker.id, worker.roster))
   live rows = everyone.map(worker => row_for(worker, @month, today))
   live columns = [
-    data_table.column("name", "Name"),
-    data_table.column("rotation", "Rotation"),
+    data_table.column("name", "Name", cell_class: "wrap"),
+    data_table.column("rotation", "Rotation", cell_class: "wrap"),
     data_table.column("tonight", "Tonight", filter: true),
     data_table.column("strip", words.month(@month), cell_class: "strip-cell", has_data: false),
     data_table.column("nights", "Nights"),
@@ -65,7 +65,7 @@ view Board(everyone: List<Worker>, today: Date) {
     <h2 class="board-month">{words.month(@month)}</h2>
     <div class="end"><Legend/></div>
   </div>
-  <DataTable table={@table} label="Rosters">
+  <DataTable table={@table} label="Rosters" class="in-pane">
     view cell(row, field) {
       match field {
         "name" => <a class="row-link" href="/rosters/{row.id}">{row.name}</a>
