@@ -122,6 +122,23 @@ test "a preview can be searched, filtered and confirmed on half a monitor" {
   })
 }
 
+test "the board has a cell for every night, and cuts off no day number" {
+  set_time_limit(5m)
+  play(() => {
+    tab = two_workers().open_tab("/rosters")
+    siobhans = "tbody tr:nth-child(3) .night"
+    for width in common_widths {
+      tab.resize(width, 800)
+      expect column(tab, 1)[2] == "Siobhan Fitzgerald" and column(tab, 5)[2] == "16"
+      (cells, leave) =
+        (tab.bounding_boxes(css(siobhans)), tab.bounding_boxes(css("{siobhans}-leave")))
+      expect cells.size == 31 and leave == cells[4..12]
+      expect_table_in_view(tab)
+      expect not tab.overflows_horizontally(css(".strip .night"))
+    }
+  })
+}
+
 // ## Any camp, at any width
 
 // Steps from 360 to 1,920, and the two tightest fits: where the side bar first appears, and where
