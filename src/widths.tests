@@ -1,7 +1,7 @@
 // Tables and rosters, in windows from a phone's width to a desktop's. These need layout, so they
 // run in Chromium.
 import test_tabs { BoundingBox, BrowserTab, css, role }
-import server/scenarios { TestClient }
+import server/scenarios { TestClient, wait }
 import ./account { signed_in }
 import ./importing { choose_file, confirm, previewing }
 import ./import_plan { header }
@@ -208,6 +208,46 @@ test "the other tables and a worker's own roster can be read whole at any width"
     for width in every_width() {
       tab.resize(width, 800)
       if address == "/my-roster" { expect_readable_rosters(tab) } else { expect_table_in_view(tab) }
+    }
+  })
+}
+
+// Those that the board shows.
+fn day_numbers(tab: BrowserTab) -> List<BoundingBox> {
+  numbers = css(".strip .night > *")
+  if tab.is_visible(numbers) {
+    tab.bounding_boxes(numbers).filter(it => it.width > 0.0)
+  } else {
+    []
+  }
+}
+
+// Today's outline covers a pixel of the cells on each side of it.
+fn is_clear_inside(number: BoundingBox, cell: BoundingBox) -> Bool {
+  cell.overlaps(number)
+    and number.height <= one_line
+    and number.x >= cell.x + 1.0
+    and number.x + number.width <= cell.x + cell.width - 1.0
+}
+
+test "a day number is whole or left out at any width, and every night keeps its cell" {
+  set_time_limit(5m)
+  play(() => {
+    (has_long_names, roster) = each((false, shortest_roster), (true, longest_roster))
+    _ = camp_and_sheet(signed_in("admin"), has_long_names, roster)
+    wait(24h * 27)  // Today's number is bold, and this gives it two digits.
+    tab = signed_in("admin").open_tab("/rosters")
+    expect tab.name_of(css("tbody tr:first-child [aria-current]")).starts_with("Sun 28 Mar")
+    for width in every_width() {
+      tab.resize(width, 800)
+      cells = tab.bounding_boxes(css(".strip .night"))
+      expect cells.size == 4 * 31 and cells.all(cell => cell.width >= 4.0)
+
+      numbers = day_numbers(tab)
+      expect numbers.all(number => cells.any(cell => is_clear_inside(number, cell)))
+
+      // A desktop has room for them all.
+      if width >= 1_280 { expect numbers.size == cells.size }
     }
   })
 }

@@ -97,6 +97,6 @@ view NightCell(night: Night, day: Date, is_today: Bool) {
     aria-label="{words.day(day)}: {night.label}"
     aria-current={if is_today { "date" }}
   >
-    "{day.day}"
+    <span>"{day.day}"</span>
   </span>
 }
