@@ -51,6 +51,7 @@ None.
 
 ### Reading the screen
 25. I can read all that an import will do to a person before I confirm it, on a phone, a tablet or a desktop.
+26. Every day number that the Rosters board shows can be read whole.
 
 ## Other rules
 - A night goes by the date of its evening. Someone who flies in on the 1st and out on the 8th has seven nights.
@@ -74,6 +75,7 @@ None.
 - Withdrawing a question takes a reason, which everyone sees.
 - On a phone 360 pixels wide, a question's screen is read whole without scrolling sideways. Names, marks and links wrap.
 - Where there's no room for a table, as in a window under about 1,100 pixels wide, the import preview and the Rosters board have a card for each person.
+- The board leaves out its day numbers where the cells are too narrow for two digits. Every night keeps its coloured cell.
 - The roll is visible to everyone, so a weighted total can give a vote away: if one voter has 17 nights, and an option gets one vote and 17 nights, that was them. The ballot warns of this.
 - Someone with a roster but no nights in the dates may vote. They add one to the head count, and nothing to the weighted result.
 - A manager with a roster, which they may record themselves, is on the roll and votes like anyone else.

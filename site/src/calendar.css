@@ -9,9 +9,10 @@ figcaption span { color: var(--muted-foreground) }
 .uncounted { color: var(--muted-foreground); opacity: .45 }
 [aria-current=date] { outline: 2px solid var(--primary); outline-offset: 1px; font-weight: 700 }
 
-.strip { display: grid; grid-template-columns: repeat(31, minmax(0, 1fr)); gap: 1px; width: 100%; min-width: min(28rem, 100%) }
-.strip .night { height: 1.5rem; border-radius: 2px; font-size: .55rem; line-height: 1.5rem; text-align: center; overflow: hidden }
-@media (max-width: 48rem) { .strip .night { font-size: 0 } }
+.strip { display: grid; grid-template-columns: repeat(31, minmax(0, 1fr)); gap: 1px; width: 100%; font-size: .55rem; container-type: inline-size }
+.strip .night { height: 1.5rem; border-radius: 2px; line-height: 1.5rem; text-align: center }
+/* A number needs room for two digits, even in bold, and for the gap and today's outline. */
+@container (width < calc(31 * (2ch + 4px))) { .strip .night span { display: none } }
 .strip [aria-current=date] { outline-offset: 0; z-index: 1 }
 
 .stepper { --gap: .25rem; flex-wrap: nowrap }
