@@ -45,7 +45,7 @@ None.
 21. A reminder changes no weight, ballot or closing time.
 
 ### Keeping my nights and my vote
-22. Each person in the cells that I paste is in the preview with their own roster, or the import is stopped.
+22. Each person in the cells that I paste is in the preview with their own roster, or the import is stopped. The one exception is cells that were edited by hand, where a row that stops short can hide a person between two ditto marks. README.md gives that limit.
 23. Once I'm invited, I can get in by typing my own address, even when the whole camp shares my connection.
 24. Saving a roster never brings back an entry that I removed and nobody else changed, or saves one that nobody entered.
 

@@ -7,7 +7,7 @@ A poll for a fly-in, fly-out mining camp. The manager records each worker's rost
 
 Open http://127.0.0.1:8081 and sign in. Then:
 1. Under **People**, invite the workers and any other managers, and set the camp's name and time zone. `stet run` prints each email in place of sending it.
-2. Under **Rosters**, record each rotation, with any leave or extra nights. **Import a sheet** there invites and rosters up to 1,000 workers at once, from a CSV file or pasted cells. **Download the sheet** gives one to edit and import again. A CSV file that's typed by hand needs its quotes and commas right, since a stray one can join two rows or move a date into the next column, with no mistake listed.
+2. Under **Rosters**, record each rotation, with any leave or extra nights. **Import a sheet** there invites and rosters up to 1,000 workers at once, from a CSV file or pasted cells. **Download the sheet** gives one to edit and import again. A CSV file that's typed by hand needs its quotes and commas right, since a stray one can join two rows or move a date into the next column, with no mistake listed. Pasted cells that are edited by hand need every row at its full length. If one stops short at a ditto mark (`"`) and the next starts with one, the two can be read as one row, which leaves out a person with no mistake listed.
 3. Under **Questions**, write one, check its weights and open it. **Send a reminder** mails those who haven't voted, at most once in 24 hours. The result shows at its closing time, or you can count it as soon as everyone has voted.
 
 A new address needs plain ASCII before the @, and has to sign in just as it's typed. Anyone who is already listed at one that doesn't, such as `zoë@example.com` or `al@straße.de`, still matches their row in a sheet, but may not be able to sign in. They need inviting at another address, with their roster, and the old account disabling or its invitation withdrawing. That only puts them on the rolls of later questions.
