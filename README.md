@@ -14,7 +14,7 @@ A new address needs plain ASCII before the @, and has to sign in just as it's ty
 
 The server also starts with no settings, but nobody can sign in until it's given an admin. Admins can demote or disable each other.
 
-To check it, run `stet prove` and `stet test --scripts`. The tests and `--watch` need Node 22.15 or later, two scripts need Python 3.9, and the tests of addresses and of phones need Chromium.
+To check it, run `stet prove` and `stet test --scripts`. The tests and `--watch` need Node 22.15 or later, two scripts need Python 3.9, and the tests of addresses and of layout need Chromium.
 
 ## What's proved
 These hold for every input, given that Stet's store, accounts and calendar work as documented. They're about what the server saves and replies, and don't rule out a request that panics. "A manager" includes an admin.
@@ -64,6 +64,7 @@ The proved rules about saved data are also checked on every change. They say not
 - **The rest of secrecy.** Scenes are played twice, with a different ballot, roster or email address. Outsiders then make every call, and have to be sent the same. In the scenes about ballots, a manager also opens, counts and withdraws questions, and sends reminders, even after disabling a voter.
 - **The page:** its figures, calendars, bars and messages, and that it sends the option that was picked and says which vote that replaces.
 - That a question's screens, the roster form and the lists of questions, rosters and people fit a phone 360 pixels wide, in Chromium, with the longest words that can be typed.
+- That the import preview, the Rosters board, People and a roll fit without scrolling sideways, that a roster's words stay whole and by their dates, and that the board cuts off no day number. They're measured in Chromium, at about 30 widths from 360 to 1,920 pixels, with the longest names, addresses and entries.
 - Turning a closing time in the camp's zone into an instant, the preview's weights, the emails, and accounts.
 - That a valid roster, draft or opening is accepted, and that a roster or a draft is saved as it was typed. Also the names on a roll, and that no two options look the same.
 - That an account which is recorded as disabled can't sign in, and one that's enabled again can.
