@@ -14,7 +14,7 @@ A new address needs plain ASCII before the @, and has to sign in just as it's ty
 
 The server also starts with no settings, but nobody can sign in until it's given an admin. Admins can demote or disable each other.
 
-To check it, run `stet prove` and `stet test --scripts`. The tests and `--watch` need Node 22.15 or later, two scripts need Python 3.9, and the tests of addresses and of layout need Chromium.
+To check it, run `stet prove` and `stet test --scripts`. The tests and `--watch` need Node 22.15 or later, two scripts need Python 3.9, and the tests of addresses, of layout, of importing and of the Rosters board need Chromium.
 
 ## What's proved
 These hold for every input, given that Stet's store, accounts and calendar work as documented. They're about what the server saves and replies, and don't rule out a request that panics. "A manager" includes an admin.
