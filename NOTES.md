@@ -11,83 +11,77 @@ None.
 - A **manager** also sees and records every roster, drafts, opens and withdraws questions, sends reminders and sees each question's latest, names the camp and sets its time zone, invites, renames and disables workers, and imports and downloads the sheet of people and rosters.
 - An **admin** is a manager who also gives out roles, and can change anyone's name, including their own.
 
-### Weights
+Only a manager can change a roster, a draft, a question or the camp's settings. The server itself only closes a question whose closing time has come.
+
+### Rosters and weights
 1. My ballot weighs exactly my rostered nights within the question's dates, including both ends.
-2. Weights are fixed when the question opens. No later edit of a roster changes one, and nobody is added to the roll or taken off it.
-3. Everyone who has a roster when a question opens is on its roll, unless their account is disabled.
-4. Only a manager can change a roster, a draft, a question or the camp's settings. The server itself only closes a question whose closing time has come.
-5. If a manager closes my account while voting is open, the roll says so for good.
+2. Everyone who has a roster when a question opens is on its roll, even a manager, unless their account is disabled. From then on no weight changes, and nobody is added to the roll or taken off it.
+3. If a manager disables me or withdraws my invitation while voting is open, I can't vote, but my weight and any ballot stay. The roll says so for good, even if I'm enabled again.
+4. Saving a roster never brings back an entry that I removed and nobody else changed, or saves one that nobody entered.
+5. The Rosters board has a coloured cell for every night, and every day number that it shows can be read whole. It leaves them out where two digits don't fit.
 
 ### Questions
-6. Once a question is open, its words, options, dates and closing time never change, and it's never deleted.
-7. Voting ends early only if everyone on the roll has voted, or if the question is withdrawn. A question that has ended stays as it ended.
+6. Once a question is open, its words, options, dates and closing time never change, even after an outage, and it's never deleted.
+7. Voting ends early only if everyone on the roll has voted, or if the question is withdrawn. A question that has ended stays as it ended, even if the server's clock was fast and is set back.
 
 ### Ballots
 8. I have one ballot on a question, and only if I'm on its roll. It's for one of the question's options.
 9. Nobody else can cast, change or remove my ballot, and I can only cast or change it while voting is open.
 10. Nobody else is shown my ballot, or whether I've voted. That includes managers, though they can tell that someone who is still "Invited" hasn't voted.
-11. No result shows while voting is open. Nobody sees any totals until voting has closed, and never those of a withdrawn question.
+11. Nobody sees any totals until voting has closed, and never those of a withdrawn question.
 12. Every ballot is counted once, for its own option, in both the weighted result and the head count.
 
 ### Accounts
-13. If I'm a worker on an open roll, and my account isn't disabled or withdrawn, I can get in and vote with only my own mailbox.
+13. Once I'm invited, I can get in by typing my own address, even when the whole camp shares my connection. If I'm a worker on an open roll, and I'm not disabled or withdrawn, my own mailbox is all that I need to get in and vote.
 14. Asking for a link never changes anyone's name, role, roster or weight, and never tells a visitor who is listed.
 15. Nobody but an admin can change the name that a manager or an admin acts under. This goes by the roles when the change is saved, and covers people who are only invited.
 
 ### Importing a sheet
-16. An import saves exactly what its preview showed, or saves and mails nothing.
-17. An import never changes a listed person's name, role or access, or any opened question's roll, weights or ballots.
-18. Importing the sheet that I just downloaded, or just imported, changes nothing and mails nobody.
+16. Each person in the cells that I paste is in the preview with their own roster, or the import is stopped. The one exception is cells that were edited by hand, as README.md's known limits say.
+17. I can read all that an import will do to a person before I confirm it. At any width from 360 to 1,920 pixels, the preview shows their name, address, status, rosters and nights without scrolling sideways. A roster breaks only between words, and each entry stays with its dates. A long name or address may break anywhere.
+18. Nothing is saved or mailed until I confirm a preview. The import then saves exactly what that showed, or saves and mails nothing.
+19. An import never changes a listed person's name, role or access, or any opened question's roll, weights or ballots.
+20. Importing the sheet that I just downloaded, or just imported, changes nothing and mails nobody.
 
 ### Reminders
-19. I'm only reminded of a question whose roll I'm on, while it's open and I haven't voted.
-20. A question never has two reminders within 24 hours, even if two managers press at once.
-21. A reminder changes no weight, ballot or closing time.
-
-### Keeping my nights and my vote
-22. Each person in the cells that I paste is in the preview with their own roster, or the import is stopped. The one exception is cells that were edited by hand, where a row that stops short can hide a person between two ditto marks. README.md gives that limit.
-23. Once I'm invited, I can get in by typing my own address, even when the whole camp shares my connection.
-24. Saving a roster never brings back an entry that I removed and nobody else changed, or saves one that nobody entered.
-
-### Reading the screen
-25. I can read all that an import will do to a person before I confirm it, on a phone, a tablet or a desktop.
-26. Every day number that the Rosters board shows can be read whole.
+21. I'm only reminded of a question whose roll I'm on, while it's open and I haven't voted. A mail that's held up is dropped if I vote or am shut out, or if voting ends.
+22. A question never has two reminders within 24 hours, whoever sends them, and even if two managers press at once. A reminder changes no weight, ballot or closing time.
 
 ## Other rules
+
+### Rosters
 - A night goes by the date of its evening. Someone who flies in on the 1st and out on the 8th has seven nights.
 - A flight stays the next one until its day is over.
 - A rotation starts on a fly-in date, and repeats its swings from then until the next rotation starts. It gives no nights before that date.
 - Extra nights add to the rotation, and leave takes nights away. Where they overlap, leave wins. Nothing counts after a roster's last night.
+- A manager may record their own roster.
 - If a roster is changed while its form is open, by an import or another form, the next Save is stopped once. An entry that only one side changed is kept as they left it. If both changed or removed it differently, the form shows what's saved and asks which to keep, and keeps that one whole.
+- A sheet doesn't say which entry became which. For an open roster form, a new rotation is a change to the one with the nearest fly-in that has gone, and new leave or extra nights to the nearest of that kind that shared a night with them. Anything else is a new entry.
+
+### Questions and voting
 - A question has 2 to 8 different options, and covers up to 366 nights. Case, extra spaces and invisible characters don't make two options different, but a look-alike letter from another alphabet does. "6 am" and "6am" are different.
-- Voting closes at a date and time on the camp's clock, no later than the day of the question's last night. A question can't be opened once that time has passed.
-- The server saves a question's closing when its time comes, or as soon as it's running again, and the result shows only after that. So setting the server's clock back never reopens a question, even one that a fast clock closed too soon.
-- A question's dates may already have begun when it opens. The nights that have passed count too.
-- A question can't be opened unless someone has a night in its dates.
+- Voting closes at a date and time on the camp's clock, no later than the day of the question's last night. The server saves the closing when that time comes, or as soon as it's running again, and the result shows only after that.
+- A question can't be opened once its closing time has passed, or if nobody has a night in its dates. Its dates may already have begun, and the nights that have passed count too.
+- Everyone on the roll is emailed when a question opens, with their weight and its closing time. Someone who hasn't accepted their invitation is also told how to get in. The roll doesn't show who has accepted.
+- Someone with a roster but no nights in the dates may vote. They add one to the head count, and nothing to the weighted result.
+- The ballot warns that the totals can give a vote away.
+- A vote is refused if another of the voter's own has been saved since the screen that it came from was drawn, so one that's held up on a phone can't undo a later one. They're told, and can press again.
 - The option with the most nights wins. A tie is reported as a tie, and the head count doesn't break it.
-- A vote is refused if another of the voter's own has been saved since the screen that it came from was drawn, so one that's held up on a phone can't undo a later one. They're told, and can press again. A change of role is refused likewise, if the role is no longer the one that was shown. A held-up change to an account still lands if that was changed and changed back meanwhile.
+- Withdrawing a question takes a reason, which everyone sees.
+
+### Accounts
 - Each person needs an email address of their own. An invitation's link lasts a week, and ends sooner if they're disabled. A manager can send a new one from that person's menu.
 - A new address is refused, in a sheet or a single invitation, if it has anything but ASCII before the @, if it wouldn't sign in as typed (`al@straße.de`), or if it can't be mailed (`a%b@example.com`). One like `ann@müller.de` is listed as `ann@xn--mller-kva.de`, and signs in by either spelling.
-- An invited worker can also get one from "Forgot your password?", however old the invitation is. It works once, lasts a week, and ends any earlier link.
+- An invited worker can also get a link from "Forgot your password?", however old the invitation is. It works once, lasts a week, and ends any earlier link.
 - For an invited manager or admin, that form only replaces a link that still works, and adds no time. Once it has lapsed, they need an admin's "Send a new link". This goes by their role when they ask.
 - The form sends one address at most one mail in ten minutes, unless that mail's link has been used. It sends nothing to someone who is disabled, or whose invitation was withdrawn.
-- Everyone on the roll is emailed when a question opens, with their weight and its closing time. Someone who hasn't accepted their invitation is also told how to get in. The roll doesn't show who has accepted.
-- Withdrawing a question takes a reason, which everyone sees.
-- On a phone 360 pixels wide, a question's screen is read whole without scrolling sideways. Names, marks and links wrap.
-- Where there's no room for a table, as in a window under about 1,100 pixels wide, the import preview and the Rosters board have a card for each person.
-- The board leaves out its day numbers where the cells are too narrow for two digits. Every night keeps its coloured cell.
-- The roll is visible to everyone, so a weighted total can give a vote away: if one voter has 17 nights, and an option gets one vote and 17 nights, that was them. The ballot warns of this.
-- Someone with a roster but no nights in the dates may vote. They add one to the head count, and nothing to the weighted result.
-- A manager with a roster, which they may record themselves, is on the roll and votes like anyone else.
-- A manager may disable a voter, or withdraw their invitation, which stops them from voting. Their weight and any ballot stay, and each open roll says so, even if the account is enabled again.
-- Managers are trusted with rosters and invitations until a question opens, and admins are trusted with names and roles. README.md gives both limits.
-- An outage doesn't extend voting, and a closed question never reopens.
+- A change of role is refused if the role is no longer the one that was shown. A held-up change to an account still lands if that was changed and changed back meanwhile.
 
-### Sending a reminder
-- A manager confirms it first. It mails everyone on the roll who hasn't voted, even with no nights, unless they're disabled or their invitation was withdrawn. Its subject is "Reminder: a camp question needs your vote", and the rest is as in the opening mail.
-- The first can go at any time after opening, and each later one 24 hours after the last, whoever sent that. Pressing too soon is refused with the time that the next can go, to the second, and says so if voting closes first.
+### Reminders
+- A manager confirms a reminder first. It mails everyone on the roll who hasn't voted, even with no nights, unless they're disabled or their invitation was withdrawn. Its subject is "Reminder: a camp question needs your vote", and the rest is as in the opening mail.
+- The first can go at any time after opening. Pressing too soon for a later one is refused with the time that it can go, to the second, and says so if voting closes first.
 - It's also refused if voting has ended, or there's nobody to remind. A refusal mails nobody, and doesn't restart the 24 hours.
-- A mail that's held up is dropped if its worker votes or is shut out, or voting ends. The question's next reminder replaces it, so that nobody gets two at once. Like the opening mail, it's given up after failing for three days, and isn't tried again if the relay refuses it for good.
+- A question's next reminder replaces any of its reminders that are still held up, so that nobody gets two at once. Like the opening mail, one is given up after failing for three days, and isn't tried again if the relay refuses it for good.
 - Managers see who sent the latest reminder, by their name at the time, with its date and how many were due a mail, whether or not it reached them. That stays after voting ends. The date, and the time in a refusal, go by the camp's time zone as it's set now.
 - If the roll has someone who accepted their invitation and is now disabled, the number is the most that can have been due, going by the turnout. It says "up to" unless the turnout settles it, and there's only "nobody to remind" if that number is 0. An exact number would let a manager disable someone and tell whether they had voted.
 
@@ -100,10 +94,12 @@ None.
 - People are matched by address, as at sign-in, and an address on two rows is a mistake. A new address needs a name, and is invited as a worker. For someone listed, only the roster changes, and no mail is sent. A disabled person's row is skipped.
 - A cell replaces its part of the roster, an empty cell clears it, and a missing column leaves it alone. What's left alone counts toward a roster's limits.
 - A roster with the same entries as before, in any order, is unchanged, and keeps who last changed it and when.
-- A sheet doesn't say which entry became which. For an open roster form, a new rotation is a change to the one with the nearest fly-in that has gone, and new leave or extra nights to the nearest of that kind that shared a night with them. Anything else is a new entry.
-- Nothing is saved or mailed until the manager confirms a preview. That lists the new, changed, unchanged and skipped, with rosters and a month's nights, and names anyone with a roster who is missing and isn't disabled.
-- At any width from 360 to 1,920 pixels, the preview shows each person's name, address, status, rosters and nights without scrolling sideways. A roster breaks only between words, and each entry stays with its dates. A long name or address may break anywhere.
-- The preview warns if someone would lose their whole roster, or if a new person has the name of anyone else in the sheet or the camp, even someone disabled. Case, spacing and invisible characters don't make names different. Warnings don't stop an import.
+- The preview lists the new, changed, unchanged and skipped, with rosters and a month's nights, and names anyone with a roster who is missing and isn't disabled.
+- It warns if someone would lose their whole roster, or if a new person has the name of anyone else in the sheet or the camp, even someone disabled. Case, spacing and invisible characters don't make names different. Warnings don't stop an import.
 - Any mistake stops it, even on a disabled person's row, though the limit of 100 stretches isn't checked on a row that's skipped. The first 50 are listed by row and column, at most one to a cell, with a count of the rest.
 - Confirming is refused, and the preview refreshed, if someone in the sheet has since been invited, withdrawn, disabled, enabled or given other entries in their roster. Nothing else holds it up, not even a change to the roster of someone who is skipped.
 - The download has the seven columns and everyone who isn't disabled, in order of name, with dates like `2027-03-01` and rotations like `14 in, 7 away`. A cell that could run as a formula gets a `'` before it, which an import takes off.
+
+### Small screens
+- On a phone 360 pixels wide, a question's screen is read whole without scrolling sideways. Names, marks and links wrap.
+- Where there's no room for a table, as in a window under about 1,100 pixels wide, the import preview and the Rosters board have a card for each person.
