@@ -1,6 +1,6 @@
 import test_tabs { css }
 import time { TimeOfDay }
-import server/scenarios
+import server/scenarios { wait }
 import ../share/roster { date, stretch_of }
 import ../share/wording { Option }
 import ./account { signed_in }
@@ -68,6 +68,33 @@ test "a mistake in a question is explained, and isn't saved" with test_tabs {
     tab.click("Save and check the weights")
     expect tab.is_visible(message)
     expect admin.send(Server.drafts.list())[0].wording == gym_hours()
+  })
+}
+
+test "of two managers who edit one draft, the later is stopped once, and then saves both edits"
+    with test_tabs {
+  play(() => {
+    (admin, (meg, _)) = (signed_in("admin"), invited("meg", :manager))
+    id = admin.send(Server.drafts.add(gym_hours()))
+    (megs, admins) = (meg.open_tab("/drafts/{id}/edit"), admin.open_tab("/drafts/{id}/edit"))
+    megs.type("Question", "Pool hours?")
+    admins.type("Last night", "2027-03-31")
+    admins.click("Save and check the weights")
+    wait(5s)
+
+    megs.click("Save and check the weights")
+    expect megs.is_visible(
+      "That wasn't saved, because this has changed since you opened it. Please check it and try again."
+    )
+    expect admin.send(Server.drafts.one(id)).wording.title == "Gym hours?"
+
+    megs.click("Save and check the weights")
+    expect megs.address() == "/drafts/{id}" and megs.is_visible("7 to 31 Mar 2027 · 25 nights")
+    expect admin.send(Server.drafts.one(id)).wording == Wording {
+      ..gym_hours(),
+      title: "Pool hours?",
+      dates: stretch_of("2027-03-07", "2027-03-31"),
+    }
   })
 }
 

@@ -2,7 +2,7 @@ import calls { Edit }
 import tasks
 import test_tabs { css }
 import server/scenarios { TestClient, kill, start, wait }
-import ../share/roster { Roster, repeating }
+import ../share/roster { Roster, repeating, stretch_of }
 import ../share/wording { Option, OptionText, Options }
 import ./account { signed_in }
 import ./drafts { gym_hours }
@@ -10,6 +10,7 @@ import ./main { play }
 import ./people { id_of, invited }
 import ./questions
 import ./rosters { bar_width, column, rostered, set_roster }
+import ./spreadsheet { import_sheet }
 
 with scenarios
 
@@ -194,6 +195,23 @@ test "a manager checks the weights and opens a question" with test_tabs {
     wait(45s)
     expect tab.address() == "/questions/{id}" and column(tab, 2) == ["9", "4", "2", "0"]
     expect tab.texts(css(".roll-size")) == ["4 people, with 15 nights between them."]
+  })
+}
+
+test "a question over New Year counts the nights of both years" with test_tabs {
+  play(() => {
+    admin = signed_in("admin")
+    _ = import_sheet(admin, """
+      Name,Email,Rotation,Fly-in,Leave
+      Ann,ann@example.com,14/7,6/12/2027,24/12/2027 to 28/12/2027
+      Bo,bo@example.com,7/7,27/12/2027,
+      Cy,cy@example.com,5/2/4/3,20/12/2027,
+      """)
+
+    id = opened(Wording { ..gym_hours(), dates: stretch_of("2027-12-20", "2028-01-09") })
+    tab = admin.open_tab("/questions/{id}")
+    expect tab.is_visible("20 Dec 2027 to 9 Jan 2028 · 21 nights")
+    expect column(tab, 1) == ["Cy", "Ann", "Bo"] and column(tab, 2) == ["14", "12", "7"]
   })
 }
 

@@ -2,7 +2,7 @@ import tasks
 import test_tabs { css }
 import server/scenarios { TestClient, anonymous, wait }
 import server/two_worlds
-import ../share/roster { repeating }
+import ../share/roster { Roster, repeating, with_change }
 import ./account { signed_in }
 import ./drafts { gym_hours }
 import ./ending { open_and_count_another }
@@ -67,6 +67,29 @@ test "ties, agreement and empty counts are put into words" with test_tabs {
     wait(75h)
     tab = signed_in("admin").open_tab("/questions/{id}")
     expect tab.texts(css(".result hgroup > *")) == [verdict, comparison]
+  })
+}
+
+test "a tie of three names all three, and the head count doesn't break it" with test_tabs {
+  play(() => {
+    four_nights = with_change(Roster {}, :extra, "2027-03-07", "2027-03-10")
+    for name in ["ann", "bo", "cy"] { _ = rostered(name, four_nights) }
+    _ = rostered("di", repeating(14, 7, "2027-04-01"))
+    id = opened(gym_hours())
+    for (name, choice) in [("ann", 0), ("bo", 1), ("cy", 2), ("di", 2)] {
+      signed_in(name).send(Server.voting.cast(id, choice))
+    }
+
+    wait(75h)
+    tab = signed_in("ann").open_tab("/questions/{id}")
+    expect tab.texts(css(".result hgroup > *")) == [
+      "A tie between “Early” and “Late” and “All night”",
+      "A head count would have picked “All night”.",
+    ]
+
+    expect tab.texts(css(".by-nights .score"))
+      == ["4 nights · 33%", "4 nights · 33%", "4 nights · 33%"]
+    expect tab.texts(css(".by-heads .score")) == ["1 vote · 25%", "1 vote · 25%", "2 votes · 50%"]
   })
 }
 

@@ -4,6 +4,7 @@ import ../share/roster { date, repeating, rotation_from, with_change }
 import ./account { signed_in }
 import ./main { play }
 import ./people { invited }
+import ./spreadsheet { march_question, weights }
 
 with scenarios
 
@@ -161,6 +162,21 @@ test "a manager records a roster, and the calendar follows what's typed" with te
     tab.click("Save roster")
     expect ann.open_tab("/my-roster").texts(css(".roster-lines li"))
       == ["5 in, 2 away, 4 in, 3 away from 8 Mar 2027", "Leave 11 to 15 Mar 2027"]
+  })
+}
+
+test "removing a swing changes the weight on later questions, and not on an open one"
+    with test_tabs {
+  play(() => {
+    (_, id) = rostered("ann", Roster { rotations: [rotation_from("2027-03-01", [(5, 2), (4, 3)])] })
+    first = march_question()
+    expect weights(first) == ["ann 21"]
+
+    tab = signed_in("admin").open_tab("/rosters/{id}")
+    tab.click("Remove the last swing")
+    expect not tab.is_visible("Remove the last swing")
+    tab.click("Save roster")
+    expect weights(march_question()) == ["ann 23"] and weights(first) == ["ann 21"]
   })
 }
 
