@@ -107,4 +107,3 @@ dialog { text-align: start }  /* One in a table's last cell would inherit its al
 .sign-in-again[open] { display: grid; gap: 1rem }
 .sign-in-again > .row { order: -1 }
 .sign-in-again::backdrop { background: var(--background) }
-fieldset[name=code] { display: contents }

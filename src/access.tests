@@ -4,7 +4,7 @@ import server/scenarios { anonymous }
 import server/two_worlds
 import ../share/roster { Roster, repeating }
 import ../share/wording { Wording }
-import ./account { joined, signed_in }
+import ./account { signed_in }
 import ./drafts { gym_hours }
 import ./ending
 import ./main { play }
@@ -106,7 +106,7 @@ fn play_with_rosters(scene: fn()) {
 // prints a line to add here, and a release waits for that.
 fn set_up_users(name: Str) -> Customer {
   (user, leaver, admin) = (signed_in(name), signed_in("left-{name}"), signed_in("admin"))
-  ((clerk, _), signed_out) = (invited("clerk-{name}", :manager), joined("old-{name}"))
+  ((clerk, _), (signed_out, _)) = (invited("clerk-{name}", :manager), invited("old-{name}"))
   expect signed_out.post("/_calls/sign_out", "").status() == 204
 
   change = edited(repeating(14, 7, "2027-03-01"), repeating(8, 6, "2027-03-01"))

@@ -1,25 +1,12 @@
-// Scenes get their users from `joined`, `signed_in` and `join_by_form`, and from people.tests.
+// Scenes get their users from `signed_in`, and from people.tests.
 import test_tabs { BrowserTab, open_tab }
 import server/scenarios {
-  Checkpoint, Reply, TestClient, anonymous, as_user, becomes_true, checkpoint, last_as_reply,
+  Checkpoint, TestClient, anonymous, as_user, becomes_true, checkpoint, last_as_reply,
 }
 import ./drafts
 import ./main { play }
 import ./people { invited, only_invited }
 import ./spreadsheet { mailed, saved_people }
-
-// `Server.FILE.NAME(…)` makes the call that the page would. A client's `send` sends it and returns
-// the result, or fails as it would on the page. `post_call` returns the whole reply.
-pub fn joined(name: Str) -> TestClient {
-  if not anyone_may_join { return invited(name).0 }
-  since = checkpoint()
-  _ = post_join(name, none)
-  as_user(name).with_login(post_join(name, mailed_code(name, since)))
-}
-
-fn post_join(name: Str, code: Text?) -> Reply {
-  anonymous().post_call(Server.account.join(name, "{name}@example.com", "a-password", code))
-}
 
 // Returns the code in the newest mail to them, which starts with that or with a link that ends in
 // it.
@@ -36,22 +23,6 @@ pub fn signed_in(name: Str) -> TestClient {
   as_user(name).with_login(anonymous().post_call(signing_in))
 }
 
-pub fn join_by_form(tab: BrowserTab, name: Str) {
-  if not anyone_may_join {
-    _ = invited(name)
-    return sign_in_by_form(tab, name, "a-password")
-  }
-
-  tab.click("Create an account")
-  tab.type("Email", "{name}@example.com")
-  tab.type("Name", name)
-  tab.type("Password", "a-password")
-  since = checkpoint()
-  tab.click("Join")
-  tab.type("Code", mailed_code(name, since))
-  tab.click("Join")
-}
-
 pub fn sign_in_by_form(tab: BrowserTab, name: Str, password: Str) {
   tab.type("Email", "{name}@example.com")
   tab.type("Password", password)
@@ -60,7 +31,7 @@ pub fn sign_in_by_form(tab: BrowserTab, name: Str, password: Str) {
 
 test "signing in takes the right password, which its owner can change" with scenarios, test_tabs {
   play(() => {
-    (_, tab) = (joined("ann"), open_tab("/"))
+    (_, tab) = (invited("ann"), open_tab("/"))
     sign_in_by_form(tab, "ann", "a-wrong-one")
     expect tab.is_visible("Those details don't match an account.")
     sign_in_by_form(tab, "ann", "a-password")
@@ -111,10 +82,12 @@ test "the call to join is refused for any address, and adds and mails nobody" wi
     (_, (_, cys_code)) = (invited("ann"), only_invited("cy"))
     (before, since) = (saved_people(), checkpoint())
     for name in ["bo", "ann", "cy"] {
-      for code in [none, some(Text("123456")), some(cys_code)] {
-        joining = Server.account.join(name, "{name}@example.com", "a-password", code)
-        expect anonymous().post_call(joining).status() == 403
-        expect anonymous().send(joining) fails e and e.message == "You need an invitation to join."
+      for code in ["null", `"123456"`, "\"{cys_code}\""] {
+        // This is written out, as another program would send it.
+        fields = "\"name\":\"{name}\",\"email\":\"{name}@example.com\",\"password\":\"a-password\""
+        reply = anonymous().post("/_calls/account/join", "\{{fields},\"code\":{code}}")
+        expect reply.status() == 403
+        expect reply.text_at("message") == "You need an invitation to join."
       }
     }
 

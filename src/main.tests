@@ -1,8 +1,8 @@
 // Scenes run the real main on a simulated network, disk and clock.
 import server/scenarios
-import ./account { joined }  // so that stet eval has it
+import ./people { invited }  // so that stet eval has it
 
-// Starts the server and runs a scene. Put any settings that the server needs here, as in "LIMIT=5".
+// Starts the server with one admin and a simulated mail relay, and runs a scene.
 pub fn play(scene: fn()) { play_with_admin("admin@example.com", scene) }
 
 pub fn play_with_admin(email: Str, scene: fn()) {

@@ -6,12 +6,12 @@ import server/scenarios {
 }
 import ../share/roster { date, repeating, stretch_of }
 import ../share/wording { Wording }
-import ./account { joined, mailed_code, sign_in_by_form, signed_in }
+import ./account { mailed_code, sign_in_by_form, signed_in }
 import ./drafts { gym_hours }
 import ./ending
 import ./main { play }
 import ./opening { opened }
-import ./people { only_invited }
+import ./people { invited, only_invited }
 import ./questions
 import ./rosters { set_roster }
 import ./voting
@@ -56,7 +56,7 @@ pub fn use_link(code: Str) -> Bool {
 
 test "a mailed link replaces a forgotten password, and works once" with scenarios, test_tabs {
   play(() => {
-    (old_session, tab, since) = (joined("ann"), open_tab("/"), checkpoint())
+    ((old_session, _), tab, since) = (invited("ann"), open_tab("/"), checkpoint())
     tab.click("Forgot your password?")
     tab.type("Email", "ann@example.com")
     tab.click("Send a link")
@@ -192,7 +192,7 @@ test "a link that was sent while the clock was fast doesn't hold up the next" wi
 
 test "neither the reply to a request nor its wait for the disk shows who is listed" with scenarios {
   play(() => {
-    (_, _, _) = (joined("ann"), only_invited("cy"), only_invited("di", :manager))
+    (_, _, _) = (invited("ann"), only_invited("cy"), only_invited("di", :manager))
     signed_in("admin").send(Server.people.set_disabled(only_invited("bo").0, true))
     wait(8 * 24h)
     set_disk_fault(each(:slow(1s), :full))

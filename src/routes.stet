@@ -17,7 +17,6 @@ import ./spreadsheet
 import ./state { database }
 import ./voting
 
-// To keep one user from filling the server, add `calls_per_tenant` (`stet doc OVERLOAD`).
 pub fn config() -> http.Config {
   http.Config {
     logged_params: ["id"],  // The log shows each mutation's id, so it mustn't be a secret.
@@ -27,7 +26,7 @@ pub fn config() -> http.Config {
 // A plan that replaces 1,000 of the longest rosters comes to about 25 MB.
 const sheet_limits = http.Options { max_body: 32 << 20 }
 
-// A file's add_routes serves its queries and mutations.
+// Serves each file's queries and mutations, and starts the jobs that run in the background.
 pub fn add(edit router: backend.Router) {
   account.add_routes(edit router)
   camp.add_routes(edit router)
@@ -42,7 +41,6 @@ pub fn add(edit router: backend.Router) {
   router.with(sheet_limits, group => spreadsheet.add_routes(edit group))
   voting.add_routes(edit router)
   backend.add_sign_out(edit router, database)
-  router.background(() => account_mail.send_codes(database))
   router.background(() => account_mail.send_links(database))
   router.background(() => ending.close_when_due())
   router.background(() => notices.send_queued())

@@ -1,5 +1,5 @@
-// The page. Each screen is a view with an address. To add one, write it in a file of its own and
-// import that file here.
+// The page. Each screen is a view with an address, and is only reached if its file is imported
+// here.
 import calls { CallError }
 import site
 import ./account_screen
@@ -17,7 +17,6 @@ import ./roster_editor
 import ./rosters_screen
 import ./sign_in { SignInForm }
 
-// The page's settings, which an ordinary app leaves as they are.
 const config = site.Config {}
 
 // This takes a screen's place if there's no such address, or if a query that the screen awaits is
