@@ -1,31 +1,4 @@
-// Other tests build their rosters with these helpers too.
-
-pub fn date(text: Str) -> Date { Date.parse(text) else panic("that isn't a date") }
-
-pub fn stretch_of(first: Str, last: Str) -> Stretch {
-  Stretch { first: date(first), last: date(last) }
-}
-
-// `swings` has each one's nights in camp and nights away.
-pub fn rotation_from(fly_in: Str, swings: [(NightsIn, NightsAway)]) -> Rotation {
-  Rotation {
-    id: date(fly_in).day_number(),
-    fly_in: date(fly_in),
-    swings: swings.map(((nights_in, nights_away)) => Swing { nights_in, nights_away }),
-  }
-}
-
-pub fn repeating(nights_in: NightsIn, nights_away: NightsAway, fly_in: Str) -> Roster {
-  Roster { rotations: [rotation_from(fly_in, [(nights_in, nights_away)])] }
-}
-
-pub fn with_change(roster: Roster, kind: ChangeKind, first: Str, last: Str) -> Roster {
-  var changed = copy roster
-  changed.changes.push(Change { id: roster.changes.size, kind, dates: stretch_of(first, last) })
-  changed
-}
-
-fn march() -> Stretch { stretch_of("2027-03-01", "2027-03-31") }
+import ./samples { date, march, repeating, rotation_from, stretch_of, with_change }
 
 test "both ends of the dates count" {
   roster = repeating(7, 7, "2027-03-01")

@@ -1,4 +1,4 @@
-import ./roster { stretch_of }
+import ./samples { stretch_of }
 
 expect dates(stretch_of("2027-12-25", "2027-12-25")) == "25 Dec 2027"
 expect dates(stretch_of("2027-03-01", "2027-03-31")) == "1 to 31 Mar 2027"

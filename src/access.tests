@@ -2,10 +2,11 @@ import calls { Edit, Seen }
 import server/access_test { Customer }
 import server/scenarios { anonymous }
 import server/two_worlds
-import ../share/roster { Roster, repeating }
+import ../share/roster { Roster }
+import ../share/samples { gym_hours, repeating }
 import ../share/wording { Wording }
 import ./account { signed_in }
-import ./drafts { gym_hours }
+import ./drafts
 import ./ending
 import ./main { play }
 import ./opening { opened, seen_plan }

@@ -1,6 +1,6 @@
 import test_tabs { css }
 import server/scenarios { wait }
-import ../share/roster { date }
+import ../share/samples { date }
 import ./account { signed_in }
 import ./main { play }
 import ./people { invited }

@@ -1,4 +1,4 @@
-import ../share/roster { date }
+import ../share/samples { date }
 
 fn moment(text: Str) -> Moment { time.parse(text) else panic("that isn't a time") }
 

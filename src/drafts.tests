@@ -1,28 +1,12 @@
 import test_tabs { css }
-import time { TimeOfDay }
 import server/scenarios { wait }
-import ../share/roster { date, stretch_of }
+import ../share/samples { gym_hours, stretch_of }
 import ../share/wording { Option }
 import ./account { signed_in }
 import ./main { play }
 import ./people { invited }
 
 with scenarios
-
-// A scene starts at 5 pm in camp on 1 March, so voting on this closes 75 hours later.
-pub fn gym_hours() -> Wording {
-  Wording {
-    title: "Gym hours?",
-    options: [
-      Option { id: 7, text: "Early" },
-      Option { id: 0, text: "Late" },
-      Option { id: 1, text: "All night" },
-    ],
-    dates: stretch_of("2027-03-07", "2027-03-22"),
-    closing_day: date("2027-03-04"),
-    closing_time: TimeOfDay { hour: 20, minute: 0, second: 0, ms: 0 },
-  }
-}
 
 test "a manager writes a draft, edits it and deletes it" with test_tabs {
   play(() => {

@@ -2,8 +2,8 @@ import tasks
 import test_tabs { css }
 import server/scenarios { TestClient, kill, move_clock, set_disk_fault, start, wait }
 import server/two_worlds
+import ../share/samples { gym_hours }
 import ./account { signed_in }
-import ./drafts { gym_hours }
 import ./main { play }
 import ./opening { opened, opened_by, sample_crew }
 import ./people { id_of, send_a_new_link }

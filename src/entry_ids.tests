@@ -1,4 +1,5 @@
-import ../share/roster { ChangeKind, rotation_from, with_change }
+import ../share/roster { ChangeKind }
+import ../share/samples { rotation_from, with_change }
 
 fn with_leave(days: [(Int, Int)]) -> Roster {
   var roster = Roster {}

@@ -1,16 +1,14 @@
 import time
 import server/scenarios { TestClient, checkpoint, wait }
-import ../share/roster { date, repeating, with_change }
-import ../share/stretch { Stretch }
+import ../share/roster
+import ../share/samples { as_pasted, date, march, repeating, three_workers, with_change }
 import ./account { signed_in }
 import ./main { play, play_with_admin }
 import ./people { id_of, only_invited }
 import ./rosters { set_roster }
 import ./sheet
-import ./sheet_reader { as_pasted, places, read_sheet, three_workers }
+import ./sheet_reader { places, read_sheet }
 import ./spreadsheet
-
-pub const header = "Name,Email,Rotation,Fly-in,Leave,Extra nights,Last night"
 
 pub fn preview_of(manager: TestClient, text: Str) -> Preview {
   :ready(preview) = manager.send(Server.spreadsheet.preview(text)) else panic("it has mistakes")
@@ -25,11 +23,10 @@ fn mistakes_in(text: Str) -> (List<Mistake>, Int) {
 
 // Each person's name and step, with their nights in March.
 pub fn steps(preview: Preview) -> List<Text> {
-  march = Stretch.of_month(date("2027-03-01").year_month())
   preview.plan.map(line => match line.step {
-    :invite(roster) => "{line.name}: new, {roster.nights_within(march)}"
+    :invite(roster) => "{line.name}: new, {roster.nights_within(march())}"
     :change(_, before, after) =>
-      "{line.name}: {before.nights_within(march)} to {after.nights_within(march)}"
+      "{line.name}: {before.nights_within(march())} to {after.nights_within(march())}"
     :keep(_, _) => "{line.name}: unchanged"
     :skip(_) => "{line.name}: skipped"
   })

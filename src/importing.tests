@@ -2,18 +2,15 @@
 import calls { Edit }
 import test_tabs { BrowserTab, css }
 import server/scenarios { TestClient, checkpoint, wait }
-import ../share/roster { repeating, with_change }
+import ../share/samples { as_pasted, header, march_question, repeating, three_workers, with_change }
 import ./account { signed_in }
-import ./import_plan { header }
 import ./main { play }
+import ./opening { opened }
 import ./people { id_of, invited, only_invited }
 import ./questions
 import ./reset { use_link }
 import ./rosters { column, set_roster }
-import ./sheet_reader { as_pasted, three_workers }
-import ./spreadsheet {
-  Camp, imported_camp, mailed, march_question, roster_of, saved_people, weights,
-}
+import ./spreadsheet { Camp, imported_camp, mailed, roster_of, saved_people, weights }
 
 with scenarios, test_tabs
 
@@ -76,7 +73,7 @@ test "three workers are previewed, from a file or pasted cells, and then invited
     confirm(tab)
     expect mailed(since) == ["ann@example.com", "bo@example.com", "cy@example.com"]
     expect meg.send(Server.people.list()).count(it => it.role is :worker and it.is_invited) == 3
-    expect weights(march_question()) == ["Bo Ngô 20", "Cy Hart 10", "Lee, Ann 21"]
+    expect weights(opened(march_question())) == ["Bo Ngô 20", "Cy Hart 10", "Lee, Ann 21"]
   })
 }
 
@@ -95,7 +92,7 @@ test "a sheet of some columns changes just those, mails nobody, and leaves open 
     expect mailed(since).is_empty() and use_link(anns_code)
     ann = signed_in("ann")
     expect ann.send(Server.questions.one(question)).mine?.nights == 21
-    expect ann.send(Server.questions.one(march_question())).mine?.nights == 18
+    expect ann.send(Server.questions.one(opened(march_question()))).mine?.nights == 18
     expect ann.send(Server.rosters.mine())?.changed_by == "meg"
 
     tab.click("Import a sheet")
@@ -162,7 +159,7 @@ test "pasted ditto marks stop an import, and the same cells in a CSV file don't"
     choose_file(tab, with_dittos(position, `""""`, ","))
     expect counts(tab) == "3 0 0 0"
     confirm(tab)
-    expect weights(march_question()) == ["Ed 24", "Fi 24", "Gus 14"]
+    expect weights(opened(march_question())) == ["Ed 24", "Fi 24", "Gus 14"]
   })
 }
 
@@ -230,7 +227,7 @@ test "a preview shows who is skipped, whose name stays, who loses a roster, and 
       == ["Cy Hart"]
     expect roster_of("cy") == cys_roster
     expect weights(question) == ["Bo Ngô 20", "Cy Hart 10", "Lee, Ann 21"]
-    expect weights(march_question()) == ["Lee, Ann 21", "bo ngô 17"]
+    expect weights(opened(march_question())) == ["Lee, Ann 21", "bo ngô 17"]
   })
 }
 
@@ -263,7 +260,7 @@ test "a preview that's out of date is refreshed, and then saved once even if the
     if tab.is_visible("Confirm the import") { tab.click("Confirm the import") }
     wait(10s)
     expect tab.address() == "/rosters" and mailed(since) == ["di@example.com"]
-    expect weights(march_question()) == ["Bo Ngô 31", "Cy Hart 10", "Di 24", "Lee, Ann 15"]
+    expect weights(opened(march_question())) == ["Bo Ngô 31", "Cy Hart 10", "Di 24", "Lee, Ann 15"]
   })
 }
 

@@ -2,10 +2,9 @@
 // their links. Whatever has happened, a worker who isn't shut out has to get in by themselves.
 import calls { Edit }
 import server/scenarios { checkpoint, kill, start, wait }
-import ../share/roster { date, repeating, stretch_of }
+import ../share/samples { date, gym_hours, repeating, stretch_of }
 import ../share/wording { Wording }
 import ./account { signed_in }
-import ./drafts { gym_hours }
 import ./main { play }
 import ./opening { opened }
 import ./people { only_invited }

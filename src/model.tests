@@ -1,10 +1,11 @@
 // Runs generated histories on the server and on a plain model of the rules, with real accounts,
 // closing times and crashes, which the proofs take on trust.
 import server/scenarios { TestClient, checkpoint, kill, start, wait }
-import ../share/roster { Roster, date, with_change }
+import ../share/roster { Roster }
+import ../share/samples { date, gym_hours, with_change }
 import ../share/wording { Wording }
 import ./account { signed_in }
-import ./drafts { gym_hours }
+import ./drafts
 import ./ending
 import ./import_plan { Plan, preview_of }
 import ./main { play }

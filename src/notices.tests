@@ -1,7 +1,6 @@
 import server/scenarios { Checkpoint, checkpoint, kill, set_peer, start, wait }
-import ../share/roster { repeating }
+import ../share/samples { gym_hours, repeating }
 import ./account { signed_in }
-import ./drafts { gym_hours }
 import ./ending
 import ./main { play }
 import ./opening { opened, sample_crew }

@@ -2,15 +2,15 @@
 import csv
 import test_tabs { BrowserTab, css }
 import server/scenarios { wait }
-import ../share/roster {
-  Change, ChangeKind, NightsIn, Roster, Rotation, repeating, rotation_from, stretch_of,
-}
+import ../share/roster { Change, ChangeKind, NightsIn, Roster, Rotation }
+import ../share/samples { march_question, repeating, rotation_from, stretch_of }
 import ./account { signed_in }
 import ./main { play }
+import ./opening { opened }
 import ./people { invited }
 import ./rosters { rostered, set_roster }
 import ./sheet
-import ./spreadsheet { import_sheet, march_question, roster_of, weights }
+import ./spreadsheet { import_sheet, roster_of, weights }
 
 with scenarios, test_tabs
 
@@ -58,7 +58,7 @@ test "an import that moves a flight doesn't bring back leave that's being remove
     move_flight_in_download()
     expect save_answering(tab, "Keep mine") == 0
     expect anns_cells() == "14 in, 7 away | 2027-03-02 |  | "
-    expect weights(march_question()) == ["ann 23"]
+    expect weights(opened(march_question())) == ["ann 23"]
   })
 }
 
@@ -69,7 +69,7 @@ test "an import that moves a flight doesn't disturb leave that's being shortened
     move_flight_in_download()
     expect save_answering(tab, "Keep mine") == 0
     expect anns_cells() == "14 in, 7 away | 2027-03-02 | 2027-03-05 to 2027-03-06 | "
-    expect weights(march_question()) == ["ann 21"]
+    expect weights(opened(march_question())) == ["ann 21"]
   })
 }
 
@@ -83,7 +83,7 @@ test "leave that's being extended doesn't turn into extra nights that are import
       each(("Keep mine", "2027-03-05 to 2027-03-20", 14), ("Use theirs", "", 24))
     expect save_answering(tab, answer) == 1
     expect anns_cells() == "14 in, 7 away | 2027-03-01 | {leave} | 2027-03-05 to 2027-03-12"
-    expect weights(march_question()) == ["ann {weight}"]
+    expect weights(opened(march_question())) == ["ann {weight}"]
   })
 }
 

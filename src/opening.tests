@@ -2,10 +2,11 @@ import calls { Edit }
 import tasks
 import test_tabs { css }
 import server/scenarios { TestClient, kill, start, wait }
-import ../share/roster { Roster, repeating, stretch_of }
+import ../share/roster { Roster }
+import ../share/samples { gym_hours, repeating, stretch_of }
 import ../share/wording { Option, OptionText, Options }
 import ./account { signed_in }
-import ./drafts { gym_hours }
+import ./drafts
 import ./main { play }
 import ./people { id_of, invited }
 import ./questions

@@ -1,8 +1,7 @@
 import test_tabs { open_tab }
 import server/scenarios { TestClient, anonymous, checkpoint, wait }
-import ../share/roster { repeating }
+import ../share/samples { gym_hours, repeating }
 import ./account { mailed_code, signed_in }
-import ./drafts { gym_hours }
 import ./ending
 import ./main { play }
 import ./opening { opened, opened_by }

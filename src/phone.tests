@@ -2,10 +2,11 @@
 import calls { Edit }
 import test_tabs { BrowserTab, css }
 import server/scenarios { TestClient }
-import ../share/roster { Roster, repeating }
+import ../share/roster { Roster }
+import ../share/samples { gym_hours, repeating }
 import ../share/wording { Option, Wording }
 import ./account { UserName, signed_in }
-import ./drafts { gym_hours }
+import ./drafts
 import ./ending
 import ./main { play }
 import ./opening { opened, opened_by }

@@ -1,9 +1,9 @@
 import test_tabs { css }
 import server/scenarios { checkpoint, wait }
-import ../share/roster { date, repeating }
+import ../share/samples { date, gym_hours, repeating }
 import ../share/wording { Title }
 import ./account { signed_in }
-import ./drafts { gym_hours }
+import ./drafts
 import ./ending
 import ./main { play }
 import ./opening { opened, sample_crew }

@@ -6,11 +6,10 @@ import server/scenarios {
   Checkpoint, TestClient, anonymous, checkpoint, kill, move_clock, set_peer, start, wait,
 }
 import server/two_worlds
-import ../share/roster { Roster, date, repeating, rotation_from, stretch_of, with_change }
-import ../share/wording { Wording }
+import ../share/roster { Roster }
+import ../share/samples { march_question, repeating, rotation_from, with_change }
 import ./account { signed_in }
 import ./camp { Settings }
-import ./drafts { gym_hours }
 import ./ending { open_and_count_another }
 import ./main { play }
 import ./opening { opened_by }
@@ -29,15 +28,6 @@ data Camp {
   di: TestClient,
   cy_code: Text,
   id: Text,
-}
-
-fn march_question() -> Wording {
-  Wording {
-    ..gym_hours(),
-    dates: stretch_of("2027-03-01", "2027-03-31"),
-    closing_day: date("2027-03-05"),
-    closing_time: TimeOfDay { hour: 18, minute: 0, second: 0, ms: 0 },
-  }
 }
 
 fn bos_roster() -> Roster {

@@ -4,10 +4,9 @@ import test_tabs { css, open_tab }
 import server/scenarios {
   Checkpoint, anonymous, checkpoint, move_clock, set_disk_fault, set_peer, kill, start, wait,
 }
-import ../share/roster { date, repeating, stretch_of }
+import ../share/samples { date, march_question, repeating }
 import ../share/wording { Wording }
 import ./account { mailed_code, sign_in_by_form, signed_in }
-import ./drafts { gym_hours }
 import ./ending
 import ./main { play }
 import ./opening { opened }
@@ -79,8 +78,8 @@ test "a worker who missed their invitation gets in by themselves, and votes"
     (cy_id, first_link) = only_invited("cy")
     set_roster(cy_id, repeating(14, 7, "2027-03-01"))
     wait(8 * 24h)
-    (march, since) = (stretch_of("2027-03-01", "2027-03-31"), checkpoint())
-    id = opened(Wording { ..gym_hours(), dates: march, closing_day: date("2027-03-20") })
+    since = checkpoint()
+    id = opened(Wording { ..march_question(), closing_day: date("2027-03-20") })
     wait(1m)
     [notice] = since.outgoing_calls("MAIL cy@example.com") else panic("Cy gets one email")
     expect notice.body.contains("weighs 24 nights") and notice.body.contains("/forgot-password")

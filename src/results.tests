@@ -2,9 +2,9 @@ import tasks
 import test_tabs { css }
 import server/scenarios { TestClient, anonymous, wait }
 import server/two_worlds
-import ../share/roster { Roster, repeating, with_change }
+import ../share/roster { Roster }
+import ../share/samples { gym_hours, header, repeating, with_change }
 import ./account { signed_in }
-import ./drafts { gym_hours }
 import ./ending { open_and_count_another }
 import ./main { play }
 import ./opening { opened, opened_by, sample_crew }

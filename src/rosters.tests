@@ -1,10 +1,11 @@
 import test_tabs { BrowserTab, css }
 import server/scenarios { TestClient, kill, start, wait }
-import ../share/roster { date, repeating, rotation_from, with_change }
+import ../share/samples { date, march_question, repeating, rotation_from, with_change }
 import ./account { signed_in }
 import ./main { play }
+import ./opening { opened }
 import ./people { invited }
-import ./spreadsheet { march_question, weights }
+import ./spreadsheet { weights }
 
 with scenarios
 
@@ -169,14 +170,14 @@ test "removing a swing changes the weight on later questions, and not on an open
     with test_tabs {
   play(() => {
     (_, id) = rostered("ann", Roster { rotations: [rotation_from("2027-03-01", [(5, 2), (4, 3)])] })
-    first = march_question()
+    first = opened(march_question())
     expect weights(first) == ["ann 21"]
 
     tab = signed_in("admin").open_tab("/rosters/{id}")
     tab.click("Remove the last swing")
     expect not tab.is_visible("Remove the last swing")
     tab.click("Save roster")
-    expect weights(march_question()) == ["ann 23"] and weights(first) == ["ann 21"]
+    expect weights(opened(march_question())) == ["ann 23"] and weights(first) == ["ann 21"]
   })
 }
 

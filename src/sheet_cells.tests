@@ -1,4 +1,5 @@
-import ../share/roster { Rotation, date, stretch_of }
+import ../share/roster { Rotation }
+import ../share/samples { date, stretch_of }
 import ../share/words
 
 fn counts(typed: Str) -> List<(Int, Int)> {

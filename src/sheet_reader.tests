@@ -1,18 +1,6 @@
-import ../share/roster { Roster, date, rotation_from, stretch_of }
+import ../share/roster { Roster }
+import ../share/samples { as_pasted, date, rotation_from, stretch_of, three_workers }
 import ./sheet { Listing }
-
-// The ticket's first case.
-pub const three_workers = """
-  Name,Email,Rotation,Fly-in,Leave,Extra nights,Last night,Room
-  "Lee, Ann",ann@example.com,14/7,1/3/2027,10/3/2027 to 12/3/2027,,,A1
-  Bo Ngô,bo@example.com,5/2/4/3,2027-03-03,,08/03/2027,,A2
-  Cy Hart,cy@example.com,"7 in, 7 away",8/3/2027,,,24/3/2027,A3
-  """
-
-pub fn as_pasted(text: Str) -> Text {
-  rows = csv.rows(text, ',') catch _ { panic("that's CSV") }
-  rows.map(row => row.join("\t")).join("\n")
-}
 
 pub fn places(mistakes: [Mistake]) -> List<Text> {
   mistakes.map(it => "{it.row else 0} {it.column?.label else "-"}")

@@ -3,18 +3,18 @@ import csv
 import tasks
 import test_tabs
 import server/scenarios { TestClient, anonymous, checkpoint, stored_rows, wait }
-import ../share/roster { Roster, date, repeating, rotation_from, stretch_of, with_change }
-import ../share/wording { Wording }
+import ../share/roster { Roster }
+import ../share/samples {
+  date, header, march_question, repeating, rotation_from, three_workers, with_change,
+}
 import ./account { mailed_code, signed_in }
-import ./drafts { gym_hours }
-import ./import_plan { header, preview_of, steps }
+import ./import_plan { preview_of, steps }
 import ./main { play }
 import ./opening { opened }
 import ./people { id_of, invited }
 import ./questions
 import ./reset { use_link }
 import ./rosters { edited, rostered, set_roster }
-import ./sheet_reader { three_workers }
 
 with scenarios
 
@@ -87,11 +87,6 @@ pub fn mailed(since: scenarios.Checkpoint) -> List<Text> {
   since.outgoing_calls("MAIL").map(mail => Text(mail.text.words().list()[1])).sorted()
 }
 
-// Opens a question on March, and returns its id.
-pub fn march_question() -> Text {
-  opened(Wording { ..gym_hours(), dates: stretch_of("2027-03-01", "2027-03-31") })
-}
-
 pub fn weights(id: Str) -> List<Text> {
   roll = signed_in("admin").send(Server.questions.roll(id))
   roll.map(line => "{line.name} {line.nights}").sorted()
@@ -106,7 +101,7 @@ pub fn imported_camp() -> Camp {
   since = checkpoint()
   _ = import_sheet(meg, three_workers)
   anns_code = mailed_code("ann", since)
-  question = march_question()
+  question = opened(march_question())
   wait(5s)
   Camp { meg, admin: signed_in("admin"), question, anns_code }
 }
@@ -273,10 +268,10 @@ test "other changes don't hold up an import, and it doesn't undo them" {
     set_roster(ann, same_entries)
     for is_disabled in [true, false] { set_disabled("bo", is_disabled) }
     set_roster(id_of(admin, "cy"), repeating(1, 0, "2027-01-01"))
-    _ = march_question()
+    _ = opened(march_question())
 
     meg.send(Server.spreadsheet.confirm(plan))
-    expect weights(march_question()) == ["Ann Wu 23", "Bo Ngô 20", "Di 0", "fi 17"]
+    expect weights(opened(march_question())) == ["Ann Wu 23", "Bo Ngô 20", "Di 0", "fi 17"]
     expect signed_in("ann").send(Server.account.is_manager())
     expect roster_of("cy") == repeating(1, 0, "2027-01-01")
   })

@@ -1,7 +1,7 @@
 // These tests break each rule in `State.rules` on purpose. The mutations never do, so nothing else
 // would notice if a rule were weakened or removed.
-import ../share/roster { NightsIn, repeating }
-import ./drafts { gym_hours }
+import ../share/roster { NightsIn }
+import ../share/samples { gym_hours, repeating }
 
 fn saved_roster(nights_in: NightsIn) -> SavedRoster {
   roster = repeating(nights_in, 7, "2027-03-01")

@@ -1,10 +1,10 @@
 import calls { Edit }
 import test_tabs { BrowserTab, css, open_tab }
 import server/scenarios { TestClient, anonymous, wait }
-import ../share/roster { Roster, repeating }
+import ../share/roster { Roster }
+import ../share/samples { gym_hours, repeating }
 import ./account { sign_in_by_form, signed_in }
 import ./camp { Settings }
-import ./drafts { gym_hours }
 import ./main { play }
 import ./opening { opened, sample_crew }
 import ./people

@@ -2,13 +2,14 @@
 // run in Chromium.
 import test_tabs { BoundingBox, BrowserTab, css, role }
 import server/scenarios { TestClient, wait }
+import ../share/samples { header, march_question }
 import ./account { signed_in }
 import ./importing { choose_file, confirm, previewing }
-import ./import_plan { header }
 import ./main { play }
+import ./opening { opened }
 import ./people
 import ./rosters { column }
-import ./spreadsheet { import_sheet, march_question, weights }
+import ./spreadsheet { import_sheet, weights }
 
 with scenarios, test_tabs
 
@@ -117,7 +118,7 @@ test "a preview can be searched, filtered and confirmed on half a monitor" {
     expect_table_in_view(tab)
 
     confirm(tab)
-    expect weights(march_question())
+    expect weights(opened(march_question()))
       == ["Christopher Papadopoulos 22", "Simon Lee 20", "Siobhan Fitzgerald 20"]
   })
 }
@@ -203,7 +204,7 @@ test "the other tables and a worker's own roster can be read whole at any width"
   play(() => {
     admin = signed_in("admin")
     _ = camp_and_sheet(admin, true, longest_roster)
-    address = each("/my-roster", "/people", "/rosters", "/questions/{march_question()}")
+    address = each("/my-roster", "/people", "/rosters", "/questions/{opened(march_question())}")
     tab = admin.open_tab(address)
     for width in every_width() {
       tab.resize(width, 800)

@@ -1,4 +1,5 @@
-import ../../share/roster { NightsIn, date, repeating }
+import ../../share/roster { NightsIn }
+import ../../share/samples { date, repeating }
 
 type DaysAway = Int where 1 <= it <= 30
 type DaysSince = Int where -30 <= it <= 60
