@@ -5,14 +5,14 @@ import server/two_worlds
 import ../share/roster { Roster }
 import ../share/samples { gym_hours, repeating }
 import ../share/wording { Wording }
-import ./account { signed_in }
 import ./drafts
 import ./ending
+import ./helpers { edited, id_of, invited, opened, rostered, seen_plan, signed_in }
 import ./main { play }
-import ./opening { opened, seen_plan }
-import ./people { id_of, invited }
+import ./opening
+import ./people
 import ./reminders
-import ./rosters { edited, rostered }
+import ./rosters
 import ./voting
 
 // This fails if a user can see or change what's another's, or use what's only for staff. It finds

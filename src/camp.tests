@@ -1,9 +1,8 @@
 import test_tabs { css }
 import server/scenarios { wait }
 import ../share/samples { date }
-import ./account { signed_in }
+import ./helpers { invited, signed_in }
 import ./main { play }
-import ./people { invited }
 
 with scenarios
 

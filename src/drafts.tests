@@ -2,9 +2,8 @@ import test_tabs { css }
 import server/scenarios { wait }
 import ../share/samples { gym_hours, stretch_of }
 import ../share/wording { Option }
-import ./account { signed_in }
+import ./helpers { invited, signed_in }
 import ./main { play }
-import ./people { invited }
 
 with scenarios
 

@@ -1,26 +1,16 @@
 import tasks
-import test_tabs { css }
+import test_tabs
 import server/scenarios { TestClient, kill, move_clock, set_disk_fault, start, wait }
 import server/two_worlds
 import ../share/samples { gym_hours }
-import ./account { signed_in }
+import ./helpers { id_of, open_and_count_another, opened, sample_crew, send_a_new_link, signed_in }
 import ./main { play }
-import ./opening { opened, opened_by, sample_crew }
-import ./people { id_of, send_a_new_link }
+import ./people
 import ./questions
 import ./reminders
 import ./voting
 
 with scenarios
-
-// Makes the calls that `two_worlds` can't make up for itself. The manager is refused an early count
-// of the question with the secret, and then opens another and counts that. `voters` is its roll.
-pub fn open_and_count_another(manager: TestClient, secret_id: Str, voters: [TestClient]) {
-  expect manager.send(Server.ending.count_now(secret_id)) fails e and e.kind is :invalid
-  id = opened_by(manager, gym_hours())
-  for voter in voters { voter.send(Server.voting.cast(id, 2)) }
-  manager.send(Server.ending.count_now(id))
-}
 
 test "a manager can count early, but only once everyone has voted" with test_tabs {
   play(() => {

@@ -1,4 +1,4 @@
-import ../share/roster { ChangeKind }
+import ../share/roster
 import ../share/samples { rotation_from, with_change }
 
 fn with_leave(days: [(Int, Int)]) -> Roster {

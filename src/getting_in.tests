@@ -1,11 +1,12 @@
 // Whoever is invited can get in by typing their address. Some of these run in Chromium.
 import test_tabs { css }
 import server/scenarios { anonymous, as_user, checkpoint, wait }
-import ./account { signed_in }
+import ./account
+import ./helpers { import_sheet, mailed, saved_people, signed_in, use_link }
 import ./main { play, play_with_admin }
 import ./people
-import ./reset { use_link }
-import ./spreadsheet { import_sheet, mailed, saved_people }
+import ./reset
+import ./spreadsheet
 
 with scenarios, test_tabs
 

@@ -1,35 +1,17 @@
 import time
-import server/scenarios { TestClient, checkpoint, wait }
-import ../share/roster
-import ../share/samples { as_pasted, date, march, repeating, three_workers, with_change }
-import ./account { signed_in }
+import server/scenarios { checkpoint, wait }
+import ../share/samples { as_pasted, date, repeating, three_workers, with_change }
+import ./helpers { id_of, only_invited, places, preview_of, set_roster, signed_in, steps }
 import ./main { play, play_with_admin }
-import ./people { id_of, only_invited }
-import ./rosters { set_roster }
+import ./people
 import ./sheet
-import ./sheet_reader { places, read_sheet }
+import ./sheet_reader { read_sheet }
 import ./spreadsheet
-
-pub fn preview_of(manager: TestClient, text: Str) -> Preview {
-  :ready(preview) = manager.send(Server.spreadsheet.preview(text)) else panic("it has mistakes")
-  preview
-}
 
 fn mistakes_in(text: Str) -> (List<Mistake>, Int) {
   :stopped(mistakes, more) =
     signed_in("admin").send(Server.spreadsheet.preview(text)) else panic("it has no mistakes")
   (mistakes, more)
-}
-
-// Each person's name and step, with their nights in March.
-pub fn steps(preview: Preview) -> List<Text> {
-  preview.plan.map(line => match line.step {
-    :invite(roster) => "{line.name}: new, {roster.nights_within(march())}"
-    :change(_, before, after) =>
-      "{line.name}: {before.nights_within(march())} to {after.nights_within(march())}"
-    :keep(_, _) => "{line.name}: unchanged"
-    :skip(_) => "{line.name}: skipped"
-  })
 }
 
 // Returns the id of someone who is only invited.

@@ -1,34 +1,18 @@
 // A manager imports sheets through the page.
 import calls { Edit }
 import test_tabs { BrowserTab, css }
-import server/scenarios { TestClient, checkpoint, wait }
+import server/scenarios { checkpoint, wait }
 import ../share/samples { as_pasted, header, march_question, repeating, three_workers, with_change }
-import ./account { signed_in }
+import ./helpers {
+  ImportedCamp, choose_file, column, confirm, id_of, imported_camp, invited, mailed, only_invited,
+  opened, paste, previewing, roster_of, saved_people, set_roster, signed_in, use_link, weights,
+}
 import ./main { play }
-import ./opening { opened }
-import ./people { id_of, invited, only_invited }
+import ./people
 import ./questions
-import ./reset { use_link }
-import ./rosters { column, set_roster }
-import ./spreadsheet { Camp, imported_camp, mailed, roster_of, saved_people, weights }
+import ./rosters
 
 with scenarios, test_tabs
-
-fn paste(tab: BrowserTab, text: Str) {
-  tab.type("Or paste cells from a spreadsheet", text)
-  tab.click("Preview")
-}
-
-pub fn choose_file(tab: BrowserTab, contents: [u8]) {
-  tab.add_file("camp.csv", "text/csv", contents)
-  tab.type("Choose a CSV file", "camp.csv")
-}
-
-pub fn previewing(manager: TestClient, text: Str) -> BrowserTab {
-  tab = manager.open_tab("/rosters/import")
-  paste(tab, text)
-  tab
-}
 
 // How many are new, changed, unchanged and skipped.
 fn counts(tab: BrowserTab) -> Text { tab.texts(css(".stats dd")).join(" ") }
@@ -36,11 +20,6 @@ fn counts(tab: BrowserTab) -> Text { tab.texts(css(".stats dd")).join(" ") }
 // What each remark says after its heading.
 fn remarks(tab: BrowserTab) -> List<Text> {
   tab.texts(css(".remark")).map(text => Text(text.cut_text(": ").1 else ""))
-}
-
-pub fn confirm(tab: BrowserTab) {
-  tab.click("Confirm the import")
-  expect tab.address() == "/rosters" and tab.is_visible("The sheet has been imported")
 }
 
 test "three workers are previewed, from a file or pasted cells, and then invited" {
@@ -79,7 +58,7 @@ test "three workers are previewed, from a file or pasted cells, and then invited
 
 test "a sheet of some columns changes just those, mails nobody, and leaves open questions alone" {
   play(() => {
-    (Camp { meg, question, anns_code, .. }, since) = (imported_camp(), checkpoint())
+    (ImportedCamp { meg, question, anns_code, .. }, since) = (imported_camp(), checkpoint())
     tab = previewing(meg, "Email,Rotation,Fly-in\nANN@Example.com,14/7; 7/7,1/3/2027; 22/3/2027")
     expect counts(tab) == "0 1 0 0" and column(tab, 5) == ["21 → 18"]
     expect column(tab, 3) == ["14 in, 7 away from 1 Mar 2027 Leave 10 to 12 Mar 2027"]
@@ -203,7 +182,7 @@ test "an empty sheet, a long list of mistakes and a file that isn't UTF-8 are ex
 
 test "a preview shows who is skipped, whose name stays, who loses a roster, and a name in use" {
   play(() => {
-    Camp { meg, question, .. } = imported_camp()
+    ImportedCamp { meg, question, .. } = imported_camp()
     meg.send(Server.people.set_disabled(id_of(meg, "cy"), true))
     cys_roster = roster_of("cy")
     tab = previewing(meg, """
@@ -233,7 +212,7 @@ test "a preview shows who is skipped, whose name stays, who loses a roster, and 
 
 test "a preview that's out of date is refreshed, and then saved once even if the reply is lost" {
   play(() => {
-    (Camp { meg, .. }, since) = (imported_camp(), checkpoint())
+    (ImportedCamp { meg, .. }, since) = (imported_camp(), checkpoint())
     tab = previewing(meg, """
       Name,Email,Rotation,Fly-in
       ,ann@example.com,7/7,1/3/2027

@@ -4,14 +4,12 @@ import calls { Edit }
 import server/scenarios { checkpoint, kill, start, wait }
 import ../share/samples { date, gym_hours, repeating, stretch_of }
 import ../share/wording { Wording }
-import ./account { signed_in }
+import ./helpers { ask_for_link, links_to, only_invited, opened, set_roster, signed_in, use_link }
 import ./main { play }
-import ./opening { opened }
-import ./people { only_invited }
+import ./people
 import ./questions
-import ./reset { ask_for_link, links_to, use_link }
 import ./roles { Role }
-import ./rosters { set_roster }
+import ./rosters
 import ./voting
 
 with scenarios

@@ -1,6 +1,6 @@
 // Scenes run the real main on a simulated network, disk and clock.
 import server/scenarios
-import ./people { invited }  // so that stet eval has it
+import ./helpers { invited, signed_in }  // so that stet eval has them
 
 // Starts the server with one admin and a simulated mail relay, and runs a scene.
 pub fn play(scene: fn()) { play_with_admin("admin@example.com", scene) }

@@ -4,16 +4,16 @@ import server/scenarios { TestClient, checkpoint, kill, start, wait }
 import ../share/roster { Roster }
 import ../share/samples { date, gym_hours, with_change }
 import ../share/wording { Wording }
-import ./account { signed_in }
 import ./drafts
 import ./ending
-import ./import_plan { Plan, preview_of }
+import ./helpers { invited, preview_of, seen_plan, set_roster, signed_in }
+import ./import_plan { Plan }
 import ./main { play }
-import ./opening { seen_plan }
-import ./people { invited }
+import ./opening
+import ./people
 import ./questions
 import ./reminders
-import ./rosters { set_roster }
+import ./rosters
 import ./spreadsheet
 import ./voting
 

@@ -1,11 +1,9 @@
 import server/scenarios { Checkpoint, checkpoint, kill, set_peer, start, wait }
 import ../share/samples { gym_hours, repeating }
-import ./account { signed_in }
 import ./ending
+import ./helpers { only_invited, opened, sample_crew, set_roster, signed_in }
 import ./main { play }
-import ./opening { opened, sample_crew }
-import ./people { only_invited }
-import ./rosters { set_roster }
+import ./people
 
 with scenarios
 

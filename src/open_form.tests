@@ -4,13 +4,12 @@ import test_tabs { BrowserTab, css }
 import server/scenarios { wait }
 import ../share/roster { Change, ChangeKind, NightsIn, Roster, Rotation }
 import ../share/samples { march_question, repeating, rotation_from, stretch_of }
-import ./account { signed_in }
+import ./helpers {
+  import_sheet, invited, opened, roster_of, rostered, set_roster, signed_in, weights,
+}
 import ./main { play }
-import ./opening { opened }
-import ./people { invited }
-import ./rosters { rostered, set_roster }
 import ./sheet
-import ./spreadsheet { import_sheet, roster_of, weights }
+import ./spreadsheet
 
 with scenarios, test_tabs
 

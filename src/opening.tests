@@ -5,47 +5,16 @@ import server/scenarios { TestClient, kill, start, wait }
 import ../share/roster { Roster }
 import ../share/samples { gym_hours, repeating, stretch_of }
 import ../share/wording { Option, OptionText, Options }
-import ./account { signed_in }
 import ./drafts
+import ./helpers {
+  bar_width, column, id_of, import_sheet, invited, opened, rostered, sample_crew, seen_plan,
+  set_roster, signed_in,
+}
 import ./main { play }
-import ./people { id_of, invited }
+import ./people
 import ./questions
-import ./rosters { bar_width, column, rostered, set_roster }
-import ./spreadsheet { import_sheet }
 
 with scenarios
-
-// From 7 to 22 March, Ann is in camp for 9 nights, Bo for 4 and Cy for 2. Di has a roster, but
-// doesn't start until April.
-pub data Crew {
-  ann: TestClient,
-  bo: TestClient,
-  cy: TestClient,
-  di: TestClient,
-  ann_id: Text,
-  bo_id: Text,
-}
-
-pub fn sample_crew() -> Crew {
-  (ann, ann_id) = rostered("ann", repeating(14, 7, "2027-03-01"))
-  (bo, bo_id) = rostered("bo", repeating(4, 24, "2027-03-10"))
-  (cy, _) = rostered("cy", repeating(7, 7, "2027-03-21"))
-  (di, _) = rostered("di", repeating(14, 7, "2027-04-01"))
-  Crew { ann, bo, cy, di, ann_id, bo_id }
-}
-
-// Drafts a question, opens it and returns its id.
-pub fn opened(wording: Wording) -> Text { opened_by(signed_in("admin"), wording) }
-
-pub fn opened_by(manager: TestClient, wording: Wording) -> Text {
-  id = manager.send(Server.drafts.add(wording))
-  manager.send(Server.opening.open(seen_plan(manager, id)))
-  id
-}
-
-pub fn seen_plan(manager: TestClient, id: Str) -> Seen<Plan> {
-  Seen.of(manager.send(Server.opening.preview(id)).plan)
-}
 
 fn weights(reader: TestClient, id: Str) -> List<Text> {
   reader.send(Server.questions.roll(id)).map(line => "{line.name} {line.nights}").sorted()

@@ -1,40 +1,16 @@
-import test_tabs { open_tab }
-import server/scenarios { TestClient, anonymous, checkpoint, wait }
+import test_tabs
+import server/scenarios { anonymous, checkpoint, wait }
 import ../share/samples { gym_hours, repeating }
-import ./account { mailed_code, signed_in }
+import ./account
 import ./ending
+import ./helpers {
+  column, id_of, invited, mailed_code, only_invited, opened, opened_by, rostered, signed_in,
+}
 import ./main { play }
-import ./opening { opened, opened_by }
 import ./people
 import ./questions
 import ./reset
-import ./roles { Role }
-import ./rosters { column, rostered }
-
-// Returns someone whom the admin has invited, and their account's id.
-pub fn invited(name: Str, role: Role = :worker) -> (TestClient, Text) {
-  (id, code) = only_invited(name, role)
-  anonymous().send(Server.reset.set_password(code, "a-password"))
-  (signed_in(name), id)
-}
-
-// Returns the id of someone who hasn't accepted yet, and the code in their link.
-pub fn only_invited(name: Str, role: Role = :worker) -> (Text, Text) {
-  (admin, since) = (signed_in("admin"), checkpoint())
-  admin.send(Server.people.invite(name, "{name}@example.com", role))
-  (id_of(admin, name), mailed_code(name, since))
-}
-
-pub fn id_of(staff: TestClient, name: Str) -> Text {
-  everyone = staff.send(Server.people.list())
-  copy (everyone.first_where(it => it.email == "{name}@example.com") else panic("not listed")).id
-}
-
-// `two_worlds` can't make up this call for itself.
-pub fn send_a_new_link(manager: TestClient) {
-  manager.send(Server.people.invite("Fi", "fi@example.com", :worker))
-  manager.send(Server.people.invite_again(id_of(manager, "fi")))
-}
+import ./rosters
 
 test "an admin invites someone as a manager, demotes them, and disables them"
     with scenarios, test_tabs {

@@ -5,14 +5,16 @@ import server/scenarios { TestClient }
 import ../share/roster { Roster }
 import ../share/samples { gym_hours, repeating }
 import ../share/wording { Option, Wording }
-import ./account { UserName, signed_in }
+import ./account { UserName }
 import ./drafts
 import ./ending
+import ./helpers {
+  column, edited, invited, only_invited, opened, opened_by, rostered, set_roster, signed_in,
+}
 import ./main { play }
-import ./opening { opened, opened_by }
-import ./people { invited, only_invited }
+import ./people
 import ./reminders
-import ./rosters { column, edited, rostered, set_roster }
+import ./rosters
 import ./voting
 
 with scenarios, test_tabs

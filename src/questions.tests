@@ -2,12 +2,10 @@ import test_tabs { css }
 import server/scenarios { checkpoint, wait }
 import ../share/samples { date, gym_hours, repeating }
 import ../share/wording { Title }
-import ./account { signed_in }
 import ./drafts
 import ./ending
+import ./helpers { opened, rostered, sample_crew, signed_in }
 import ./main { play }
-import ./opening { opened, sample_crew }
-import ./rosters { rostered }
 import ./voting
 
 with scenarios, test_tabs

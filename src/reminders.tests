@@ -1,21 +1,22 @@
 import calls { Edit }
 import tasks
 import test_tabs { BrowserTab, css }
-import time { TimeOfDay }
+import time
 import server/scenarios {
   Checkpoint, TestClient, anonymous, checkpoint, kill, move_clock, set_peer, start, wait,
 }
 import server/two_worlds
 import ../share/roster { Roster }
 import ../share/samples { march_question, repeating, rotation_from, with_change }
-import ./account { signed_in }
 import ./camp { Settings }
-import ./ending { open_and_count_another }
+import ./ending
+import ./helpers {
+  id_of, invited, only_invited, open_and_count_another, opened_by, rostered, send_a_new_link,
+  set_roster, signed_in,
+}
 import ./main { play }
-import ./opening { opened_by }
-import ./people { id_of, invited, only_invited, send_a_new_link }
+import ./people
 import ./reset
-import ./rosters { rostered, set_roster }
 import ./voting
 
 with scenarios

@@ -2,32 +2,20 @@ import calls { Edit }
 import tasks
 import test_tabs { css, open_tab }
 import server/scenarios {
-  Checkpoint, anonymous, checkpoint, move_clock, set_disk_fault, set_peer, kill, start, wait,
+  anonymous, checkpoint, move_clock, set_disk_fault, set_peer, kill, start, wait,
 }
 import ../share/samples { date, march_question, repeating }
 import ../share/wording { Wording }
-import ./account { mailed_code, sign_in_by_form, signed_in }
+import ./account
 import ./ending
+import ./helpers {
+  ask_for_link, invited, links_to, mailed_code, only_invited, opened, set_roster, sign_in_by_form,
+  signed_in, use_link,
+}
 import ./main { play }
-import ./opening { opened }
-import ./people { invited, only_invited }
+import ./people
 import ./questions
-import ./rosters { set_roster }
 import ./voting
-
-// Returns the code of each link that they've been mailed, after a wait for any that's on its way.
-pub fn links_to(name: Str, since: Checkpoint) -> List<Text> {
-  wait(5s)
-  since.outgoing_calls("MAIL {name}@example.com")
-    .filter_map(mail => mail.body.lines()[0].cut('#').1.map(code => Text(code)))
-}
-
-// Uses "Forgot your password?", and returns the codes that it mails.
-pub fn ask_for_link(name: Str) -> List<Text> {
-  since = checkpoint()
-  anonymous().send(Server.reset.send_link("{name}@example.com"))
-  links_to(name, since)
-}
 
 // Like `ask_for_link`, through the page, which has to say the same to everyone.
 fn ask_by_form(name: Str) -> List<Text> {
@@ -41,16 +29,6 @@ fn ask_by_form(name: Str) -> List<Text> {
 
   tab.close()
   links_to(name, since)
-}
-
-// Returns whether the link lets them choose a password.
-pub fn use_link(code: Str) -> Bool {
-  anonymous().send(Server.reset.set_password(code, "a-password")) catch e {
-    expect e.code == "bad-link"
-    return false
-  }
-
-  true
 }
 
 test "a mailed link replaces a forgotten password, and works once" with scenarios, test_tabs {

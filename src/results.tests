@@ -3,16 +3,17 @@ import test_tabs { css }
 import server/scenarios { TestClient, anonymous, wait }
 import server/two_worlds
 import ../share/roster { Roster }
-import ../share/samples { gym_hours, header, repeating, with_change }
-import ./account { signed_in }
-import ./ending { open_and_count_another }
+import ../share/samples { gym_hours, repeating, with_change }
+import ./ending
+import ./helpers {
+  bar_width, open_and_count_another, opened, opened_by, rostered, sample_crew, send_a_new_link,
+  set_roster, signed_in,
+}
 import ./main { play }
-import ./opening { opened, opened_by, sample_crew }
-import ./rosters { bar_width, rostered, set_roster }
 import ./voting
 import ./questions
 import ./reminders
-import ./people { send_a_new_link }
+import ./people
 
 with scenarios
 

@@ -1,42 +1,11 @@
-import test_tabs { BrowserTab, css }
-import server/scenarios { TestClient, kill, start, wait }
+import test_tabs { css }
+import server/scenarios { kill, start, wait }
 import ../share/samples { date, march_question, repeating, rotation_from, with_change }
-import ./account { signed_in }
+import ./helpers { column, edited, invited, opened, rostered, set_roster, signed_in, weights }
 import ./main { play }
-import ./opening { opened }
-import ./people { invited }
-import ./spreadsheet { weights }
+import ./people
 
 with scenarios
-
-// Returns a worker who has this roster, and their id.
-pub fn rostered(name: Str, roster: Roster) -> (TestClient, Text) {
-  (worker, id) = invited(name)
-  set_roster(id, roster)
-  (worker, id)
-}
-
-// What's in a column of the table on the screen, counting from 1.
-pub fn column(tab: BrowserTab, number: Int) -> List<Text> {
-  tab.texts(css("tbody tr > :nth-child({number})"))
-}
-
-// How full a bar is drawn, such as "60%". `within` is a selector for the element that it's in.
-pub fn bar_width(tab: BrowserTab, within: Str) -> Text {
-  style = tab.attribute(css("{within} .bar div"), "style") else ""
-  style.replace("width:", "").replace(";", "").trim()
-}
-
-// What the form sends, if it showed one roster and now has another.
-pub fn edited(was: Roster, now: Roster) -> Edit<RosterForm> {
-  Edit.of(RosterForm.of(was), RosterForm.of(now))
-}
-
-pub fn set_roster(id: Str, roster: Roster) {
-  admin = signed_in("admin")
-  was = admin.send(Server.rosters.one(id)).roster
-  _ = admin.send(Server.rosters.save(id, edited(was, roster)))
-}
 
 test "a worker sees their own roster, even after a restart, and can't change it" {
   play(() => {

@@ -1,10 +1,7 @@
 import ../share/roster { Roster }
 import ../share/samples { as_pasted, date, rotation_from, stretch_of, three_workers }
+import ./helpers { places }
 import ./sheet { Listing }
-
-pub fn places(mistakes: [Mistake]) -> List<Text> {
-  mistakes.map(it => "{it.row else 0} {it.column?.label else "-"}")
-}
 
 fn places_in(text: Str) -> List<Text> { places(read_sheet(text).mistakes) }
 

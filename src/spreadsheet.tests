@@ -2,19 +2,19 @@ import calls { Edit }
 import csv
 import tasks
 import test_tabs
-import server/scenarios { TestClient, anonymous, checkpoint, stored_rows, wait }
+import server/scenarios { TestClient, anonymous, checkpoint, wait }
 import ../share/roster { Roster }
 import ../share/samples {
   date, header, march_question, repeating, rotation_from, three_workers, with_change,
 }
-import ./account { mailed_code, signed_in }
-import ./import_plan { preview_of, steps }
+import ./account
+import ./helpers {
+  ImportedCamp, ask_for_link, edited, id_of, import_sheet, imported_camp, invited, mailed, opened,
+  preview_of, roster_of, rostered, saved_people, set_roster, signed_in, steps, use_link, weights,
+}
 import ./main { play }
-import ./opening { opened }
-import ./people { id_of, invited }
-import ./questions
-import ./reset { use_link }
-import ./rosters { edited, rostered, set_roster }
+import ./people
+import ./rosters
 
 with scenarios
 
@@ -74,53 +74,9 @@ test "no name or address in the download can run as a formula" with test_tabs {
 
 // ## Importing
 
-// Previews a sheet and confirms it, and returns what the preview said of each person.
-pub fn import_sheet(manager: TestClient, text: Str) -> List<Text> {
-  preview = preview_of(manager, text)
-  manager.send(Server.spreadsheet.confirm(preview.plan))
-  steps(preview)
-}
-
-// The address of each mail, after a wait for any that's on its way.
-pub fn mailed(since: scenarios.Checkpoint) -> List<Text> {
-  wait(5s)
-  since.outgoing_calls("MAIL").map(mail => Text(mail.text.words().list()[1])).sorted()
-}
-
-pub fn weights(id: Str) -> List<Text> {
-  roll = signed_in("admin").send(Server.questions.roll(id))
-  roll.map(line => "{line.name} {line.nights}").sorted()
-}
-
-// The end of the ticket's first case, where its others start. Nobody has accepted, and `question`
-// is open.
-pub data Camp { meg: TestClient, admin: TestClient, question: Text, anns_code: Text }
-
-pub fn imported_camp() -> Camp {
-  (meg, _) = invited("meg", :manager)
-  since = checkpoint()
-  _ = import_sheet(meg, three_workers)
-  anns_code = mailed_code("ann", since)
-  question = opened(march_question())
-  wait(5s)
-  Camp { meg, admin: signed_in("admin"), question, anns_code }
-}
-
-pub fn roster_of(name: Str) -> Roster {
-  admin = signed_in("admin")
-  admin.send(Server.rosters.one(id_of(admin, name))).roster
-}
-
-// Everyone's account and roster, with who last changed it and when.
-pub fn saved_people() -> List<Text> {
-  accounts = signed_in("admin").send(Server.people.list())
-  accounts.map(it => "{it.id} {it.name} {it.email} {it.role.name} {it.is_disabled}")
-    + stored_rows("rosters").map(row => "{row.key} {row.value}")
-}
-
 test "a worker or a visitor can't preview, import or download, nor a manager who was demoted" {
   play(() => {
-    Camp { meg, admin, .. } = imported_camp()
+    ImportedCamp { meg, admin, .. } = imported_camp()
     text = "Name,Email\nDi,di@example.com"
     plan = preview_of(meg, text).plan
     _ = admin.send(Server.people.set_role(id_of(admin, "meg"), Edit.of(:manager, :worker)))
@@ -140,7 +96,7 @@ test "a worker or a visitor can't preview, import or download, nor a manager who
 
 test "a sheet gives no roles, and leaves a manager's and an admin's as they are" {
   play(() => {
-    Camp { meg, admin, .. } = imported_camp()
+    ImportedCamp { meg, admin, .. } = imported_camp()
     _ = import_sheet(each(meg, admin), """
       Name,Email,Role,Leave
       Di,di@example.com,admin,
@@ -167,7 +123,7 @@ test "importing the same sheet again changes nothing and mails nobody" {
 test "a downloaded sheet imports with no change, even if a roster was entered out of order"
     with test_tabs {
   play(() => {
-    Camp { meg, admin, .. } = imported_camp()
+    ImportedCamp { meg, admin, .. } = imported_camp()
     var bos = with_change(roster_of("bo"), :leave, "2027-04-20", "2027-04-22")
     bos = with_change(bos, :extra, "2027-03-02", "2027-03-02")
     bos = with_change(bos, :leave, "2027-03-17", "2027-03-18")
@@ -193,7 +149,7 @@ test "a downloaded sheet imports with no change, even if a roster was entered ou
     expect import_sheet(admin, file).count(step => step.ends_with(": unchanged")) == 6
     expect saved_people() == before and mailed(since).is_empty()
 
-    expect use_link(reset.ask_for_link("bo")[0])
+    expect use_link(ask_for_link("bo")[0])
     expect signed_in("bo").send(Server.rosters.mine())?.changed_by == "meg"
   })
 }
@@ -215,7 +171,7 @@ fn set_disabled(name: Str, is_disabled: Bool) {
 
 test "a preview that's no longer true saves and mails nothing" {
   play(() => {
-    Camp { meg, admin, .. } = imported_camp()
+    ImportedCamp { meg, admin, .. } = imported_camp()
     set_disabled("cy", true)
     plan = preview_of(meg, one_of_each).plan
     (change, name) = each(
@@ -255,7 +211,7 @@ test "a preview that's no longer true saves and mails nothing" {
 
 test "other changes don't hold up an import, and it doesn't undo them" {
   play(() => {
-    Camp { meg, admin, anns_code, .. } = imported_camp()
+    ImportedCamp { meg, admin, anns_code, .. } = imported_camp()
     set_disabled("cy", true)
     plan = preview_of(meg, one_of_each).plan
 
@@ -279,7 +235,7 @@ test "other changes don't hold up an import, and it doesn't undo them" {
 
 test "a made-up plan can't invite someone who is listed, or have anyone twice" {
   play(() => {
-    Camp { meg, anns_code, .. } = imported_camp()
+    ImportedCamp { meg, anns_code, .. } = imported_camp()
     [invite_ed, change_ann, ..] = preview_of(meg, one_of_each).plan else panic("it has five")
     plan: Plan = each(
       [invite_ed, Line { ..invite_ed, email: "ANN@example.com" }],

@@ -3,13 +3,13 @@ import test_tabs { BrowserTab, css, open_tab }
 import server/scenarios { TestClient, anonymous, wait }
 import ../share/roster { Roster }
 import ../share/samples { gym_hours, repeating }
-import ./account { sign_in_by_form, signed_in }
 import ./camp { Settings }
+import ./helpers {
+  bar_width, opened, rostered, sample_crew, set_roster, sign_in_by_form, signed_in,
+}
 import ./main { play }
-import ./opening { opened, sample_crew }
 import ./people
 import ./questions
-import ./rosters { bar_width, rostered, set_roster }
 
 with scenarios
 

@@ -3,13 +3,11 @@
 import test_tabs { BoundingBox, BrowserTab, css, role }
 import server/scenarios { TestClient, wait }
 import ../share/samples { header, march_question }
-import ./account { signed_in }
-import ./importing { choose_file, confirm, previewing }
+import ./helpers {
+  choose_file, column, confirm, import_sheet, opened, previewing, signed_in, weights,
+}
 import ./main { play }
-import ./opening { opened }
 import ./people
-import ./rosters { column }
-import ./spreadsheet { import_sheet, weights }
 
 with scenarios, test_tabs
 
