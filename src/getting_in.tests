@@ -2,7 +2,7 @@
 import test_tabs { css }
 import server/scenarios { anonymous, as_user, checkpoint, wait }
 import ./account
-import ./helpers { import_sheet, mailed, saved_people, signed_in, use_link }
+import ./helpers { code_in, import_sheet, mailed, saved_people, signed_in, use_link }
 import ./main { play, play_with_admin }
 import ./people
 import ./reset
@@ -36,7 +36,7 @@ fn gets_in_by_typing(typed: Str) -> Bool {
   tab.click("Send a link")
   wait(5s)
   [mail] = since.outgoing_calls("MAIL") else return false
-  expect use_link(mail.body.lines()[0].cut('#').1 else "")
+  expect use_link(code_in(mail.body) else panic("that mail has no link"))
 
   tab.visit("/")
   tab.type("Email", typed)
@@ -92,7 +92,7 @@ test "an address is found whether or not the browser converts its domain" {
     anonymous().send(Server.reset.send_link(typed))
     wait(5s)
     [mail] = since.outgoing_calls("MAIL ann@xn--mller-kva.de") else panic("Ann gets one link")
-    expect use_link(mail.body.lines()[0].cut('#').1 else "")
+    expect use_link(code_in(mail.body) else panic("that mail has no link"))
     expect anonymous().send(Server.account.sign_in(typed, "a-password")) succeeds
   })
 }

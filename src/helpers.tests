@@ -6,8 +6,7 @@
 import calls { Edit, Seen }
 import test_tabs { BrowserTab, css }
 import server/scenarios {
-  Checkpoint, TestClient, anonymous, as_user, becomes_true, checkpoint, last_as_reply, stored_rows,
-  wait,
+  Checkpoint, TestClient, anonymous, as_user, becomes_true, checkpoint, stored_rows, wait,
 }
 import ../share/roster { Roster }
 import ../share/roster_form { RosterForm }
@@ -69,26 +68,31 @@ pub fn saved_people() -> List<Text> {
 
 // ## Mail
 
-// The address of each mail, after a wait for any that's on its way.
-pub fn mailed(since: Checkpoint) -> List<Text> {
-  wait(5s)
+// The text of each mail that they've been sent.
+pub fn mail_to(name: Str, since: Checkpoint) -> List<Text> {
+  since.outgoing_calls("MAIL {name}@example.com").map(mail => mail.body)
+}
+
+// The address of each mail, in alphabetical order, after a wait for any that's on its way.
+pub fn mailed(since: Checkpoint, waiting: Duration = 5s) -> List<Text> {
+  wait(waiting)
   since.outgoing_calls("MAIL").map(mail => Text(mail.text.words().list()[1])).sorted()
 }
 
-// Returns the code in the newest mail to them, which starts with that or with a link that ends in
-// it.
+// The code in a mail's link to choose a password, or none if it's another kind of mail.
+pub fn code_in(mail: Str) -> Text? { Text(try mail.lines()[0].cut('#').1) }
+
+// Waits for a mail to them, and returns the code in the newest.
 pub fn mailed_code(name: Str, since: Checkpoint) -> Text {
-  to_them: Text = "MAIL {name.lower_ascii()}@example.com"
-  expect becomes_true(20s, () => not since.outgoing_calls(to_them).is_empty())
-  line = copy last_as_reply(since.outgoing_calls(to_them)).body.lines()[0]
-  Text(line.cut('#').1 else line)
+  expect becomes_true(20s, () => not mail_to(name, since).is_empty())
+  [.., newest] = mail_to(name, since) else panic("there's one")
+  code_in(newest) else panic("that mail has no link")
 }
 
 // Returns the code of each link that they've been mailed, after a wait for any that's on its way.
 pub fn links_to(name: Str, since: Checkpoint) -> List<Text> {
   wait(5s)
-  since.outgoing_calls("MAIL {name}@example.com")
-    .filter_map(mail => mail.body.lines()[0].cut('#').1.map(code => Text(code)))
+  mail_to(name, since).filter_map(mail => code_in(mail))
 }
 
 // Uses "Forgot your password?", and returns the codes that it mails.
@@ -167,10 +171,13 @@ pub fn seen_plan(manager: TestClient, id: Str) -> Seen<Plan> {
   Seen.of(manager.send(Server.opening.preview(id)).plan)
 }
 
-pub fn weights(id: Str) -> List<Text> {
-  roll = signed_in("admin").send(Server.questions.roll(id))
-  roll.map(line => "{line.name} {line.nights}").sorted()
+// Each name on a question's roll, with its weight.
+pub fn weights(reader: TestClient, id: Str) -> List<Text> {
+  reader.send(Server.questions.roll(id)).map(line => "{line.name} {line.nights}").sorted()
 }
+
+// Opens a question on March, to see what today's rosters weigh.
+pub fn march_weights() -> List<Text> { weights(signed_in("admin"), opened(march_question())) }
 
 // ## Sheets
 
@@ -246,6 +253,13 @@ pub fn column(tab: BrowserTab, number: Int) -> List<Text> {
 pub fn bar_width(tab: BrowserTab, within: Str) -> Text {
   style = tab.attribute(css("{within} .bar div"), "style") else ""
   style.replace("width:", "").replace(";", "").trim()
+}
+
+// Nothing in the screen's table has to be scrolled to sideways, or spills out of its cell. By
+// design, a table juts into the page's margin, and a row's menu button is wider than its cell.
+pub fn expect_table_to_fit(tab: BrowserTab) {
+  expect not tab.overflows_horizontally(css("html, main :has(> table)"))
+  expect not tab.overflows_horizontally(css(":is(td, tbody th):not(:has(button))"))
 }
 
 // ## Secrecy

@@ -4,8 +4,9 @@ import test_tabs { BrowserTab, css }
 import server/scenarios { checkpoint, wait }
 import ../share/samples { as_pasted, header, march_question, repeating, three_workers, with_change }
 import ./helpers {
-  ImportedCamp, choose_file, column, confirm, id_of, imported_camp, invited, mailed, only_invited,
-  opened, paste, previewing, roster_of, saved_people, set_roster, signed_in, use_link, weights,
+  ImportedCamp, choose_file, column, confirm, id_of, imported_camp, invited, mailed, march_weights,
+  only_invited, opened, paste, previewing, roster_of, saved_people, set_roster, signed_in, use_link,
+  weights,
 }
 import ./main { play }
 import ./people
@@ -52,7 +53,7 @@ test "three workers are previewed, from a file or pasted cells, and then invited
     confirm(tab)
     expect mailed(since) == ["ann@example.com", "bo@example.com", "cy@example.com"]
     expect meg.send(Server.people.list()).count(it => it.role is :worker and it.is_invited) == 3
-    expect weights(opened(march_question())) == ["Bo Ngô 20", "Cy Hart 10", "Lee, Ann 21"]
+    expect march_weights() == ["Bo Ngô 20", "Cy Hart 10", "Lee, Ann 21"]
   })
 }
 
@@ -138,7 +139,7 @@ test "pasted ditto marks stop an import, and the same cells in a CSV file don't"
     choose_file(tab, with_dittos(position, `""""`, ","))
     expect counts(tab) == "3 0 0 0"
     confirm(tab)
-    expect weights(opened(march_question())) == ["Ed 24", "Fi 24", "Gus 14"]
+    expect march_weights() == ["Ed 24", "Fi 24", "Gus 14"]
   })
 }
 
@@ -205,8 +206,8 @@ test "a preview shows who is skipped, whose name stays, who loses a roster, and 
     expect meg.send(Server.people.list()).filter(it => it.is_disabled).map(it => it.name)
       == ["Cy Hart"]
     expect roster_of("cy") == cys_roster
-    expect weights(question) == ["Bo Ngô 20", "Cy Hart 10", "Lee, Ann 21"]
-    expect weights(opened(march_question())) == ["Lee, Ann 21", "bo ngô 17"]
+    expect weights(meg, question) == ["Bo Ngô 20", "Cy Hart 10", "Lee, Ann 21"]
+    expect march_weights() == ["Lee, Ann 21", "bo ngô 17"]
   })
 }
 
@@ -239,7 +240,7 @@ test "a preview that's out of date is refreshed, and then saved once even if the
     if tab.is_visible("Confirm the import") { tab.click("Confirm the import") }
     wait(10s)
     expect tab.address() == "/rosters" and mailed(since) == ["di@example.com"]
-    expect weights(opened(march_question())) == ["Bo Ngô 31", "Cy Hart 10", "Di 24", "Lee, Ann 15"]
+    expect march_weights() == ["Bo Ngô 31", "Cy Hart 10", "Di 24", "Lee, Ann 15"]
   })
 }
 

@@ -66,7 +66,7 @@ data Import {
   shown: List<Text> = [],
 }
 
-data Camp {
+data Model {
   admin: TestClient,
   workers: List<(TestClient, Text)>,
   nights: Map<Worker, Int> = Map(),
@@ -81,7 +81,7 @@ fn roster_with(nights: Int) -> Roster {
   with_change(Roster {}, :extra, "2027-03-01", "2027-03-{(6 + nights).zero_pad(2)}")
 }
 
-fn Camp.take_step(edit self, step: Step) {
+fn Model.take_step(edit self, step: Step) {
   match step {
     :roster(worker, nights) => {
       set_roster(@workers[Int(worker)].1, nights.map(it => roster_with(it)) else Roster {})
@@ -131,18 +131,18 @@ fn Camp.take_step(edit self, step: Step) {
   }
 }
 
-fn Camp.standing(self, worker: Worker) -> Text {
+fn Model.standing(self, worker: Worker) -> Text {
   if @disabled.has(worker) { "disabled" } else { "{@nights.get(worker) else -1}" }
 }
 
-fn Camp.preview(edit self, workers: List<Worker>, nights: Nights?) {
+fn Model.preview(edit self, workers: List<Worker>, nights: Nights?) {
   cell = nights.map(it => "1/3/2027 to {6 + it}/3/2027") else ""
   rows = workers.map(worker => "{worker.name}@example.com,{cell}")
   plan = preview_of(@admin, "Email,Extra nights\n{rows.join("\n")}").plan
   @previewed = Import { plan, workers, nights, shown: workers.map(it => @standing(it)) }
 }
 
-fn Camp.confirm(edit self) {
+fn Model.confirm(edit self) {
   Import { plan, workers, nights, shown } = copy @previewed
   may = workers.map(it => @standing(it)) == shown
   expect (@admin.post_call(Server.spreadsheet.confirm(plan)).status() == 200) == may
@@ -158,7 +158,7 @@ fn Camp.confirm(edit self) {
 }
 
 // Voting closes at 8 pm tomorrow.
-fn Camp.open(edit self) {
+fn Model.open(edit self) {
   closing_day = @today + 1
   wording = Wording { ..gym_hours(), closing_day: date("2027-03-{closing_day.zero_pad(2)}") }
   id = @admin.send(Server.drafts.add(wording))
@@ -169,7 +169,7 @@ fn Camp.open(edit self) {
   if may { @polls.push(Poll { id, closing_day, weights }) }
 }
 
-fn Camp.cast(edit self, worker: Worker, back: Back, choice: Choice) {
+fn Model.cast(edit self, worker: Worker, back: Back, choice: Choice) {
   edit poll = @polls[max(0, @polls.size - 1 - back)]
   may = poll.phase is :open and poll.weights.has(worker) and not @disabled.has(worker)
   replacing = poll.revisions.get(worker) else 0
@@ -181,7 +181,7 @@ fn Camp.cast(edit self, worker: Worker, back: Back, choice: Choice) {
   }
 }
 
-fn Camp.remind(edit self, back: Back) {
+fn Model.remind(edit self, back: Back) {
   edit poll = @polls[max(0, @polls.size - 1 - back)]
   roll = Worker.all.filter(it => poll.weights.has(it))
   enabled = roll.filter(it => not @disabled.has(it))
@@ -209,7 +209,7 @@ fn Camp.remind(edit self, back: Back) {
   }
 }
 
-fn Camp.check(self, poll: Poll) {
+fn Model.check(self, poll: Poll) {
   roll = @admin.send(Server.questions.roll(poll.id))
   expect roll.map(line => (line.name, line.nights, line.standing is :disabled(_))).sorted()
     == poll.weights
@@ -236,16 +236,16 @@ fn Camp.check(self, poll: Poll) {
 
 fn compare(steps: [Step]) {
   play(() => {
-    var camp = Camp { admin: signed_in("admin"), workers: Worker.all.map(it => invited(it.name)) }
+    var model = Model { admin: signed_in("admin"), workers: Worker.all.map(it => invited(it.name)) }
     first_steps: List<Step> = [:roster(:ann, 9), :roster(:bo, 4), :open, :preview(:ann, 4)]
     last_steps: List<Step> = [:confirm, :remind(0), :sleep_a_day, :sleep_a_day]
     for step in first_steps + steps + last_steps {
-      camp.take_step(step)
-      for poll in camp.polls { camp.check(poll) }
+      model.take_step(step)
+      for poll in model.polls { model.check(poll) }
     }
 
-    listed = camp.admin.send(Server.questions.list(1))
-    expect listed.open.is_empty() and listed.past.size == min(camp.polls.size, 10)
+    listed = model.admin.send(Server.questions.list(1))
+    expect listed.open.is_empty() and listed.past.size == min(model.polls.size, 10)
   })
 }
 

@@ -1,15 +1,11 @@
-import server/scenarios { Checkpoint, checkpoint, kill, set_peer, start, wait }
+import server/scenarios { checkpoint, kill, set_peer, start, wait }
 import ../share/samples { gym_hours, repeating }
 import ./ending
-import ./helpers { only_invited, opened, sample_crew, set_roster, signed_in }
+import ./helpers { mail_to, only_invited, opened, sample_crew, set_roster, signed_in }
 import ./main { play }
 import ./people
 
 with scenarios
-
-fn mail_to(name: Str, since: Checkpoint) -> List<Text> {
-  since.outgoing_calls("MAIL {name}@example.com").map(call => call.body)
-}
 
 test "each voter is emailed their own weight, the closing time and a link" {
   play(() => {

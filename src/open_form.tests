@@ -3,9 +3,9 @@ import csv
 import test_tabs { BrowserTab, css }
 import server/scenarios { wait }
 import ../share/roster { Change, ChangeKind, NightsIn, Roster, Rotation }
-import ../share/samples { march_question, repeating, rotation_from, stretch_of }
+import ../share/samples { repeating, rotation_from, stretch_of }
 import ./helpers {
-  import_sheet, invited, opened, roster_of, rostered, set_roster, signed_in, weights,
+  import_sheet, invited, march_weights, roster_of, rostered, set_roster, signed_in,
 }
 import ./main { play }
 import ./sheet
@@ -57,7 +57,7 @@ test "an import that moves a flight doesn't bring back leave that's being remove
     move_flight_in_download()
     expect save_answering(tab, "Keep mine") == 0
     expect anns_cells() == "14 in, 7 away | 2027-03-02 |  | "
-    expect weights(opened(march_question())) == ["ann 23"]
+    expect march_weights() == ["ann 23"]
   })
 }
 
@@ -68,7 +68,7 @@ test "an import that moves a flight doesn't disturb leave that's being shortened
     move_flight_in_download()
     expect save_answering(tab, "Keep mine") == 0
     expect anns_cells() == "14 in, 7 away | 2027-03-02 | 2027-03-05 to 2027-03-06 | "
-    expect weights(opened(march_question())) == ["ann 21"]
+    expect march_weights() == ["ann 21"]
   })
 }
 
@@ -82,7 +82,7 @@ test "leave that's being extended doesn't turn into extra nights that are import
       each(("Keep mine", "2027-03-05 to 2027-03-20", 14), ("Use theirs", "", 24))
     expect save_answering(tab, answer) == 1
     expect anns_cells() == "14 in, 7 away | 2027-03-01 | {leave} | 2027-03-05 to 2027-03-12"
-    expect weights(opened(march_question())) == ["ann {weight}"]
+    expect march_weights() == ["ann {weight}"]
   })
 }
 

@@ -1,24 +1,20 @@
 import calls { Edit }
 import tasks
 import test_tabs { css }
-import server/scenarios { TestClient, kill, start, wait }
+import server/scenarios { kill, start, wait }
 import ../share/roster { Roster }
 import ../share/samples { gym_hours, repeating, stretch_of }
 import ../share/wording { Option, OptionText, Options }
 import ./drafts
 import ./helpers {
   bar_width, column, id_of, import_sheet, invited, opened, rostered, sample_crew, seen_plan,
-  set_roster, signed_in,
+  set_roster, signed_in, weights,
 }
 import ./main { play }
 import ./people
 import ./questions
 
 with scenarios
-
-fn weights(reader: TestClient, id: Str) -> List<Text> {
-  reader.send(Server.questions.roll(id)).map(line => "{line.name} {line.nights}").sorted()
-}
 
 test "weights are fixed at opening, whatever is done to rosters afterward" {
   play(() => {

@@ -9,7 +9,8 @@ import ./account { UserName }
 import ./drafts
 import ./ending
 import ./helpers {
-  column, edited, invited, only_invited, opened, opened_by, rostered, set_roster, signed_in,
+  column, edited, expect_table_to_fit, invited, only_invited, opened, opened_by, rostered,
+  set_roster, signed_in,
 }
 import ./main { play }
 import ./people
@@ -53,7 +54,8 @@ test "a roll's marks and a withdrawal's link fit a phone" {
 
     expect column(tab, 2) == ["9", "9", "9"]
     expect tab.bounding_boxes(css(".weight span")).all(box => box.x + box.width <= F64(width))
-    expect not tab.overflows_horizontally(css("html, .roll :has(table), td, .badge"))
+    expect not tab.overflows_horizontally(css(".roll :has(table), .badge"))
+    expect_table_to_fit(tab)
 
     link = "https://example.com/sites/VillageServices/SharedDocuments/GymHours2027.pdf"
     admin.send(Server.ending.withdraw(id, "See {link}"))
@@ -63,17 +65,10 @@ test "a roll's marks and a withdrawal's link fit a phone" {
   })
 }
 
-// Nothing has to be scrolled to sideways, and no words spill out of their box or are cut off. By
-// design, a table juts into the page's margin, and a row's menu button is wider than its cell.
-fn expect_to_fit(tab: BrowserTab) {
-  for selector in [
-    "html",
-    "main :is(h1, h2, p, li, label, .card)",
-    "main :has(> table)",
-    "td:not(:has(button)), .badge",
-  ] {
-    expect tab.count(css(selector)) == 0 or not tab.overflows_horizontally(css(selector))
-  }
+// Nothing has to be scrolled to sideways, and no words spill out of their box or are cut off.
+fn expect_screen_to_fit(tab: BrowserTab) {
+  expect not tab.overflows_horizontally(css("html, main :is(h1, h2, p, li, label, .card), .badge"))
+  if tab.count(css("table")) > 0 { expect_table_to_fit(tab) }
 }
 
 test "every screen fits a phone, when all that people type is as long and unbroken as it can be" {
@@ -104,14 +99,14 @@ test "every screen fits a phone, when all that people type is as long and unbrok
     signed_in("bo").send(Server.voting.cast(ids[1], 1))
     meg.send(Server.ending.count_now(ids[1]))
     tab = on_phone(meg, "/rosters/{bo}")
-    expect_to_fit(tab)
+    expect_screen_to_fit(tab)
 
     admin.send(Server.people.set_disabled(bo, true))
     meg.send(Server.ending.withdraw(ids[2], "W".repeat(300)))
     others: List<Text> = ["/", "/drafts/{draft}", "/my-roster", "/rosters", "/people", "/account"]
     for address in ids.map(id => "/questions/{id}") + others {
       tab.visit(address)
-      expect_to_fit(tab)
+      expect_screen_to_fit(tab)
     }
   })
 }

@@ -11,8 +11,8 @@ import ../share/samples { march_question, repeating, rotation_from, with_change 
 import ./camp { Settings }
 import ./ending
 import ./helpers {
-  id_of, invited, only_invited, open_and_count_another, opened_by, rostered, send_a_new_link,
-  set_roster, signed_in,
+  id_of, invited, mail_to, mailed, only_invited, open_and_count_another, opened_by, rostered,
+  send_a_new_link, set_roster, signed_in,
 }
 import ./main { play }
 import ./people
@@ -22,7 +22,7 @@ import ./voting
 with scenarios
 
 // `id` is the question's, and `cy_code` is in Cy's invitation.
-data Camp {
+data MarchCamp {
   meg: TestClient,
   ann: TestClient,
   bo: TestClient,
@@ -43,7 +43,7 @@ fn wait_until(day_and_time: Str) {
 
 // Ann, Bo, Cy and Di are on the roll, and Ann has voted. Cy is only invited, and Ed's roster came
 // too late.
-fn march_camp() -> Camp {
+fn march_camp() -> MarchCamp {
   (meg, meg_id) = invited("meg", :manager)
   _ = signed_in("admin").send(Server.people.rename(meg_id, Edit.of("meg", "Meg")))
   (ann, _) = rostered("ann", repeating(14, 7, "2027-03-01"))
@@ -55,34 +55,28 @@ fn march_camp() -> Camp {
   _ = rostered("ed", repeating(14, 7, "2027-03-01"))
   ann.send(Server.voting.cast(id, 0))
   wait(1m)  // for the opening mail
-  Camp { meg, ann, bo, di, cy_code, id }
+  MarchCamp { meg, ann, bo, di, cy_code, id }
 }
 
-fn Camp.remind(self) { @meg.send(Server.reminders.send(@id)) }
+fn MarchCamp.remind(self) { @meg.send(Server.reminders.send(@id)) }
 
 // What a manager's screen says of the latest reminder.
-fn Camp.line(self) -> Text { line_in(@meg.open_tab("/questions/{@id}")) }
+fn MarchCamp.line(self) -> Text { line_in(@meg.open_tab("/questions/{@id}")) }
 
 fn line_in(tab: BrowserTab) -> Text { tab.texts(css(".reminder")).join("") }
 
-fn Camp.disable(self, name: Str) {
+fn MarchCamp.disable(self, name: Str) {
   @meg.send(Server.people.set_disabled(id_of(@meg, name), true))
 }
 
-fn Camp.everyone_votes(self) {
+fn MarchCamp.everyone_votes(self) {
   anonymous().send(Server.reset.set_password(@cy_code, "a-password"))
   for voter in [copy @bo, signed_in("cy"), copy @di] { voter.send(Server.voting.cast(@id, 1)) }
 }
 
-fn mail_to(name: Str, since: Checkpoint) -> List<Text> {
-  since.outgoing_calls("MAIL {name}@example.com").map(call => call.body)
-}
-
-// Waits for the mail, and returns a name for each one.
-fn mailed(since: Checkpoint) -> Text {
-  wait(15m)
-  names = ["admin", "meg", "ann", "bo", "cy", "di", "ed"]
-  names.flat_map(name => mail_to(name, since).map(_ => Text(name))).join(" ")
+// A name for each mail, after long enough for one that was held up to be tried again.
+fn names_mailed(since: Checkpoint) -> Text {
+  mailed(since, waiting: 15m).join(" ").replace("@example.com", "")
 }
 
 test "a reminder is the opening mail again, for each of the roll who hasn't voted" {
@@ -90,7 +84,7 @@ test "a reminder is the opening mail again, for each of the roll who hasn't vote
     at_first = checkpoint()
     (camp, since) = (march_camp(), checkpoint())
     camp.remind()
-    expect mailed(since) == "bo cy di"
+    expect names_mailed(since) == "bo cy di"
     for (name, nights) in [("bo", 19), ("cy", 14), ("di", 0)] {
       [.., opening, reminder] = at_first.outgoing_calls("MAIL {name}@") else panic("there are two")
       expect opening.header("subject") == "A new camp question needs your vote"
@@ -120,7 +114,7 @@ test "the next reminder waits 24 hours, whoever sends it, and even after a resta
 
     wait(1m)
     admin.send(Server.reminders.send(camp.id))
-    expect mailed(since) == "cy di"
+    expect names_mailed(since) == "cy di"
     expect camp.line() == "Admin reminded 2 people on 2 Mar 2027"
   })
 }
@@ -132,7 +126,7 @@ test "setting the clock back doesn't allow another reminder" {
     wait(1m)
     move_clock(-each(5m, 25h))
     expect camp.remind() fails e and e.message.contains("The next can go")
-    expect mailed(since) == "bo cy di"
+    expect names_mailed(since) == "bo cy di"
   })
 }
 
@@ -159,7 +153,7 @@ test "each question has its own reminders, with the weights on its own roll" {
     camp.remind()
     wait(1m)
     camp.meg.send(Server.reminders.send(second_id))
-    expect mailed(since) == "ann bo bo cy cy di di ed"
+    expect names_mailed(since) == "ann bo bo cy cy di di ed"
     [first, second] = mail_to("bo", since) else panic("Bo gets two")
     expect first.contains("weighs 19 nights") and first.contains(camp.id)
     expect second.contains("weighs 14 nights") and second.contains(second_id)
@@ -177,7 +171,7 @@ test "of managers who press at once, one sends the reminder" {
       expect replies.map(reply => reply.status()).sorted() == [200, 400, 400]
     })
 
-    expect mailed(since) == "bo cy di"
+    expect names_mailed(since) == "bo cy di"
   })
 }
 
@@ -210,7 +204,7 @@ test "a reminder that's held up is dropped once its worker has voted or left, or
     since = checkpoint()
     set_peer("smtp", :ok)
     start([])
-    expect mailed(since) == match meanwhile {
+    expect names_mailed(since) == match meanwhile {
       :nothing => "cy di"
       :di_disabled => "cy"
       :withdrawn | :closed | :counted => ""
@@ -233,7 +227,7 @@ test "a reminder replaces its question's last one, if that's still held up, and 
 
     since = checkpoint()
     set_peer("smtp", :ok)
-    expect mailed(since) == "ann ann bo bo bo cy cy cy di di di ed ed"
+    expect names_mailed(since) == "ann ann bo bo bo cy cy cy di di di ed ed"
   })
 }
 
@@ -243,13 +237,13 @@ test "nobody is reminded who is disabled, or whose invitation was withdrawn" {
     camp.disable("bo")
     camp.meg.send(Server.people.withdraw(id_of(camp.meg, "cy")))
     camp.remind()
-    expect mailed(since) == "di"
+    expect names_mailed(since) == "di"
 
     // The roll still has Bo's mark, but he can vote again.
     camp.meg.send(Server.people.set_disabled(id_of(camp.meg, "bo"), false))
     wait(24h)
     camp.remind()
-    expect mailed(since) == "bo di di"
+    expect names_mailed(since) == "bo di di"
   })
 }
 
@@ -259,11 +253,11 @@ test "a reminder is refused if there's nobody to remind, which doesn't start the
     for voter in [copy camp.bo, copy camp.di] { voter.send(Server.voting.cast(camp.id, 1)) }
     camp.disable("cy")
     expect camp.remind() fails e and e.message.contains("nobody to remind")
-    expect mailed(since) == ""
+    expect names_mailed(since) == ""
 
     camp.meg.send(Server.people.set_disabled(id_of(camp.meg, "cy"), false))
     camp.remind()
-    expect mailed(since) == "cy"
+    expect names_mailed(since) == "cy"
   })
 }
 
@@ -289,7 +283,7 @@ test "a reminder is refused once voting has ended, and from a worker or a visito
     wait_until("05T18:00")
     expect camp.meg.send(Server.reminders.send(closed)) fails e
       and e.message == "Voting has closed."
-    expect mailed(since) == ""
+    expect names_mailed(since) == ""
   })
 }
 
@@ -319,7 +313,7 @@ test "a manager confirms a reminder, and only managers see its button and its li
       expect worker.send(Server.reminders.latest(camp.id)) fails e and e.kind is :forbidden
     }
 
-    expect mailed(since) == "bo cy di"
+    expect names_mailed(since) == "bo cy di"
   })
 }
 
@@ -339,7 +333,7 @@ test "a manager whose reply is lost can press again, and nobody is mailed twice"
     expect tab.has_text(css("body"), said)
     wait(1m)
     expect line_in(tab) == "Meg reminded 3 people on 1 Mar 2027"
-    expect mailed(since) == "bo cy di"
+    expect names_mailed(since) == "bo cy di"
   })
 }
 
@@ -366,7 +360,7 @@ test "a screen that was drawn before the last vote, or the withdrawal, says why 
     )
 
     expect tab.is_visible("Send a reminder") == not is_withdrawn
-    expect line_in(tab) == "" and mailed(since) == ""
+    expect line_in(tab) == "" and names_mailed(since) == ""
   })
 }
 

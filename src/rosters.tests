@@ -1,7 +1,9 @@
 import test_tabs { css }
 import server/scenarios { kill, start, wait }
 import ../share/samples { date, march_question, repeating, rotation_from, with_change }
-import ./helpers { column, edited, invited, opened, rostered, set_roster, signed_in, weights }
+import ./helpers {
+  column, edited, invited, march_weights, opened, rostered, set_roster, signed_in, weights,
+}
 import ./main { play }
 import ./people
 
@@ -139,14 +141,14 @@ test "removing a swing changes the weight on later questions, and not on an open
     with test_tabs {
   play(() => {
     (_, id) = rostered("ann", Roster { rotations: [rotation_from("2027-03-01", [(5, 2), (4, 3)])] })
-    first = opened(march_question())
-    expect weights(first) == ["ann 21"]
+    (admin, first) = (signed_in("admin"), opened(march_question()))
+    expect weights(admin, first) == ["ann 21"]
 
-    tab = signed_in("admin").open_tab("/rosters/{id}")
+    tab = admin.open_tab("/rosters/{id}")
     tab.click("Remove the last swing")
     expect not tab.is_visible("Remove the last swing")
     tab.click("Save roster")
-    expect weights(opened(march_question())) == ["ann 23"] and weights(first) == ["ann 21"]
+    expect march_weights() == ["ann 23"] and weights(admin, first) == ["ann 21"]
   })
 }
 

@@ -9,8 +9,9 @@ import ../share/samples {
 }
 import ./account
 import ./helpers {
-  ImportedCamp, ask_for_link, edited, id_of, import_sheet, imported_camp, invited, mailed, opened,
-  preview_of, roster_of, rostered, saved_people, set_roster, signed_in, steps, use_link, weights,
+  ImportedCamp, ask_for_link, edited, id_of, import_sheet, imported_camp, invited, mailed,
+  march_weights, opened, preview_of, roster_of, rostered, saved_people, set_roster, signed_in,
+  steps, use_link,
 }
 import ./main { play }
 import ./people
@@ -227,7 +228,7 @@ test "other changes don't hold up an import, and it doesn't undo them" {
     _ = opened(march_question())
 
     meg.send(Server.spreadsheet.confirm(plan))
-    expect weights(opened(march_question())) == ["Ann Wu 23", "Bo Ngô 20", "Di 0", "fi 17"]
+    expect march_weights() == ["Ann Wu 23", "Bo Ngô 20", "Di 0", "fi 17"]
     expect signed_in("ann").send(Server.account.is_manager())
     expect roster_of("cy") == repeating(1, 0, "2027-01-01")
   })

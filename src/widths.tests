@@ -4,7 +4,8 @@ import test_tabs { BoundingBox, BrowserTab, css, role }
 import server/scenarios { TestClient, wait }
 import ../share/samples { header, march_question }
 import ./helpers {
-  choose_file, column, confirm, import_sheet, opened, previewing, signed_in, weights,
+  choose_file, column, confirm, expect_table_to_fit, import_sheet, march_weights, opened,
+  previewing, signed_in,
 }
 import ./main { play }
 import ./people
@@ -16,12 +17,6 @@ const common_widths: List<Int> = [360, 768, 820, 960, 1_000, 1_024, 1_100, 1_280
 // In pixels, with room for a wider font.
 const one_line = 28.0
 const widest_word = 55.0
-
-// Nothing in the table has to be scrolled to sideways, or spills out of its cell.
-fn expect_table_in_view(tab: BrowserTab) {
-  expect not tab.overflows_horizontally(css("html, main :has(> table)"))
-  expect not tab.overflows_horizontally(css("tbody tr > :not(:has(button))"))
-}
 
 // How far apart two boxes are, in pixels.
 fn gap(a: BoundingBox, b: BoundingBox) -> F64 {
@@ -79,7 +74,7 @@ test "two changes can be read whole on a tablet, or on half a monitor" {
       "8 in, 6 away from 23 Feb 2027 Extra nights 16 to 18 Mar 2027",
     ]
 
-    expect_table_in_view(tab)
+    expect_table_to_fit(tab)
     expect_readable_rosters(tab)
   })
 }
@@ -92,7 +87,7 @@ test "a newcomer with a long address and a long roster can be read whole" {
       tab.resize(width, 800)
       expect column(tab, 2) == ["New", "Changed", "Changed"]
       expect column(tab, 5) == ["22", "16 → 20", "20 → 20"]
-      expect_table_in_view(tab)
+      expect_table_to_fit(tab)
       expect_readable_rosters(tab)
     }
   })
@@ -105,7 +100,7 @@ test "a preview can be searched, filtered and confirmed on half a monitor" {
     tab.resize(960, 800)
     tab.type(css("[type=search]"), "Simon")
     expect column(tab, 1) == ["Simon Lee simon.lee@example.com"]
-    expect_table_in_view(tab)
+    expect_table_to_fit(tab)
 
     tab.type(css("[type=search]"), "")
     tab.click("Filter by Status")
@@ -113,10 +108,10 @@ test "a preview can be searched, filtered and confirmed on half a monitor" {
     tab.press("escape")
     expect column(tab, 1)
       == ["Christopher Papadopoulos christopher.papadopoulos@villageservices.example.com"]
-    expect_table_in_view(tab)
+    expect_table_to_fit(tab)
 
     confirm(tab)
-    expect weights(opened(march_question()))
+    expect march_weights()
       == ["Christopher Papadopoulos 22", "Simon Lee 20", "Siobhan Fitzgerald 20"]
   })
 }
@@ -132,7 +127,7 @@ test "the board has a cell for every night, and cuts off no day number" {
       (cells, leave) =
         (tab.bounding_boxes(css(siobhans)), tab.bounding_boxes(css("{siobhans}-leave")))
       expect cells.size == 31 and leave == cells[4..12]
-      expect_table_in_view(tab)
+      expect_table_to_fit(tab)
       expect not tab.overflows_horizontally(css(".strip .night"))
     }
   })
@@ -191,7 +186,7 @@ test "a preview can be read whole at any width, whatever its names and rosters" 
       tab.resize(width, 800)
       expect column(tab, 2) == ["New", "Changed", "Changed", "Unchanged", "Skipped"]
       expect tab.bounding_boxes(css("tbody tr:nth-child(2) > *")).size == 5
-      expect_table_in_view(tab)
+      expect_table_to_fit(tab)
       expect_readable_rosters(tab)
     }
   })
@@ -206,7 +201,7 @@ test "the other tables and a worker's own roster can be read whole at any width"
     tab = admin.open_tab(address)
     for width in every_width() {
       tab.resize(width, 800)
-      if address == "/my-roster" { expect_readable_rosters(tab) } else { expect_table_in_view(tab) }
+      if address == "/my-roster" { expect_readable_rosters(tab) } else { expect_table_to_fit(tab) }
     }
   })
 }
