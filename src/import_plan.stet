@@ -18,11 +18,11 @@ pub type Step =
   | keep(id: Text, roster: Roster)
   | skip(id: Text)
 
-// For someone who is listed, `name` is the camp's and not the sheet's.
-pub data Line { email: Text, name: UserName, step: Step }
+// One person's part of a plan. For someone who is listed, `name` is the camp's and not the sheet's.
+pub data PlanLine { email: Text, name: UserName, step: Step }
 
 // All that an import would do. The page passes this back, so what's saved is what was shown.
-pub type Plan = List<Line> where it.size <= max_people
+pub type Plan = List<PlanLine> where it.size <= max_people
 
 pub data KeptName { name: Text, in_sheet: Text }
 
@@ -39,7 +39,7 @@ pub data Preview {
 pub type Verdict = ready(Preview) | stopped(mistakes: List<Mistake>, more: Int)
 
 pub fn check(sheet: Sheet, db: State, accounts: Members) -> Verdict {
-  var mistakes = copy sheet.mistakes, lines = List<Line>()
+  var mistakes = copy sheet.mistakes, lines = List<PlanLine>()
   for row in sheet.rows {
     line = line_for(row, sheet, db, member_at(accounts, row.email), edit mistakes) else continue
     lines.push(line)
@@ -70,12 +70,14 @@ fn line_for(
   db: State,
   member: Member?,
   edit mistakes: List<Mistake>,
-) -> Line? {
+) -> PlanLine? {
   // The accounts are read first, so one has no name if it has only just been withdrawn.
   listed = member else return newcomer(row, sheet, edit mistakes)
   id = listed.id
   name = db.names.get(id) else return newcomer(row, sheet, edit mistakes)
-  if db.disabled.has(id) { return Line { email: listed.name, name, step: :skip(id) } }
+  if db.disabled.has(id) {
+    return PlanLine { email: listed.name, name, step: :skip(id) }
+  }
 
   before = db.roster_of(id)
   after = try roster_after(row, sheet, before, edit mistakes)
@@ -85,10 +87,10 @@ fn line_for(
     :change(id, before, after)
   }
 
-  Line { email: listed.name, name, step }
+  PlanLine { email: listed.name, name, step }
 }
 
-fn newcomer(row: Row, sheet: Sheet, edit mistakes: List<Mistake>) -> Line? {
+fn newcomer(row: Row, sheet: Sheet, edit mistakes: List<Mistake>) -> PlanLine? {
   roster = roster_after(row, sheet, Roster {}, edit mistakes)
   email = address.for_newcomer(row.email) catch e {
     mistakes.push(Mistake { row: row.number, column: :email, reason: e.reason })
@@ -101,7 +103,7 @@ fn newcomer(row: Row, sheet: Sheet, edit mistakes: List<Mistake>) -> Line? {
     mistakes.push(Mistake { row: row.number, column: :full_name, reason })
   }
 
-  Line { email, name: try name, step: :invite(try roster) }
+  PlanLine { email, name: try name, step: :invite(try roster) }
 }
 
 // Replaces each part of the roster that the sheet has a column for.
@@ -144,7 +146,7 @@ table column_for(kind: ChangeKind) -> Column {
 // ## What the preview points out
 // Each of `lines` comes from the row at the same position.
 
-fn kept_names(rows: [Row], lines: [Line]) -> List<KeptName> {
+fn kept_names(rows: [Row], lines: [PlanLine]) -> List<KeptName> {
   var kept = List<KeptName>()
   for i, line in lines {
     in_sheet = rows[i].name
@@ -156,7 +158,7 @@ fn kept_names(rows: [Row], lines: [Line]) -> List<KeptName> {
   kept
 }
 
-fn missing_from(lines: [Line], db: State) -> List<Text> {
+fn missing_from(lines: [PlanLine], db: State) -> List<Text> {
   in_sheet = Set.of(lines.filter_map(line => line.step.listed_id()))
   db.rosters.all()
     .keys()
@@ -173,7 +175,7 @@ pub fn Step.listed_id(self) -> Text? {
   }
 }
 
-fn namesakes(rows: [Row], lines: [Line], db: State) -> List<Text> {
+fn namesakes(rows: [Row], lines: [PlanLine], db: State) -> List<Text> {
   var uses = Map<Text, Int>()
   for name in db.names.all().values() { uses.get_or_insert(name_key(name), 0) += 1 }
   for row in rows { uses.get_or_insert(name_key(row.name), 0) += 1 }

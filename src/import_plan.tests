@@ -4,7 +4,7 @@ import ../share/samples { as_pasted, date, repeating, three_workers, with_change
 import ./helpers { id_of, only_invited, places, preview_of, set_roster, signed_in, steps }
 import ./main { play, play_with_admin }
 import ./people
-import ./sheet
+import ./sheet_writer
 import ./sheet_reader { read_sheet }
 import ./spreadsheet
 
@@ -145,7 +145,7 @@ fn imported_over(before: Roster, text: Str) -> Roster? {
 }
 
 fn sheet_of(roster: Roster) -> Text {
-  sheet.write([sheet.Listing { name: "Ann", email: "ann@example.com", roster }])
+  sheet_writer.write([sheet_writer.Listing { name: "Ann", email: "ann@example.com", roster }])
 }
 
 test "any roster that's downloaded and imported has the same entries and nights" (

@@ -8,7 +8,7 @@ import ./helpers {
   import_sheet, invited, march_weights, roster_of, rostered, set_roster, signed_in,
 }
 import ./main { play }
-import ./sheet
+import ./sheet_writer
 import ./spreadsheet
 
 with scenarios, test_tabs
@@ -253,6 +253,6 @@ test "a save keeps each entry as one person left it, and asks just when both cha
 // Saves as another manager's form would, or imports a sheet.
 fn set_for_ann(id: Str, roster: Roster, is_by_sheet: Bool) {
   if not is_by_sheet { return set_roster(id, roster) }
-  listing = sheet.Listing { name: "ann", email: "ann@example.com", roster }
-  _ = import_sheet(signed_in("admin"), sheet.write([listing]))
+  listing = sheet_writer.Listing { name: "ann", email: "ann@example.com", roster }
+  _ = import_sheet(signed_in("admin"), sheet_writer.write([listing]))
 }

@@ -6,7 +6,7 @@ import ../share/roster { ChangeKind, Rotation, Rotations, max_rotations }
 import ../share/sheet_layout { Column, max_people }
 import ../share/stretch { Stretch }
 import ./address { as_at_sign_in }
-import ./sheet { byte_order_mark }
+import ./sheet_writer { byte_order_mark }
 import ./sheet_cells { BadCell, entries_in, quoted, read_date, read_stretch, read_swings }
 
 // `row` is the number that a spreadsheet shows, or none if the mistake is in the whole sheet.

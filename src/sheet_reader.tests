@@ -1,7 +1,7 @@
 import ../share/roster { Roster }
 import ../share/samples { as_pasted, date, rotation_from, stretch_of, three_workers }
 import ./helpers { places }
-import ./sheet { Listing }
+import ./sheet_writer { Listing }
 
 fn places_in(text: Str) -> List<Text> { places(read_sheet(text).mistakes) }
 
@@ -113,7 +113,7 @@ test "whatever is written is read back" (people: List<(Text, Roster)>) {
     Listing { name: people[i].0, email: "-w{i}@example.com", roster: people[i].1 }
   })
 
-  found = read_sheet(sheet.write(listings))
+  found = read_sheet(sheet_writer.write(listings))
   expect found.mistakes.is_empty() and found.ignored.is_empty() and found.rows.size == people.size
   for i, row in found.rows {
     Listing { name, email, roster } = listings[i]

@@ -1,4 +1,7 @@
-// Managers download the camp's people and rosters as a sheet, and import them from one.
+// The calls that download the camp's people and rosters as a sheet, and import them from one. The
+// download comes from sheet_writer.stet, and a preview from sheet_reader.stet and import_plan.stet.
+//
+// This file's name is in the calls' addresses, which README.md gives for a proxy's settings.
 import calls
 import extra/text_order
 import server/backend { After, Request, Staff, Tx }
@@ -7,11 +10,11 @@ import ./account
 import ./account_mail
 import ./address { member_at }
 import ./entry_ids
-import ./import_plan { Line, Plan, Verdict }
+import ./import_plan { Plan, PlanLine, Verdict }
 import ./import_spec { is_left_alone, is_saved, is_true_of }
 import ./people
 import ./rosters
-import ./sheet { Listing }
+import ./sheet_writer { Listing }
 import ./sheet_reader { read_sheet }
 import ./state { State, database }
 
@@ -26,7 +29,7 @@ export query download(_: Staff, request: Request) -> Text {
     })
 
     text_order.sort_by(edit listings, person => person.name.trim())
-    sheet.write(listings)
+    sheet_writer.write(listings)
   })
 }
 
@@ -51,7 +54,7 @@ Import is backend.Change {
 }
 
 // Returns the id of the person on each line.
-fn save_plan(plan: [Line], staff: Staff, edit db: State, edit tx: Tx) -> List<Text> {
+fn save_plan(plan: [PlanLine], staff: Staff, edit db: State, edit tx: Tx) -> List<Text> {
   claim if succeeds {
     every line in plan { is_true_of(line.step, old db) }
   }
@@ -103,7 +106,7 @@ fn save_plan(plan: [Line], staff: Staff, edit db: State, edit tx: Tx) -> List<Te
 }
 
 // A line doesn't depend on anyone's name or role, or on whether they've accepted an invitation.
-fn is_still_true(line: Line, db: State, accounts: Members) -> Bool {
+fn is_still_true(line: PlanLine, db: State, accounts: Members) -> Bool {
   claim if result { is_true_of(line.step, db) }
 
   if member_at(accounts, line.email)?.id != line.step.listed_id() { return false }
@@ -116,7 +119,7 @@ fn is_still_true(line: Line, db: State, accounts: Members) -> Bool {
 }
 
 // Returns the person's id.
-fn carry_out(line: Line, staff: Staff, edit db: State, edit tx: Tx) -> Text {
+fn carry_out(line: PlanLine, staff: Staff, edit db: State, edit tx: Tx) -> Text {
   claim if succeeds { is_saved(line.step, line.name, result, old db, db) }
   claim if succeeds {
     every id: Text { id == result or is_left_alone(id, old db, db) }

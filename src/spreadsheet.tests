@@ -239,10 +239,10 @@ test "a made-up plan can't invite someone who is listed, or have anyone twice" {
     ImportedCamp { meg, anns_code, .. } = imported_camp()
     [invite_ed, change_ann, ..] = preview_of(meg, one_of_each).plan else panic("it has five")
     plan: Plan = each(
-      [invite_ed, Line { ..invite_ed, email: "ANN@example.com" }],
-      [invite_ed, Line { ..invite_ed, email: "ED@example.com" }],
+      [invite_ed, PlanLine { ..invite_ed, email: "ANN@example.com" }],
+      [invite_ed, PlanLine { ..invite_ed, email: "ED@example.com" }],
       [invite_ed, change_ann, change_ann],
-      [invite_ed, Line { ..change_ann, step: :change("nobody", Roster {}, roster_of("ann")) }],
+      [invite_ed, PlanLine { ..change_ann, step: :change("nobody", Roster {}, roster_of("ann")) }],
     )
 
     (before, since) = (saved_people(), checkpoint())

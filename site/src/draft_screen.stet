@@ -8,7 +8,7 @@ import ../../src/opening { Preview }
 import ./ballot { OptionList }
 import ./layout { Shell }
 import ./question_parts { Heading }
-import ./roll_table { Line, RollTable }
+import ./roll_table { RollTable, VoterRow }
 
 view DraftScreen(id: Text) at "/drafts/{id}" in Shell {
   live preview = await Server.opening.preview(id)
@@ -24,7 +24,7 @@ view DraftScreen(id: Text) at "/drafts/{id}" in Shell {
         <p class="roll-size">{words.roll_size(@roll.size, @roll.sum(weight => weight.nights))}</p>
       </hgroup>
       <RollTable
-        lines={@roll.map(it => Line { id: it.id, name: it.name, nights: it.nights })}
+        rows={@roll.map(it => VoterRow { id: it.id, name: it.name, nights: it.nights })}
         most={@wording.dates.night_count()}
       />
     </div>

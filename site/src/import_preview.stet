@@ -5,7 +5,7 @@ import extra/data_table { DataTable }
 import ../../share/roster { Roster }
 import ../../share/stretch { Stretch }
 import ../../share/words
-import ../../src/import_plan { Line, Preview }
+import ../../src/import_plan { PlanLine, Preview }
 import ./calendar { MonthStepper }
 import ./roster_summary { RosterLines }
 
@@ -66,7 +66,7 @@ pub view ImportPreview(preview: Preview, today: Date) {
   </DataTable>
 }
 
-fn person_on(line: Line) -> Person {
+fn person_on(line: PlanLine) -> Person {
   person = Person {
     name: line.name,
     email: line.email,

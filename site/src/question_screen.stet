@@ -10,7 +10,7 @@ import ./manager_actions { ManagerActions }
 import ./my_weight { MyWeight }
 import ./question_parts { Heading, StageBadge, Turnout }
 import ./result { ResultCard }
-import ./roll_table { Line, RollTable }
+import ./roll_table { RollTable, VoterRow }
 
 view QuestionScreen(id: Text) at "/questions/{id}" in Shell {
   live question = await Server.questions.one(id)
@@ -83,18 +83,18 @@ view Roll(question: Posted, roll: List<RollLine>) {
       </p>
     </hgroup>
     <RollTable
-      lines={roll.map(line => with_note(line))}
+      rows={roll.map(line => with_note(line))}
       most={question.wording.dates.night_count()}
     />
   </div>
 }
 
-fn with_note(line: RollLine) -> Line {
+fn with_note(line: RollLine) -> VoterRow {
   note = match line.standing {
     :free_to_vote => Text("")
     :disabled(at) => "Disabled during voting, {locale.moment_date(at)}"
     :uninvited(at) => "Invitation withdrawn, {locale.moment_date(at)}"
   }
 
-  Line { id: line.id, name: line.name, nights: line.nights, note }
+  VoterRow { id: line.id, name: line.name, nights: line.nights, note }
 }
