@@ -2,6 +2,7 @@
 import csv
 import time { Date, TimeOfDay }
 import ./roster { Change, ChangeKind, NightsAway, NightsIn, Roster, Rotation, Swing }
+import ./sheet_layout { Mistake }
 import ./stretch { Stretch }
 import ./wording { Option, Wording }
 
@@ -77,4 +78,9 @@ pub const three_workers = """
 pub fn as_pasted(text: Str) -> Text {
   rows = csv.rows(text, ',') catch _ { panic("that's CSV") }
   rows.map(row => row.join("\t")).join("\n")
+}
+
+// Each mistake's row and column, such as "2 Email". A 0 or a - means that it has none.
+pub fn places(mistakes: [Mistake]) -> List<Text> {
+  mistakes.map(it => "{it.row else 0} {it.column?.label else "-"}")
 }

@@ -1,6 +1,9 @@
-// What a sheet of people and rosters holds.
+// What a sheet of people and rosters holds, and where it can be wrong.
 
 pub const max_people = 1_000
+
+// Excel needs this to know that a file is in UTF-8.
+pub const byte_order_mark = "\u{feff}"
 
 pub table Column | label: Str {
   full_name      | "Name"
@@ -11,6 +14,13 @@ pub table Column | label: Str {
   extra          | "Extra nights"
   last_night     | "Last night"
 }
+
+pub fn Column.called(heading: Str) -> Column? {
+  Column.all.first_where(column => column.label.equals_no_case_ascii(heading))
+}
+
+// `row` is the number that a spreadsheet shows, or none if the mistake is in the whole sheet.
+pub data Mistake { row: Int? = none, column: Column? = none, reason: Text }
 
 // The rows that the import screen shows, under those columns.
 pub const example: List<List<Text>> = [

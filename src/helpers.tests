@@ -22,7 +22,6 @@ import ./questions
 import ./reset
 import ./roles { Role }
 import ./rosters
-import ./sheet_reader { Mistake }
 import ./spreadsheet
 import ./voting
 
@@ -195,10 +194,6 @@ pub fn steps(preview: Preview) -> List<Text> {
     :keep(_, _) => "{line.name}: unchanged"
     :skip(_) => "{line.name}: skipped"
   })
-}
-
-pub fn places(mistakes: [Mistake]) -> List<Text> {
-  mistakes.map(it => "{it.row else 0} {it.column?.label else "-"}")
 }
 
 // Previews a sheet and confirms it, and returns what the preview said of each person.

@@ -2,11 +2,11 @@
 import unicode
 import server/members { Member, Members }
 import ../share/roster { Change, ChangeKind, Changes, Roster, max_changes }
-import ../share/sheet_layout { Column, max_people }
+import ../share/sheet_layout { Column, Mistake, max_people }
 import ../share/wording { as_seen }
 import ./address { member_at }
 import ./sheet_cells { quoted }
-import ./sheet_reader { Mistake, Row, Sheet }
+import ./sheet_reader { Row, Sheet }
 import ./state { State, UserName }
 
 const most_mistakes_listed = 50

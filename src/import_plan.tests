@@ -1,7 +1,7 @@
 import time
 import server/scenarios { checkpoint, wait }
-import ../share/samples { as_pasted, date, repeating, three_workers, with_change }
-import ./helpers { id_of, only_invited, places, preview_of, set_roster, signed_in, steps }
+import ../share/samples { as_pasted, date, places, repeating, three_workers, with_change }
+import ./helpers { id_of, only_invited, preview_of, set_roster, signed_in, steps }
 import ./main { play, play_with_admin }
 import ./people
 import ./sheet_writer

@@ -1,6 +1,6 @@
 import ../share/roster { Roster }
-import ../share/samples { as_pasted, date, rotation_from, stretch_of, three_workers }
-import ./helpers { places }
+import ../share/samples { as_pasted, date, places, rotation_from, stretch_of, three_workers }
+import ../share/sheet_layout { byte_order_mark }
 import ./sheet_writer { Listing }
 
 fn places_in(text: Str) -> List<Text> { places(read_sheet(text).mistakes) }
@@ -73,6 +73,15 @@ test "each pasted cell with a tab is listed at the row where it starts, beside o
   expect places_in("{text}{rows[4]}") == ["2 -", "4 -", "6 -"]
   expect places_in("Email\t\"\t\"\tLeave\na@example.com\t\t\tsoon") == ["1 -"]
   expect places_in("Email\tCrew\na@example.com\t\n\"\t\"") == ["3 -"]
+}
+
+test "a pasted row that holds a tab still counts as a row, and is listed if the rest can't be read" {
+  swallowed = "Email\tCrew\n\"\t\"\n"
+  expect places_in(swallowed) == ["2 -"]
+
+  others = List.filled_by(999, i => "w{i}@example.com\n").join("")
+  expect places_in("{swallowed}{others}") == ["2 -"]
+  expect places_in("{swallowed}{others}one-more@example.com") == ["2 -", "0 -"]
 }
 
 test "a stray comma doesn't silently drop the end of a row" {

@@ -2,14 +2,11 @@
 import csv
 import unicode
 import ../share/roster { ChangeKind, Roster }
-import ../share/sheet_layout { Column }
+import ../share/sheet_layout { Column, byte_order_mark }
 import ../share/words
 import ./sheet_cells
 
 pub data Listing { name: Text, email: Text, roster: Roster }
-
-// Excel needs this to know that a file is in UTF-8.
-pub const byte_order_mark = "\u{feff}"
 
 pub fn write(people: [Listing]) -> Text {
   var writer = csv.Writer.for_people(',', [:words])

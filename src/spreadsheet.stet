@@ -14,8 +14,9 @@ import ./import_plan { Plan, PlanLine, Verdict }
 import ./import_spec { is_left_alone, is_saved, is_true_of }
 import ./people
 import ./rosters
-import ./sheet_writer { Listing }
+import ./sheet_grid { Source }
 import ./sheet_reader { read_sheet }
+import ./sheet_writer { Listing }
 import ./state { State, database }
 
 // Gives a CSV file's text. It leaves out those whose accounts are disabled.
@@ -36,7 +37,8 @@ export query download(_: Staff, request: Request) -> Text {
 // `text` is a CSV file's, or pasted cells.
 export query preview(_: Staff, request: Request, text: Text, is_file: Bool = false) -> Verdict {
   accounts = database.members()
-  database.read(request, db => import_plan.check(read_sheet(text, is_file: is_file), db, accounts))
+  source: Source = if is_file { :file } else { :pasted }
+  database.read(request, db => import_plan.check(read_sheet(text, source: source), db, accounts))
 }
 
 // Saves a preview's plan. A manager could make one up, but it would only do what their forms can.

@@ -3,11 +3,10 @@ import router
 import time { Date }
 import uploads
 import widgets/toasts
-import ../../share/sheet_layout { Column, example, max_people }
+import ../../share/sheet_layout { Column, Mistake, example, max_people }
 import ../../src/account
 import ../../src/camp
 import ../../src/import_plan { Plan, Verdict }
-import ../../src/sheet_reader { Mistake }
 import ../../src/spreadsheet
 import ./import_preview { ImportPreview }
 import ./layout { Shell }
