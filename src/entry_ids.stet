@@ -1,11 +1,38 @@
-// A roster form that's open tells entries apart by their ids, and a sheet has none. So an import
-// works out which saved entry each of its own stands for.
+// Chooses the id of every entry that an import saves, since a sheet has none. Ids matter because an
+// open roster form matches entries by them. So an entry that's kept or changed has to keep its id,
+// and a new one mustn't get an id that its roster has ever had.
+//
+// A preview's rosters are `numbered`, which is enough for someone new, who has had no roster. For
+// anyone else, `carry_over` replaces those ids as the import is saved. That can't be done sooner,
+// since the saved ids can change without making a preview out of date.
+import server/backend { Tx }
 import ../share/roster { Change, Roster, Rotation }
 import ../share/roster_spec { is_rostered }
 import ./import_spec { has_entries_of }
 
+// What an entry from a sheet has for an id, until its roster is `numbered`.
+pub const unnumbered = 0
+
+// No two rotations get the same id, since each starts on a later day than the one before.
+pub fn numbered(take roster: Roster) -> Roster {
+  for edit rotation in roster.rotations { rotation.id = rotation.fly_in.day_number() }
+  for position, edit change in roster.changes { change.id = position }
+  roster
+}
+
+// The store's ids end in 18 random hex digits. This many make a number that a page can hold
+// exactly.
+const random_digits = 12
+
+// Old ids aren't recorded, so this is one of 2^48 numbers, at random. The chance that a run of 100
+// from here meets a given old id is under one in a million million.
+pub fn draw_first_new_id(edit tx: Tx) -> Int {
+  id = tx.new_id()
+  id[id.size - random_digits..].parse_digits(16) else panic("an id is in hex")
+}
+
 // Gives `imported` the ids and the order of the entries in `saved` that it keeps or changes. Its
-// other entries are numbered from `first_new_id`, and no entry may ever have had those numbers.
+// other entries are numbered from `first_new_id`.
 pub fn carry_over(saved: Roster, imported: Roster, first_new_id: Int) -> Roster {
   claim has_entries_of(result, imported)
 

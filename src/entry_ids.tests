@@ -17,6 +17,14 @@ fn carried(saved: [(Int, Int)], imported: [(Int, Int)]) -> List<(Int, Int)> {
   roster.changes.map(change => (change.id, Int(change.dates.first.day)))
 }
 
+test "numbering a roster tells its entries apart, and changes nothing else" (roster: Roster) {
+  after = numbered(roster)
+  expect after.has_same_entries(roster)
+  expect after.rotations.map(it => it.id) == roster.rotations.map(it => it.fly_in.day_number())
+  expect Set.of(after.rotations.map(it => it.id)).size == roster.rotations.size
+  expect Set.of(after.changes.map(it => it.id)).size == roster.changes.size
+}
+
 test "entries that stay keep their ids and their order, even twins" {
   expect carried([(20, 22), (5, 12), (5, 12)], [(1, 2), (5, 12), (5, 12), (20, 22)])
     == [(0, 20), (1, 5), (2, 5), (100, 1)]

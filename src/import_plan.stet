@@ -5,6 +5,7 @@ import ../share/roster { Change, ChangeKind, Changes, Roster, max_changes }
 import ../share/sheet_layout { Column, Mistake, max_people }
 import ../share/wording { as_seen }
 import ./address { member_at }
+import ./entry_ids { numbered, unnumbered }
 import ./sheet_cells { quoted }
 import ./sheet_reader { Row, Sheet }
 import ./state { State, UserName }
@@ -109,16 +110,8 @@ fn newcomer(row: Row, sheet: Sheet, edit mistakes: List<Mistake>) -> PlanLine? {
 // Replaces each part of the roster that the sheet has a column for.
 fn roster_after(row: Row, sheet: Sheet, before: Roster, edit mistakes: List<Mistake>) -> Roster? {
   var changes = before.changes.filter(change => not sheet.columns.has(column_for(change.kind)))
-
-  // These ids only have to differ, since `entry_ids` replaces those of a listed person's roster.
-  used_ids = Set.of(before.changes.map(change => change.id))
-  var id = 0
   for kind in ChangeKind.all {
-    for dates in row.stretches(kind) {
-      while used_ids.has(id) { id += 1 }
-      changes.push(Change { id, kind, dates })
-      id += 1
-    }
+    for dates in row.stretches(kind) { changes.push(Change { id: unnumbered, kind, dates }) }
   }
 
   if changes.size > max_changes {
@@ -131,11 +124,11 @@ fn roster_after(row: Row, sheet: Sheet, before: Roster, edit mistakes: List<Mist
     return none
   }
 
-  Roster {
+  numbered(Roster {
     rotations: if sheet.columns.has(:rotation) { row.rotations } else { before.rotations },
     changes,
     last_night: if sheet.columns.has(:last_night) { row.last_night } else { before.last_night },
-  }
+  })
 }
 
 table column_for(kind: ChangeKind) -> Column {

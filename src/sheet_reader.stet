@@ -5,6 +5,7 @@ import ../share/roster { ChangeKind, Rotation, Rotations, max_rotations }
 import ../share/sheet_layout { Column, Mistake }
 import ../share/stretch { Stretch }
 import ./address { as_at_sign_in }
+import ./entry_ids { unnumbered }
 import ./sheet_cells { BadCell, entries_in, quoted, read_date, read_stretch, read_swings }
 import ./sheet_grid { CellRow, Source }
 
@@ -158,7 +159,7 @@ fn Sheet.read_rotations(edit self, typed: CellRow) -> Rotations? {
   }
 
   rotations = Rotations.of(List.filled_by(swings.size, i => {
-    Rotation { id: fly_ins[i].day_number(), fly_in: fly_ins[i], swings: swings[i] }
+    Rotation { id: unnumbered, fly_in: fly_ins[i], swings: swings[i] }
   }))
 
   if rotations is none {

@@ -7,6 +7,10 @@ fn places_in(text: Str) -> List<Text> { places(read_sheet(text).mistakes) }
 
 fn reasons_in(text: Str) -> List<Text> { read_sheet(text).mistakes.map(it => it.reason) }
 
+fn without_ids(rotations: [Rotation]) -> List<Rotation> {
+  rotations.map(rotation => Rotation { ..rotation, id: unnumbered })
+}
+
 test "a file and its pasted cells are read alike, whatever ends their lines" {
   text = each(three_workers, as_pasted(three_workers)).replace("\n", each("\n", "\r\n", "\r"))
   found = read_sheet("{each("", byte_order_mark)}{text}")
@@ -18,7 +22,7 @@ test "a file and its pasted cells are read alike, whatever ends their lines" {
   ]
 
   expect found.rows[0].leave == [stretch_of("2027-03-10", "2027-03-12")]
-  expect found.rows[1].rotations == [rotation_from("2027-03-03", [(5, 2), (4, 3)])]
+  expect found.rows[1].rotations == without_ids([rotation_from("2027-03-03", [(5, 2), (4, 3)])])
   expect found.rows[1].extra == [stretch_of("2027-03-08", "2027-03-08")]
   expect found.rows.map(row => row.last_night) == [none, none, date("2027-03-24")]
 }
@@ -103,7 +107,7 @@ test "each row has an address of its own, however it's spelled" {
 test "rotations pair with fly-in dates, within a roster's limits" {
   with_cells = "Email,Rotation,Fly-in,Last night\na@example.com"
   expect read_sheet("{with_cells},14/7; 7/7,1/3/2027; 22/3/2027").rows[0].rotations
-    == [rotation_from("2027-03-01", [(14, 7)]), rotation_from("2027-03-22", [(7, 7)])]
+    == without_ids([rotation_from("2027-03-01", [(14, 7)]), rotation_from("2027-03-22", [(7, 7)])])
 
   unpaired = each("14/7,", ",1/3/2027", "14/7;7/7,2/3/2027;1/3/2027", "1/1;2/2,1/3/2027;1/3/2027")
   expect places_in("{with_cells},{unpaired}") == ["2 Fly-in"]

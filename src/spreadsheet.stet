@@ -134,8 +134,7 @@ fn carry_out(line: PlanLine, staff: Staff, edit db: State, edit tx: Tx) -> Text 
       id
     }
     :change(id, _, after) => {
-      // The last digits of an id are random.
-      first_new_id = tx.new_id()[20..].parse_digits(16) else panic("an id is in hex")
+      first_new_id = entry_ids.draw_first_new_id(edit tx)
       rosters.record(edit db, tx, id, entry_ids.carry_over(db.roster_of(id), after, first_new_id))
       id
     }
