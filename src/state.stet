@@ -84,8 +84,11 @@ pub type State {
   // When each disabled account was disabled. Queries can't read the accounts themselves.
   pub disabled: store.Table<Text, Moment> = store.Table(),
 
-  // When "Forgot your password?" last mailed each invitee, and how often anyone has used it.
+  // When "Forgot your password?" last mailed each invitee.
   pub links_sent: store.Table<Text, Moment> = store.Table(),
+
+  // Nothing reports this. It goes up so that every use of that form writes to the disk, and takes
+  // as long whether or not the address is listed.
   pub link_requests: Int = 0,
 
   pub rosters: store.Table<Text, SavedRoster> = store.Table(),  // by user id
