@@ -1,6 +1,7 @@
 // Everything that a manager writes about a question. A form shows the message after each `where`.
 import time { Date, TimeOfDay }
 import unicode
+import ./looks { look_key }
 import ./stretch { Stretch }
 
 pub const min_options = 2
@@ -42,15 +43,5 @@ pub fn are_different(options: [Option]) -> Bool {
 
 // This is stricter than `are_different`, which has to go on accepting the questions that are saved.
 pub fn look_different(options: [Option]) -> Bool {
-  Set.of(options.map(option => unicode.name_key(as_seen(option.text)))).size == options.size
-}
-
-// A page draws a run of spaces as one, and some characters as nothing.
-pub fn as_seen(text: Str) -> Text {
-  var seen = ""
-  for char in text.chars {
-    if not unicode.is_default_ignorable(char) { seen.push_char(char) }
-  }
-
-  unicode.words(seen).join(" ")
+  Set.of(options.map(option => look_key(option.text))).size == options.size
 }

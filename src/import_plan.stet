@@ -1,9 +1,9 @@
 // Works out what importing a sheet would do, for its preview.
 import unicode
 import server/members { Member, Members }
+import ../share/looks { look_key }
 import ../share/roster { Change, ChangeKind, Changes, Roster, max_changes }
 import ../share/sheet_layout { Column, Mistake, max_people }
-import ../share/wording { as_seen }
 import ./address { member_at }
 import ./entry_ids { numbered, unnumbered }
 import ./sheet_cells { quoted }
@@ -170,13 +170,11 @@ pub fn Step.listed_id(self) -> Text? {
 
 fn namesakes(rows: [Row], lines: [PlanLine], db: State) -> List<Text> {
   var uses = Map<Text, Int>()
-  for name in db.names.all().values() { uses.get_or_insert(name_key(name), 0) += 1 }
-  for row in rows { uses.get_or_insert(name_key(row.name), 0) += 1 }
+  for name in db.names.all().values() { uses.get_or_insert(look_key(name), 0) += 1 }
+  for row in rows { uses.get_or_insert(look_key(row.name), 0) += 1 }
 
   // A new person's own row is one use.
   lines
-    .filter(line => line.step is :invite(_) and uses[name_key(line.name)] > 1)
+    .filter(line => line.step is :invite(_) and uses[look_key(line.name)] > 1)
     .map(line => "{line.name} ({line.email})")
 }
-
-fn name_key(name: Str) -> Text { unicode.name_key(as_seen(name)) }
