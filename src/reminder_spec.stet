@@ -26,10 +26,10 @@ pub proof fn count_is_true(db: State, accounts: Members, id: Str) {
 
   spec roll = db.voters.keys_in(:under(id))
   spec due = roll.count(key => is_due(db, accounts, id, key.1))
-  claim count_due(db, accounts, id).0 >= due
-  claim if count_due(db, accounts, id).1 { count_due(db, accounts, id).0 == due }
+  claim count_due(db, accounts, id).most >= due
+  claim if count_due(db, accounts, id).is_exact { count_due(db, accounts, id).most == due }
   claim if every key in roll { accounts.get(key.1)?.disabled != true } {
-    count_due(db, accounts, id).1
+    count_due(db, accounts, id).is_exact
   }
 
   // The turnout counts the ballots, and `due` goes through the roll. Both reach the same people.

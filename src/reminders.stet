@@ -26,9 +26,12 @@ export mutation send(_: Staff, edit db: State, edit tx: Tx, id: Text) {
   spec now = (old tx).now
   spec count = count_due(old db, (old tx).members, id)
   spec is_too_soon = (old db).reminders.row(id) is some(last) and now < last.at + 24h
-  claim succeeds == (access.is_voting_on(old db, id, now) and count.0 > 0 and not is_too_soon)
+  claim succeeds == (access.is_voting_on(old db, id, now) and count.most > 0 and not is_too_soon)
   claim if succeeds {
-    db.reminders.row(id) is some(it) and it.at == now and (it.people, it.is_exact) == count
+    db.reminders.row(id) is some(it)
+      and it.at == now
+      and it.people == count.most
+      and it.is_exact == count.is_exact
   }
 
   // `State.rules` keeps the saved reminders apart, and these tie the mail to a saved one.
@@ -40,8 +43,8 @@ export mutation send(_: Staff, edit db: State, edit tx: Tx, id: Text) {
   }
 
   question = access.open_question(db, id, tx.now)
-  (people, is_exact) = count_due(db, tx.members, id)
-  if people <= 0 {
+  due = count_due(db, tx.members, id)
+  if due.most <= 0 {
     fail calls.invalid("There's nobody to remind. Everyone who can vote has voted.")
   }
 
@@ -58,7 +61,7 @@ export mutation send(_: Staff, edit db: State, edit tx: Tx, id: Text) {
   }
 
   by = account.name_of(db, tx.user_id)
-  db.reminders.put(id, Reminder { by, at: tx.now, people, is_exact })
+  db.reminders.put(id, Reminder { by, at: tx.now, people: due.most, is_exact: due.is_exact })
   notices.queue_reminders(edit tx, id, who_is_due(db, tx.members, id))
 }
 
@@ -84,10 +87,12 @@ fn who_is_due(db: State, accounts: Members, id: Str) -> List<Text> {
 // Withdrawing an invitation removes its account.
 fn is_enabled(accounts: Members, id: Str) -> Bool { accounts.get(id)?.disabled == false }
 
-// Returns the most people that can be due a mail, and whether just that many are. This goes by the
-// turnout, and not by whose ballots there are. Otherwise a manager could disable someone, send a
-// reminder, and tell from its count or its refusal whether they had voted.
-pub fn count_due(db: State, accounts: Members, id: Str) -> (Int, Bool) {
+// The most people that can be due a mail, and whether just that many are.
+pub data DueCount { most: Int, is_exact: Bool }
+
+// This goes by the turnout, and not by whose ballots there are. Otherwise a manager could disable
+// someone, send a reminder, and tell from its count or its refusal whether they had voted.
+pub fn count_due(db: State, accounts: Members, id: Str) -> DueCount {
   roll = db.voters.keys_in(:under(id))
   turnout = db.ballots.count_under(id)
   enabled = roll.count(key => is_enabled(accounts, key.1))
@@ -97,5 +102,5 @@ pub fn count_due(db: State, accounts: Members, id: Str) -> (Int, Bool) {
     roll.count(key => accounts.get(key.1) is some(it) and it.disabled and not it.invited)
   most = min(enabled, enabled + may_have_voted - turnout)
   fewest = max(0, enabled - turnout)
-  (most, most == fewest)
+  DueCount { most, is_exact: most == fewest }
 }
