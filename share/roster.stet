@@ -27,12 +27,22 @@ pub const max_swings = 4
 pub const max_rotations = 20
 pub const max_changes = 100
 
-pub type Rotations = List<Rotation>
+// The two lists below take any type of entry, so that a roster and its form share their limits.
+pub trait HasFlyIn { starts_on(self) -> Date uses nothing }
+
+pub type RotationList<T: HasFlyIn> = List<T>
   where it.size <= max_rotations and are_in_order(it),
     "Each rotation has to start after the one above it, and a roster holds up to 20."
 
-pub type Changes = List<Change>
+pub type ChangeList<T> = List<T>
   where it.size <= max_changes, "A roster holds up to 100 of these, so remove some old ones."
+
+pub Rotation is HasFlyIn {
+  fn starts_on(self) -> Date { @fly_in }
+}
+
+pub type Rotations = RotationList<Rotation>
+pub type Changes = ChangeList<Change>
 
 // Each rotation lasts until the next one starts. `last_night` is for someone who is finishing up.
 pub data Roster { rotations: Rotations = [], changes: Changes = [], last_night: Date? = none }
@@ -65,9 +75,9 @@ pub fn Roster.has_same_entries(self, other: Roster) -> Bool {
     and @last_night == other.last_night
 }
 
-pub fn are_in_order(rotations: [Rotation]) -> Bool {
+fn are_in_order<T: HasFlyIn>(rotations: [T]) -> Bool {
   for i in 1..rotations.size {
-    if rotations[i].fly_in <= rotations[i - 1].fly_in { return false }
+    if rotations[i].starts_on() <= rotations[i - 1].starts_on() { return false }
   }
 
   true

@@ -5,7 +5,7 @@
 // entry's fields are in such a list, which has just the one item.
 import time { Date }
 import ./roster {
-  Change, ChangeKind, Roster, Rotation, Swing, are_in_order, max_changes, max_rotations, max_swings,
+  Change, ChangeKind, ChangeList, HasFlyIn, Roster, Rotation, RotationList, Swing, max_swings,
 }
 import ./stretch { Stretch }
 
@@ -15,14 +15,15 @@ pub data RotationEntry { key id: Int, whole: List<Pattern> } where whole.size ==
 
 pub data ChangeEntry { key id: Int, kind: ChangeKind, whole: List<Stretch> } where whole.size == 1
 
-pub type RotationEntries = List<RotationEntry>
-  where it.size <= max_rotations and are_in_order(it.map(entry => entry.rotation())),
-    "Each rotation has to start after the one above it, and a roster holds up to 20."
+pub RotationEntry is HasFlyIn {
+  fn starts_on(self) -> Date { @whole[0].fly_in }
+}
 
-pub type ChangeEntries = List<ChangeEntry>
-  where it.size <= max_changes, "A roster holds up to 100 of these, so remove some old ones."
-
-pub data RosterForm { rotations: RotationEntries, changes: ChangeEntries, last_night: Date? }
+pub data RosterForm {
+  rotations: RotationList<RotationEntry>,
+  changes: ChangeList<ChangeEntry>,
+  last_night: Date?,
+}
 
 pub fn RotationEntry.of(rotation: Rotation) -> RotationEntry {
   RotationEntry {
