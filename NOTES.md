@@ -65,13 +65,13 @@ Only a manager can change a roster, a draft, a question or the camp's settings. 
 - Everyone on the roll is emailed when a question opens, with their weight and its closing time. Someone who hasn't accepted their invitation is also told how to get in. The roll doesn't show who has accepted.
 - Someone with a roster but no nights in the dates may vote. They add one to the head count, and nothing to the weighted result.
 - The ballot warns that the totals can give a vote away.
-- A vote is refused if another of the voter's own has been saved since the screen that it came from was drawn, so one that's held up on a phone can't undo a later one. They're told, and can press again.
+- If a vote is refused because another of the voter's own was saved first, they're told, and can press again.
 - The option with the most nights wins. A tie is reported as a tie, and the head count doesn't break it.
 - Withdrawing a question takes a reason, which everyone sees.
 
 ### Accounts
 - Each person needs an email address of their own. An invitation's link lasts a week, and ends sooner if they're disabled. A manager can send a new one from that person's menu.
-- A new address is refused, in a sheet or a single invitation, if it has anything but ASCII before the @, if it wouldn't sign in as typed (`al@straße.de`), or if it can't be mailed (`a%b@example.com`). One like `ann@müller.de` is listed as `ann@xn--mller-kva.de`, and signs in by either spelling.
+- Besides those in README.md's known limits, a new address is refused if it can't be mailed (`a%b@example.com`). That goes for a sheet and a single invitation. One like `ann@müller.de` is listed as `ann@xn--mller-kva.de`, and signs in by either spelling.
 - An invited worker can also get a link from "Forgot your password?", however old the invitation is. It works once, lasts a week, and ends any earlier link.
 - For an invited manager or admin, that form only replaces a link that still works, and adds no time. Once it has lapsed, they need an admin's "Send a new link". This goes by their role when they ask.
 - The form sends one address at most one mail in ten minutes, unless that mail's link has been used. It sends nothing to someone who is disabled, or whose invitation was withdrawn.
